@@ -1,0 +1,66 @@
+// Turns the bytes of one attempt's output into records that can be trusted to be whole.
+//
+// A newline doesn't show that a record is whole. If a processor dies after "7 0.1" of "7 0.125", a
+// crash handler or an awk further down its pipeline may still end the line. So each record is held
+// back until another follows it, or the processor exits with success.
+import ./records { Record }
+
+pub type Decoder { unfinished_line: List<u8> = [], held: Record? = none }
+
+pub type BadOutput = not_a_record(Text) | out_of_order(sample: Int, after: Int) | unfinished_line
+
+pub BadOutput is Shown {
+  fn text(self) -> LogLine {
+    match self {
+      :not_a_record(line) => "printed {line}, which isn't a record"
+      :out_of_order(sample, after) => "printed sample {sample} after sample {after}"
+      :unfinished_line => "ended in the middle of a line"
+    }
+  }
+}
+
+const quoted_bytes = 80  // How much of a bad line a message shows.
+
+pub fn Decoder.new() -> Decoder { Decoder {} }
+
+// Adds to `whole` the records that this chunk shows to be whole. If it fails, those that came
+// before the bad line have been added, and the attempt has to end.
+pub fn Decoder.feed(edit self, chunk: [u8], edit whole: List<Record>) {
+  var rest = chunk
+  while rest.find('\n') is some(end) {
+    released = if @unfinished_line.is_empty() {
+      @accept_line(rest[..end])
+    } else {
+      line = replace(edit @unfinished_line, []) + rest[..end]
+      @accept_line(line)
+    }
+
+    if take released is some(record) { whole.push(record) }
+    rest = rest[end + 1..]
+  }
+
+  @unfinished_line.extend(rest)
+}
+
+// Holds this line's record, and returns the one before it.
+fn Decoder.accept_line(edit self, line: [u8]) -> Record? {
+  // A record is only released once a later one has taken its place.
+  claim if succeeds and result is some(released) {
+    @held is some(later) and later.line == line and later.sample > released.sample
+  }
+
+  record = records.parse(line)
+    else fail BadOutput.not_a_record(line.first_items(quoted_bytes).utf8_lossy())
+
+  if @held is some(before) and record.sample <= before.sample {
+    fail BadOutput.out_of_order(record.sample, before.sample)
+  }
+
+  replace(edit @held, record)
+}
+
+// Returns the last record. Only call this if the processor exited with success.
+pub fn Decoder.finish(take self) -> Record? {
+  if not @unfinished_line.is_empty() { fail BadOutput.unfinished_line }
+  @held
+}
