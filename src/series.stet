@@ -1,0 +1,92 @@
+// The final series, a stretch at a time, since months of it don't fit in memory.
+import ./records { Record }
+
+// Why some samples are missing.
+pub type Reason =
+  | crash         // The processor couldn't get past them, or was warming up afterward.
+  | disagreement  // No restart agreed with the series, so the two sides mustn't touch.
+  | skipped       // The processor itself left them out.
+
+pub data Gap { first: Int, last: Int, reason: Reason }
+
+// The attempt that began at `start` agreed on `agreed` samples, from `first` to `last`. What
+// follows `last` is that attempt's.
+pub data Join { first: Int, last: Int, agreed: Int, start: Int }
+
+pub spec fn Gap.covers(self, sample: Int) -> Bool { @first <= sample <= @last }
+
+// The part of the series that accounts for the samples in `from..next`.
+pub type Stretch {
+  pub readonly from: Int,
+  pub readonly next: Int,
+  pub readonly join: Join? = none,
+  pub readonly records: List<Record> = [],
+  pub readonly gaps: List<Gap> = [],
+}
+  claim @from <= @next
+  claim every record in @records { @from <= record.sample < @next }
+  claim every gap in @gaps { @from <= gap.first <= gap.last < @next }
+
+  // Sample numbers strictly increase.
+  claim every i in 1..@records.size { @records[i - 1].sample < @records[i].sample }
+
+  // Every missing sample falls in a declared gap.
+  claim every sample in @from..@next {
+    (any record in @records { record.sample == sample })
+      or (any gap in @gaps { gap.covers(sample) })
+  }
+
+  // No gap hides a sample that's there.
+  claim every gap in @gaps {
+    every record in @records { not gap.covers(record.sample) }
+  }
+
+pub fn Stretch.new(from: Int) -> Stretch { Stretch { from, next: from } }
+
+// Begins a stretch that carries on from a join.
+pub fn Stretch.after_join(from: Int, join: Join) -> Stretch { Stretch { from, next: from, join } }
+
+pub fn Stretch.is_empty(self) -> Bool { @next == @from }
+
+// Adds a record. Any samples that it passes over become a gap with this reason.
+pub fn Stretch.keep(edit self, take record: Record, reason: Reason) {
+  require record.sample >= @next
+  claim identical(@records, old @records + [old record])
+  claim @from == old @from and @join == old @join and @next == (old record).sample + 1
+
+  @skip_to(record.sample, reason)
+  @next = record.sample + 1
+  @records.push(record)
+}
+
+// Declares that the samples before `next` that aren't accounted for yet are missing.
+pub fn Stretch.skip_to(edit self, next: Int, reason: Reason) {
+  require next >= @next
+  claim identical(@records, old @records)
+  claim @from == old @from and @join == old @join and @next == next
+
+  if next > @next { @gaps.push(Gap { first: @next, last: next - 1, reason }) }
+  @next = next
+}
+
+// The stretch's lines of series.txt.
+pub fn Stretch.series_lines(self) -> List<u8> {
+  var lines = List<u8>()
+  for record in @records {
+    lines.extend(record.line)
+    lines.push('\n')
+  }
+
+  lines
+}
+
+// The stretch's lines of seams.txt. A seam is a join or a gap.
+pub fn Stretch.seam_lines(self) -> Text {
+  var lines = ""
+  if @join is some(join) {
+    lines.add("join {join.first} {join.last} agreed={join.agreed} start={join.start}\n")
+  }
+
+  for gap in @gaps { lines.add("gap {gap.first} {gap.last} {gap.reason.name}\n") }
+  lines
+}
