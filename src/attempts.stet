@@ -1,0 +1,138 @@
+// Decides what to keep from one run of the processor.
+//
+// Every attempt drops its warm-up, and then gathers a window of `agree` records. What happens when
+// the window is full depends on the attempt's goal.
+import ./records { Record }
+import ./series { Join, Reason, Stretch }
+
+pub type Count = Size where it >= 1
+
+// What it takes to join two attempts.
+pub data Rule { agree: Count, tolerance: F64 }
+
+pub type Goal =
+  // Carry on the series, if the window agrees with its last records.
+  | join(tail: List<Record>)
+  // Begin a new segment, after a gap if need be. Nothing is kept until the window is full, so that
+  // a later attempt has enough to agree with.
+  | begin(Reason)
+  // Keep nothing, and only find out whether the processor can begin here.
+  | probe
+
+// The processor is started at `start`, and is warming up until `settled`.
+pub data Plan { start: Int, settled: Int, goal: Goal }
+
+pub type Stage = warming_up | keeping | disagreed | survived
+
+// The processor exited with success before it got back to the end of the series.
+pub data EndedEarly {}
+
+spec fn all_agree(tail: [Record], window: [Record], rule: Rule) -> Bool {
+  tail.size == rule.agree
+    and window.size == rule.agree
+    and every i in 0..rule.agree { records.agree(tail[i], window[i], rule.tolerance) }
+}
+
+pub type Attempt {
+  plan: Plan,
+  rule: Rule,
+  pub readonly stage: Stage = :warming_up,
+  window: List<Record> = [],
+  stretch: Stretch,  // What has been kept, and not yet taken.
+  reached: Int,      // The input is known to have the samples before this one.
+}
+  // Nothing from the warm-up is kept.
+  claim every record in @window { record.sample >= @plan.settled }
+  claim every record in @stretch.records { record.sample >= @plan.settled }
+
+  // An attempt that has to join adds nothing unless its whole window agreed with the series.
+  claim @stage is :keeping or @stretch.is_empty()
+  claim if @plan.goal is :join(tail) and @stage is :keeping { all_agree(tail, @window, @rule) }
+
+// `next` is the first sample that the series doesn't account for.
+pub fn Attempt.new(take plan: Plan, rule: Rule, next: Int) -> Attempt {
+  Attempt { reached: plan.start, plan, rule, stretch: Stretch.new(next) }
+}
+
+pub fn Attempt.wants_more(self) -> Bool { @stage is :warming_up | :keeping }
+
+// Takes the processor's next whole record. Their sample numbers have to increase.
+pub fn Attempt.offer(edit self, take record: Record) {
+  // The window is consecutive: it can't pass over a record that would disagree.
+  claim if old @stage is :warming_up and (old record).sample >= @plan.settled {
+    identical(@window, old @window + [old record])
+  }
+
+  @reached = record.sample + 1
+  if record.sample < @plan.settled { return }
+  match @stage {
+    :warming_up => {
+      @window.push(record)
+      if @window.size == @rule.agree { @judge_window() }
+    }
+    :keeping => @stretch.keep(record, :skipped)
+    :disagreed | :survived => {}
+  }
+}
+
+fn Attempt.judge_window(edit self) {
+  require @stage is :warming_up
+  claim identical(@window, old @window) and identical(@plan, old @plan)
+
+  // A window that agrees is never turned down.
+  claim if @plan.goal is :join(tail) and all_agree(tail, @window, @rule) { @stage is :keeping }
+
+  match @plan.goal {
+    :join(tail) => if can_join(tail, @window, @rule) {
+      first = tail[0].sample
+      last = tail[tail.size - 1].sample
+      join = Join { first, last, agreed: tail.size, start: @plan.start }
+      @stretch = Stretch.after_join(@stretch.next, join)
+      @stage = :keeping
+    } else {
+      @stage = :disagreed
+    }
+    :begin(reason) => {
+      @stage = :keeping
+      for i, record in @window {
+        @stretch.keep(record, if i == 0 { reason } else { :skipped })
+      }
+    }
+    :probe => @stage = :survived
+  }
+}
+
+fn can_join(tail: [Record], window: [Record], rule: Rule) -> Bool {
+  claim result == all_agree(tail, window, rule)
+
+  if tail.size != rule.agree or window.size != rule.agree { return false }
+  for i, record in window {
+    if not records.agree(tail[i], record, rule.tolerance) { return false }
+  }
+
+  true
+}
+
+// Call this when the processor has exited with success, and all its records have been offered.
+pub fn Attempt.reach_end(edit self) {
+  if @stage is not :warming_up { return }
+  if @plan.goal is :join(_) and @reached < @stretch.next { fail EndedEarly {} }
+  @judge_window()
+
+  // If the input ended during the warm-up, the series ends with a gap.
+  if @plan.goal is :begin(reason) and @reached > @stretch.next {
+    @stretch.skip_to(@reached, reason)
+  }
+}
+
+// Returns what has been added to the series since the last call, if anything has.
+pub fn Attempt.take_stretch(edit self) -> Stretch? {
+  claim (result is none) == (old @stretch).is_empty()
+  claim if result is some(taken) {
+    identical(taken, old @stretch) and @stretch.from == taken.next
+  }
+
+  if @stretch.is_empty() { return none }
+  following = Stretch.new(@stretch.next)
+  replace(edit @stretch, following)
+}

@@ -1,0 +1,78 @@
+import ./helpers { record }
+
+const rule = Rule { agree: 3, tolerance: 0.0 }
+
+// The series ends with samples 7 to 9, whose values are 0.
+fn joining() -> Attempt {
+  goal = Goal.join([record(7), record(8), record(9)])
+  Attempt.new(Plan { start: 5, settled: 7, goal }, rule, 10)
+}
+
+fn after_gap(take goal: Goal) -> Attempt {
+  Attempt.new(Plan { start: 20, settled: 22, goal }, rule, 10)
+}
+
+fn Attempt.offer_all(edit self, samples: [Int]) {
+  for sample in samples { @offer(record(sample)) }
+}
+
+fn Attempt.written(edit self) -> Text {
+  stretch = @take_stretch() else return ""
+  stretch.seam_lines() + stretch.series_lines().utf8_lossy()
+}
+
+test "a join ignores the warm-up, keeps what follows the overlap, and is listed once" {
+  var attempt = joining()
+  for sample in [5, 6] { attempt.offer(record(sample, 99)) }
+  attempt.offer_all([7, 8, 9])
+  expect attempt.written() == ""
+  attempt.offer_all([10])
+  expect attempt.written() == "join 7 9 agreed=3 start=5\n10 0\n"
+  attempt.offer_all([12])
+  expect attempt.written() == "gap 11 11 skipped\n12 0\n"
+}
+
+test "one wrong or missing sample in the window prevents a join" {
+  odd = each(7..=9)
+  is_missing = each(false, true)
+  var attempt = joining()
+  for sample in 5..20 {
+    if sample != odd {
+      attempt.offer(record(sample))
+    } else if not is_missing {
+      attempt.offer(record(sample, 1))
+    }
+  }
+
+  expect attempt.stage is :disagreed and attempt.written() == ""
+}
+
+test "an input that has become shorter than the series isn't taken for its end" {
+  var attempt = joining()
+  attempt.offer_all([5, 6, 7, 8][..each(0..=4)])
+  expect attempt.reach_end() fails EndedEarly {}
+}
+
+test "a new segment is kept once it's long enough to be joined" {
+  var attempt = after_gap(:begin(:crash))
+  attempt.offer_all([20, 21, 22, 23])
+  expect attempt.written() == ""
+  attempt.offer_all([25])
+  expect attempt.written() == "gap 10 21 crash\ngap 24 24 skipped\n22 0\n23 0\n25 0\n"
+}
+
+test "the last segment may be short, or be only a gap" {
+  (count, expected) =
+    each((0, "gap 10 19 crash\n"), (1, "gap 10 20 crash\n"), (3, "gap 10 21 crash\n22 0\n"))
+  var attempt = after_gap(:begin(:crash))
+  attempt.offer_all([20, 21, 22][..count])
+  attempt.reach_end()
+  expect attempt.written() == expected
+}
+
+test "a probe keeps nothing" {
+  var attempt = after_gap(:probe)
+  attempt.offer_all([20, 21, 22, 23, 24, 25][..each(0..=6)])
+  attempt.reach_end()
+  expect attempt.stage is :survived and attempt.written() == ""
+}
