@@ -1,0 +1,107 @@
+// Runs the operator's stream processor once, as a child process.
+import error
+import exec
+import net
+import system
+import tasks
+import ./decoder { BadOutput, Decoder }
+import ./records { Record }
+
+pub const placeholder = `{start}`
+
+// How long a processor has to clean up, between SIGTERM and SIGKILL.
+pub const grace = 2s
+
+const pipe_bytes = 64 << 10
+
+pub data Processor { program: Setting, arguments: List<Text>, stall: Duration }
+
+pub type End =
+  | finished          // It exited with success, and all its output was good.
+  | crashed(LogLine)  // This says what it did, as in "exited with code 3".
+  | not_wanted        // The caller had seen enough.
+
+pub data Interrupted {}
+
+// Passes the records that are known to be whole to `on_records`, until that returns false. When
+// this returns, the processor and all that it started are gone.
+pub fn Processor.run<E>(
+  self,
+  start: Int,
+  on_records: fn(take List<Record>) -> Bool fails E,
+) -> End {
+  child = @launch(start)
+  output = Exec.stream(child, :output) else panic("the output is a pipe")
+  end = @follow(child, output, on_records) catch e {
+    stop(child, output)
+    fail e
+  }
+
+  stop(child, output)
+  end
+}
+
+fn Processor.launch(self, start: Int) -> exec.Child {
+  arguments = @arguments.map(word => word.replace(placeholder, "{start}"))
+
+  // In a tree, whatever outlives a crashed script is killed, and so can't hold the pipe open.
+  options = exec.Start { output: :pipe, error: :inherit, group: :tree(1s) }
+  match exec.start(exec.any_program(@program, arguments), options) {
+    :started(child) => child
+    :not_runnable => fail error.other("can't run {@program}: it isn't a program")
+    :failed(cause) => fail error.other("can't run {@program}: {cause}")
+  }
+}
+
+fn Processor.follow<E>(
+  self,
+  child: exec.Child,
+  output: net.ConnId,
+  on_records: fn(take List<Record>) -> Bool fails E,
+) -> End {
+  var lines = Decoder.new(), chunk = List<u8>()
+  loop {
+    chunk.clear()
+    chunk.reserve(pipe_bytes)
+    read = tasks.limit_waits(@stall, () => Net.read(output, edit chunk, pipe_bytes))
+    if tasks.is_canceled() { fail Interrupted {} }
+    match read {
+      :ok(_) => {}
+      :closed => break
+      :timed_out | :canceled => return :crashed("printed nothing for {@stall}")
+      :malformed => return :crashed("lost its output")
+    }
+
+    var whole = List<Record>(), bad: BadOutput? = none
+    lines.feed(chunk, edit whole) catch e { bad = e }
+    if not on_records(whole) { return :not_wanted }
+    if bad is some(problem) { return :crashed(problem.text()) }
+  }
+
+  end = @wait_for_exit(child)
+  if end is not :finished { return end }
+  last = lines.finish() catch problem { return :crashed(problem.text()) }
+  if last is some(record) and not on_records([record]) { return :not_wanted }
+  :finished
+}
+
+fn Processor.wait_for_exit(self, child: exec.Child) -> End {
+  waited = tasks.limit_waits(@stall, () => Exec.wait_without_reaping(child))
+  if tasks.is_canceled() { fail Interrupted {} }
+  if waited is not :exited { return :crashed("closed its output, but didn't exit") }
+  had_leftovers = Exec.killed_leftovers(child)
+  match exec.wait_for_end(child) {
+    // They may have had more to print, so this can't be taken for the end of the input.
+    :exited(0) if had_leftovers => fail error.other("{@program} exited, but left processes running")
+    :exited(0) => :finished
+    :exited(code) => :crashed("exited with code {code}")
+    :killed(signal) => :crashed("was killed by signal {signal}")
+    :gone | :timed_out => :crashed("ended in an unknown way")
+  }
+}
+
+fn stop(child: exec.Child, output: net.ConnId) {
+  // Closing the pipe first frees a processor that's blocked on writing to it.
+  Net.close(output)
+  _ = exec.stop(child, :term, grace)
+}
