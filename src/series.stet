@@ -90,3 +90,10 @@ pub fn Stretch.seam_lines(self) -> Text {
   for gap in @gaps { lines.add("gap {gap.first} {gap.last} {gap.reason.name}\n") }
   lines
 }
+
+// What a restart needs to know about the end of the series.
+pub data Position {
+  next: Int,           // The first sample that isn't accounted for.
+  origin: Int,         // Where the attempt that began the last segment was started.
+  tail: List<Record>,  // The records that a join has to agree with, or none if the series is empty.
+}

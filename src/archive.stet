@@ -1,0 +1,164 @@
+// The output folder.
+//
+// series.txt and seams.txt only grow. checkpoint.json says how much of each has been synced, and
+// opening the folder cuts them back to that, so that a kill or a power cut can't leave a torn line
+// or put the two out of step.
+import error
+import io
+import json { Json }
+import ./attempts { Rule }
+import ./records { Record, Sample }
+import ./series { Position, Stretch }
+
+// This bounds the work that a kill can lose.
+const checkpoint_interval = 5s
+
+// What has to stay the same for the whole of one series.
+pub data Job { command: List<Text>, first: Sample, rule: Rule }
+
+pub data Totals { samples: Int = 0, joins: Int = 0, gaps: Int = 0, missing: Int = 0 }
+
+data Checkpoint {
+  job: Job,
+  next: Int,
+  origin: Int,
+  series_bytes: Size = 0,
+  seams_bytes: Size = 0,
+  totals: Totals = Totals {},
+  is_finished: Bool = false,
+}
+
+Checkpoint is Json { is_saved = true }
+
+pub type Archive {
+  folder: Path,
+  lock: io.Lock,
+  series: io.Appender,
+  seams: io.Appender,
+  state: Checkpoint,
+  saved_at: MonotonicTime,
+}
+
+// Begins a series in this folder, or carries on the one that's there.
+pub fn Archive.open(folder: Path, job: Job) -> Archive {
+  io.make_folders(folder)
+  lock = io.lock("{folder}/lock", 0s) catch io.Error { reason: :busy, .. } {
+    fail error.other("another splice is using {folder.display()}")
+  }
+
+  state = load_checkpoint(folder, job)
+  io.save("{folder}/checkpoint.json", json.encode(state))
+  Archive {
+    folder,
+    lock,
+    series: open_at("{folder}/series.txt", state.series_bytes),
+    seams: open_at("{folder}/seams.txt", state.seams_bytes),
+    state,
+    saved_at: Clock.monotonic(),
+  }
+}
+
+fn load_checkpoint(folder: Path, job: Job) -> Checkpoint {
+  empty = Checkpoint { job, next: job.first, origin: job.first }
+  contents = io.read("{folder}/checkpoint.json") catch io.Error { reason: :missing, .. } {
+    if io.exists("{folder}/series.txt") or io.exists("{folder}/seams.txt") {
+      fail error.other("there's a series in {folder.display()}, but no checkpoint.json")
+    }
+
+    return empty
+  }
+
+  saved = json.decode_saved<Checkpoint>(contents) catch e {
+    fail error.other("checkpoint.json is damaged: {e}")
+  }
+
+  // A mistyped command leaves nothing that's worth protecting.
+  if saved.next == saved.job.first { return empty }
+  if saved.job != job {
+    fail error.other(
+      "{folder.display()} has a series from another command, --first, --agree or --tolerance"
+    )
+  }
+
+  saved
+}
+
+fn open_at(path: Path, size: Size) -> io.Appender {
+  var file = io.open_appender(path)
+  if file.size < size {
+    fail error.other("{path.display()} is shorter than its checkpoint says")
+  }
+
+  file.cut_to(size)
+  file
+}
+
+pub fn Archive.is_finished(self) -> Bool { @state.is_finished }
+pub fn Archive.totals(self) -> Totals { @state.totals }
+
+pub fn Archive.position(self) -> Position {
+  Position { next: @state.next, origin: @state.origin, tail: @read_tail() }
+}
+
+fn Archive.read_tail(self) -> List<Record> {
+  if @series.size == 0 { return [] }
+  count = @state.job.rule.agree
+  tail = last_lines(@series.file, @series.size, count).filter_map(line => records.parse(line))
+  if tail.size != count or tail[count - 1].sample + 1 != @state.next {
+    fail error.other("the end of series.txt doesn't match its checkpoint")
+  }
+
+  tail
+}
+
+// Returns the last `count` whole lines of a file of this size, or all if it has fewer.
+fn last_lines(file: io.File, size: Size, count: Size) -> List<List<u8>> {
+  var length = min(size, 4096)
+  loop {
+    end = file.read_exact(size - length, length) else fail file.error(:changed)
+    var lines = end.split('\n').map(line => copy line)
+    _ = lines.pop()  // This is what follows the last newline.
+
+    // The first line may be cut, unless it's the file's first.
+    if lines.size > count or length == size { return copy lines.last_items(count) }
+    length = min(size, length * 2)
+  }
+}
+
+// Adds the next stretch of the series. `origin` is as in a Position.
+pub fn Archive.add(edit self, stretch: Stretch, origin: Int) {
+  require stretch.from == @state.next
+
+  // The seams go first, so that a reader never sees a gap that hasn't been declared.
+  @seams.add(stretch.seam_lines())
+  @series.add(stretch.series_lines())
+  @state.next = stretch.next
+  @state.origin = origin
+  @state.series_bytes = @series.size
+  @state.seams_bytes = @seams.size
+  @state.totals.count(stretch)
+}
+
+fn Totals.count(edit self, stretch: Stretch) {
+  @samples += stretch.records.size
+  @gaps += stretch.gaps.size
+  @missing += stretch.next - stretch.from - stretch.records.size
+  if stretch.join is not none { @joins += 1 }
+}
+
+// Makes all that has been added survive a power cut.
+pub fn Archive.save(edit self) {
+  @seams.sync()
+  @series.sync()
+  io.save("{@folder}/checkpoint.json", json.encode(@state))
+  @saved_at = Clock.monotonic()
+}
+
+pub fn Archive.save_if_due(edit self) {
+  if Clock.monotonic() - @saved_at >= checkpoint_interval { @save() }
+}
+
+pub fn Archive.finish(edit self) {
+  @state.is_finished = true
+  @save()
+}
