@@ -1,0 +1,52 @@
+import ./helpers { record }
+
+const policy = Policy { warm_up: 10, max_warm_up: 50, tries: 2 }
+
+// The series ends with samples 998 and 999.
+fn at_1000(origin: Int = 0) -> Position {
+  Position { next: 1000, origin, tail: [record(998), record(999)] }
+}
+
+fn Planner.disagree_until_unjoinable(edit self) -> List<Int> {
+  var starts = List<Int>()
+  while @plan().goal is :join(_) {
+    starts.push(@plan().start)
+    @note_disagreement()
+  }
+
+  starts
+}
+
+test "the first attempt has no warm-up" {
+  planner = Planner.new(policy, Position { next: 5, origin: 5, tail: [] })
+  expect planner.plan() == Plan { start: 5, settled: 5, goal: :begin(:skipped) }
+}
+
+test "each disagreement doubles the warm-up, and the last leaves a gap of one sample" {
+  var planner = Planner.new(policy, at_1000())
+  expect planner.disagree_until_unjoinable() == [988, 978, 958, 948]
+  expect planner.plan() == Plan { start: 948, settled: 1001, goal: :begin(:disagreement) }
+  expect planner.origin() == 948
+}
+
+test "a restart never backs up past the origin" {
+  var planner = Planner.new(policy, at_1000(origin: 980))
+  expect planner.origin() == 980
+  expect planner.disagree_until_unjoinable() == [988, 980]
+}
+
+test "a longer warm-up is only remembered if it helped" {
+  var planner = Planner.new(policy, at_1000())
+  planner.note_disagreement()
+  planner.note_progress(at_1000())
+  expect planner.disagree_until_unjoinable() == [978, 958, 948]
+  planner.note_progress(at_1000())
+  expect planner.plan().start == 978
+}
+
+test "a plan that crashes is tried again" {
+  var planner = Planner.new(policy, at_1000())
+  before = planner.plan()
+  planner.note_crash()
+  expect planner.plan() == before
+}
