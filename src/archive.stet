@@ -94,6 +94,7 @@ fn open_at(path: Path, size: Size) -> io.Appender {
 }
 
 pub fn Archive.is_finished(self) -> Bool { @state.is_finished }
+pub fn Archive.next(self) -> Int { @state.next }
 pub fn Archive.totals(self) -> Totals { @state.totals }
 
 pub fn Archive.position(self) -> Position {

@@ -27,6 +27,10 @@ pub type Stage = warming_up | keeping | disagreed | survived
 // The processor exited with success before it got back to the end of the series.
 pub data EndedEarly {}
 
+pub EndedEarly is Shown {
+  fn text(self) -> LogLine { "the processor's output now ends before the series does" }
+}
+
 spec fn all_agree(tail: [Record], window: [Record], rule: Rule) -> Bool {
   tail.size == rule.agree
     and window.size == rule.agree

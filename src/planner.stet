@@ -2,10 +2,16 @@
 import ./attempts { Count, Plan }
 import ./series { Position }
 
+pub const no_limit: Count = 1 << 56
+
 pub data Policy { warm_up: Count, max_warm_up: Count, tries: Count }
 
 // Nothing that the policy allows has got the processor past this sample.
 pub data Stuck { sample: Int }
+
+pub Stuck is Shown {
+  fn text(self) -> LogLine { "the processor can't get past sample {@sample}" }
+}
 
 pub type Planner {
   policy: Policy,

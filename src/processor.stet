@@ -23,6 +23,10 @@ pub type End =
 
 pub data Interrupted {}
 
+pub Interrupted is Shown {
+  fn text(self) -> LogLine { "interrupted; run the same command to carry on" }
+}
+
 // Passes the records that are known to be whole to `on_records`, until that returns false. When
 // this returns, the processor and all that it started are gone.
 pub fn Processor.run<E>(

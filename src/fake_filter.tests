@@ -1,0 +1,50 @@
+// A stream processor for scenario tests. It prints the sum of its last few readings, so it's wrong
+// until it has warmed up. It notes each of its starts in the file "starts".
+import cli
+import io
+import tasks
+
+data Options {
+  start: Int,
+  end: Int = 40,
+  memory: Int = 3,       // how many readings are in each sum
+  lifetime: List<Size>,  // how many bytes each attempt in turn prints before it dies
+  poison: List<Int>,     // the samples that always kill it
+  omit: List<Int>,       // the samples that it leaves out
+  drifts: Bool,          // whether each attempt gives different values
+  slow: Bool,            // whether each sample takes a second
+}
+
+Options is cli.Cli { start as "START" }
+
+// Every reading is positive, so a sum that lacks one is always wrong.
+fn reading(sample: Int) -> Int { 100 + sample * sample % 89 }
+
+pub fn value(sample: Int, start: Int = 0, memory: Int = 3) -> Int {
+  var sum = 0
+  for earlier in max(start, sample - memory + 1)..=sample { sum += reading(earlier) }
+  sum
+}
+
+fn filter() -> u8 {
+  options = cli.read<Options>("filter")
+  io.append_lines("starts", "{options.start}\n")
+  attempt = io.read_text("starts").count("\n") - 1
+  var bytes_left: Int = options.lifetime.get(attempt) else Int.max_value()
+  for sample in options.start..options.end {
+    if options.poison.has(sample) { return 9 }
+    if options.omit.has(sample) { continue }
+    if options.slow { _ = tasks.sleep(1s) }
+    drift = if options.drifts { attempt } else { 0 }
+    line = "{sample} {value(sample, options.start, options.memory) + drift}\n"
+    io.write_stdout(line.first_bytes(bytes_left))
+    bytes_left -= line.size
+    if bytes_left < 0 { return 9 }
+  }
+
+  0
+}
+
+pub fn run() -> u8 {
+  filter() catch _ { 1 }
+}
