@@ -12,17 +12,18 @@ import ./supervisor { Supervisor }
 
 // Runs a stream processor, restarts it whenever it crashes, and joins its outputs where they agree.
 data Options {
-  out: cli.File,               // where to write series.txt and seams.txt
-  agree: Count,                // how many consecutive samples have to agree at a join
-  tolerance: Tolerance = 0.0,  // how far apart two values may be, and still agree
-  first: Sample = 0,           // the number of the first sample
-  warm_up: Count = 1000,       // how many samples before the overlap to restart, at first
-  max_warm_up: Count?,         // the longest warm-up to try
-  tries: Count = 3,            // how many times to try a start that gets nowhere
-  pause: Duration = 1s,        // how long to wait between those tries
-  stall: Stall?,               // treat this long without output as a crash
-  program: cli.Setting,        // the processor
-  arguments: cli.Rest,         // its arguments, where {start} stands for the sample to start at
+  out: cli.File,                // where to write series.txt and seams.txt
+  agree: Count,                 // how many consecutive samples have to agree at a join
+  tolerance: Tolerance = 0.0,   // how far apart two values may be, and still agree
+  first: Sample = 0,            // the number of the first sample
+  warm_up: Count = 1000,        // how many samples before the overlap to restart, at first
+  max_warm_up: Count?,          // the longest warm-up to try
+  tries: Count = 3,             // how many times to try a start that gets nowhere
+  max_skip: Size = 10_000_000,  // how far ahead to look for a start that works
+  pause: Duration = 1s,         // how long to wait between tries of the same start
+  stall: Stall?,                // treat this long without output as a crash
+  program: cli.Setting,         // the processor
+  arguments: cli.Rest,          // its arguments, where {start} stands for the sample to start at
 }
   where warm_up <= (max_warm_up else planner.no_limit), "--warm-up is above --max-warm-up",
     arguments.texts().any(word => word.contains(processor.placeholder)),
@@ -49,6 +50,7 @@ fn splice(options: Options) -> Totals {
       warm_up: options.warm_up,
       max_warm_up: options.max_warm_up else planner.no_limit,
       tries: options.tries,
+      max_skip: options.max_skip,
     },
     pause: options.pause,
   }

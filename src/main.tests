@@ -85,3 +85,33 @@ test "a wrong command line is refused" with scenarios {
     expect result.exit_code == 2 and result.stderr.contains(message) and starts() == ""
   })
 }
+
+test "a sample that always kills the processor costs the one before it, and a warm-up"
+    with scenarios {
+  (poison, first, last) = each((20, 19, 22), (0, 0, 2), (2, 0, 4), (38, 37, 39), (39, 38, 39))
+  with_tool(() => {
+    expect run_command("{usual} filter \{start} --poison {poison}").exit_code == 0
+    expect series() == truth(0, first) + truth(last + 1, 40)
+    expect seams() == "gap {first} {last} crash\n"
+  })
+}
+
+test "an outage that outlasts the tries leaves no gap" with scenarios {
+  outage = " --lifetime 0".repeat(each(3, 10))
+  with_tool(() => {
+    expect run_command("{usual} filter \{start} --lifetime 134{outage}").exit_code == 0
+    expect series() == truth(0, 40) and seams() == "join 16 18 agreed=3 start=14\n"
+  })
+}
+
+test "when no start works, no gap is declared, and a later run carries on" with scenarios {
+  with_tool(() => {
+    stuck = run_command("{usual} --max-skip 1 filter \{start} --poison 20")
+    expect stuck.exit_code == 1 and stuck.stderr.contains("no start from sample 19")
+    expect series() == truth(0, 19) and seams() == ""
+    expect starts() == "0 14 14 14 19 19 19 20 20 20"
+
+    expect run_command("{usual} filter \{start} --poison 20").exit_code == 0
+    expect series() == truth(0, 19) + truth(23, 40)
+  })
+}

@@ -1,17 +1,28 @@
 // Chooses where each attempt starts, from how the earlier ones ended.
-import ./attempts { Count, Plan }
+import ./attempts { Count, Goal, Plan }
 import ./series { Position }
 
 pub const no_limit: Count = 1 << 56
 
-pub data Policy { warm_up: Count, max_warm_up: Count, tries: Count }
+pub data Policy { warm_up: Count, max_warm_up: Count, tries: Count, max_skip: Size }
 
 // Nothing that the policy allows has got the processor past this sample.
 pub data Stuck { sample: Int }
 
 pub Stuck is Shown {
-  fn text(self) -> LogLine { "the processor can't get past sample {@sample}" }
+  fn text(self) -> LogLine {
+    "no start from sample {@sample} up to --max-skip works, so the series is unfinished"
+  }
 }
+
+// The search for the nearest start beyond input that always crashes the processor.
+type Search =
+  | not_needed
+  // The distance doubles until a start is good, and then the range between the two is halved.
+  | probing(bad: Int, good: Int?)
+  // The processor works again, so before a gap is declared, see if the trouble was only passing.
+  | rechecking(start: Int)
+  | skipping(start: Int)
 
 pub type Planner {
   policy: Policy,
@@ -21,6 +32,7 @@ pub type Planner {
   trusted_warm_up: Count,
   // The earliest start that's allowed, once even that has disagreed.
   unjoinable_start: Int? = none,
+  search: Search = :not_needed,
   // How many times in a row the current plan has crashed with nothing kept.
   pub readonly crashes: Int = 0,
 }
@@ -37,7 +49,21 @@ pub fn Planner.plan(self) -> Plan {
 
   claim if result.goal is :join(tail) { identical(tail, @position.tail) }
 
-  @direct_plan()
+  match @search {
+    :not_needed | :rechecking(_) => @direct_plan()
+    :probing(bad, some(good)) => @plan_after_gap(bad + (good - bad) / 2, :probe)
+    :probing(bad, none) => {
+      distance = max(2 * (bad - @position.next) + 1, 0)
+      @plan_after_gap(@position.next + min(distance, @policy.max_skip), :probe)
+    }
+    :skipping(start) => @plan_after_gap(start, :begin(:crash))
+  }
+}
+
+fn Planner.plan_after_gap(self, start: Int, take goal: Goal) -> Plan {
+  require start >= @position.next
+
+  Plan { start, settled: start + @warm_up, goal }
 }
 
 // The plan that carries on from the end of the series, without skipping any input.
@@ -81,5 +107,26 @@ pub fn Planner.note_disagreement(edit self) {
 pub fn Planner.note_crash(edit self) {
   @crashes += 1
   if @crashes < @policy.tries { return }
-  fail Stuck { sample: @position.next }
+  @crashes = 0
+  match @search {
+    :not_needed => @narrow(@position.next - 1, none)
+    :probing(_, good) => @narrow(@plan().start, good)
+    :rechecking(start) => @search = :skipping(start)
+    :skipping(start) => @narrow(start, none)
+  }
+}
+
+// The probe filled its window, or reached the end of the input.
+pub fn Planner.note_survival(edit self) {
+  @crashes = 0
+  :probing(bad, _) = @search else panic("only a probe survives")
+  @narrow(bad, @plan().start)
+}
+
+fn Planner.narrow(edit self, bad: Int, good: Int?) {
+  if good is none and bad - @position.next >= @policy.max_skip {
+    fail Stuck { sample: @position.next }
+  }
+
+  @search = if good == bad + 1 { :rechecking(bad + 1) } else { :probing(bad, good) }
 }

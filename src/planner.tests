@@ -1,6 +1,6 @@
 import ./helpers { record }
 
-const policy = Policy { warm_up: 10, max_warm_up: 50, tries: 2 }
+const policy = Policy { warm_up: 10, max_warm_up: 50, tries: 2, max_skip: 100 }
 
 // The series ends with samples 998 and 999.
 fn at_1000(origin: Int = 0) -> Position {
@@ -49,4 +49,36 @@ test "a plan that crashes is tried again" {
   before = planner.plan()
   planner.note_crash()
   expect planner.plan() == before
+}
+
+// Plays a processor that crashes from every start before `first_good`. Returns the number of
+// attempts.
+fn Planner.search_for(edit self, first_good: Int) -> Int {
+  var count = 0
+  while @plan().goal is not :begin(:crash) {
+    if @plan().start < first_good { @note_crash() } else { @note_survival() }
+    count += 1
+  }
+
+  count
+}
+
+test "the search finds the nearest start that works, in few attempts" {
+  start = each(1000..=1100)
+  var planner = Planner.new(policy, at_1000())
+  expect planner.search_for(start) <= 32
+  expect planner.plan() == Plan { start, settled: start + 10, goal: :begin(:crash) }
+}
+
+test "the search stops at its limit" {
+  var planner = Planner.new(policy, at_1000())
+  expect planner.search_for(1101) fails Stuck { sample: 1000 }
+}
+
+test "the search goes on if the start that it found stops working" {
+  var planner = Planner.new(policy, at_1000())
+  _ = planner.search_for(1020)
+  for _ in 0..policy.tries { planner.note_crash() }
+  _ = planner.search_for(1030)
+  expect planner.plan().start == 1030
 }

@@ -30,7 +30,7 @@ pub fn Supervisor.complete(self, edit output: Archive) {
         Log.line("splice: the attempt from sample {plan.start} disagreed with the series")
         plans.note_disagreement()
       }
-      :survived => panic("no plan is a probe")
+      :survived => plans.note_survival()
     }
   }
 }
