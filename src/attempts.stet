@@ -10,6 +10,16 @@ pub type Count = Size where it >= 1
 // What it takes to join two attempts.
 pub data Rule { agree: Count, tolerance: F64 }
 
+// Whether these agree, record for record.
+pub fn Rule.accepts(self, a: [Record], b: [Record]) -> Bool {
+  if a.size != b.size { return false }
+  for i, record in a {
+    if not records.agree(record, b[i], @tolerance) { return false }
+  }
+
+  true
+}
+
 pub type Goal =
   // Carry on the series, if the window agrees with its last records.
   | join(tail: List<Record>)
@@ -41,7 +51,7 @@ pub type Attempt {
   plan: Plan,
   rule: Rule,
   pub readonly stage: Stage = :warming_up,
-  window: List<Record> = [],
+  pub readonly window: List<Record> = [],
   stretch: Stretch,  // What has been kept, and not yet taken.
   reached: Int,      // The input is known to have the samples before this one.
 }
@@ -87,7 +97,7 @@ fn Attempt.judge_window(edit self) {
   claim if @plan.goal is :join(tail) and all_agree(tail, @window, @rule) { @stage is :keeping }
 
   match @plan.goal {
-    :join(tail) => if can_join(tail, @window, @rule) {
+    :join(tail) => if @window.size == @rule.agree and @rule.accepts(tail, @window) {
       first = tail[0].sample
       last = tail[tail.size - 1].sample
       join = Join { first, last, agreed: tail.size, start: @plan.start }
@@ -104,17 +114,6 @@ fn Attempt.judge_window(edit self) {
     }
     :probe => @stage = :survived
   }
-}
-
-fn can_join(tail: [Record], window: [Record], rule: Rule) -> Bool {
-  claim result == all_agree(tail, window, rule)
-
-  if tail.size != rule.agree or window.size != rule.agree { return false }
-  for i, record in window {
-    if not records.agree(tail[i], record, rule.tolerance) { return false }
-  }
-
-  true
 }
 
 // Call this when the processor has exited with success, and all its records have been offered.

@@ -1,5 +1,6 @@
 // Chooses where each attempt starts, from how the earlier ones ended.
-import ./attempts { Count, Goal, Plan }
+import ./attempts { Count, Goal, Plan, Rule }
+import ./records { Record }
 import ./series { Position }
 
 pub const no_limit: Count = 1 << 56
@@ -20,9 +21,12 @@ type Search =
   | not_needed
   // The distance doubles until a start is good, and then the range between the two is halved.
   | probing(bad: Int, good: Int?)
+  // There's nothing to agree with after a gap, so the good start is compared with a later one.
+  // `window` is the good start's, once it has been probed.
+  | measuring(start: Int, window: List<Record>?)
   // The processor works again, so before a gap is declared, see if the trouble was only passing.
-  | rechecking(start: Int)
-  | skipping(start: Int)
+  | rechecking(then: Plan)
+  | skipping(Plan)
 
 pub type Planner {
   policy: Policy,
@@ -36,6 +40,9 @@ pub type Planner {
   // How many times in a row the current plan has crashed with nothing kept.
   pub readonly crashes: Int = 0,
 }
+  claim if @search is :rechecking(plan) | :skipping(plan) {
+    plan.goal is :begin(_) and plan.settled > @position.next
+  }
 
 pub fn Planner.new(policy: Policy, take position: Position) -> Planner {
   Planner { policy, position, warm_up: policy.warm_up, trusted_warm_up: policy.warm_up }
@@ -56,7 +63,12 @@ pub fn Planner.plan(self) -> Plan {
       distance = max(2 * (bad - @position.next) + 1, 0)
       @plan_after_gap(@position.next + min(distance, @policy.max_skip), :probe)
     }
-    :skipping(start) => @plan_after_gap(start, :begin(:crash))
+    :measuring(start, none) => @plan_after_gap(start, :probe)
+    :measuring(start, some(_)) => Plan {
+      ..@plan_after_gap(start, :probe),
+      start: start + @warm_up.ceil_div(2),
+    }
+    :skipping(plan) => plan
   }
 }
 
@@ -94,9 +106,7 @@ pub fn Planner.note_progress(edit self, take position: Position) {
 pub fn Planner.note_disagreement(edit self) {
   start = @plan().start
   @crashes = 0
-  if start > @position.origin and @warm_up < @policy.max_warm_up {
-    @warm_up = min(@warm_up * 2, @policy.max_warm_up)
-  } else {
+  if start == @position.origin or not @double_warm_up() {
     // A longer warm-up didn't help, so it mustn't slow later joins or widen later gaps.
     @unjoinable_start = start
     @warm_up = @trusted_warm_up
@@ -111,16 +121,32 @@ pub fn Planner.note_crash(edit self) {
   match @search {
     :not_needed => @narrow(@position.next - 1, none)
     :probing(_, good) => @narrow(@plan().start, good)
-    :rechecking(start) => @search = :skipping(start)
-    :skipping(start) => @narrow(start, none)
+    :measuring(start, _) => @narrow(start, none)
+    :rechecking(plan) => @search = :skipping(plan)
+    :skipping(plan) => @narrow(plan.start, none)
   }
 }
 
 // The probe filled its window, or reached the end of the input.
-pub fn Planner.note_survival(edit self) {
+pub fn Planner.note_survival(edit self, take window: List<Record>, rule: Rule) {
   @crashes = 0
-  :probing(bad, _) = @search else panic("only a probe survives")
-  @narrow(bad, @plan().start)
+  match @search {
+    :probing(bad, _) => @narrow(bad, @plan().start)
+    :measuring(start, none) => @search = :measuring(start, window)
+    :measuring(start, some(warmer)) => if rule.accepts(warmer, window) or not @double_warm_up() {
+      @search = :rechecking(@plan_after_gap(start, :begin(:crash)))
+    } else {
+      @search = :measuring(start, none)
+    }
+    :not_needed | :rechecking(_) | :skipping(_) => panic("only a probe survives")
+  }
+}
+
+// Returns false if the warm-up is already as long as it may be.
+fn Planner.double_warm_up(edit self) -> Bool {
+  if @warm_up >= @policy.max_warm_up { return false }
+  @warm_up = min(@warm_up * 2, @policy.max_warm_up)
+  true
 }
 
 fn Planner.narrow(edit self, bad: Int, good: Int?) {
@@ -128,5 +154,5 @@ fn Planner.narrow(edit self, bad: Int, good: Int?) {
     fail Stuck { sample: @position.next }
   }
 
-  @search = if good == bad + 1 { :rechecking(bad + 1) } else { :probing(bad, good) }
+  @search = if good == bad + 1 { :measuring(bad + 1, none) } else { :probing(bad, good) }
 }

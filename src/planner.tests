@@ -1,5 +1,6 @@
 import ./helpers { record }
 
+const rule = Rule { agree: 2, tolerance: 0.0 }
 const policy = Policy { warm_up: 10, max_warm_up: 50, tries: 2, max_skip: 100 }
 
 // The series ends with samples 998 and 999.
@@ -56,7 +57,7 @@ test "a plan that crashes is tried again" {
 fn Planner.search_for(edit self, first_good: Int) -> Int {
   var count = 0
   while @plan().goal is not :begin(:crash) {
-    if @plan().start < first_good { @note_crash() } else { @note_survival() }
+    if @plan().start < first_good { @note_crash() } else { @note_survival([], rule) }
     count += 1
   }
 
@@ -66,7 +67,7 @@ fn Planner.search_for(edit self, first_good: Int) -> Int {
 test "the search finds the nearest start that works, in few attempts" {
   start = each(1000..=1100)
   var planner = Planner.new(policy, at_1000())
-  expect planner.search_for(start) <= 32
+  expect planner.search_for(start) <= 34
   expect planner.plan() == Plan { start, settled: start + 10, goal: :begin(:crash) }
 }
 

@@ -4,10 +4,11 @@ import ./archive { Archive }
 import ./attempts { Attempt, Plan, Rule }
 import ./planner { Planner, Policy }
 import ./processor { Interrupted, Processor }
+import ./records { Record }
 
 pub data Supervisor { processor: Processor, rule: Rule, policy: Policy, pause: Duration }
 
-type Outcome = finished | crashed(LogLine) | disagreed | survived
+type Outcome = finished | crashed(LogLine) | disagreed | survived(window: List<Record>)
 
 pub fn Supervisor.complete(self, edit output: Archive) {
   var plans = Planner.new(@policy, output.position())
@@ -30,7 +31,7 @@ pub fn Supervisor.complete(self, edit output: Archive) {
         Log.line("splice: the attempt from sample {plan.start} disagreed with the series")
         plans.note_disagreement()
       }
-      :survived => plans.note_survival()
+      :survived(window) => plans.note_survival(window, @rule)
     }
   }
 }
@@ -53,7 +54,7 @@ fn Supervisor.attempt(self, plan: Plan, origin: Int, edit output: Archive) -> Ou
   match attempt.stage {
     :keeping => :finished
     :disagreed => :disagreed
-    :survived => :survived
+    :survived => :survived(attempt.window)
     :warming_up => panic("an attempt that didn't crash has had its window judged")
   }
 }
