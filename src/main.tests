@@ -1,5 +1,7 @@
 // These tests run the real main on a simulated machine, with fake_filter.tests as the processor.
-import server/scenarios { CommandResult, read_file, run_command }
+import tasks
+import unix
+import server/scenarios { CommandResult, power_loss, read_file, run_command, start_command, wait }
 import ./fake_filter
 
 const usual = "--out out --agree 3 --warm-up 2"
@@ -121,5 +123,101 @@ test "the warm-up after a gap grows until two starts agree, or up to its limit" 
   with_tool(() => {
     expect run_command("{usual} {limit} filter \{start} --poison 0 --memory 7").exit_code == 0
     expect series() == truth(settled, 40, memory: 7) and seams() == "gap 0 {settled - 1} crash\n"
+  })
+}
+
+// Checks the two files against SPEC.md: outside the declared gaps, the series is exactly what a
+// filter that never crashed would print. Returns the missing samples.
+fn expect_true_series(end: Int, memory: Int = 3, omitted: [InInput] = []) -> List<Int> {
+  var missing = List<Int>()
+  for line in seams().lines() {
+    if line.words().list() is ["gap", first, last, _] {
+      for sample in (first.to_int() else panic("a number"))..=(last.to_int()
+          else panic("a number")) {
+        expect 0 <= sample < end and missing.all(earlier => earlier < sample)
+        missing.push(sample)
+      }
+    }
+  }
+
+  var expected = ""
+  for sample in 0..end {
+    // Samples that the filter leaves out at the very end look just like a shorter input.
+    if every later in sample..end { omitted.any(left_out => left_out == later) } { break }
+    if not missing.has(sample) { expected += truth(sample, sample + 1, memory) }
+  }
+
+  expect series() == expected
+  missing
+}
+
+type Few = Int where 1 <= it <= 6
+type Lifetimes = List<u8> where it.size <= 8
+type InInput = Int where 0 <= it < 40
+type Samples = List<InInput> where it.size <= 3
+
+data Trouble { agree: Few, warm_up: Few, memory: Few, lifetimes: Lifetimes, omitted: Samples }
+
+fn Trouble.arguments(self) -> Text {
+  var words = "--out out --agree {@agree} --warm-up {@warm_up} filter \{start} --memory {@memory}"
+  for bytes in @lifetimes { words.add(" --lifetime {bytes}") }
+  for sample in @omitted { words.add(" --omit {sample}") }
+  words
+}
+
+test "crashes that a restart gets past leave no trace in the series" (trouble: Trouble)
+    with scenarios {
+  with_tool(() => {
+    expect run_command("--tries 9 {trouble.arguments()}").exit_code == 0
+    expect expect_true_series(40, trouble.memory, trouble.omitted)
+      .all(sample => trouble.omitted.any(each => each == sample))
+  })
+}
+
+test "whatever the processor does, the series has only true values" (
+  trouble: Trouble,
+  poison: Samples,
+) with scenarios {
+  var arguments = "--tries 1 {trouble.arguments()}"
+  for sample in poison { arguments.add(" --poison {sample}") }
+  with_tool(() => {
+    expect run_command(arguments).exit_code == 0
+    _ = expect_true_series(40, trouble.memory, trouble.omitted)
+  })
+}
+
+test "after a kill, a power cut or a failing disk, the same command finishes the series"
+    with scenarios {
+  command = "{usual} filter \{start} --end 12 --omit 2 --lifetime 45"
+  with_tool(() => {
+    simulate(() => { _ = run_command(command) })
+    expect run_command(command).exit_code == 0
+    power_loss()
+    expect expect_true_series(12) == [2]
+  })
+}
+
+test "a run that's stopped is carried on with a join, from its last checkpoint" with scenarios {
+  (signal, expected) = each(
+    (unix.SignalKind.term, "join 9 11 agreed=3 start=7\n"),
+    (unix.SignalKind.kill, "join 7 9 agreed=3 start=5\n"),  // The checkpoints are at 5 and 11 s.
+  )
+  command = "{usual} filter \{start} --slow"
+  with_tool(() => {
+    first = start_command(command)
+    wait(13.8s)
+    first.signal(signal)
+    expect first.wait_for_exit(5s) != 0
+    expect run_command(command).exit_code == 0
+    expect series() == truth(0, 40) and seams() == expected
+  })
+}
+
+test "of several runs at once in one folder, only one writes" with scenarios {
+  with_tool(() => {
+    results = tasks.map_index(3, _ => run_command("{usual} filter \{start} --slow"))
+    expect results.count(result => result.exit_code == 0) == 1
+    expect results.count(result => result.stderr.contains("another splice is using")) == 2
+    expect series() == truth(0, 40) and starts() == "0"
   })
 }
