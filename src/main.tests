@@ -90,7 +90,7 @@ test "a wrong command line is refused" with scenarios {
 
 test "a sample that always kills the processor costs the one before it, and a warm-up"
     with scenarios {
-  (poison, first, last) = each((20, 19, 24), (0, 0, 4), (2, 0, 6), (38, 37, 39), (39, 38, 39))
+  (poison, first, last) = each((20, 19, 23), (0, 0, 3), (2, 0, 5), (38, 37, 39), (39, 38, 39))
   with_tool(() => {
     expect run_command("{usual} filter \{start} --poison {poison}").exit_code == 0
     expect series() == truth(0, first) + truth(last + 1, 40)
@@ -102,7 +102,7 @@ test "an outage that outlasts the tries leaves no gap" with scenarios {
   outage = " --lifetime 0".repeat(each(3, 10))
   with_tool(() => {
     expect run_command("{usual} filter \{start} --lifetime 134{outage}").exit_code == 0
-    expect series() == truth(0, 40) and seams() == "join 16 18 agreed=3 start=12\n"
+    expect series() == truth(0, 40) and seams() == "join 16 18 agreed=3 start=14\n"
   })
 }
 
@@ -114,12 +114,12 @@ test "when no start works, no gap is declared, and a later run carries on" with 
     expect starts() == "0 14 14 14 19 19 19 20 20 20"
 
     expect run_command("{usual} filter \{start} --poison 20").exit_code == 0
-    expect series() == truth(0, 19) + truth(25, 40)
+    expect series() == truth(0, 19) + truth(24, 40)
   })
 }
 
 test "the warm-up after a gap grows until two starts agree, or up to its limit" with scenarios {
-  (limit, settled) = each(("", 17), ("--max-warm-up 7", 8))
+  (limit, settled) = each(("", 13), ("--max-warm-up 4", 7))
   with_tool(() => {
     expect run_command("{usual} {limit} filter \{start} --poison 0 --memory 7").exit_code == 0
     expect series() == truth(settled, 40, memory: 7) and seams() == "gap 0 {settled - 1} crash\n"

@@ -66,7 +66,7 @@ pub fn Planner.plan(self) -> Plan {
     :measuring(start, none) => @plan_after_gap(start, :probe)
     :measuring(start, some(_)) => Plan {
       ..@plan_after_gap(start, :probe),
-      start: start + @warm_up.ceil_div(2),
+      start: start + @stagger(),
     }
     :skipping(plan) => plan
   }
@@ -75,8 +75,12 @@ pub fn Planner.plan(self) -> Plan {
 fn Planner.plan_after_gap(self, start: Int, take goal: Goal) -> Plan {
   require start >= @position.next
 
-  Plan { start, settled: start + @warm_up, goal }
+  Plan { start, settled: start + @stagger() + @warm_up, goal }
 }
+
+// How far apart the two starts are that get compared after a gap. The later one has a whole
+// warm-up.
+fn Planner.stagger(self) -> Int { @warm_up.ceil_div(2) }
 
 // The plan that carries on from the end of the series, without skipping any input.
 fn Planner.direct_plan(self) -> Plan {

@@ -68,7 +68,7 @@ test "the search finds the nearest start that works, in few attempts" {
   start = each(1000..=1100)
   var planner = Planner.new(policy, at_1000())
   expect planner.search_for(start) <= 34
-  expect planner.plan() == Plan { start, settled: start + 10, goal: :begin(:crash) }
+  expect planner.plan() == Plan { start, settled: start + 15, goal: :begin(:crash) }
 }
 
 test "the search stops at its limit" {
