@@ -5,7 +5,7 @@
 import ./records { Record }
 import ./series { Join, Reason, Stretch }
 
-pub type Count = Size where it >= 1
+pub type Count = Int where 1 <= it <= 1 << 56
 
 // What it takes to join two attempts.
 pub data Rule { agree: Count, tolerance: F64 }
