@@ -51,6 +51,7 @@ pub type Attempt {
   plan: Plan,
   rule: Rule,
   pub readonly stage: Stage = :warming_up,
+  pub readonly first_printed: Int? = none,
   pub readonly window: List<Record> = [],
   stretch: Stretch,  // What has been kept, and not yet taken.
   reached: Int,      // The input is known to have the samples before this one.
@@ -77,6 +78,7 @@ pub fn Attempt.offer(edit self, take record: Record) {
     identical(@window, old @window + [old record])
   }
 
+  if @first_printed is none { @first_printed = record.sample }
   @reached = record.sample + 1
   if record.sample < @plan.settled { return }
   match @stage {

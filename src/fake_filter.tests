@@ -31,12 +31,18 @@ fn filter() -> u8 {
   io.append_lines("starts", "{options.start}\n")
   attempt = io.read_text("starts").count("\n") - 1
   var bytes_left: Int = options.lifetime.get(attempt) else Int.max_value()
+  var first_read = options.start
   for sample in options.start..options.end {
     if options.poison.has(sample) { return 9 }
-    if options.omit.has(sample) { continue }
+    if options.omit.has(sample) {
+      // A restart that falls in a hole has no readings until the hole ends.
+      if sample == first_read and options.start > 0 { first_read += 1 }
+      continue
+    }
+
     if options.slow { _ = tasks.sleep(1s) }
     drift = if options.drifts { attempt } else { 0 }
-    line = "{sample} {value(sample, options.start, options.memory) + drift}\n"
+    line = "{sample} {value(sample, first_read, options.memory) + drift}\n"
     io.write_stdout(line.first_bytes(bytes_left))
     bytes_left -= line.size
     if bytes_left < 0 { return 9 }

@@ -221,3 +221,12 @@ test "of several runs at once in one folder, only one writes" with scenarios {
     expect series() == truth(0, 40) and starts() == "0"
   })
 }
+
+test "a hole in the input after a gap doesn't count as warm-up" with scenarios {
+  var command = "{usual} filter \{start} --poison 20"
+  for sample in 21..30 { command.add(" --omit {sample}") }
+  with_tool(() => {
+    expect run_command(command).exit_code == 0
+    expect series() == truth(0, 19) + truth(33, 40) and seams() == "gap 19 32 crash\n"
+  })
+}

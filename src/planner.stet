@@ -22,8 +22,9 @@ type Search =
   // The distance doubles until a start is good, and then the range between the two is halved.
   | probing(bad: Int, good: Int?)
   // There's nothing to agree with after a gap, so the good start is compared with a later one.
+  // Its warm-up counts from `first_printed`, since it may have started in a hole in the input.
   // `window` is the good start's, once it has been probed.
-  | measuring(start: Int, window: List<Record>?)
+  | measuring(start: Int, first_printed: Int, window: List<Record>?)
   // The processor works again, so before a gap is declared, see if the trouble was only passing.
   | rechecking(then: Plan)
   | skipping(Plan)
@@ -58,24 +59,29 @@ pub fn Planner.plan(self) -> Plan {
 
   match @search {
     :not_needed | :rechecking(_) => @direct_plan()
-    :probing(bad, some(good)) => @plan_after_gap(bad + (good - bad) / 2, :probe)
-    :probing(bad, none) => {
-      distance = max(2 * (bad - @position.next) + 1, 0)
-      @plan_after_gap(@position.next + min(distance, @policy.max_skip), :probe)
+    :probing(bad, good) => {
+      start = @probe_start(bad, good)
+      Plan { start, settled: @settled_after_gap(start), goal: :probe }
     }
-    :measuring(start, none) => @plan_after_gap(start, :probe)
-    :measuring(start, some(_)) => Plan {
-      ..@plan_after_gap(start, :probe),
-      start: start + @stagger(),
+    :measuring(start, first_printed, window) => Plan {
+      start: if window is none { start } else { first_printed + @stagger() },
+      settled: @settled_after_gap(first_printed),
+      goal: :probe,
     }
     :skipping(plan) => plan
   }
 }
 
-fn Planner.plan_after_gap(self, start: Int, take goal: Goal) -> Plan {
-  require start >= @position.next
+fn Planner.probe_start(self, bad: Int, good: Int?) -> Int {
+  if good is some(works) { return bad + (works - bad) / 2 }
+  distance = max(2 * (bad - @position.next) + 1, 0)
+  @position.next + min(distance, @policy.max_skip)
+}
 
-  Plan { start, settled: start + @stagger() + @warm_up, goal }
+fn Planner.settled_after_gap(self, first_printed: Int) -> Int {
+  require first_printed >= @position.next
+
+  first_printed + @stagger() + @warm_up
 }
 
 // How far apart the two starts are that get compared after a gap. The later one has a whole
@@ -125,22 +131,29 @@ pub fn Planner.note_crash(edit self) {
   match @search {
     :not_needed => @narrow(@position.next - 1, none)
     :probing(_, good) => @narrow(@plan().start, good)
-    :measuring(start, _) => @narrow(start, none)
+    :measuring(start, _, _) => @narrow(start, none)
     :rechecking(plan) => @search = :skipping(plan)
     :skipping(plan) => @narrow(plan.start, none)
   }
 }
 
-// The probe filled its window, or reached the end of the input.
-pub fn Planner.note_survival(edit self, take window: List<Record>, rule: Rule) {
+// The probe filled its window, or reached the end of the input. `printed` is its first sample.
+pub fn Planner.note_survival(edit self, printed: Int?, take window: List<Record>, rule: Rule) {
   @crashes = 0
   match @search {
     :probing(bad, _) => @narrow(bad, @plan().start)
-    :measuring(start, none) => @search = :measuring(start, window)
-    :measuring(start, some(warmer)) => if rule.accepts(warmer, window) or not @double_warm_up() {
-      @search = :rechecking(@plan_after_gap(start, :begin(:crash)))
+    :measuring(start, assumed, none) => @search = if printed is some(actual) and actual > assumed {
+      :measuring(start, actual, none)
     } else {
-      @search = :measuring(start, none)
+      :measuring(start, assumed, window)
+    }
+    :measuring(start, first_printed, some(warmer)) => {
+      if rule.accepts(warmer, window) or not @double_warm_up() {
+        settled = @settled_after_gap(first_printed)
+        @search = :rechecking(Plan { start, settled, goal: :begin(:crash) })
+      } else {
+        @search = :measuring(start, first_printed, none)
+      }
     }
     :not_needed | :rechecking(_) | :skipping(_) => panic("only a probe survives")
   }
@@ -158,5 +171,5 @@ fn Planner.narrow(edit self, bad: Int, good: Int?) {
     fail Stuck { sample: @position.next }
   }
 
-  @search = if good == bad + 1 { :measuring(bad + 1, none) } else { :probing(bad, good) }
+  @search = if good == bad + 1 { :measuring(bad + 1, bad + 1, none) } else { :probing(bad, good) }
 }

@@ -57,7 +57,7 @@ test "a plan that crashes is tried again" {
 fn Planner.search_for(edit self, first_good: Int) -> Int {
   var count = 0
   while @plan().goal is not :begin(:crash) {
-    if @plan().start < first_good { @note_crash() } else { @note_survival([], rule) }
+    if @plan().start < first_good { @note_crash() } else { @note_survival(none, [], rule) }
     count += 1
   }
 

@@ -4,11 +4,10 @@ import ./archive { Archive }
 import ./attempts { Attempt, Plan, Rule }
 import ./planner { Planner, Policy }
 import ./processor { Interrupted, Processor }
-import ./records { Record }
 
 pub data Supervisor { processor: Processor, rule: Rule, policy: Policy, pause: Duration }
 
-type Outcome = finished | crashed(LogLine) | disagreed | survived(window: List<Record>)
+type Outcome = finished | crashed(LogLine) | disagreed | survived(probe: Attempt)
 
 pub fn Supervisor.complete(self, edit output: Archive) {
   var plans = Planner.new(@policy, output.position())
@@ -31,7 +30,7 @@ pub fn Supervisor.complete(self, edit output: Archive) {
         Log.line("splice: the attempt from sample {plan.start} disagreed with the series")
         plans.note_disagreement()
       }
-      :survived(window) => plans.note_survival(window, @rule)
+      :survived(probe) => plans.note_survival(probe.first_printed, probe.window, @rule)
     }
   }
 }
@@ -54,7 +53,7 @@ fn Supervisor.attempt(self, plan: Plan, origin: Int, edit output: Archive) -> Ou
   match attempt.stage {
     :keeping => :finished
     :disagreed => :disagreed
-    :survived => :survived(attempt.window)
+    :survived => :survived(attempt)
     :warming_up => panic("an attempt that didn't crash has had its window judged")
   }
 }
