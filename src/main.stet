@@ -73,7 +73,7 @@ fn run(options: Options) -> u8 {
   samples = totals.samples.with_noun("sample", "samples")
   joins = totals.joins.with_noun("join", "joins")
   gaps = totals.gaps.with_noun("gap", "gaps")
-  Console.print("{samples}, {joins}, {gaps}, {totals.missing} missing")
+  Console.print("{samples}, {joins}, {gaps}, {totals.missing.with_commas()} missing")
   0
 }
 
