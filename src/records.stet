@@ -26,7 +26,16 @@ fn values_agree(a: F64, b: F64, tolerance: F64) -> Bool {
 }
 
 pub fn agree(a: Record, b: Record, tolerance: F64) -> Bool {
-  claim if result { a.sample == b.sample }
+  claim if result { a.sample == b.sample and a.values.size == b.values.size }
+
+  // No jolt that's larger than the tolerance passes for agreement, in either direction.
+  claim if result {
+    every i in 0..a.values.size {
+      a.values[i] == b.values[i] or not ((a.values[i] - b.values[i]).abs() > tolerance)
+    }
+  }
+
+  claim if identical(a, b) { result }
 
   a.sample == b.sample
     and a.values.size == b.values.size

@@ -46,7 +46,11 @@ pub fn Stretch.new(from: Int) -> Stretch { Stretch { from, next: from } }
 // Begins a stretch that carries on from a join.
 pub fn Stretch.after_join(from: Int, join: Join) -> Stretch { Stretch { from, next: from, join } }
 
-pub fn Stretch.is_empty(self) -> Bool { @next == @from }
+pub fn Stretch.is_empty(self) -> Bool {
+  claim if result { @records.is_empty() and @gaps.is_empty() }
+
+  @next == @from
+}
 
 // Adds a record. Any samples that it passes over become a gap with this reason.
 pub fn Stretch.keep(edit self, take record: Record, reason: Reason) {
