@@ -2,6 +2,9 @@
 
 ## Open questions
 - SPEC.md doesn't say how the processor is started, or what it prints. Here it takes its first sample number as an argument, and prints a line of text for each sample. A binary format needs a converter after it.
+- What should happen if no restart ever agrees? Here the series goes on from the attempt that backed up furthest, after a declared gap of one sample. Stopping would be the other choice.
+- May a restart replace what was kept before? Here it may not. So if a dying processor prints several whole but wrong lines, they stay, just before a `disagreement` gap.
+- Should a flat stretch, such as a dead sensor's zeros, count as agreement? Here it does, so `--agree` should be longer than any that could hide an unsettled filter.
 
 ## Rules that must always hold
 1. Sample numbers in the series strictly increase.
@@ -9,5 +12,20 @@
 3. Two attempts are joined only where the stated number of consecutive samples agree.
 4. A partial last record from a crashed attempt is never kept.
 5. What a restarted processor prints while it warms up is never kept.
-6. A crash that a restart can get past leaves no gap.
+6. A crash that a restart gets past leaves no gap.
 7. If the wrapper itself is killed, or the power fails, running it again carries on with all of these intact.
+
+## Other rules
+- A crashed attempt also loses its last line that has a newline, since something else may have ended it. Output that ends without a newline is a crash, even after exit code 0.
+- Sample numbers are from 0 to 2^62 - 1. Values are compared as 64-bit floats, and the tolerance is absolute. A NaN agrees only with a NaN.
+- The samples that have to agree are the series' last ones. They may span samples that both attempts skipped.
+- An attempt at the start of the series, or after a gap, keeps nothing if it crashes before it has `--agree` whole samples.
+- A restart never backs up past `--first`, or past the start of the attempt that followed the last `crash` or `disagreement` gap.
+- A longer warm-up that turned out to be needed is used for the rest of the run.
+- After `--tries` crashes in a row that add nothing, splice looks ahead for a start that works, by doubling and then halving. A short good stretch between two bad ones may end up inside the gap. The join is tried again before the gap is declared.
+- If no start within `--max-skip` works, splice exits with 1 and declares no gap. It does the same if a restart exits with 0 before the end of the series, or if the processor exits with 0 and leaves processes running for over a second.
+- After a `crash` gap, one and a half warm-ups are dropped. The warm-up doubles until a start that's half a warm-up later agrees on the first `--agree` samples to be kept. At `--max-warm-up` they're kept without agreeing. Without that option, a processor that never settles loses the rest of its input to the gap.
+- The series ends where the processor's output does, so samples that it skips at the very end aren't a gap.
+- A checkpoint is saved about every 5 seconds while output arrives, after each crash that added something, and at SIGINT, SIGTERM or SIGHUP.
+- A folder that has a series only takes the same processor command, `--first`, `--agree` and `--tolerance`, and one run at a time. Running a finished one again only prints its totals.
+- The processor gets no standard input, and shares splice's standard error. To stop it, splice closes its output and sends SIGTERM, and SIGKILL 2 seconds later.
