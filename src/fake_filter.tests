@@ -8,6 +8,7 @@ data Options {
   start: Int,
   end: Int = 40,
   memory: Int = 3,       // how many readings are in each sum
+  settles: Int?,         // in place of a sum, print how far it has come, up to this many samples
   lifetime: List<Size>,  // how many bytes each attempt in turn prints before it dies
   poison: List<Int>,     // the samples that always kill it
   omit: List<Int>,       // the samples that it leaves out
@@ -42,7 +43,9 @@ fn filter() -> u8 {
 
     if options.slow { _ = tasks.sleep(1s) }
     drift = if options.drifts { attempt } else { 0 }
-    line = "{sample} {value(sample, first_read, options.memory) + drift}\n"
+    filtered = options.settles.map(age => min(sample - options.start, age))
+      else value(sample, first_read, options.memory)
+    line = "{sample} {filtered + drift}\n"
     io.write_stdout(line.first_bytes(bytes_left))
     bytes_left -= line.size
     if bytes_left < 0 { return 9 }

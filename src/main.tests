@@ -230,3 +230,18 @@ test "a hole in the input after a gap doesn't count as warm-up" with scenarios {
     expect series() == truth(0, 19) + truth(33, 40) and seams() == "gap 19 32 crash\n"
   })
 }
+
+// A command for a filter that prints its age, and so is wrong, until it's `settles` samples old.
+fn aging(options: Str, end: Int, settles: Int) -> Text {
+  "--out out {options} filter \{start} --end {end} --settles {settles}"
+}
+
+test "a gap is a disagreement if two starts didn't agree on what follows it" with scenarios {
+  (limit, settles, reason) = each(("--max-warm-up 10", 9999, "disagreement"), ("", 3, "crash"))
+  command = aging("--agree 5 --warm-up 10 {limit}", 3000, settles)
+  with_tool(() => {
+    result = run_command("{command} --poison 100")
+    expect result.exit_code == 0 and result.stdout == "2,983 samples, 0 joins, 1 gap, 17 missing\n"
+    expect seams() == "gap 99 115 {reason}\n"
+  })
+}
