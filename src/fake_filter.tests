@@ -13,6 +13,7 @@ data Options {
   poison: List<Int>,     // the samples that always kill it
   omit: List<Int>,       // the samples that it leaves out
   drifts: Bool,          // whether each attempt gives different values
+  fluke: Int?,           // the one attempt, counting from 0, that gives different values
   slow: Bool,            // whether each sample takes a second
 }
 
@@ -42,7 +43,7 @@ fn filter() -> u8 {
     }
 
     if options.slow { _ = tasks.sleep(1s) }
-    drift = if options.drifts { attempt } else { 0 }
+    drift = if options.drifts or options.fluke == attempt { attempt } else { 0 }
     filtered = options.settles.map(age => min(sample - options.start, age))
       else value(sample, first_read, options.memory)
     line = "{sample} {filtered + drift}\n"

@@ -3,6 +3,7 @@ import tasks
 import unix
 import server/scenarios { CommandResult, power_loss, read_file, run_command, start_command, wait }
 import ./fake_filter
+import ./series as series_module { Gap, Reason }
 
 const usual = "--out out --agree 3 --warm-up 2"
 
@@ -243,5 +244,56 @@ test "a gap is a disagreement if two starts didn't agree on what follows it" wit
     result = run_command("{command} --poison 100")
     expect result.exit_code == 0 and result.stdout == "2,983 samples, 0 joins, 1 gap, 17 missing\n"
     expect seams() == "gap 99 115 {reason}\n"
+  })
+}
+
+fn number(digits: Str) -> Int { digits.to_int() else panic("a number") }
+
+fn gaps() -> List<Gap> {
+  seams().lines().filter_map(line => {
+    ["gap", first, last, name] = line.words().list() else return none
+    reason = Reason.from_name(name) else panic("a reason")
+    Gap { first: number(first), last: number(last), reason }
+  })
+}
+
+// The series, by sample number.
+fn values() -> Map<Int, Int> {
+  Map.of(series().lines(), line => {
+    [sample, value] = line.words().list() else panic("a record")
+    (number(sample), number(value))
+  })
+}
+
+fn expect_settled_after_crash_gaps(settles: Int) {
+  kept = values()
+  for gap in gaps() {
+    if gap.reason is :crash and kept.get(gap.last + 1) is some(value) { expect value == settles }
+  }
+}
+
+test "only settled values follow a crash gap" (
+  agree: Few,
+  warm_up: Few,
+  growth: Few,
+  settles: InInput,
+  first_bad: InInput,
+  more_bad: Samples,
+) with scenarios {
+  options = "--tries 1 --agree {agree} --warm-up {warm_up} --max-warm-up {warm_up * growth}"
+  var command = "{aging(options, 90, settles)} --poison {first_bad}"
+  for sample in more_bad { command.add(" --poison {sample}") }
+  with_tool(() => {
+    expect run_command(command).exit_code == 0
+    expect_settled_after_crash_gaps(settles)
+  })
+}
+
+test "values that only one attempt gave never follow a crash gap" with scenarios {
+  command = aging("--tries 1 --agree 3 --warm-up 2", 40, 2)
+  fluke = each(1..12)
+  with_tool(() => {
+    expect run_command("{command} --poison 20 --fluke {fluke}").exit_code == 0
+    expect_settled_after_crash_gaps(2)
   })
 }
