@@ -13,7 +13,8 @@
 4. A partial last record from a crashed attempt is never kept.
 5. What a restarted processor prints while it warms up is never kept.
 6. A crash that a restart gets past leaves no gap.
-7. If the wrapper itself is killed, or the power fails, running it again carries on with all of these intact.
+7. Values that follow a `crash` gap have been seen to agree between two starts.
+8. If the wrapper itself is killed, or the power fails, running it again carries on with all of these intact.
 
 ## Other rules
 - A crashed attempt also loses its last line that has a newline, since something else may have ended it. Output that ends without a newline is a crash, even after exit code 0.
@@ -24,7 +25,7 @@
 - A longer warm-up that turned out to be needed is used for the rest of the run.
 - After `--tries` crashes in a row that add nothing, splice looks ahead for a start that works, by doubling and then halving. A short good stretch between two bad ones may end up inside the gap. The join is tried again before the gap is declared.
 - If no start within `--max-skip` works, splice exits with 1 and declares no gap. It does the same if a restart exits with 0 before the end of the series, or if the processor exits with 0 and leaves processes running for over a second.
-- After a `crash` gap, one and a half warm-ups are dropped. The warm-up doubles until a start that's half a warm-up later agrees on the first `--agree` samples to be kept. At `--max-warm-up` they're kept without agreeing. Without that option, a processor that never settles loses the rest of its input to the gap.
+- After bad input, one and a half warm-ups are dropped. The warm-up doubles until a start that's half a warm-up later agrees on the first `--agree` samples to be kept. At `--max-warm-up` they're kept without agreeing, and the gap's reason is `disagreement`. Without that option, a processor that never settles loses the rest of its input to the gap.
 - The series ends where the processor's output does, so samples that it skips at the very end aren't a gap.
 - A checkpoint is saved about every 5 seconds while output arrives, after each crash that added something, and at SIGINT, SIGTERM or SIGHUP.
 - A folder that has a series only takes the same processor command, `--first`, `--agree` and `--tolerance`, and one run at a time. Running a finished one again only prints its totals.

@@ -23,9 +23,11 @@ pub fn Rule.accepts(self, a: [Record], b: [Record]) -> Bool {
 pub type Goal =
   // Carry on the series, if the window agrees with its last records.
   | join(tail: List<Record>)
-  // Begin a new segment, after a gap if need be. Nothing is kept until the window is full, so that
-  // a later attempt has enough to agree with.
-  | begin(Reason)
+  // Begin the series. Nothing is kept until the window is full, so that a later attempt has enough
+  // to agree with.
+  | begin
+  // Do the same after a gap. `witness` is the window that another start gave, if there was one.
+  | resume(witness: List<Record>?)
   // Keep nothing, and only find out whether the processor can begin here.
   | probe
 
@@ -63,6 +65,15 @@ pub type Attempt {
   // An attempt that has to join adds nothing unless its whole window agreed with the series.
   claim @stage is :keeping or @stretch.is_empty()
   claim if @plan.goal is :join(tail) and @stage is :keeping { all_agree(tail, @window, @rule) }
+
+  // Values only follow a crash gap if another start gave them too.
+  claim every gap in @stretch.gaps {
+    if gap.reason is :crash {
+      @plan.goal is :resume(some(witness))
+        and witness.size == @window.size
+        and every i in 0..@window.size { records.agree(witness[i], @window[i], @rule.tolerance) }
+    }
+  }
 
 // `next` is the first sample that the series doesn't account for.
 pub fn Attempt.new(take plan: Plan, rule: Rule, next: Int) -> Attempt {
@@ -108,13 +119,23 @@ fn Attempt.judge_window(edit self) {
     } else {
       @stage = :disagreed
     }
-    :begin(reason) => {
+    :begin | :resume(_) => {
+      reason = @gap_reason()
       @stage = :keeping
       for i, record in @window {
         @stretch.keep(record, if i == 0 { reason } else { :skipped })
       }
     }
     :probe => @stage = :survived
+  }
+}
+
+// Why the samples before a new segment are missing.
+fn Attempt.gap_reason(self) -> Reason {
+  match @plan.goal {
+    :resume(some(witness)) if @rule.accepts(witness, @window) => :crash
+    :resume(_) => :disagreement
+    :begin | :join(_) | :probe => :skipped
   }
 }
 
@@ -125,8 +146,8 @@ pub fn Attempt.reach_end(edit self) {
   @judge_window()
 
   // If the input ended during the warm-up, the series ends with a gap.
-  if @plan.goal is :begin(reason) and @reached > @stretch.next {
-    @stretch.skip_to(@reached, reason)
+  if @plan.goal is :begin | :resume(_) and @reached > @stretch.next {
+    @stretch.skip_to(@reached, @gap_reason())
   }
 }
 

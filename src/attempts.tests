@@ -54,7 +54,7 @@ test "an input that has become shorter than the series isn't taken for its end" 
 }
 
 test "a new segment is kept once it's long enough to be joined" {
-  var attempt = after_gap(:begin(:crash))
+  var attempt = after_gap(:resume([22, 23, 25].map(sample => record(sample))))
   attempt.offer_all([20, 21, 22, 23])
   expect attempt.written() == ""
   attempt.offer_all([25])
@@ -64,7 +64,8 @@ test "a new segment is kept once it's long enough to be joined" {
 test "the last segment may be short, or be only a gap" {
   (count, expected) =
     each((0, "gap 10 19 crash\n"), (1, "gap 10 20 crash\n"), (3, "gap 10 21 crash\n22 0\n"))
-  var attempt = after_gap(:begin(:crash))
+  witness: List<Record> = if count == 3 { [record(22)] } else { [] }
+  var attempt = after_gap(:resume(witness))
   attempt.offer_all([20, 21, 22][..count])
   attempt.reach_end()
   expect attempt.written() == expected

@@ -120,10 +120,10 @@ test "when no start works, no gap is declared, and a later run carries on" with 
 }
 
 test "the warm-up after a gap grows until two starts agree, or up to its limit" with scenarios {
-  (limit, settled) = each(("", 13), ("--max-warm-up 4", 7))
+  (limit, settled, reason) = each(("", 13, "crash"), ("--max-warm-up 4", 7, "disagreement"))
   with_tool(() => {
     expect run_command("{usual} {limit} filter \{start} --poison 0 --memory 7").exit_code == 0
-    expect series() == truth(settled, 40, memory: 7) and seams() == "gap 0 {settled - 1} crash\n"
+    expect series() == truth(settled, 40, memory: 7) and seams() == "gap 0 {settled - 1} {reason}\n"
   })
 }
 

@@ -42,7 +42,7 @@ pub type Planner {
   pub readonly crashes: Int = 0,
 }
   claim if @search is :rechecking(plan) | :skipping(plan) {
-    plan.goal is :begin(_) and plan.settled > @position.next
+    plan.goal is :resume(_) and plan.settled > @position.next
   }
 
 pub fn Planner.new(policy: Policy, take position: Position) -> Planner {
@@ -91,10 +91,9 @@ fn Planner.stagger(self) -> Int { @warm_up.ceil_div(2) }
 // The plan that carries on from the end of the series, without skipping any input.
 fn Planner.direct_plan(self) -> Plan {
   next = @position.next
-  first = @position.tail.first()
-    else return Plan { start: next, settled: next, goal: :begin(:skipped) }
+  first = @position.tail.first() else return Plan { start: next, settled: next, goal: :begin }
   if @unjoinable_start is some(start) {
-    return Plan { start, settled: next + 1, goal: :begin(:disagreement) }
+    return Plan { start, settled: next + 1, goal: :resume(none) }
   }
 
   // The segment has no history before its origin, and what's there may crash the processor.
@@ -150,7 +149,7 @@ pub fn Planner.note_survival(edit self, printed: Int?, take window: List<Record>
     :measuring(start, first_printed, some(warmer)) => {
       if rule.accepts(warmer, window) or not @double_warm_up() {
         settled = @settled_after_gap(first_printed)
-        @search = :rechecking(Plan { start, settled, goal: :begin(:crash) })
+        @search = :rechecking(Plan { start, settled, goal: :resume(window) })
       } else {
         @search = :measuring(start, first_printed, none)
       }

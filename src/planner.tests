@@ -20,13 +20,13 @@ fn Planner.disagree_until_unjoinable(edit self) -> List<Int> {
 
 test "the first attempt has no warm-up" {
   planner = Planner.new(policy, Position { next: 5, origin: 5, tail: [] })
-  expect planner.plan() == Plan { start: 5, settled: 5, goal: :begin(:skipped) }
+  expect planner.plan() == Plan { start: 5, settled: 5, goal: :begin }
 }
 
 test "each disagreement doubles the warm-up, and the last leaves a gap of one sample" {
   var planner = Planner.new(policy, at_1000())
   expect planner.disagree_until_unjoinable() == [988, 978, 958, 948]
-  expect planner.plan() == Plan { start: 948, settled: 1001, goal: :begin(:disagreement) }
+  expect planner.plan() == Plan { start: 948, settled: 1001, goal: :resume(none) }
   expect planner.origin() == 948
 }
 
@@ -56,7 +56,7 @@ test "a plan that crashes is tried again" {
 // attempts.
 fn Planner.search_for(edit self, first_good: Int) -> Int {
   var count = 0
-  while @plan().goal is not :begin(:crash) {
+  while @plan().goal is not :resume(_) {
     if @plan().start < first_good { @note_crash() } else { @note_survival(none, [], rule) }
     count += 1
   }
@@ -68,7 +68,7 @@ test "the search finds the nearest start that works, in few attempts" {
   start = each(1000..=1100)
   var planner = Planner.new(policy, at_1000())
   expect planner.search_for(start) <= 34
-  expect planner.plan() == Plan { start, settled: start + 15, goal: :begin(:crash) }
+  expect planner.plan() == Plan { start, settled: start + 15, goal: :resume(some([])) }
 }
 
 test "the search stops at its limit" {

@@ -4,7 +4,7 @@ import ./records { Record }
 // Why some samples are missing.
 pub type Reason =
   | crash         // The processor couldn't get past them, or was warming up afterward.
-  | disagreement  // No restart agreed with the series, so the two sides mustn't touch.
+  | disagreement  // No two starts agreed on what follows, so it may not have settled.
   | skipped       // The processor itself left them out.
 
 pub data Gap { first: Int, last: Int, reason: Reason }
