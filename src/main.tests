@@ -297,3 +297,29 @@ test "values that only one attempt gave never follow a crash gap" with scenarios
     expect_settled_after_crash_gaps(2)
   })
 }
+
+test "a processor that never settles leaves the series for a run with --max-warm-up"
+    with scenarios {
+  command = aging("--agree 5 --warm-up 10", 3000, 9999) + " --poison 100"
+  with_tool(() => {
+    result = run_command(command)
+    expect result.exit_code == 1 and result.stdout == ""
+    for part in ["never settled after sample 100", "--tolerance", "--max-warm-up"] {
+      expect result.stderr.contains(part)
+    }
+
+    expect values().keys() == List.filled_by(99, sample => sample) and seams() == ""
+
+    later = run_command("--max-warm-up 10 {command}")
+    expect later.exit_code == 0 and later.stdout == "2,983 samples, 0 joins, 1 gap, 17 missing\n"
+    expect seams() == "gap 99 115 disagreement\n"
+  })
+}
+
+test "input that ends soon after a bad sample ends the series with a gap" with scenarios {
+  with_tool(() => {
+    result = run_command(aging("--agree 5 --warm-up 10", 3000, 50) + " --poison 2970")
+    expect result.exit_code == 0 and result.stdout == "2,969 samples, 0 joins, 1 gap, 31 missing\n"
+    expect seams() == "gap 2969 2999 crash\n"
+  })
+}
