@@ -11,6 +11,7 @@ data Options {
   settles: Int?,         // in place of a sum, print how far it has come, up to this many samples
   lifetime: List<Size>,  // how many bytes each attempt in turn prints before it dies
   poison: List<Int>,     // the samples that always kill it
+  poison_from: Int?,     // every sample from this one on kills it too
   omit: List<Int>,       // the samples that it leaves out
   drifts: Bool,          // whether each attempt gives different values
   fluke: Int?,           // the one attempt, counting from 0, that gives different values
@@ -35,7 +36,7 @@ fn filter() -> u8 {
   var bytes_left: Int = options.lifetime.get(attempt) else Int.max_value()
   var first_read = options.start
   for sample in options.start..options.end {
-    if options.poison.has(sample) { return 9 }
+    if options.poison.has(sample) or sample >= (options.poison_from else options.end) { return 9 }
     if options.omit.has(sample) {
       // A restart that falls in a hole has no readings until the hole ends.
       if sample == first_read and options.start > 0 { first_read += 1 }

@@ -323,3 +323,28 @@ test "input that ends soon after a bad sample ends the series with a gap" with s
     expect seams() == "gap 2969 2999 crash\n"
   })
 }
+
+// The later the bad sample, the more the warm-up has doubled before the search for a gap begins.
+test "starts that never agree cost at most 100 warm-ups, wherever the bad input is" (
+  offset: u8,
+  more_bad: Samples,
+  is_too_long: Bool,
+) with scenarios {
+  next = Int(offset) + 3
+  end = next + if is_too_long { 201 } else { 200 }
+  var command = aging("--tries 1 --agree 3 --warm-up 2", end, 9999) + " --poison {next + 1}"
+  for distance in more_bad { command.add(" --poison {next + 1 + distance}") }
+  with_tool(() => {
+    expect run_command(command).exit_code == if is_too_long { 1 } else { 0 }
+    expect seams() == if is_too_long { "" } else { "gap {next} {end - 1} crash\n" }
+    expect values().size == next
+  })
+}
+
+test "input that's bad to its end is a gap, however long" with scenarios {
+  with_tool(() => {
+    command = aging("--agree 3 --warm-up 2", 1000, each(1, 9999))
+    expect run_command("{command} --poison-from 20").exit_code == 0
+    expect seams() == "gap 19 999 crash\n"
+  })
+}
