@@ -36,6 +36,10 @@ pub data Plan { start: Int, settled: Int, goal: Goal }
 
 pub type Stage = warming_up | keeping | disagreed | survived
 
+// What an attempt that added nothing showed of the processor. `reached` is the sample after its
+// last whole record, or its start if it had none.
+pub data Report { reached: Int, first_printed: Int? = none, window: List<Record> = [] }
+
 // The processor exited with success before it got back to the end of the series.
 pub data EndedEarly {}
 
@@ -53,8 +57,8 @@ pub type Attempt {
   plan: Plan,
   rule: Rule,
   pub readonly stage: Stage = :warming_up,
-  pub readonly first_printed: Int? = none,
-  pub readonly window: List<Record> = [],
+  first_printed: Int? = none,
+  window: List<Record> = [],
   stretch: Stretch,  // What has been kept, and not yet taken.
   reached: Int,      // The input is known to have the samples before this one.
 }
@@ -81,6 +85,10 @@ pub fn Attempt.new(take plan: Plan, rule: Rule, next: Int) -> Attempt {
 }
 
 pub fn Attempt.wants_more(self) -> Bool { @stage is :warming_up | :keeping }
+
+pub fn Attempt.report(self) -> Report {
+  Report { reached: @reached, first_printed: @first_printed, window: @window }
+}
 
 // Takes the processor's next whole record. Their sample numbers have to increase.
 pub fn Attempt.offer(edit self, take record: Record) {

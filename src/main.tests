@@ -348,3 +348,12 @@ test "input that's bad to its end is a gap, however long" with scenarios {
     expect seams() == "gap 19 999 crash\n"
   })
 }
+
+test "a long warm-up may end the series if two starts agree by the end of the input"
+    with scenarios {
+  (end, exit_code, expected) = each((480, 0, "gap 299 479 crash\n"), (440, 1, ""))
+  with_tool(() => {
+    result = run_command(aging("--agree 3 --warm-up 1", end, 100) + " --poison 300")
+    expect result.exit_code == exit_code and seams() == expected
+  })
+}

@@ -1,9 +1,12 @@
 // Chooses where each attempt starts, from how the earlier ones ended.
-import ./attempts { Count, Goal, Plan, Rule }
+import ./attempts { Count, Goal, Plan, Report, Rule }
 import ./records { Record }
 import ./series { Position }
 
 pub const no_limit: Count = 1 << 56
+
+// The longest gap that may end a series whose starts still disagree, as a multiple of --warm-up.
+const max_unsettled_warm_ups = 100
 
 pub data Policy { warm_up: Count, max_warm_up: Count, tries: Count, max_skip: Size }
 
@@ -16,17 +19,38 @@ pub Stuck is Shown {
   }
 }
 
+// The input ended, long after this bad sample, with the starts still disagreeing.
+pub data NeverSettled { bad: Int, next: Int }
+
+pub NeverSettled is Shown {
+  fn text(self) -> LogLine {
+    advice: LogLine =
+      "carry on with a short enough --max-warm-up, or use a new folder and a larger --tolerance"
+    "the processor never settled after sample {@bad}, so the series stops before {@next}; {advice}"
+  }
+}
+
+// There's nothing to agree with after a gap, so the good start is compared with a later one.
+data Comparison {
+  start: Int,
+  // The warm-up counts from here, since `start` may be in a hole in the input.
+  first_printed: Int,
+  // Where to compare them instead, if the input ends during the warm-up.
+  last_chance: Int? = none,
+  // The good start's, once it has been probed.
+  window: List<Record>? = none,
+}
+
 // The search for the nearest start beyond input that always crashes the processor.
 type Search =
   | not_needed
   // The distance doubles until a start is good, and then the range between the two is halved.
   | probing(bad: Int, good: Int?)
-  // There's nothing to agree with after a gap, so the good start is compared with a later one.
-  // Its warm-up counts from `first_printed`, since it may have started in a hole in the input.
-  // `window` is the good start's, once it has been probed.
-  | measuring(start: Int, first_printed: Int, window: List<Record>?)
+  | measuring(Comparison)
   // The processor works again, so before a gap is declared, see if the trouble was only passing.
   | rechecking(then: Plan)
+  // The same, before the series is left unfinished because the processor never settled.
+  | giving_up(bad: Int)
   | skipping(Plan)
 
 pub type Planner {
@@ -38,6 +62,8 @@ pub type Planner {
   // The earliest start that's allowed, once even that has disagreed.
   unjoinable_start: Int? = none,
   search: Search = :not_needed,
+  // The way past a gap with the longest warm-up that two starts have disagreed on.
+  unsettled_plan: Plan? = none,
   // How many times in a row the current plan has crashed with nothing kept.
   pub readonly crashes: Int = 0,
 }
@@ -58,14 +84,14 @@ pub fn Planner.plan(self) -> Plan {
   claim if result.goal is :join(tail) { identical(tail, @position.tail) }
 
   match @search {
-    :not_needed | :rechecking(_) => @direct_plan()
+    :not_needed | :rechecking(_) | :giving_up(_) => @direct_plan()
     :probing(bad, good) => {
       start = @probe_start(bad, good)
       Plan { start, settled: @settled_after_gap(start), goal: :probe }
     }
-    :measuring(start, first_printed, window) => Plan {
-      start: if window is none { start } else { first_printed + @stagger() },
-      settled: @settled_after_gap(first_printed),
+    :measuring(Comparison { start, first_printed, last_chance, window }) => Plan {
+      start: if window is none { start } else { first_printed + stagger(@warm_up) },
+      settled: last_chance else @settled_after_gap(first_printed),
       goal: :probe,
     }
     :skipping(plan) => plan
@@ -81,12 +107,12 @@ fn Planner.probe_start(self, bad: Int, good: Int?) -> Int {
 fn Planner.settled_after_gap(self, first_printed: Int) -> Int {
   require first_printed >= @position.next
 
-  first_printed + @stagger() + @warm_up
+  first_printed + stagger(@warm_up) + @warm_up
 }
 
 // How far apart the two starts are that get compared after a gap. The later one has a whole
 // warm-up.
-fn Planner.stagger(self) -> Int { @warm_up.ceil_div(2) }
+fn stagger(warm_up: Count) -> Int { warm_up.ceil_div(2) }
 
 // The plan that carries on from the end of the series, without skipping any input.
 fn Planner.direct_plan(self) -> Plan {
@@ -130,32 +156,65 @@ pub fn Planner.note_crash(edit self) {
   match @search {
     :not_needed => @narrow(@position.next - 1, none)
     :probing(_, good) => @narrow(@plan().start, good)
-    :measuring(start, _, _) => @narrow(start, none)
+    :measuring(comparison) => @narrow(comparison.start, none)
     :rechecking(plan) => @search = :skipping(plan)
+    :giving_up(bad) => fail NeverSettled { bad, next: @position.next }
     :skipping(plan) => @narrow(plan.start, none)
   }
 }
 
-// The probe filled its window, or reached the end of the input. `printed` is its first sample.
-pub fn Planner.note_survival(edit self, printed: Int?, take window: List<Record>, rule: Rule) {
+// The probe filled its window, or reached the end of the input.
+pub fn Planner.note_survival(edit self, probe: Report, rule: Rule) {
   @crashes = 0
   match @search {
     :probing(bad, _) => @narrow(bad, @plan().start)
-    :measuring(start, assumed, none) => @search = if printed is some(actual) and actual > assumed {
-      :measuring(start, actual, none)
+    :measuring(comparison) => if comparison.window is some(warmer) {
+      @note_later_start(comparison, probe.window, rule.accepts(warmer, probe.window))
     } else {
-      :measuring(start, assumed, window)
+      @search = @after_good_start(comparison, probe, rule)
     }
-    :measuring(start, first_printed, some(warmer)) => {
-      if rule.accepts(warmer, window) or not @double_warm_up() {
-        settled = @settled_after_gap(first_printed)
-        @search = :rechecking(Plan { start, settled, goal: :resume(window) })
-      } else {
-        @search = :measuring(start, first_printed, none)
-      }
-    }
-    :not_needed | :rechecking(_) | :skipping(_) => panic("only a probe survives")
+    :not_needed | :rechecking(_) | :giving_up(_) | :skipping(_) => panic("only a probe survives")
   }
+}
+
+fn Planner.after_good_start(self, comparison: Comparison, probe: Report, rule: Rule) -> Search {
+  if probe.first_printed is some(actual) and actual > comparison.first_printed {
+    return :measuring(Comparison { ..comparison, first_printed: actual })
+  }
+
+  has_run_out = probe.window.is_empty() and comparison.last_chance is none
+  if not has_run_out or not @loses_too_much(comparison.first_printed, probe.reached) {
+    :measuring(Comparison { ..comparison, window: probe.window })
+  } else if @unsettled_plan is none {
+    // The warm-up is one that the joins needed, and these starts have yet to be compared.
+    :measuring(Comparison { ..comparison, last_chance: probe.reached - rule.agree })
+  } else {
+    :giving_up(comparison.start - 1)
+  }
+}
+
+// Whether a gap up to `end` is too long, and has readings that --warm-up alone would have kept.
+fn Planner.loses_too_much(self, first_printed: Int, end: Int) -> Bool {
+  end - @position.next > max_unsettled_warm_ups * @policy.warm_up
+    and end - first_printed > stagger(@policy.warm_up) + @policy.warm_up
+}
+
+fn Planner.note_later_start(edit self, comparison: Comparison, window: [Record], agrees: Bool) {
+  Comparison { start, first_printed, .. } = comparison
+  settled = @settled_after_gap(first_printed)
+  plan = Plan { start, settled, goal: :resume(window.filter(record => record.sample >= settled)) }
+  if not agrees and comparison.last_chance is not none {
+    @search = :giving_up(start - 1)
+  } else if agrees or not @double_warm_up() {
+    @search = :rechecking(plan)
+  } else {
+    @unsettled_plan = plan
+    @search = measuring_from(start, first_printed)
+  }
+}
+
+fn measuring_from(start: Int, first_printed: Int) -> Search {
+  :measuring(Comparison { start, first_printed })
 }
 
 // Returns false if the warm-up is already as long as it may be.
@@ -170,5 +229,5 @@ fn Planner.narrow(edit self, bad: Int, good: Int?) {
     fail Stuck { sample: @position.next }
   }
 
-  @search = if good == bad + 1 { :measuring(bad + 1, bad + 1, none) } else { :probing(bad, good) }
+  @search = if good == bad + 1 { measuring_from(bad + 1, bad + 1) } else { :probing(bad, good) }
 }

@@ -57,7 +57,8 @@ test "a plan that crashes is tried again" {
 fn Planner.search_for(edit self, first_good: Int) -> Int {
   var count = 0
   while @plan().goal is not :resume(_) {
-    if @plan().start < first_good { @note_crash() } else { @note_survival(none, [], rule) }
+    report = Report { reached: @plan().start }
+    if @plan().start < first_good { @note_crash() } else { @note_survival(report, rule) }
     count += 1
   }
 

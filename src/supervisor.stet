@@ -1,13 +1,13 @@
 // Runs one attempt after another, until the series is complete.
 import tasks
 import ./archive { Archive }
-import ./attempts { Attempt, Plan, Rule }
+import ./attempts { Attempt, Plan, Report, Rule }
 import ./planner { Planner, Policy }
 import ./processor { Interrupted, Processor }
 
 pub data Supervisor { processor: Processor, rule: Rule, policy: Policy, pause: Duration }
 
-type Outcome = finished | crashed(LogLine) | disagreed | survived(probe: Attempt)
+type Outcome = finished | crashed(LogLine) | disagreed | survived(Report)
 
 pub fn Supervisor.complete(self, edit output: Archive) {
   var plans = Planner.new(@policy, output.position())
@@ -30,7 +30,7 @@ pub fn Supervisor.complete(self, edit output: Archive) {
         Log.line("splice: the attempt from sample {plan.start} disagreed with the series")
         plans.note_disagreement()
       }
-      :survived(probe) => plans.note_survival(probe.first_printed, probe.window, @rule)
+      :survived(report) => plans.note_survival(report, @rule)
     }
   }
 }
@@ -53,7 +53,7 @@ fn Supervisor.attempt(self, plan: Plan, origin: Int, edit output: Archive) -> Ou
   match attempt.stage {
     :keeping => :finished
     :disagreed => :disagreed
-    :survived => :survived(attempt)
+    :survived => :survived(attempt.report())
     :warming_up => panic("an attempt that didn't crash has had its window judged")
   }
 }
