@@ -10,6 +10,7 @@ data Options {
   memory: Int = 3,       // how many readings are in each sum
   settles: Int?,         // in place of a sum, print how far it has come, up to this many samples
   lifetime: List<Size>,  // how many bytes each attempt in turn prints before it dies
+  life: List<Size>,      // how many samples each attempt in turn prints, round and round
   poison: List<Int>,     // the samples that always kill it
   poison_from: Int?,     // every sample from this one on kills it too
   omit: List<Int>,       // the samples that it leaves out
@@ -34,6 +35,13 @@ fn filter() -> u8 {
   io.append_lines("starts", "{options.start}\n")
   attempt = io.read_text("starts").count("\n") - 1
   var bytes_left: Int = options.lifetime.get(attempt) else Int.max_value()
+  lives = options.life
+  var samples_left: Int = if lives.is_empty() {
+    Int.max_value()
+  } else {
+    lives[attempt % lives.size]
+  }
+
   var first_read = options.start
   for sample in options.start..options.end {
     if options.poison.has(sample) or sample >= (options.poison_from else options.end) { return 9 }
@@ -43,6 +51,8 @@ fn filter() -> u8 {
       continue
     }
 
+    if samples_left == 0 { return 9 }
+    samples_left -= 1
     if options.slow { _ = tasks.sleep(1s) }
     drift = if options.drifts or options.fluke == attempt { attempt } else { 0 }
     filtered = options.settles.map(age => min(sample - options.start, age))

@@ -357,3 +357,11 @@ test "a long warm-up may end the series if two starts agree by the end of the in
     expect result.exit_code == exit_code and seams() == expected
   })
 }
+
+test "a processor that dies younger than --warm-up is still joined" with scenarios {
+  (options, settles) = each(("", 0), ("--warm-up 5000", 150))
+  with_tool(() => {
+    result = run_command(aging("--agree 5 {options}", 810, settles) + " --life 800")
+    expect result.exit_code == 0 and result.stdout == "810 samples, 1 join, 0 gaps, 0 missing\n"
+  })
+}
