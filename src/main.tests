@@ -1,4 +1,5 @@
 // These tests run the real main on a simulated machine, with fake_filter.tests as the processor.
+import sim
 import tasks
 import unix
 import server/scenarios { CommandResult, power_loss, read_file, run_command, start_command, wait }
@@ -363,5 +364,55 @@ test "a processor that dies younger than --warm-up is still joined" with scenari
   with_tool(() => {
     result = run_command(aging("--agree 5 {options}", 810, settles) + " --life 800")
     expect result.exit_code == 0 and result.stdout == "810 samples, 1 join, 0 gaps, 0 missing\n"
+  })
+}
+
+type Settling = Int where 0 <= it <= 12
+type Power = Int where 0 <= it <= 50
+
+// A processor that prints at least four times what it needs to settle and agree. Its lives differ.
+data ShortLived { agree: Few, settles: Settling, spare: Samples, warm_up: Few, doublings: Power }
+
+fn ShortLived.life(self) -> Int { 4 * (@settles + @agree) }
+fn ShortLived.end(self) -> Int { 4 * @life() + 40 }
+
+fn ShortLived.command(self) -> Text {
+  options = "--tries 1 --agree {@agree} --warm-up {@warm_up << @doublings}"
+  var words = aging(options, @end(), @settles)
+  for more in @spare { words.add(" --life {@life() + more}") }
+  "{words} --life {@life()}"
+}
+
+// Outside its gaps, the series has to be what one unbroken run prints.
+fn expect_unbroken(end: Int, settles: Int) {
+  declared = gaps()
+  var expected = ""
+  for sample in 0..end {
+    if declared.any(gap => gap.first <= sample <= gap.last) { continue }
+    expected.add("{sample} {min(sample, settles)}\n")
+  }
+
+  expect series() == expected
+}
+
+test "a short-lived processor leaves no gap, whatever the warm-up" (filter: ShortLived)
+    with scenarios {
+  with_tool(() => {
+    expect run_command(filter.command()).exit_code == 0 and gaps() == []
+    expect_unbroken(filter.end(), filter.settles)
+  })
+}
+
+test "one bad sample costs a short-lived processor less than two lives" (filter: ShortLived)
+    with scenarios {
+  bad = Sim.below(filter.end())
+  with_tool(() => {
+    expect run_command("{filter.command()} --poison {bad}").exit_code == 0
+    expect gaps().size == 1
+    gap = gaps()[0]
+    expect gap.reason is :crash and gap.last >= bad
+    expect gap.first == if bad <= filter.agree { 0 } else { bad - 1 }
+    expect gap.last + 1 - gap.first < 2 * filter.life() + (filter.spare.max() else 0)
+    expect_unbroken(filter.end(), filter.settles)
   })
 }
