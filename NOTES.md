@@ -12,7 +12,7 @@
 3. Two attempts are joined only where the stated number of consecutive samples agree.
 4. A partial last record from a crashed attempt is never kept.
 5. What a restarted processor prints while it warms up is never kept.
-6. A crash that a restart gets past leaves no gap.
+6. A crash that a restart gets past leaves no gap. Within README.md's limits, a `crash` gap is declared only around input that no start gets past.
 7. Values that follow a `crash` gap have been seen to agree between two starts.
 8. If the wrapper itself is killed, or the power fails, running it again carries on with all of these intact.
 
@@ -22,8 +22,9 @@
 - The samples that have to agree are the series' last ones. They may span samples that both attempts skipped.
 - An attempt at the start of the series, or after a gap, keeps nothing if it crashes before it has `--agree` whole samples.
 - A restart never backs up past `--first`, or past the start of the attempt that followed the last `crash` or `disagreement` gap.
-- A longer warm-up that turned out to be needed is used for the rest of the run.
-- After `--tries` crashes in a row that add nothing, splice looks ahead for a start that works, by doubling and then halving. A short good stretch between two bad ones may end up inside the gap. The join is tried again before the gap is declared.
+- A longer warm-up that turned out to be needed is used for the rest of the run. A shorter one is only used for later joins.
+- After `--tries` crashes in a row that add nothing, splice starts the processor where it died. If that gets further, the input isn't bad. The start gets one last try, and then the warm-up is halved, or cut to half of what that try printed if that's less. The same goes for the warm-up after a gap.
+- If the input is bad, or even a warm-up of one sample is too long, splice looks ahead for a start that works, by doubling and then halving. A short good stretch between two bad ones may end up inside the gap. The join is tried again before the gap is declared.
 - If no start within `--max-skip` works, splice exits with 1 and declares no gap. It does the same if a restart exits with 0 before the end of the series, or if the processor exits with 0 and leaves processes running for over a second.
 - After bad input, one and a half warm-ups are dropped. The warm-up doubles until a start that's half a warm-up later agrees on the first `--agree` samples to be kept. At `--max-warm-up` they're kept without agreeing, and the gap's reason is `disagreement`.
 - If the input ends during that warm-up, the starts "still disagree" if they did when last compared. If they never were, they're compared on the input's last `--agree` samples. Input that ends within one and a half times `--warm-up` of the bad input always ends the series with a gap, however long the bad stretch was.

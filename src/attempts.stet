@@ -36,9 +36,13 @@ pub data Plan { start: Int, settled: Int, goal: Goal }
 
 pub type Stage = warming_up | keeping | disagreed | survived
 
-// What an attempt that added nothing showed of the processor. `reached` is the sample after its
-// last whole record, or its start if it had none.
-pub data Report { reached: Int, first_printed: Int? = none, window: List<Record> = [] }
+// What an attempt that added nothing showed of the processor.
+pub data Report {
+  reached: Int,    // The sample after its last whole record, or its start if it had none.
+  lived: Int = 0,  // How many whole records it printed, up to the end of its window.
+  first_printed: Int? = none,
+  window: List<Record> = [],
+}
 
 // The processor exited with success before it got back to the end of the series.
 pub data EndedEarly {}
@@ -59,6 +63,7 @@ pub type Attempt {
   pub readonly stage: Stage = :warming_up,
   first_printed: Int? = none,
   window: List<Record> = [],
+  lived: Int = 0,
   stretch: Stretch,  // What has been kept, and not yet taken.
   reached: Int,      // The input is known to have the samples before this one.
 }
@@ -87,7 +92,7 @@ pub fn Attempt.new(take plan: Plan, rule: Rule, next: Int) -> Attempt {
 pub fn Attempt.wants_more(self) -> Bool { @stage is :warming_up | :keeping }
 
 pub fn Attempt.report(self) -> Report {
-  Report { reached: @reached, first_printed: @first_printed, window: @window }
+  Report { reached: @reached, lived: @lived, first_printed: @first_printed, window: @window }
 }
 
 // Takes the processor's next whole record. Their sample numbers have to increase.
@@ -98,6 +103,7 @@ pub fn Attempt.offer(edit self, take record: Record) {
   }
 
   if @first_printed is none { @first_printed = record.sample }
+  if @stage is :warming_up { @lived += 1 }
   @reached = record.sample + 1
   if record.sample < @plan.settled { return }
   match @stage {

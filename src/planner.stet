@@ -53,23 +53,36 @@ type Search =
   | giving_up(bad: Int)
   | skipping(Plan)
 
+// A plan that keeps crashing has either met bad input, or asks for a longer life than the processor
+// has. A probe that starts where it died tells which. Meanwhile, the search waits.
+type Diagnosis =
+  | not_made
+  | pending(probe: Plan)
+  | bad_input(at: Int)
+  // The plan gets one last try, in case the trouble was only passing.
+  | short_life
+
 pub type Planner {
   policy: Policy,
   position: Position,
   warm_up: Count,
   // What `warm_up` was when the series last grew, before any doubling since.
   trusted_warm_up: Count,
+  has_disagreed: Bool = false,
   // The earliest start that's allowed, once even that has disagreed.
   unjoinable_start: Int? = none,
   search: Search = :not_needed,
   // The way past a gap with the longest warm-up that two starts have disagreed on.
   unsettled_plan: Plan? = none,
+  diagnosis: Diagnosis = :not_made,
   // How many times in a row the current plan has crashed with nothing kept.
   pub readonly crashes: Int = 0,
 }
   claim if @search is :rechecking(plan) | :skipping(plan) {
     plan.goal is :resume(_) and plan.settled > @position.next
   }
+
+  claim if @diagnosis is :pending(probe) { probe.goal is :probe and probe.settled > @position.next }
 
 pub fn Planner.new(policy: Policy, take position: Position) -> Planner {
   Planner { policy, position, warm_up: policy.warm_up, trusted_warm_up: policy.warm_up }
@@ -83,6 +96,7 @@ pub fn Planner.plan(self) -> Plan {
 
   claim if result.goal is :join(tail) { identical(tail, @position.tail) }
 
+  if @diagnosis is :pending(probe) { return probe }
   match @search {
     :not_needed | :rechecking(_) | :giving_up(_) => @direct_plan()
     :probing(bad, good) => {
@@ -140,7 +154,8 @@ pub fn Planner.note_progress(edit self, take position: Position) {
 
 pub fn Planner.note_disagreement(edit self) {
   start = @plan().start
-  @crashes = 0
+  @forget_crashes()
+  @has_disagreed = true
   if start == @position.origin or not @double_warm_up() {
     // A longer warm-up didn't help, so it mustn't slow later joins or widen later gaps.
     @unjoinable_start = start
@@ -149,23 +164,80 @@ pub fn Planner.note_disagreement(edit self) {
 }
 
 // The attempt crashed with nothing kept.
-pub fn Planner.note_crash(edit self) {
+pub fn Planner.note_crash(edit self, attempt: Report) {
   @crashes += 1
-  if @crashes < @policy.tries { return }
+  match @diagnosis {
+    :pending(probe) if attempt.reached > probe.start => @diagnose_short_life()
+    :short_life => if not @shorten_warm_up(attempt.lived) { @look_ahead() }
+    _ if @crashes < @policy.tries => {}
+    :pending(probe) => {
+      @diagnosis = :bad_input(probe.start)
+      @look_ahead()
+    }
+    :not_made | :bad_input(_) => @begin_diagnosis(attempt)
+  }
+}
+
+fn Planner.begin_diagnosis(edit self, attempt: Report) {
+  start = max(attempt.reached, @position.next)
+  has_died_there = start == @plan().start or @diagnosis == :bad_input(start)
+  needs_warm_up = if @search is :not_needed { @has_disagreed } else { @unsettled_plan is not none }
+  if has_died_there or needs_warm_up or @search is :rechecking(_) | :giving_up(_) {
+    return @look_ahead()
+  }
+
   @crashes = 0
+  @diagnosis = :pending(Plan { start, settled: start + 1, goal: :probe })
+}
+
+fn Planner.diagnose_short_life(edit self) {
+  @diagnosis = :short_life
+  @crashes = 0
+}
+
+fn Planner.forget_crashes(edit self) {
+  @crashes = 0
+  if @diagnosis is :short_life { @diagnosis = :not_made }
+}
+
+// Halves the warm-up, or goes straight to half a life. Returns false if it's as short as can be.
+fn Planner.shorten_warm_up(edit self, life: Int) -> Bool {
+  @forget_crashes()
+  plan = @plan()
+  too_long = min(@warm_up, plan.settled - plan.start)
+  if too_long <= 1 { return false }
+  @warm_up = max(min(too_long, life) / 2, 1)
   match @search {
-    :not_needed => @narrow(@position.next - 1, none)
+    :measuring(comparison) => @search = measuring_from(comparison.start, comparison.first_printed)
+    :skipping(_) => @search = measuring_from(plan.start, plan.start)
+    :not_needed | :probing(_, _) | :rechecking(_) | :giving_up(_) => {}
+  }
+
+  true
+}
+
+// Gives up on the current plan, and takes the search's next step.
+fn Planner.look_ahead(edit self) {
+  @forget_crashes()
+  next = @position.next
+  match @search {
+    :not_needed => {
+      // Starts that are close together agree too easily, so a join's shortened warm-up isn't used.
+      @warm_up = max(@warm_up, max(@trusted_warm_up, @policy.warm_up))
+      @narrow(if @diagnosis == :bad_input(next) { next } else { next - 1 }, none)
+    }
     :probing(_, good) => @narrow(@plan().start, good)
     :measuring(comparison) => @narrow(comparison.start, none)
     :rechecking(plan) => @search = :skipping(plan)
-    :giving_up(bad) => fail NeverSettled { bad, next: @position.next }
+    :giving_up(bad) => fail NeverSettled { bad, next }
     :skipping(plan) => @narrow(plan.start, none)
   }
 }
 
 // The probe filled its window, or reached the end of the input.
 pub fn Planner.note_survival(edit self, probe: Report, rule: Rule) {
-  @crashes = 0
+  if @diagnosis is :pending(_) { return @diagnose_short_life() }
+  @forget_crashes()
   match @search {
     :probing(bad, _) => @narrow(bad, @plan().start)
     :measuring(comparison) => if comparison.window is some(warmer) {

@@ -18,6 +18,8 @@ fn Planner.disagree_until_unjoinable(edit self) -> List<Int> {
   starts
 }
 
+fn Planner.crash_at_once(edit self) { @note_crash(Report { reached: @plan().start }) }
+
 test "the first attempt has no warm-up" {
   planner = Planner.new(policy, Position { next: 5, origin: 5, tail: [] })
   expect planner.plan() == Plan { start: 5, settled: 5, goal: :begin }
@@ -48,7 +50,7 @@ test "a longer warm-up is only remembered if it helped" {
 test "a plan that crashes is tried again" {
   var planner = Planner.new(policy, at_1000())
   before = planner.plan()
-  planner.note_crash()
+  planner.crash_at_once()
   expect planner.plan() == before
 }
 
@@ -58,7 +60,7 @@ fn Planner.search_for(edit self, first_good: Int) -> Int {
   var count = 0
   while @plan().goal is not :resume(_) {
     report = Report { reached: @plan().start }
-    if @plan().start < first_good { @note_crash() } else { @note_survival(report, rule) }
+    if @plan().start < first_good { @note_crash(report) } else { @note_survival(report, rule) }
     count += 1
   }
 
@@ -80,7 +82,7 @@ test "the search stops at its limit" {
 test "the search goes on if the start that it found stops working" {
   var planner = Planner.new(policy, at_1000())
   _ = planner.search_for(1020)
-  for _ in 0..policy.tries { planner.note_crash() }
+  for _ in 0..policy.tries { planner.crash_at_once() }
   _ = planner.search_for(1030)
   expect planner.plan().start == 1030
 }

@@ -7,7 +7,7 @@ import ./processor { Interrupted, Processor }
 
 pub data Supervisor { processor: Processor, rule: Rule, policy: Policy, pause: Duration }
 
-type Outcome = finished | crashed(LogLine) | disagreed | survived(Report)
+type Outcome = finished | crashed(LogLine, Report) | disagreed | survived(Report)
 
 pub fn Supervisor.complete(self, edit output: Archive) {
   var plans = Planner.new(@policy, output.position())
@@ -16,13 +16,13 @@ pub fn Supervisor.complete(self, edit output: Archive) {
     next_before = output.next()
     match @attempt(plan, plans.origin(), edit output) {
       :finished => return output.finish()
-      :crashed(how) => {
+      :crashed(how, report) => {
         Log.line("splice: the attempt from sample {plan.start} {how}")
         if output.next() > next_before {
           output.save()
           plans.note_progress(output.position())
         } else {
-          plans.note_crash()
+          plans.note_crash(report)
           if plans.crashes > 0 and tasks.sleep(@pause) is not :woke { fail Interrupted {} }
         }
       }
@@ -44,7 +44,7 @@ fn Supervisor.attempt(self, plan: Plan, origin: Int, edit output: Archive) -> Ou
     attempt.wants_more()
   })
 
-  if end is :crashed(how) { return :crashed(how) }
+  if end is :crashed(how) { return :crashed(how, attempt.report()) }
   if end is :finished {
     attempt.reach_end()
     store(edit attempt, origin, edit output)
