@@ -416,3 +416,12 @@ test "one bad sample costs a short-lived processor less than two lives" (filter:
     expect_unbroken(filter.end(), filter.settles)
   })
 }
+
+test "if restarts disagree or die, the furthest that lives goes on after one sample"
+    with scenarios {
+  with_tool(() => {
+    result = run_command(aging("--agree 5 --warm-up 100", 810, 9999) + " --life 800")
+    expect result.exit_code == 0 and result.stdout == "809 samples, 0 joins, 1 gap, 1 missing\n"
+    expect seams() == "gap 799 799 disagreement\n" and values().get(800) == 800 - 394
+  })
+}
