@@ -16,6 +16,7 @@ data Options {
   omit: List<Int>,       // the samples that it leaves out
   drifts: Bool,          // whether each attempt gives different values
   fluke: Int?,           // the one attempt, counting from 0, that gives different values
+  block: Int = 1,        // how many lines it writes at a time; dying loses the rest
   slow: Bool,            // whether each sample takes a second
 }
 
@@ -42,7 +43,7 @@ fn filter() -> u8 {
     lives[attempt % lives.size]
   }
 
-  var first_read = options.start
+  var first_read = options.start, unwritten = List<Text>()
   for sample in options.start..options.end {
     if options.poison.has(sample) or sample >= (options.poison_from else options.end) { return 9 }
     if options.omit.has(sample) {
@@ -58,11 +59,13 @@ fn filter() -> u8 {
     filtered = options.settles.map(age => min(sample - options.start, age))
       else value(sample, first_read, options.memory)
     line = "{sample} {filtered + drift}\n"
-    io.write_stdout(line.first_bytes(bytes_left))
+    unwritten.push(line.first_bytes(bytes_left))
+    if unwritten.size == options.block { io.write_stdout(replace(edit unwritten, []).join("")) }
     bytes_left -= line.size
     if bytes_left < 0 { return 9 }
   }
 
+  if not unwritten.is_empty() { io.write_stdout(unwritten.join("")) }
   0
 }
 

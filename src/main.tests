@@ -425,3 +425,37 @@ test "if restarts disagree or die, the furthest that lives goes on after one sam
     expect seams() == "gap 799 799 disagreement\n" and values().get(800) == 800 - 394
   })
 }
+
+test "with no bad input, a gap is one sample, and the furthest start that lives follows it" (
+  agree: Few,
+  spare: InInput,
+  settles: InInput,
+  warm_up: Few,
+  doublings: Few,
+) with scenarios {
+  life = agree + 3 + spare
+  end = 2 * life + 10
+  options = "--tries 1 --agree {agree} --warm-up {warm_up << (doublings - 1)}"
+  with_tool(() => {
+    expect run_command("{aging(options, end, settles)} --life {life}").exit_code == 0
+    expect gaps().all(gap => gap.reason is :disagreement and gap.first == gap.last)
+    expect values().size + gaps().size == end
+
+    // To add anything, a start has to print the gap, a whole window, and the line that it loses.
+    if gaps().first() is some(gap) {
+      tried = starts().words().map(start => number(start))
+      furthest = tried.filter(start => start + life >= gap.first + agree + 2).min()
+      expect values().get(gap.last + 1) == furthest.map(start => min(gap.last + 1 - start, settles))
+    }
+  })
+}
+
+test "output that's lost in a buffer doesn't make bad input look like old age" with scenarios {
+  bad = each(96..104)
+  with_tool(() => {
+    command = aging("--tries 1 --agree 2 --warm-up 3", 160, 10)
+    expect run_command("{command} --block 8 --poison {bad}").exit_code == 0
+    expect gaps().map(gap => (gap.last, gap.reason)) == [(bad + 18, Reason.crash)]
+    expect_unbroken(160, 10)
+  })
+}
