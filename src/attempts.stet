@@ -38,8 +38,8 @@ pub type Stage = warming_up | keeping | disagreed | survived
 
 // What an attempt that added nothing showed of the processor.
 pub data Report {
-  reached: Int,    // The sample after its last whole record, or its start if it had none.
-  lived: Int = 0,  // How many whole records it printed, up to the end of its window.
+  reached: Int,     // The sample after its last whole record, or its start if it had none.
+  lived: Size = 0,  // How many whole records it printed, up to the end of its window.
   first_printed: Int? = none,
   window: List<Record> = [],
 }
@@ -63,7 +63,7 @@ pub type Attempt {
   pub readonly stage: Stage = :warming_up,
   first_printed: Int? = none,
   window: List<Record> = [],
-  lived: Int = 0,
+  lived: Size = 0,
   stretch: Stretch,  // What has been kept, and not yet taken.
   reached: Int,      // The input is known to have the samples before this one.
 }

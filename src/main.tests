@@ -129,8 +129,14 @@ test "the warm-up after a gap grows until two starts agree, or up to its limit" 
 }
 
 // Checks the two files against SPEC.md: outside the declared gaps, the series is exactly what a
-// filter that never crashed would print. Returns the missing samples.
-fn expect_true_series(end: Int, memory: Int = 3, omitted: [InInput] = []) -> List<Int> {
+// filter that never crashed would print, but for the values of up to `step` samples after a
+// disagreement. Returns the missing samples.
+fn expect_true_series(
+  end: Int,
+  memory: Int = 3,
+  omitted: [InInput] = [],
+  step: Int = 0,
+) -> List<Int> {
   var missing = List<Int>()
   for line in seams().lines() {
     if line.words().list() is ["gap", first, last, _] {
@@ -142,11 +148,17 @@ fn expect_true_series(end: Int, memory: Int = 3, omitted: [InInput] = []) -> Lis
     }
   }
 
+  disagreements = gaps().filter(gap => gap.reason is :disagreement)
   var expected = ""
   for sample in 0..end {
     // Samples that the filter leaves out at the very end look just like a shorter input.
     if every later in sample..end { omitted.any(left_out => left_out == later) } { break }
-    if not missing.has(sample) { expected += truth(sample, sample + 1, memory) }
+    if missing.has(sample) { continue }
+    expected += if disagreements.any(gap => gap.last < sample <= gap.last + step) {
+      "{sample} {values().get(sample) else panic("it's in no gap")}\n"
+    } else {
+      truth(sample, sample + 1, memory)
+    }
   }
 
   expect series() == expected
@@ -176,15 +188,34 @@ test "crashes that a restart gets past leave no trace in the series" (trouble: T
   })
 }
 
-test "whatever the processor does, the series has only true values" (
+test "whatever the processor does, only a declared disagreement has untrue values" (
   trouble: Trouble,
   poison: Samples,
 ) with scenarios {
+  expect_only_true_values(trouble, poison)
+}
+
+test "deaths that happen to look like old age are a disagreement" with scenarios {
+  trouble = Trouble {
+    agree: 1,
+    warm_up: 1,
+    memory: 6,
+    lifetimes: [60, 255, 0, 255, 0],
+    omitted: [],
+  }
+
+  expect_only_true_values(trouble, [])
+}
+
+fn expect_only_true_values(trouble: Trouble, poison: [InInput]) {
   var arguments = "--tries 1 {trouble.arguments()}"
   for sample in poison { arguments.add(" --poison {sample}") }
   with_tool(() => {
     expect run_command(arguments).exit_code == 0
-    _ = expect_true_series(40, trouble.memory, trouble.omitted)
+
+    // It takes a crash, a disagreement, and a death on each side of a probe to give up on agreeing.
+    step = if trouble.lifetimes.size >= 5 { trouble.memory - 1 } else { 0 }
+    _ = expect_true_series(40, trouble.memory, trouble.omitted, step)
   })
 }
 

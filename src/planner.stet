@@ -59,7 +59,7 @@ type Diagnosis =
   | not_made
   | pending(probe: Plan)
   | bad_input(at: Int)
-  // The plan gets one last try, in case the trouble was only passing.
+  // The plan gets its tries again, in case the trouble was only passing.
   | short_life
 
 pub type Planner {
@@ -68,8 +68,9 @@ pub type Planner {
   warm_up: Count,
   // What `warm_up` was when the series last grew, before any doubling since.
   trusted_warm_up: Count,
-  has_disagreed: Bool = false,
-  // The earliest start that's allowed, once even that has disagreed.
+  // The starts that have disagreed with the series, nearest first.
+  disagreeing_starts: List<Int> = [],
+  // Where to go on from, once no restart is going to agree.
   unjoinable_start: Int? = none,
   search: Search = :not_needed,
   // The way past a gap with the longest warm-up that two starts have disagreed on.
@@ -155,21 +156,23 @@ pub fn Planner.note_progress(edit self, take position: Position) {
 pub fn Planner.note_disagreement(edit self) {
   start = @plan().start
   @forget_crashes()
-  @has_disagreed = true
-  if start == @position.origin or not @double_warm_up() {
-    // A longer warm-up didn't help, so it mustn't slow later joins or widen later gaps.
-    @unjoinable_start = start
-    @warm_up = @trusted_warm_up
-  }
+  @disagreeing_starts.push(start)
+  if start == @position.origin or not @double_warm_up() { @go_on_unjoined(start) }
+}
+
+fn Planner.go_on_unjoined(edit self, start: Int) {
+  // A longer warm-up didn't help, so it mustn't slow later joins or widen later gaps.
+  @unjoinable_start = start
+  @warm_up = @trusted_warm_up
 }
 
 // The attempt crashed with nothing kept.
 pub fn Planner.note_crash(edit self, attempt: Report) {
   @crashes += 1
   match @diagnosis {
-    :pending(probe) if attempt.reached > probe.start => @diagnose_short_life()
-    :short_life => if not @shorten_warm_up(attempt.lived) { @look_ahead() }
+    :pending(probe) if attempt.reached > probe.start => @note_headway(probe, attempt.reached)
     _ if @crashes < @policy.tries => {}
+    :short_life => if not @ask_for_less(attempt.lived) { @look_ahead() }
     :pending(probe) => {
       @diagnosis = :bad_input(probe.start)
       @look_ahead()
@@ -181,13 +184,29 @@ pub fn Planner.note_crash(edit self, attempt: Report) {
 fn Planner.begin_diagnosis(edit self, attempt: Report) {
   start = max(attempt.reached, @position.next)
   has_died_there = start == @plan().start or @diagnosis == :bad_input(start)
-  needs_warm_up = if @search is :not_needed { @has_disagreed } else { @unsettled_plan is not none }
-  if has_died_there or needs_warm_up or @search is :rechecking(_) | :giving_up(_) {
-    return @look_ahead()
+  if has_died_there or @search is :rechecking(_) | :giving_up(_) { return @look_ahead() }
+
+  // Once a shorter warm-up has disagreed, a short life means keeping unsettled values. So it takes
+  // a longer probe to show it.
+  has_disagreed = if @search is :not_needed {
+    not @disagreeing_starts.is_empty()
+  } else {
+    @unsettled_plan is not none
   }
 
+  @probe_input(start, if has_disagreed { 2 * attempt.lived } else { 0 })
+}
+
+// A probe can print a buffer's worth that the last attempt lost, and still die on the same input.
+// One that starts halfway through those samples then prints nothing.
+fn Planner.note_headway(edit self, probe: Plan, reached: Int) {
+  if probe.settled == probe.start + 1 { return @diagnose_short_life() }
+  @probe_input(probe.start + (reached - probe.start).ceil_div(2), 0)
+}
+
+fn Planner.probe_input(edit self, start: Int, extra_samples: Size) {
   @crashes = 0
-  @diagnosis = :pending(Plan { start, settled: start + 1, goal: :probe })
+  @diagnosis = :pending(Plan { start, settled: start + 1 + extra_samples, goal: :probe })
 }
 
 fn Planner.diagnose_short_life(edit self) {
@@ -200,9 +219,26 @@ fn Planner.forget_crashes(edit self) {
   if @diagnosis is :short_life { @diagnosis = :not_made }
 }
 
+// Moves on to a plan that needs a shorter life. Returns false if there's none.
+fn Planner.ask_for_less(edit self, life: Int) -> Bool {
+  @forget_crashes()
+  if @search is :not_needed { return @back_up_less(life) }
+  plan = @unsettled_plan.take() else return @shorten_warm_up(life)
+  @search = :rechecking(plan)
+  true
+}
+
+fn Planner.back_up_less(edit self, life: Int) -> Bool {
+  too_far = @plan().start
+  if @disagreeing_starts.is_empty() { return @shorten_warm_up(life) }
+  if too_far >= @position.next { return false }
+  halfway = too_far + (@position.next - too_far).ceil_div(2)
+  @go_on_unjoined(@disagreeing_starts.last_where(start => start > too_far) else halfway)
+  true
+}
+
 // Halves the warm-up, or goes straight to half a life. Returns false if it's as short as can be.
 fn Planner.shorten_warm_up(edit self, life: Int) -> Bool {
-  @forget_crashes()
   plan = @plan()
   too_long = min(@warm_up, plan.settled - plan.start)
   if too_long <= 1 { return false }
