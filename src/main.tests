@@ -490,3 +490,13 @@ test "output that's lost in a buffer doesn't make bad input look like old age" w
     expect_unbroken(160, 10)
   })
 }
+
+test "output that's lost in a buffer doesn't shorten the warm-up after a second bad sample"
+    with scenarios {
+  second = each(50..58)
+  with_tool(() => {
+    command = aging("--tries 1 --agree 2 --warm-up 40", 160, 3)
+    expect run_command("{command} --block 8 --poison 20 --poison {second}").exit_code == 0
+    expect seams() == "gap 15 {second + 60} crash\n"
+  })
+}

@@ -185,23 +185,15 @@ fn Planner.begin_diagnosis(edit self, attempt: Report) {
   start = max(attempt.reached, @position.next)
   has_died_there = start == @plan().start or @diagnosis == :bad_input(start)
   if has_died_there or @search is :rechecking(_) | :giving_up(_) { return @look_ahead() }
-
-  // Once a shorter warm-up has disagreed, a short life means keeping unsettled values. So it takes
-  // a longer probe to show it.
-  has_disagreed = if @search is :not_needed {
-    not @disagreeing_starts.is_empty()
-  } else {
-    @unsettled_plan is not none
-  }
-
-  @probe_input(start, if has_disagreed { 2 * attempt.lived } else { 0 })
+  @probe_input(start, 2 * attempt.lived)
 }
 
 // A probe can print a buffer's worth that the last attempt lost, and still die on the same input.
-// One that starts halfway through those samples then prints nothing.
+// So the first probe is a long one, and if it dies, a second starts halfway through its samples.
+// That one would then print nothing.
 fn Planner.note_headway(edit self, probe: Plan, reached: Int) {
   if probe.settled == probe.start + 1 { return @diagnose_short_life() }
-  @probe_input(probe.start + (reached - probe.start).ceil_div(2), 0)
+  @probe_input(probe.start + (reached - probe.start) / 2, 0)
 }
 
 fn Planner.probe_input(edit self, start: Int, extra_samples: Size) {
