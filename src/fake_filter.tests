@@ -8,7 +8,7 @@ data Options {
   start: Int,
   end: Int = 40,
   memory: Int = 3,       // how many readings are in each sum
-  settles: Int?,         // in place of a sum, print how far it has come, up to this many samples
+  settles: Int?,         // in place of a sum, print how many samples came before, up to this many
   lifetime: List<Size>,  // how many bytes each attempt in turn prints before it dies
   life: List<Size>,      // how many samples each attempt in turn prints, round and round
   poison: List<Int>,     // the samples that always kill it
@@ -37,13 +37,9 @@ fn filter() -> u8 {
   attempt = io.read_text("starts").count("\n") - 1
   var bytes_left: Int = options.lifetime.get(attempt) else Int.max_value()
   lives = options.life
-  var samples_left: Int = if lives.is_empty() {
-    Int.max_value()
-  } else {
-    lives[attempt % lives.size]
-  }
+  life: Int = if lives.is_empty() { Int.max_value() } else { lives[attempt % lives.size] }
 
-  var first_read = options.start, unwritten = List<Text>()
+  var first_read = options.start, printed = 0, unwritten = List<Text>()
   for sample in options.start..options.end {
     if options.poison.has(sample) or sample >= (options.poison_from else options.end) { return 9 }
     if options.omit.has(sample) {
@@ -52,15 +48,15 @@ fn filter() -> u8 {
       continue
     }
 
-    if samples_left == 0 { return 9 }
-    samples_left -= 1
+    if printed == life { return 9 }
     if options.slow { _ = tasks.sleep(1s) }
     drift = if options.drifts or options.fluke == attempt { attempt } else { 0 }
-    filtered = options.settles.map(age => min(sample - options.start, age))
-      else value(sample, first_read, options.memory)
+    filtered =
+      options.settles.map(age => min(printed, age)) else value(sample, first_read, options.memory)
     line = "{sample} {filtered + drift}\n"
     unwritten.push(line.first_bytes(bytes_left))
     if unwritten.size == options.block { io.write_stdout(replace(edit unwritten, []).join("")) }
+    printed += 1
     bytes_left -= line.size
     if bytes_left < 0 { return 9 }
   }

@@ -407,9 +407,9 @@ data ShortLived { agree: Few, settles: Settling, spare: Samples, warm_up: Few, d
 fn ShortLived.life(self) -> Int { 4 * (@settles + @agree) }
 fn ShortLived.end(self) -> Int { 4 * @life() + 40 }
 
-fn ShortLived.command(self) -> Text {
+fn ShortLived.command(self, end: Int) -> Text {
   options = "--tries 1 --agree {@agree} --warm-up {@warm_up << @doublings}"
-  var words = aging(options, @end(), @settles)
+  var words = aging(options, end, @settles)
   for more in @spare { words.add(" --life {@life() + more}") }
   "{words} --life {@life()}"
 }
@@ -429,7 +429,7 @@ fn expect_unbroken(end: Int, settles: Int) {
 test "a short-lived processor leaves no gap, whatever the warm-up" (filter: ShortLived)
     with scenarios {
   with_tool(() => {
-    expect run_command(filter.command()).exit_code == 0 and gaps() == []
+    expect run_command(filter.command(filter.end())).exit_code == 0 and gaps() == []
     expect_unbroken(filter.end(), filter.settles)
   })
 }
@@ -438,7 +438,7 @@ test "one bad sample costs a short-lived processor less than two lives" (filter:
     with scenarios {
   bad = Sim.below(filter.end())
   with_tool(() => {
-    expect run_command("{filter.command()} --poison {bad}").exit_code == 0
+    expect run_command("{filter.command(filter.end())} --poison {bad}").exit_code == 0
     expect gaps().size == 1
     gap = gaps()[0]
     expect gap.reason is :crash and gap.last >= bad
@@ -499,4 +499,24 @@ test "output that's lost in a buffer doesn't shorten the warm-up after a second 
     expect run_command("{command} --block 8 --poison 20 --poison {second}").exit_code == 0
     expect seams() == "gap 15 {second + 60} crash\n"
   })
+}
+
+fn ShortLived.expect_only_the_hole(self, first: Int, last: Int) {
+  var command = @command(@end() + last - first)
+  for sample in first..=last { command.add(" --omit {sample}") }
+  with_tool(() => {
+    expect run_command(command).exit_code == 0
+    expect gaps() == [Gap { first, last, reason: :skipped }]
+  })
+}
+
+test "a short-lived processor that dies just after a hole is joined from before it" with scenarios {
+  filter = ShortLived { agree: 5, settles: 7, spare: [], warm_up: 3, doublings: 0 }
+  filter.expect_only_the_hole(42, 83)
+}
+
+test "no hole in the input costs a short-lived processor its join" (filter: ShortLived, length: u8)
+    with scenarios {
+  first = filter.life() - Sim.below(filter.settles + filter.agree + 2)
+  filter.expect_only_the_hole(first, first + Int(length))
 }
