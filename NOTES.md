@@ -24,7 +24,7 @@
 - A restart never backs up past `--first`, or past the start of the attempt that followed the last `crash` or `disagreement` gap.
 - A longer warm-up that turned out to be needed is used for the rest of the run. A shorter one is only used for later joins.
 - After `--tries` crashes in a row that add nothing, splice starts the processor where it died. If that gets further, the input isn't bad. The start gets its tries again, and then the warm-up is halved, or cut to half of what the last try printed if that's less. The same goes for the warm-up after a gap.
-- If a shorter warm-up has already disagreed, the series goes on with that one, after a `disagreement` gap. If no such restart lives to add `--agree` samples, nearer ones are tried, by halving.
+- If a shorter warm-up has already disagreed, the series goes on with that one, after a `disagreement` gap. If no such restart lives to add `--agree` samples, nearer ones are tried, by halving. Starts between the one that disagreed and the one that died are only tried if the first had printed under a quarter of a life, as after a hole in the input.
 - If the input is bad, or even a warm-up of one sample is too long, splice looks ahead for a start that works, by doubling and then halving. A short good stretch between two bad ones may end up inside the gap. The join is tried again before the gap is declared.
 - If no start within `--max-skip` works, splice exits with 1 and declares no gap. It does the same if a restart exits with 0 before the end of the series, or if the processor exits with 0 and leaves processes running for over a second.
 - After bad input, one and a half warm-ups are dropped. The warm-up doubles until a start that's half a warm-up later agrees on the first `--agree` samples to be kept. At `--max-warm-up` they're kept without agreeing, and the gap's reason is `disagreement`.

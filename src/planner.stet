@@ -8,6 +8,9 @@ pub const no_limit: Count = 1 << 56
 // The longest gap that may end a series whose starts still disagree, as a multiple of --warm-up.
 const max_unsettled_warm_ups = 100
 
+// A processor is always joined if it prints this many times what it needs to settle and agree.
+const life_margin = 4
+
 pub data Policy { warm_up: Count, max_warm_up: Count, tries: Count, max_skip: Size }
 
 // Nothing that the policy allows has got the processor past this sample.
@@ -66,10 +69,12 @@ pub type Planner {
   policy: Policy,
   position: Position,
   warm_up: Count,
-  // What `warm_up` was when the series last grew, before any doubling since.
+  // What `warm_up` was when the series last grew, before any change since.
   trusted_warm_up: Count,
   // The starts that have disagreed with the series, nearest first.
   disagreeing_starts: List<Int> = [],
+  // How many records the last of those had printed by then.
+  age_at_disagreement: Size = 0,
   // Where to go on from, once no restart is going to agree.
   unjoinable_start: Int? = none,
   search: Search = :not_needed,
@@ -153,10 +158,11 @@ pub fn Planner.note_progress(edit self, take position: Position) {
   self = Planner { policy: @policy, position, warm_up: @warm_up, trusted_warm_up: @warm_up }
 }
 
-pub fn Planner.note_disagreement(edit self) {
+pub fn Planner.note_disagreement(edit self, age: Size) {
   start = @plan().start
   @forget_crashes()
   @disagreeing_starts.push(start)
+  @age_at_disagreement = age
   if start == @position.origin or not @double_warm_up() { @go_on_unjoined(start) }
 }
 
@@ -221,8 +227,15 @@ fn Planner.ask_for_less(edit self, life: Int) -> Bool {
 }
 
 fn Planner.back_up_less(edit self, life: Int) -> Bool {
-  too_far = @plan().start
-  if @disagreeing_starts.is_empty() { return @shorten_warm_up(life) }
+  Plan { start: too_far, settled, goal } = @plan()
+  too_near = @disagreeing_starts.last() else return @shorten_warm_up(life)
+
+  // A hole in the input can leave room for a much longer warm-up between the two.
+  if goal is :join(_) and life_margin * @age_at_disagreement < life and too_near - too_far > 1 {
+    @warm_up = settled - (too_far + (too_near - too_far) / 2)
+    return true
+  }
+
   if too_far >= @position.next { return false }
   halfway = too_far + (@position.next - too_far).ceil_div(2)
   @go_on_unjoined(@disagreeing_starts.last_where(start => start > too_far) else halfway)

@@ -8,11 +8,13 @@ fn at_1000(origin: Int = 0) -> Position {
   Position { next: 1000, origin, tail: [record(998), record(999)] }
 }
 
+fn Planner.disagree(edit self) { @note_disagreement(@position.next - @plan().start) }
+
 fn Planner.disagree_until_unjoinable(edit self) -> List<Int> {
   var starts = List<Int>()
   while @plan().goal is :join(_) {
     starts.push(@plan().start)
-    @note_disagreement()
+    @disagree()
   }
 
   starts
@@ -40,7 +42,7 @@ test "a restart never backs up past the origin" {
 
 test "a longer warm-up is only remembered if it helped" {
   var planner = Planner.new(policy, at_1000())
-  planner.note_disagreement()
+  planner.disagree()
   planner.note_progress(at_1000())
   expect planner.disagree_until_unjoinable() == [978, 958, 948]
   planner.note_progress(at_1000())

@@ -7,7 +7,7 @@ import ./processor { Interrupted, Processor }
 
 pub data Supervisor { processor: Processor, rule: Rule, policy: Policy, pause: Duration }
 
-type Outcome = finished | crashed(LogLine, Report) | disagreed | survived(Report)
+type Outcome = finished | crashed(LogLine, Report) | disagreed(Report) | survived(Report)
 
 pub fn Supervisor.complete(self, edit output: Archive) {
   var plans = Planner.new(@policy, output.position())
@@ -26,9 +26,9 @@ pub fn Supervisor.complete(self, edit output: Archive) {
           if plans.crashes > 0 and tasks.sleep(@pause) is not :woke { fail Interrupted {} }
         }
       }
-      :disagreed => {
+      :disagreed(report) => {
         Log.line("splice: the attempt from sample {plan.start} disagreed with the series")
-        plans.note_disagreement()
+        plans.note_disagreement(report.lived)
       }
       :survived(report) => plans.note_survival(report, @rule)
     }
@@ -52,7 +52,7 @@ fn Supervisor.attempt(self, plan: Plan, origin: Int, edit output: Archive) -> Ou
 
   match attempt.stage {
     :keeping => :finished
-    :disagreed => :disagreed
+    :disagreed => :disagreed(attempt.report())
     :survived => :survived(attempt.report())
     :warming_up => panic("an attempt that didn't crash has had its window judged")
   }
