@@ -88,6 +88,14 @@ pub type Planner {
     plan.goal is :resume(_) and plan.settled > @position.next
   }
 
+  claim if @unsettled_plan is some(plan) {
+    plan.goal is :resume(_) and plan.settled > @position.next
+  }
+
+  claim if @search is :measuring(comparison) and comparison.last_chance is some(sample) {
+    sample > @position.next
+  }
+
   claim if @diagnosis is :pending(probe) { probe.goal is :probe and probe.settled > @position.next }
 
 pub fn Planner.new(policy: Policy, take position: Position) -> Planner {
@@ -203,6 +211,8 @@ fn Planner.note_headway(edit self, probe: Plan, reached: Int) {
 }
 
 fn Planner.probe_input(edit self, start: Int, extra_samples: Size) {
+  require start >= @position.next
+
   @crashes = 0
   @diagnosis = :pending(Plan { start, settled: start + 1 + extra_samples, goal: :probe })
 }
@@ -300,7 +310,8 @@ fn Planner.after_good_start(self, comparison: Comparison, probe: Report, rule: R
     :measuring(Comparison { ..comparison, window: probe.window })
   } else if @unsettled_plan is none {
     // The warm-up is one that the joins needed, and these starts have yet to be compared.
-    :measuring(Comparison { ..comparison, last_chance: probe.reached - rule.agree })
+    last_chance = max(probe.reached - rule.agree, @position.next + 1)
+    :measuring(Comparison { ..comparison, last_chance })
   } else {
     :giving_up(comparison.start - 1)
   }
