@@ -2,7 +2,9 @@
 
 ## Open questions
 - SPEC.md doesn't say how the processor is started, or what it prints. Here it takes its first sample number as an argument, and prints a line of text for each sample. A binary format needs a converter after it.
-- What should happen if no restart ever agrees? Here the series goes on from the attempt that backed up furthest, after a declared gap of one sample. Stopping would be the other choice.
+- After bad input, what if the processor dies of age before two starts agree? Here the series goes on after a `disagreement` gap, as at `--max-warm-up`. Stopping would be the other choice.
+- Is a sample bad if it only kills the processor more than `--agree` samples later? Here it isn't, since a near restart gets past it. So it ends in a join, or a `disagreement` gap.
+- What if the processor never prints `--agree` + 3 samples, and so can't be joined at all? Here its input goes into a `crash` gap, as if it were bad.
 - May a restart replace what was kept before? Here it may not. So if a dying processor prints several whole but wrong lines, they stay, just before a `disagreement` gap.
 - Should a flat stretch, such as a dead sensor's zeros, count as agreement? Here it does, so `--agree` should be longer than any that could hide an unsettled filter.
 
