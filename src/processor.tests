@@ -32,6 +32,73 @@ test "a crashed run's last record is dropped" {
   expect play(Script { code: 3, steps: [:stdout("7 0\n8 0.1\n")] }) == "[7] exited with code 3"
 }
 
+const printed = "7 0.125\n8 -30.5\n10 1e-10\n"
+
+type Crash = exits | is_killed | vanishes | hangs | only_closes_output
+
+test "wherever a run is cut off, and however it crashes, only true lines are passed on" {
+  cut = printed[..each(0..=printed.size)]
+  var script = Script { steps: [:stdout(cut + each("", "\n"))] }
+  match each(Crash.all) {
+    :exits => script.code = each(1, 141, 255)
+    :is_killed => Exec.wait.answer_next(:killed(each(9, 11, 13, 15)))
+    :vanishes => Exec.wait.answer_next(:closed)
+    :hangs => script.steps.push(:sleep(24h))
+    :only_closes_output => Exec.wait_without_reaping.answer_next(:timed_out)
+  }
+
+  Exec.register("filter", script)
+  var passed = ""
+  end = filter().run(7, whole => {
+    for record in whole { passed.add("{record.line.utf8_lossy()}\n") }
+    true
+  })
+
+  expect end is :crashed(_)
+  expect printed.starts_with(passed) and passed.count("\n") >= cut.count("\n") - 1
+}
+
+// A pipe that breaks where it would have closed.
+data BreakingPipe {}
+
+BreakingPipe is Net {
+  fn read(self, pipe: net.Conn, edit into: List<u8>, max_bytes: Int) -> Net.read {
+    outcome = Net.read(pipe, edit into, max_bytes)
+    if outcome is :closed { :malformed } else { outcome }
+  }
+
+  forward close,
+    listen,
+    listen_as,
+    accept,
+    connect,
+    connect_public,
+    write,
+    write_pieces,
+    write_counted,
+    read_some,
+    peek,
+    write_some,
+    wait_for_any,
+    wait_for_close,
+    bytes_written,
+    unacked_bytes,
+    peer_key,
+    cancel_on_close,
+    shutdown,
+    cancel_holder,
+    reset_on_close,
+    is_open,
+    keep_open,
+    attach_to_task
+}
+
+test "output that's lost is a crash, even if the processor exits with 0" {
+  with Net = BreakingPipe {} {
+    expect play(Script { steps: [:stdout("7 0\n8 0.1\n")] }) == "[7] lost its output"
+  }
+}
+
 test "bad output is a crash, whatever the exit code" {
   expect play(Script { steps: [:stdout("7 0\n8 0\n9 0.")] }) == "[7] ended in the middle of a line"
   expect play(Script { steps: [:stdout("7 0\n8 0\nout of memory\n9 0\n")] })

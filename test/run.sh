@@ -30,12 +30,18 @@ expect_recovery() {
 expect_recovery killed 'printf "50 0.1"; kill -KILL $$'
 expect_text err 'was killed by signal 9'
 
-expect_recovery completed 'printf "50 0.1" | awk 1; exit 1'
+# A cut record that awk has ended looks whole, however the processor then crashes.
+cut_record='printf "50 0.1" | awk 1'
+expect_recovery completed "$cut_record; exit 1"
+for signal in KILL TERM PIPE; do
+  expect_recovery "completed-$signal" "$cut_record; kill -$signal \$\$"
+  expect_text err 'was killed by signal'
+done
 
-expect_recovery hung 'kill -STOP $$'
+expect_recovery hung "$cut_record; kill -STOP \$\$"
 expect_text err 'printed nothing for 3s'
 
-expect_recovery closed 'exec sleep 60 >&-'
+expect_recovery closed "$cut_record; exec sleep 60 >&-"
 
 # What a crashed script leaves behind is killed, and doesn't hold up the restart.
 expect_recovery orphan 'sleep 60 & echo $! > orphan.pid; exit 1'
