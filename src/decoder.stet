@@ -3,7 +3,7 @@
 // A newline doesn't show that a record is whole. If a processor dies after "7 0.1" of "7 0.125", a
 // crash handler or an awk further down its pipeline may still end the line. So each record is held
 // back until another follows it, or the processor exits with success.
-import ./records { Record }
+import ./records { Record, text_of }
 
 pub type Decoder { unfinished_line: List<u8> = [], held: Record? = none }
 
@@ -21,13 +21,36 @@ pub BadOutput is Shown {
 
 const quoted_bytes = 80  // How much of a bad line a message shows.
 
+// What has been fed, and not yet released.
+pub spec fn Decoder.pending(self) -> [u8] { @held_text() + @unfinished_line }
+
+spec fn Decoder.held_text(self) -> [u8] {
+  if @held is some(record) { record.line + ['\n'] } else { [] }
+}
+
+// Whether this output begins with the lines of `records`, and then the whole line of another.
+pub spec fn goes_past(output: [u8], records: [Record]) -> Bool {
+  any later: Record {
+    (text_of(records) + later.line + ['\n']).is_prefix_of(output)
+  }
+}
+
 pub fn Decoder.new() -> Decoder { Decoder {} }
 
 // Adds to `whole` the records that this chunk shows to be whole. If it fails, those that came
 // before the bad line have been added, and the attempt has to end.
 pub fn Decoder.feed(edit self, chunk: [u8], edit whole: List<Record>) {
+  spec output = text_of(old whole) + (old self).pending() + chunk
+
+  // No byte is lost, repeated or changed, wherever the chunks are cut.
+  claim if succeeds { text_of(whole) + @pending() == output }
+  claim identical(whole, old whole) or goes_past(output, whole)
+
   var rest = chunk
   while rest.find('\n') is some(end) {
+    invariant text_of(whole) + @pending() + rest == output
+    invariant identical(whole, old whole) or @held is not none
+
     released = if @unfinished_line.is_empty() {
       @accept_line(rest[..end])
     } else {

@@ -10,6 +10,9 @@ import ./processor { Interrupted, Processor }
 import ./records { Sample }
 import ./supervisor { Supervisor }
 
+// An attempt only gets records that have been shown to be whole.
+claim before attempts.Attempt.offer(_, _) inside processor.pass_on { true }
+
 // Runs a stream processor, restarts it whenever it crashes, and joins its outputs where they agree.
 data Options {
   out: cli.File,                // where to write series.txt and seams.txt

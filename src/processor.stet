@@ -5,7 +5,7 @@ import net
 import system
 import tasks
 import ./decoder { BadOutput, Decoder }
-import ./records { Record }
+import ./records { Record, text_of }
 
 pub const placeholder = `{start}`
 
@@ -63,8 +63,23 @@ fn Processor.follow<E>(
   output: net.ConnId,
   on_records: fn(take List<Record>) -> Bool fails E,
 ) -> End {
+  // A partial last record is never passed on. What is passed on is the start of the output, in
+  // whole lines, and it stops a whole record short of the end unless the processor has exited
+  // with 0.
+  claim before pass_on(whole, earlier, printed, _) {
+    whole.is_empty()
+      or decoder.goes_past(printed, earlier + whole)
+      or (has_succeeded() and text_of(earlier + whole) == printed)
+  }
+
+  claim if succeeds and result is :finished { has_succeeded() }
+
+  spec var printed: [u8] = []
+  spec var passed: [Record] = []
   var lines = Decoder.new(), chunk = List<u8>()
   loop {
+    invariant text_of(passed) + lines.pending() == printed
+
     chunk.clear()
     chunk.reserve(pipe_bytes)
     read = tasks.limit_waits(@stall, () => Net.read(output, edit chunk, pipe_bytes))
@@ -76,17 +91,43 @@ fn Processor.follow<E>(
       :malformed => return :crashed("lost its output")
     }
 
+    spec printed += chunk
     var whole = List<Record>(), bad: BadOutput? = none
     lines.feed(chunk, edit whole) catch e { bad = e }
-    if not on_records(whole) { return :not_wanted }
+    spec earlier = passed
+    spec passed += whole
+    if not pass_on(whole, proof_only(earlier), proof_only(printed), on_records) {
+      return :not_wanted
+    }
+
     if bad is some(problem) { return :crashed(problem.text()) }
   }
 
   end = @wait_for_exit(child)
   if end is not :finished { return end }
   last = lines.finish() catch problem { return :crashed(problem.text()) }
-  if last is some(record) and not on_records([record]) { return :not_wanted }
+  if last is some(record)
+      and not pass_on([record], proof_only(passed), proof_only(printed), on_records) {
+    return :not_wanted
+  }
+
   :finished
+}
+
+// The output was read to its end, and the processor exited with 0.
+spec fn has_succeeded() -> Bool {
+  last Net.read returned :closed and exec.wait_for_end returned :exited(0)
+}
+
+// Every call of `on_records` goes through here, so that a claim can name it. `earlier` is the
+// records that have been passed on already, and `printed` is all the output that has been read.
+fn pass_on<E>(
+  take whole: List<Record>,
+  _earlier: ProofOnly<List<Record>>,
+  _printed: ProofOnly<List<u8>>,
+  on_records: fn(take List<Record>) -> Bool fails E,
+) -> Bool {
+  on_records(whole)
 }
 
 fn Processor.wait_for_exit(self, child: exec.Child) -> End {

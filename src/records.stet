@@ -23,6 +23,9 @@ spec fn spells(words: [[u8]], sample: Int, values: [F64]) -> Bool {
     }
 }
 
+// These records' lines, each with its newline.
+pub spec fn text_of(records: [Record]) -> [u8] { records.flat_map(record => record.line + ['\n']) }
+
 fn parse_value(word: [u8]) -> F64? { word.to_float() else word.to_inf_or_nan() }
 
 // Reads a sample number and one or more values, such as "1200 0.25 -1.5e-3".
