@@ -12,6 +12,9 @@ pub data Rule { agree: Count, tolerance: F64 }
 
 // Whether these agree, record for record.
 pub fn Rule.accepts(self, a: [Record], b: [Record]) -> Bool {
+  claim result
+    == (a.size == b.size and every i in 0..a.size { records.agree(a[i], b[i], @tolerance) })
+
   if a.size != b.size { return false }
   for i, record in a {
     if not records.agree(record, b[i], @tolerance) { return false }
@@ -64,8 +67,9 @@ pub type Attempt {
   first_printed: Int? = none,
   window: List<Record> = [],
   lived: Size = 0,
-  stretch: Stretch,  // What has been kept, and not yet taken.
-  reached: Int,      // The input is known to have the samples before this one.
+  stretch: Stretch,          // What has been kept, and not yet taken.
+  reached: Int,              // The input is known to have the samples before this one.
+  began_at: ProofOnly<Int>,  // Where its first stretch begins.
 }
   // Nothing from the warm-up is kept.
   claim every record in @window { record.sample >= @plan.settled }
@@ -74,6 +78,19 @@ pub type Attempt {
   // An attempt that has to join adds nothing unless its whole window agreed with the series.
   claim @stage is :keeping or @stretch.is_empty()
   claim if @plan.goal is :join(tail) and @stage is :keeping { all_agree(tail, @window, @rule) }
+
+  // A join is listed just once, with the first samples that it adds.
+  claim (@stretch.join is not none)
+    == (@plan.goal is :join(_) and @stage is :keeping and @stretch.from == @began_at)
+  claim @stretch.from == @began_at or (@stage is :keeping and @stretch.from > @began_at)
+
+  // What's listed is the window that agreed.
+  claim if @stretch.join is some(join) {
+    join.agreed == @rule.agree
+      and join.first == @window.first()?.sample
+      and join.last == @window.last()?.sample
+      and join.start == @plan.start
+  }
 
   // Values only follow a crash gap if another start gave them too.
   claim every gap in @stretch.gaps {
@@ -86,7 +103,13 @@ pub type Attempt {
 
 // `next` is the first sample that the series doesn't account for.
 pub fn Attempt.new(take plan: Plan, rule: Rule, next: Int) -> Attempt {
-  Attempt { reached: plan.start, plan, rule, stretch: Stretch.new(next) }
+  Attempt {
+    reached: plan.start,
+    plan,
+    rule,
+    stretch: Stretch.new(next),
+    began_at: proof_only(next),
+  }
 }
 
 pub fn Attempt.wants_more(self) -> Bool { @stage is :warming_up | :keeping }
@@ -100,6 +123,11 @@ pub fn Attempt.offer(edit self, take record: Record) {
   // The window is consecutive: it can't pass over a record that would disagree.
   claim if old @stage is :warming_up and (old record).sample >= @plan.settled {
     identical(@window, old @window + [old record])
+  }
+
+  // After the window, each record is kept just as it came.
+  claim if old @stage is :keeping and (old record).sample >= @plan.settled {
+    identical(@stretch.records, old @stretch.records + [old record])
   }
 
   if @first_printed is none { @first_printed = record.sample }
@@ -122,6 +150,13 @@ fn Attempt.judge_window(edit self) {
 
   // A window that agrees is never turned down.
   claim if @plan.goal is :join(tail) and all_agree(tail, @window, @rule) { @stage is :keeping }
+
+  // A new segment begins with its window, and a join doesn't repeat it.
+  claim if @plan.goal is :begin | :resume(_) {
+    identical(@stretch.records, @window)
+  } else {
+    @stretch.records.is_empty()
+  }
 
   match @plan.goal {
     :join(tail) => if @window.size == @rule.agree and @rule.accepts(tail, @window) {

@@ -32,6 +32,13 @@ test "a join ignores the warm-up, keeps what follows the overlap, and is listed 
   expect attempt.written() == "gap 11 11 skipped\n12 0\n"
 }
 
+test "a join that nothing follows isn't listed" {
+  var attempt = joining()
+  attempt.offer_all([5, 6, 7, 8, 9])
+  attempt.reach_end()
+  expect attempt.stage is :keeping and attempt.written() == ""
+}
+
 test "one wrong or missing sample in the window prevents a join" {
   odd = each(7..=9)
   is_missing = each(false, true)
@@ -69,6 +76,14 @@ test "the last segment may be short, or be only a gap" {
   attempt.offer_all([20, 21, 22][..count])
   attempt.reach_end()
   expect attempt.written() == expected
+}
+
+test "a gap isn't a crash if another start gave fewer or more samples after it" {
+  (witnessed, printed) = each((0, 3), (2, 3), (3, 2))
+  var attempt = after_gap(:resume(List.filled_by(witnessed, i => record(22 + i))))
+  attempt.offer_all([22, 23, 24][..printed])
+  attempt.reach_end()
+  expect attempt.written().starts_with("gap 10 21 disagreement\n22 0\n")
 }
 
 test "a probe keeps nothing" {

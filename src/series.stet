@@ -1,5 +1,5 @@
 // The final series, a stretch at a time, since months of it don't fit in memory.
-import ./records { Record }
+import ./records { Record, text_of }
 
 // Why some samples are missing.
 pub type Reason =
@@ -35,6 +35,9 @@ pub type Stretch {
     (any record in @records { record.sample == sample })
       or (any gap in @gaps { gap.covers(sample) })
   }
+
+  // The gaps are in order, and don't overlap.
+  claim every i in 1..@gaps.size { @gaps[i - 1].last < @gaps[i].first }
 
   // No gap hides a sample that's there.
   claim every gap in @gaps {
@@ -75,6 +78,8 @@ pub fn Stretch.skip_to(edit self, next: Int, reason: Reason) {
 
 // The stretch's lines of series.txt.
 pub fn Stretch.series_lines(self) -> List<u8> {
+  claim result == text_of(@records)
+
   var lines = List<u8>()
   for record in @records {
     lines.extend(record.line)
@@ -86,6 +91,8 @@ pub fn Stretch.series_lines(self) -> List<u8> {
 
 // The stretch's lines of seams.txt. A seam is a join or a gap.
 pub fn Stretch.seam_lines(self) -> Text {
+  claim result.bytes == join_text(@join) + @gaps.flat_map(gap => gap_text(gap))
+
   var lines = ""
   if @join is some(join) {
     lines.add("join {join.first} {join.last} agreed={join.agreed} start={join.start}\n")
@@ -94,6 +101,14 @@ pub fn Stretch.seam_lines(self) -> Text {
   for gap in @gaps { lines.add("gap {gap.first} {gap.last} {gap.reason.name}\n") }
   lines
 }
+
+// These are the two kinds of line that README.md shows.
+spec fn join_text(join: Join?) -> [u8] {
+  some(Join { first, last, agreed, start }) = join else return []
+  "join {first} {last} agreed={agreed} start={start}\n".bytes
+}
+
+spec fn gap_text(gap: Gap) -> [u8] { "gap {gap.first} {gap.last} {gap.reason.name}\n".bytes }
 
 // What a restart needs to know about the end of the series.
 pub data Position {
