@@ -51,6 +51,7 @@ pub fn Archive.open(folder: Path, job: Job) -> Archive {
   Archive {
     folder,
     lock,
+    // The samples are cut back first, so that none outlasts the gap before it.
     series: open_at("{folder}/series.txt", state.series_bytes),
     seams: open_at("{folder}/seams.txt", state.seams_bytes),
     state,
@@ -90,6 +91,7 @@ fn open_at(path: Path, size: Size) -> io.Appender {
   }
 
   file.cut_to(size)
+  file.sync()
   file
 }
 
@@ -131,7 +133,28 @@ pub fn Archive.add(edit self, stretch: Stretch, origin: Int) {
   require stretch.from == @state.next
 
   // The seams go first, so that a reader never sees a gap that hasn't been declared.
+  claim before io.Appender.add(target, _) {
+    target.file.name == old @seams.file.name or any io.Appender.add(earlier, lines) returned _ {
+      earlier.file.name == old @seams.file.name and lines == stretch.seam_lines().bytes
+    }
+  }
+
+  // A gap is synced first too. Otherwise a power cut, or a later sync that fails, could take it
+  // away and leave the samples that follow it.
+  claim before io.Appender.add(target, _) {
+    target.file.name == old @seams.file.name
+      or stretch.gaps.is_empty()
+      or after io.Appender.add(_, _) returned _ { has_synced(old @seams.file.name) }
+  }
+
+  claim if succeeds {
+    @seams.added == old @seams.added + stretch.seam_lines().bytes
+      and @series.added == old @series.added + records.text_of(stretch.records)
+      and @state.next == stretch.next
+  }
+
   @seams.add(stretch.seam_lines())
+  if not stretch.gaps.is_empty() { @seams.sync() }
   @series.add(stretch.series_lines())
   @state.next = stretch.next
   @state.origin = origin
@@ -149,10 +172,19 @@ fn Totals.count(edit self, stretch: Stretch) {
 
 // Makes all that has been added survive a power cut.
 pub fn Archive.save(edit self) {
+  // A checkpoint never counts bytes that a power cut could lose.
+  claim before io.save(_, _) {
+    has_synced(old @seams.file.name) and has_synced(old @series.file.name)
+  }
+
   @seams.sync()
   @series.sync()
   io.save("{@folder}/checkpoint.json", json.encode(@state))
   @saved_at = Clock.monotonic()
+}
+
+spec fn has_synced(name: Str) -> Bool {
+  any io.Appender.sync(synced) returned _ { synced.file.name == name }
 }
 
 pub fn Archive.save_if_due(edit self) {

@@ -38,6 +38,75 @@ test "opening a folder again drops what came after its checkpoint" {
   expect io.read("out/seams.txt") == "gap 0 0 skipped\n"
 }
 
+fn lines_on_disk(name: Str) -> List<Text> {
+  contents = Fs.files.get("out/{name}") else return []
+  contents.utf8_lossy().lines().map(line => "{line}")
+}
+
+// Whether a reader would find each hole in the series declared, if it looked now.
+fn are_holes_declared() -> Bool {
+  seams = lines_on_disk("seams.txt")
+  var next = 0
+  for line in lines_on_disk("series.txt") {
+    sample = records.parse(line)?.sample else break  // A failed write may have torn the last line.
+    if sample > next and not seams.has("gap {next} {sample - 1} skipped") { return false }
+    next = sample + 1
+  }
+
+  true
+}
+
+test "a reader never sees an undeclared gap, while the files grow or are cut back" {
+  always(are_holes_declared, () => {
+    save_samples([1, 2])
+    simulate(() => {
+      {
+        var archive = Archive.open("out", job())
+        archive.add_samples([5, 6, 8])
+      } catch _ {}
+
+      _ = Archive.open("out", job()) catch _ {}
+    })
+
+    _ = Archive.open("out", job())
+  })
+
+  expect lines_on_disk("series.txt") == ["1 0", "2 0"]
+}
+
+test "a reader never sees an undeclared gap after a failed save" {
+  always(are_holes_declared, () => {
+    save_samples([1, 2])
+    simulate(() => {
+      save_samples([5, 6, 8]) catch _ {}
+    })
+  })
+}
+
+test "a sync that fails doesn't take back a gap whose samples are there" {
+  var archive = Archive.open("out", job())
+  archive.add_samples([1, 2])
+  Fs.failing_syncs = 1
+  expect archive.save() fails io.Error { .. }
+  expect lines_on_disk("seams.txt") == ["gap 0 0 skipped"]
+}
+
+test "a reader never sees an undeclared gap after a power cut" {
+  save_samples([1, 2])
+  var archive = Archive.open("out", job())
+  archive.add_samples([5, 6, 8])
+  if each(false, true) {
+    // The run is killed just before its checkpoint, so the next one cuts both files back.
+    io.sync("out/seams.txt")
+    io.sync("out/series.txt")
+    _ = take archive
+    _ = Archive.open("out", job())
+  }
+
+  Disk.restart(each(0..20))
+  expect are_holes_declared()
+}
+
 test "a long tail is read back whole" {
   agree = each(1, 584, 585, 586, 1999, 2000)  // The first read has 585 lines.
   var archive = Archive.open("out", job(agree: agree))
