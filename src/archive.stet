@@ -38,6 +38,7 @@ pub type Archive {
   state: Checkpoint,
   saved_at: MonotonicTime,
 }
+  claim every method except [add] { @state.next == old @state.next }
 
 // Begins a series in this folder, or carries on the one that's there.
 pub fn Archive.open(folder: Path, job: Job) -> Archive {
@@ -99,7 +100,21 @@ pub fn Archive.is_finished(self) -> Bool { @state.is_finished }
 pub fn Archive.next(self) -> Int { @state.next }
 pub fn Archive.totals(self) -> Totals { @state.totals }
 
+pub spec fn Archive.is_empty(self) -> Bool { @series.size == 0 }
+
+// Whether this is where the series ends.
+pub spec fn Archive.is_at(self, position: Position) -> Bool {
+  position.next == @state.next
+    and if position.tail.last() is some(last) {
+      last.sample + 1 == @state.next
+    } else {
+      @is_empty()
+    }
+}
+
 pub fn Archive.position(self) -> Position {
+  claim if succeeds { @is_at(result) }
+
   Position { next: @state.next, origin: @state.origin, tail: @read_tail() }
 }
 

@@ -61,15 +61,15 @@ spec fn all_agree(tail: [Record], window: [Record], rule: Rule) -> Bool {
 }
 
 pub type Attempt {
-  plan: Plan,
-  rule: Rule,
+  pub readonly plan: Plan,
+  pub readonly rule: Rule,
   pub readonly stage: Stage = :warming_up,
   first_printed: Int? = none,
   window: List<Record> = [],
   lived: Size = 0,
-  stretch: Stretch,          // What has been kept, and not yet taken.
-  reached: Int,              // The input is known to have the samples before this one.
-  began_at: ProofOnly<Int>,  // Where its first stretch begins.
+  pub readonly stretch: Stretch,          // What has been kept, and not yet taken.
+  reached: Int,                           // The input is known to have the samples before this one.
+  pub readonly began_at: ProofOnly<Int>,  // Where its first stretch begins.
 }
   // Nothing from the warm-up is kept.
   claim every record in @window { record.sample >= @plan.settled }
@@ -100,6 +100,12 @@ pub type Attempt {
         and every i in 0..@window.size { records.agree(witness[i], @window[i], @rule.tolerance) }
     }
   }
+
+  claim every method {
+    @began_at == old @began_at and identical(@plan, old @plan) and identical(@rule, old @rule)
+  }
+
+  claim every method except [take_stretch] { @stretch.from == old @stretch.from }
 
 // `next` is the first sample that the series doesn't account for.
 pub fn Attempt.new(take plan: Plan, rule: Rule, next: Int) -> Attempt {
@@ -205,6 +211,8 @@ pub fn Attempt.take_stretch(edit self) -> Stretch? {
   claim (result is none) == (old @stretch).is_empty()
   claim if result is some(taken) {
     identical(taken, old @stretch) and @stretch.from == taken.next
+  } else {
+    identical(self, old self)
   }
 
   if @stretch.is_empty() { return none }

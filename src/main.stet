@@ -13,8 +13,9 @@ import ./supervisor { Supervisor }
 // An attempt only gets records that have been shown to be whole.
 claim before attempts.Attempt.offer(_, _) inside processor.pass_on { true }
 
-// Nothing else adds to series.txt or seams.txt, so that function's claims cover every line.
+// Nothing else adds to series.txt or seams.txt, so these functions' claims cover every line.
 claim never uses io.Appender.add except [Archive.add]
+claim never uses Archive.add except [Supervisor.attempt]
 
 // Runs a stream processor, restarts it whenever it crashes, and joins its outputs where they agree.
 data Options {

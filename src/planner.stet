@@ -67,7 +67,7 @@ type Diagnosis =
 
 pub type Planner {
   policy: Policy,
-  position: Position,
+  pub readonly position: Position,
   warm_up: Count,
   // What `warm_up` was when the series last grew, before any change since.
   trusted_warm_up: Count,
@@ -97,6 +97,7 @@ pub type Planner {
   }
 
   claim if @diagnosis is :pending(probe) { probe.goal is :probe and probe.settled > @position.next }
+  claim every method except [note_progress] { identical(@position, old @position) }
 
 pub fn Planner.new(policy: Policy, take position: Position) -> Planner {
   Planner { policy, position, warm_up: policy.warm_up, trusted_warm_up: policy.warm_up }
@@ -163,6 +164,8 @@ pub fn Planner.origin(self) -> Int {
 
 // The attempt crashed, but the series grew first. A warm-up that turned out to be needed is kept.
 pub fn Planner.note_progress(edit self, take position: Position) {
+  claim identical(@position, old position)
+
   self = Planner { policy: @policy, position, warm_up: @warm_up, trusted_warm_up: @warm_up }
 }
 

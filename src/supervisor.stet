@@ -12,6 +12,8 @@ type Outcome = finished | crashed(LogLine, Report) | disagreed(Report) | survive
 pub fn Supervisor.complete(self, edit output: Archive) {
   var plans = Planner.new(@policy, output.position())
   loop {
+    invariant output.is_at(plans.position)
+
     plan = plans.plan()
     next_before = output.next()
     match @attempt(plan, plans.origin(), edit output) {
@@ -36,8 +38,45 @@ pub fn Supervisor.complete(self, edit output: Archive) {
 }
 
 fn Supervisor.attempt(self, plan: Plan, origin: Int, edit output: Archive) -> Outcome {
+  proved require if plan.goal is :join(tail) {
+    tail.last() is some(last) and last.sample + 1 == output.next()
+  } else {
+    output.is_empty() or plan.settled > output.next()
+  }
+
+  // Each stretch begins where the last one ended, so what holds of one holds of them all together.
+  claim before Archive.add(so_far, stretch, _) { stretch.from == so_far.next() }
+
+  // Two attempts' samples never touch, unless a join is listed between them.
+  claim before Archive.add(_, stretch, _) {
+    (old output).is_empty()
+      or stretch.join is not none
+      or every record in stretch.records { record.sample > (old output).next() }
+  }
+
+  // A join that's listed ends at the series' last sample, and says where the processor was started.
+  claim before Archive.add(_, stretch, _) {
+    if stretch.join is some(join) {
+      stretch.from == (old output).next()
+        and join.last + 1 == stretch.from
+        and join.agreed == @rule.agree
+        and join.start == plan.start
+    }
+  }
+
+  claim before Processor.launch(_, start) { start == plan.start }
+
+  // Only a processor that got to the end of its input finishes the series.
+  claim if succeeds and result is :finished { Processor.follow returned :finished }
+
+  claim if succeeds { has_only_grown(old output, output) }
+
   var attempt = Attempt.new(plan, @rule, output.next())
   end = @processor.run(plan.start, (take whole) => {
+    invariant attempt.stretch.from == output.next() and has_only_grown(old output, output)
+    invariant attempt.began_at == (old output).next()
+    invariant identical(attempt.plan, plan) and identical(attempt.rule, @rule)
+
     for record in take whole { attempt.offer(record) }
     store(edit attempt, origin, edit output)
     output.save_if_due()
@@ -56,6 +95,10 @@ fn Supervisor.attempt(self, plan: Plan, origin: Int, edit output: Archive) -> Ou
     :survived => :survived(attempt.report())
     :warming_up => panic("an attempt that didn't crash has had its window judged")
   }
+}
+
+spec fn has_only_grown(was: Archive, now: Archive) -> Bool {
+  now.next() > was.next() or (now.next() == was.next() and now.is_empty() == was.is_empty())
 }
 
 fn store(edit attempt: Attempt, origin: Int, edit output: Archive) {
