@@ -18,6 +18,10 @@ data Options {
   fluke: Int?,           // the one attempt, counting from 0, that gives different values
   block: Int = 1,        // how many lines it writes at a time; dying loses the rest
   slow: Bool,            // whether each sample takes a second
+  ends_lines: Bool,      // whether the line that it dies in still gets a newline
+  first: Int = 0,        // what it calls sample 0, in START and in its output
+  width: Int?,           // print this many values to a line, as in a Layout
+  column: Int = 0,       // which of those is the sum
 }
 
 Options is cli.Cli { start as "START" }
@@ -31,6 +35,20 @@ pub fn value(sample: Int, start: Int = 0, memory: Int = 3) -> Int {
   sum
 }
 
+// Lines with several values, which differ a little from one attempt to the next. Only one of them
+// needs a warm-up.
+pub data Layout { width: Int, column: Int }
+
+// The fraction is the attempt's number, so a line in the series shows where it came from.
+pub fn Layout.values(self, sample: Int, sum: Int, attempt: Int) -> Text {
+  List
+    .filled_by(@width, column => {
+      if column == @column { return "{sum}.{attempt.zero_pad(4)}" }
+      if (sample + column) % 5 == 0 { "nan" } else { "-{reading(sample)}e-2" }
+    })
+    .join(" ")
+}
+
 fn filter() -> u8 {
   options = cli.read<Options>("filter")
   io.append_lines("starts", "{options.start}\n")
@@ -39,12 +57,13 @@ fn filter() -> u8 {
   lives = options.life
   life: Int = if lives.is_empty() { Int.max_value() } else { lives[attempt % lives.size] }
 
-  var first_read = options.start, printed = 0, unwritten = List<Text>()
-  for sample in options.start..options.end {
+  start = options.start - options.first
+  var first_read = start, printed = 0, unwritten = List<Text>()
+  for sample in start..options.end {
     if options.poison.has(sample) or sample >= (options.poison_from else options.end) { return 9 }
     if options.omit.has(sample) {
       // A restart that falls in a hole has no readings until the hole ends.
-      if sample == first_read and options.start > 0 { first_read += 1 }
+      if sample == first_read and start > 0 { first_read += 1 }
       continue
     }
 
@@ -53,8 +72,15 @@ fn filter() -> u8 {
     drift = if options.drifts or options.fluke == attempt { attempt } else { 0 }
     filtered =
       options.settles.map(age => min(printed, age)) else value(sample, first_read, options.memory)
-    line = "{sample} {filtered + drift}\n"
-    unwritten.push(line.first_bytes(bytes_left))
+    values = if options.width is some(width) {
+      Layout { width, column: options.column }.values(sample, filtered, attempt)
+    } else {
+      "{filtered + drift}"
+    }
+
+    line = "{options.first + sample} {values}\n"
+    is_ended = options.ends_lines and bytes_left < line.size
+    unwritten.push(line.first_bytes(bytes_left) + if is_ended { "\n" } else { "" })
     if unwritten.size == options.block { io.write_stdout(replace(edit unwritten, []).join("")) }
     printed += 1
     bytes_left -= line.size
