@@ -117,7 +117,13 @@ test "a long tail is read back whole" {
 test "another job can only take over a folder whose series is empty" {
   _ = Archive.open("out", job("fliter"))
   save_samples([0, 1])
-  expect refusal(each(job("other"), job(agree: 1))).contains("has a series from another command")
+  other = each(
+    job("other"),
+    job(agree: 1),
+    Job { ..job(), first: 1 },
+    Job { ..job(), rule: Rule { agree: 2, tolerance: 0.2 } },
+  )
+  expect refusal(other).contains("has a series from another command")
 }
 
 test "a folder that's in use is refused" {

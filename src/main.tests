@@ -299,6 +299,22 @@ test "whatever a noisy processor does, the seams say just where each line came f
   with_tool(() => expect_sound_run(command, noisy.setup(tolerance)))
 }
 
+test "noise within the tolerance doesn't widen the gap at a bad sample" (noisy: Noisy, bad: InInput)
+    with scenarios {
+  steady = Noisy {
+    ..noisy,
+    numbering: :from_zero,
+    trouble: Trouble { ..noisy.trouble, lifetimes: [] },
+  }
+
+  exact = steady.trouble.arguments().replace("--out out", "--out exact")
+  with_tool(() => {
+    expect run_command("--tries 1 {steady.command(any_noise)} --poison {bad}").exit_code == 0
+    expect run_command("--tries 1 {exact} --poison {bad}").exit_code == 0
+    expect read_file("exact/seams.txt") == seams()
+  })
+}
+
 test "a noisy run that's stopped again and again is still joined wherever it was carried on" (
   noisy: Noisy,
   stops: Samples,
@@ -332,6 +348,8 @@ test "after a kill, a power cut or a failing disk, the same command finishes the
 test "a run that's stopped is carried on with a join, from its last checkpoint" with scenarios {
   (signal, expected) = each(
     (unix.SignalKind.term, "join 9 11 agreed=3 start=7\n"),
+    (unix.SignalKind.int, "join 9 11 agreed=3 start=7\n"),
+    (unix.SignalKind.hup, "join 9 11 agreed=3 start=7\n"),
     (unix.SignalKind.kill, "join 7 9 agreed=3 start=5\n"),  // The checkpoints are at 5 and 11 s.
   )
   command = "{usual} filter \{start} --slow"
@@ -342,6 +360,21 @@ test "a run that's stopped is carried on with a join, from its last checkpoint" 
     expect first.wait_for_exit(5s) != 0
     expect run_command(command).exit_code == 0
     expect series() == truth(0, 40) and seams() == expected
+  })
+}
+
+test "a crash saves a checkpoint, and a start that got nowhere waits for --pause" with scenarios {
+  command = "{usual} --pause 1h filter \{start} --lifetime 134 --lifetime 0"
+  with_tool(() => {
+    first = start_command(command)
+    wait(59m)
+    expect starts() == "0 14"
+    first.signal(each(unix.SignalKind.term, :kill))
+    expect first.wait_for_exit(5s) != 0 and starts() == "0 14"
+    power_loss()
+
+    expect run_command(command).exit_code == 0
+    expect series() == truth(0, 40) and seams() == "join 16 18 agreed=3 start=14\n"
   })
 }
 
@@ -553,6 +586,18 @@ test "if restarts disagree or die, the furthest that lives goes on after one sam
     result = run_command(aging("--agree 5 --warm-up 100", 810, 9999) + " --life 800")
     expect result.exit_code == 0 and result.stdout == "809 samples, 0 joins, 1 gap, 1 missing\n"
     expect seams() == "gap 799 799 disagreement\n" and values().get(800) == 800 - 394
+  })
+}
+
+test "if old age cuts the warm-up after bad input short, the longest one that was lived is used"
+    with scenarios {
+  with_tool(() => {
+    command = aging("--agree 3 --warm-up 4", 70, 9999)
+    expect run_command("{command} --poison 10 --life 50").exit_code == 0
+
+    // The start is 11. It lives through one and a half warm-ups of 16, and a window, but not of 32.
+    expect seams() == "gap 9 34 disagreement\ngap 60 60 disagreement\n"
+    expect values().get(35) == 24
   })
 }
 

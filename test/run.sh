@@ -51,6 +51,12 @@ expect_exit 1 kill -0 "$(cat orphan.pid)"
 expect_exit 1 "$PROGRAM" --out left --agree 1 sh -c 'sleep 60 & echo {start} 0'
 expect_text err 'left processes running'
 
+# A restart whose input has become shorter leaves the series unfinished, and as it was.
+expect_exit 1 "$PROGRAM" --out shorter --agree 5 --warm-up 10 sh -c "
+  if [ {start} = 0 ]; then seq -f '%g 0' 0 49; exit 1; else seq -f '%g 0' {start} 45; fi"
+expect_text err 'now ends before the series does'
+seq -f '%g 0' 0 48 | diff - shorter/series.txt
+
 expect_exit 1 "$PROGRAM" --out missing --agree 1 ./no-such-filter '{start}'
 expect_text err "can't run ./no-such-filter"
 
