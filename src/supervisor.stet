@@ -10,6 +10,8 @@ pub data Supervisor { processor: Processor, rule: Rule, policy: Policy, pause: D
 type Outcome = finished | crashed(LogLine, Report) | disagreed(Report) | survived(Report)
 
 pub fn Supervisor.complete(self, edit output: Archive) {
+  claim before Archive.finish(_) { last Supervisor.attempt returned :finished }
+
   var plans = Planner.new(@policy, output.position())
   loop {
     invariant output.is_at(plans.position)
@@ -70,6 +72,9 @@ fn Supervisor.attempt(self, plan: Plan, origin: Int, edit output: Archive) -> Ou
   claim if succeeds and result is :finished { Processor.follow returned :finished }
 
   claim if succeeds { has_only_grown(old output, output) }
+  claim if succeeds and result is :disagreed(_) | :survived(_) {
+    output.next() == (old output).next()
+  }
 
   var attempt = Attempt.new(plan, @rule, output.next())
   end = @processor.run(plan.start, (take whole) => {
