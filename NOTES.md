@@ -11,17 +11,19 @@
 ## Rules that must always hold
 1. Sample numbers in the series strictly increase.
 2. Every missing sample falls in a declared gap, and no sample in a declared gap is in the series.
-3. Two attempts are joined only where the stated number of consecutive samples agree.
+3. Two attempts are joined only where the stated number of consecutive samples agree, and each join is listed with those samples.
 4. A partial last record from a crashed attempt is never kept.
 5. What a restarted processor prints while it warms up is never kept.
 6. A crash that a restart gets past leaves no gap. Within README.md's limits, a `crash` gap is declared only around input that no start gets past.
 7. Values that follow a `crash` gap have been seen to agree between two starts.
 8. If the wrapper itself is killed, or the power fails, running it again carries on with all of these intact.
+9. series.txt never has samples after a gap that seams.txt doesn't list yet, or no longer lists. So a reader during a run should read series.txt first.
 
 ## Other rules
 - A crashed attempt also loses its last line that has a newline, since something else may have ended it. Output that ends without a newline is a crash, even after exit code 0.
 - Sample numbers are from 0 to 2^62 - 1. Values are compared as 64-bit floats, and the tolerance is absolute. A NaN agrees only with a NaN.
 - The samples that have to agree are the series' last ones. They may span samples that both attempts skipped.
+- A restart that agrees, but adds nothing before it crashes or the input ends, isn't listed as a join.
 - An attempt at the start of the series, or after a gap, keeps nothing if it crashes before it has `--agree` whole samples.
 - A restart never backs up past `--first`, or past the start of the attempt that followed the last `crash` or `disagreement` gap.
 - A longer warm-up that turned out to be needed is used for the rest of the run. A shorter one is only used for later joins.
@@ -33,5 +35,6 @@
 - If the input ends during that warm-up, the starts "still disagree" if they did when last compared. If they never were, they're compared on the input's last `--agree` samples. Input that ends within one and a half times `--warm-up` of the bad input always ends the series with a gap, however long the bad stretch was.
 - The series ends where the processor's output does, so samples that it skips at the very end aren't a gap.
 - A checkpoint is saved about every 5 seconds while output arrives, after each crash that added something, and at SIGINT, SIGTERM or SIGHUP.
+- Each batch of output (up to 64 KB) that has a gap waits for a sync of seams.txt, so a processor that keeps skipping samples is slowed by a slow disk.
 - A folder that has a series only takes the same processor command, `--first`, `--agree` and `--tolerance`, and one run at a time. Running a finished one again only prints its totals.
 - The processor gets no standard input, and shares splice's standard error. To stop it, splice closes its output and sends SIGTERM, and SIGKILL 2 seconds later.
