@@ -9,11 +9,13 @@ data Options {
   end: Int = 40,
   memory: Int = 3,       // how many readings are in each sum
   settles: Int?,         // in place of a sum, print how many samples came before, up to this many
+  blank: Bool,           // with --settles, print 0 until then
   lifetime: List<Size>,  // how many bytes each attempt in turn prints before it dies
   life: List<Size>,      // how many samples each attempt in turn prints, round and round
   poison: List<Int>,     // the samples that always kill it
   poison_from: Int?,     // every sample from this one on kills it too
   omit: List<Int>,       // the samples that it leaves out
+  stride: Int = 1,       // it only prints the multiples of this
   drifts: Bool,          // whether each attempt gives different values
   fluke: Int?,           // the one attempt, counting from 0, that gives different values
   block: Int = 1,        // how many lines it writes at a time; dying loses the rest
@@ -67,11 +69,15 @@ fn filter() -> u8 {
       continue
     }
 
+    if sample % options.stride != 0 { continue }
     if printed == life { return 9 }
     if options.slow { _ = tasks.sleep(1s) }
     drift = if options.drifts or options.fluke == attempt { attempt } else { 0 }
-    filtered =
-      options.settles.map(age => min(printed, age)) else value(sample, first_read, options.memory)
+    filtered = match options.settles {
+      some(age) => if options.blank and printed < age { 0 } else { min(printed, age) }
+      none => value(sample, first_read, options.memory)
+    }
+
     values = if options.width is some(width) {
       Layout { width, column: options.column }.values(sample, filtered, attempt)
     } else {

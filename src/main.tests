@@ -664,3 +664,34 @@ test "no hole in the input costs a short-lived processor its join" (filter: Shor
   first = filter.life() - Sim.below(filter.settles + filter.agree + 2)
   filter.expect_only_the_hole(first, first + Int(length))
 }
+
+// The filter's options for a hole in its input.
+fn hole(from: Int, to: Int) -> Text {
+  List.filled_by(to - from, i => " --omit {from + i}").join("")
+}
+
+test "a hole partway through the warm-up after a gap doesn't count as warm-up" with scenarios {
+  command = aging("--agree 3 --warm-up 10", 100, 8) + " --blank --poison 20" + hole(23, 50)
+  with_tool(() => {
+    expect run_command(command).exit_code == 0
+    expect_settled_after_crash_gaps(8)
+    expect seams() == "gap 19 62 crash\n"
+  })
+}
+
+test "a hole between two bad samples isn't crossed a sample at a time" with scenarios {
+  command = aging("--tries 1 --agree 3 --warm-up 10", 200, 8) + hole(21, 120)
+  with_tool(() => {
+    expect run_command("{command} --poison 20 --poison 126").exit_code == 0
+    expect seams() == "gap 19 141 crash\n" and starts().words().count() <= 30
+  })
+}
+
+test "a buffer doesn't make bad input look like old age if only some samples are printed"
+    with scenarios {
+  command = aging("--tries 1 --agree 1 --warm-up 2", 200, 2) + " --stride 10 --block 4"
+  with_tool(() => {
+    expect run_command("{command} --poison 70").exit_code == 0
+    expect gaps().all(gap => gap.reason is not :disagreement)
+  })
+}
