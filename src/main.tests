@@ -695,3 +695,61 @@ test "a buffer doesn't make bad input look like old age if only some samples are
     expect gaps().all(gap => gap.reason is not :disagreement)
   })
 }
+
+// So many samples of input, and then a hole. A run of at least two can't pass for a stride.
+data Dropout { run: Run, length: u8 }
+type Run = Int where 2 <= it <= 12
+type Dropouts = List<Dropout> where 1 <= it.size <= 3
+
+// The samples that an input has, and the filter's options for it.
+data Input { samples: List<Int>, options: Text }
+
+fn input_with(dropouts: [Dropout], size: Size) -> Input {
+  var samples = List<Int>(), options = "", next = 0
+  for Dropout { run, length } in dropouts {
+    for sample in next..next + run { samples.push(sample) }
+    options.add(hole(next + run, next + run + length))
+    next += run + length
+  }
+
+  end = next + size - samples.size
+  for sample in next..end { samples.push(sample) }
+  Input { samples, options: "--end {end}{options}" }
+}
+
+// The filter prints 0 until it settles, so two starts agree even if they haven't.
+test "wherever the holes are, bad input costs one and a half real warm-ups, and few attempts" (
+  agree: Few,
+  half: Few,
+  dropouts: Dropouts,
+) with scenarios {
+  input = input_with(dropouts, 80)
+  last_bad = Sim.below(3 * half)
+  command = "--out out --tries 1 --agree {agree} --warm-up {2 * half} filter \{start}"
+    + " {input.options} --blank --settles {2 * half} --poison 0 --poison {input.samples[last_bad]}"
+  with_tool(() => {
+    expect run_command(command).exit_code == 0
+    kept = input.samples[last_bad + 1 + 3 * half..]
+    expect series() == kept.map(sample => "{sample} {2 * half}\n").join("")
+    expect gaps()[0] == Gap { first: 0, last: kept[0] - 1, reason: :crash }
+    expect starts().words().count() <= 30
+  })
+}
+
+test "a stride isn't a hole, so it adds at most three strides to the gap at a bad sample" (
+  agree: Few,
+  stride: Few,
+  block: Few,
+  place: InInput,
+) with scenarios {
+  bad = place * stride
+  command = aging("--tries 1 --agree {agree} --warm-up {6 * stride}", 80 * stride, 2)
+  with_tool(() => {
+    expect run_command("{command} --stride {stride} --block {4 * block} --poison {bad}").exit_code
+      == 0
+    declared = gaps().filter(gap => gap.reason is not :skipped)
+    expect declared.map(gap => gap.reason) == [Reason.crash]
+    expect bad + 9 * stride <= declared[0].last < bad + 12 * stride
+    expect_settled_after_crash_gaps(2)
+  })
+}
