@@ -2,6 +2,7 @@
 //
 // Every attempt drops its warm-up, and then gathers a window of `agree` records. What happens when
 // the window is full depends on the attempt's goal.
+import ./ages { Age }
 import ./records { Record }
 import ./series { Join, Reason, Stretch }
 
@@ -33,19 +34,28 @@ pub type Goal =
   | resume(witness: List<Record>?)
   // Keep nothing, and only find out whether the processor can begin here.
   | probe
+  // Do the same, and find where to start a witness that's `head_start` samples younger.
+  | measure(head_start: Int)
+  // Keep nothing, and give the window at just these samples, for comparing with another start's.
+  | witness
 
-// The processor is started at `start`, and is warming up until `settled`.
+// The processor is started at `start`, and is warming up until `settled`. To probe or to measure,
+// it goes on past that for as long as any holes that it meets.
 pub data Plan { start: Int, settled: Int, goal: Goal }
 
 pub type Stage = warming_up | keeping | disagreed | survived
 
 // What an attempt that added nothing showed of the processor.
 pub data Report {
-  reached: Int,     // The sample after its last whole record, or its start if it had none.
-  lived: Size = 0,  // How many whole records it printed, up to the end of its window.
-  first_printed: Int? = none,
+  reached: Int,          // The sample after its last whole record, or its start if it had none.
+  lived: Size = 0,       // Its age, up to the end of its window.
+  holes: Int = 0,        // How many samples of its warm-up were holes.
+  early_holes: Int = 0,  // How many of those were in its head start.
   window: List<Record> = [],
-}
+} where holes >= 0
+
+// An older processor is reported as this old, which leaves the planner room to multiply.
+const max_age = 1 << 55
 
 // The processor exited with success before it got back to the end of the series.
 pub data EndedEarly {}
@@ -64,9 +74,10 @@ pub type Attempt {
   pub readonly plan: Plan,
   pub readonly rule: Rule,
   pub readonly stage: Stage = :warming_up,
-  first_printed: Int? = none,
   window: List<Record> = [],
-  lived: Size = 0,
+  age: Age,
+  holes: Int = 0,
+  early_holes: Int = 0,
   pub readonly stretch: Stretch,          // What has been kept, and not yet taken.
   reached: Int,                           // The input is known to have the samples before this one.
   pub readonly began_at: ProofOnly<Int>,  // Where its first stretch begins.
@@ -101,6 +112,7 @@ pub type Attempt {
     }
   }
 
+  claim @holes >= 0
   claim every method {
     @began_at == old @began_at and identical(@plan, old @plan) and identical(@rule, old @rule)
   }
@@ -111,6 +123,7 @@ pub type Attempt {
 pub fn Attempt.new(take plan: Plan, rule: Rule, next: Int) -> Attempt {
   Attempt {
     reached: plan.start,
+    age: Age.new(plan.start),
     plan,
     rule,
     stretch: Stretch.new(next),
@@ -121,13 +134,21 @@ pub fn Attempt.new(take plan: Plan, rule: Rule, next: Int) -> Attempt {
 pub fn Attempt.wants_more(self) -> Bool { @stage is :warming_up | :keeping }
 
 pub fn Attempt.report(self) -> Report {
-  Report { reached: @reached, lived: @lived, first_printed: @first_printed, window: @window }
+  Report {
+    reached: @reached,
+    lived: min(@age.samples, max_age),
+    holes: @holes,
+    early_holes: @early_holes,
+    window: @window,
+  }
 }
 
 // Takes the processor's next whole record. Their sample numbers have to increase.
 pub fn Attempt.offer(edit self, take record: Record) {
   // The window is consecutive: it can't pass over a record that would disagree.
-  claim if old @stage is :warming_up and (old record).sample >= @plan.settled {
+  claim if old @stage is :warming_up
+      and (old record).sample
+        >= @plan.settled + if @plan.goal is :probe | :measure(_) { @holes } else { 0 } {
     identical(@window, old @window + [old record])
   }
 
@@ -136,18 +157,26 @@ pub fn Attempt.offer(edit self, take record: Record) {
     identical(@stretch.records, old @stretch.records + [old record])
   }
 
-  if @first_printed is none { @first_printed = record.sample }
-  if @stage is :warming_up { @lived += 1 }
+  if @stage is :warming_up { @grow_older(record.sample) }
   @reached = record.sample + 1
   if record.sample < @plan.settled { return }
   match @stage {
     :warming_up => {
+      if @plan.goal is :probe | :measure(_) and record.sample - @holes < @plan.settled { return }
       @window.push(record)
       if @window.size == @rule.agree { @judge_window() }
     }
     :keeping => @stretch.keep(record, :skipped)
     :disagreed | :survived => {}
   }
+}
+
+fn Attempt.grow_older(edit self, sample: Int) {
+  is_early = @plan.goal is :measure(head_start) and @age.samples <= head_start
+  @age.reach(sample)
+  if not @window.is_empty() { return }
+  @holes = @age.holes
+  if is_early { @early_holes = @age.holes }
 }
 
 fn Attempt.judge_window(edit self) {
@@ -181,7 +210,7 @@ fn Attempt.judge_window(edit self) {
         @stretch.keep(record, if i == 0 { reason } else { :skipped })
       }
     }
-    :probe => @stage = :survived
+    :probe | :measure(_) | :witness => @stage = :survived
   }
 }
 
@@ -190,7 +219,7 @@ fn Attempt.gap_reason(self) -> Reason {
   match @plan.goal {
     :resume(some(witness)) if @rule.accepts(witness, @window) => :crash
     :resume(_) => :disagreement
-    :begin | :join(_) | :probe => :skipped
+    :begin | :join(_) | :probe | :measure(_) | :witness => :skipped
   }
 }
 

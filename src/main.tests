@@ -689,9 +689,13 @@ test "a hole between two bad samples isn't crossed a sample at a time" with scen
 
 test "a buffer doesn't make bad input look like old age if only some samples are printed"
     with scenarios {
-  command = aging("--tries 1 --agree 1 --warm-up 2", 200, 2) + " --stride 10 --block 4"
+  (warm_up, trouble) = each(
+    (2, "--stride 10 --block 4 --poison 70"),
+    (14, "--stride 3 --block 2 --poison 141 --life 12"),
+  )
+  command = aging("--tries 1 --agree 1 --warm-up {warm_up}", 200, 2)
   with_tool(() => {
-    expect run_command("{command} --poison 70").exit_code == 0
+    expect run_command("{command} {trouble}").exit_code == 0
     expect gaps().all(gap => gap.reason is not :disagreement)
   })
 }
@@ -739,13 +743,13 @@ test "wherever the holes are, bad input costs one and a half real warm-ups, and 
 test "a stride isn't a hole, so it adds at most three strides to the gap at a bad sample" (
   agree: Few,
   stride: Few,
-  block: Few,
+  held: InInput,
   place: InInput,
 ) with scenarios {
   bad = place * stride
   command = aging("--tries 1 --agree {agree} --warm-up {6 * stride}", 80 * stride, 2)
   with_tool(() => {
-    expect run_command("{command} --stride {stride} --block {4 * block} --poison {bad}").exit_code
+    expect run_command("{command} --stride {stride} --block {held + 1} --poison {bad}").exit_code
       == 0
     declared = gaps().filter(gap => gap.reason is not :skipped)
     expect declared.map(gap => gap.reason) == [Reason.crash]

@@ -36,8 +36,9 @@ pub NeverSettled is Shown {
 // There's nothing to agree with after a gap, so the good start is compared with a later one.
 data Comparison {
   start: Int,
-  // The warm-up counts from here, since `start` may be in a hole in the input.
-  first_printed: Int,
+  // As in the good start's Report. They put off the comparison, and the later start.
+  holes: Int = 0,
+  early_holes: Int = 0,
   // Where to compare them instead, if the input ends during the warm-up.
   last_chance: Int? = none,
   // The good start's, once it has been probed.
@@ -118,11 +119,7 @@ pub fn Planner.plan(self) -> Plan {
       start = @probe_start(bad, good)
       Plan { start, settled: @settled_after_gap(start), goal: :probe }
     }
-    :measuring(Comparison { start, first_printed, last_chance, window }) => Plan {
-      start: if window is none { start } else { first_printed + stagger(@warm_up) },
-      settled: last_chance else @settled_after_gap(first_printed),
-      goal: :probe,
-    }
+    :measuring(comparison) => @comparison_plan(comparison)
     :skipping(plan) => plan
   }
 }
@@ -133,10 +130,20 @@ fn Planner.probe_start(self, bad: Int, good: Int?) -> Int {
   @position.next + min(distance, @policy.max_skip)
 }
 
-fn Planner.settled_after_gap(self, first_printed: Int) -> Int {
-  require first_printed >= @position.next
+fn Planner.comparison_plan(self, comparison: Comparison) -> Plan {
+  Comparison { start, holes, early_holes, last_chance, window } = comparison
+  head_start = stagger(@warm_up)
+  Plan {
+    start: if window is none { start } else { start + head_start + early_holes },
+    settled: last_chance else @settled_after_gap(start, holes),
+    goal: if window is none and last_chance is none { :measure(head_start) } else { :witness },
+  }
+}
 
-  first_printed + stagger(@warm_up) + @warm_up
+fn Planner.settled_after_gap(self, start: Int, holes: Int = 0) -> Int {
+  require start >= @position.next and holes >= 0
+
+  start + stagger(@warm_up) + @warm_up + holes
 }
 
 // How far apart the two starts are that get compared after a gap. The later one has a whole
@@ -187,7 +194,7 @@ fn Planner.go_on_unjoined(edit self, start: Int) {
 pub fn Planner.note_crash(edit self, attempt: Report) {
   @crashes += 1
   match @diagnosis {
-    :pending(probe) if attempt.reached > probe.start => @note_headway(probe, attempt.reached)
+    :pending(probe) if attempt.reached > probe.start => @note_headway(probe, attempt)
     _ if @crashes < @policy.tries => {}
     :short_life => if not @ask_for_less(attempt.lived) { @look_ahead() }
     :pending(probe) => {
@@ -208,9 +215,9 @@ fn Planner.begin_diagnosis(edit self, attempt: Report) {
 // A probe can print a buffer's worth that the last attempt lost, and still die on the same input.
 // So the first probe is a long one, and if it dies, a second starts halfway through its samples.
 // That one would then print nothing.
-fn Planner.note_headway(edit self, probe: Plan, reached: Int) {
+fn Planner.note_headway(edit self, probe: Plan, attempt: Report) {
   if probe.settled == probe.start + 1 { return @diagnose_short_life() }
-  @probe_input(probe.start + (reached - probe.start) / 2, 0)
+  @probe_input(attempt.reached - attempt.lived / 2, 0)
 }
 
 fn Planner.probe_input(edit self, start: Int, extra_samples: Size) {
@@ -262,8 +269,8 @@ fn Planner.shorten_warm_up(edit self, life: Int) -> Bool {
   if too_long <= 1 { return false }
   @warm_up = max(min(too_long, life) / 2, 1)
   match @search {
-    :measuring(comparison) => @search = measuring_from(comparison.start, comparison.first_printed)
-    :skipping(_) => @search = measuring_from(plan.start, plan.start)
+    :measuring(comparison) => @search = measuring_from(comparison.start)
+    :skipping(_) => @search = measuring_from(plan.start)
     :not_needed | :probing(_, _) | :rechecking(_) | :giving_up(_) => {}
   }
 
@@ -304,31 +311,32 @@ pub fn Planner.note_survival(edit self, probe: Report, rule: Rule) {
 }
 
 fn Planner.after_good_start(self, comparison: Comparison, probe: Report, rule: Rule) -> Search {
-  if probe.first_printed is some(actual) and actual > comparison.first_printed {
-    return :measuring(Comparison { ..comparison, first_printed: actual })
+  if comparison.last_chance is not none {
+    return :measuring(Comparison { ..comparison, window: probe.window })
   }
 
-  has_run_out = probe.window.is_empty() and comparison.last_chance is none
-  if not has_run_out or not @loses_too_much(comparison.first_printed, probe.reached) {
-    :measuring(Comparison { ..comparison, window: probe.window })
+  measured = Comparison { ..comparison, holes: probe.holes, early_holes: probe.early_holes }
+  if not probe.window.is_empty() or not @loses_too_much(probe) {
+    :measuring(Comparison { ..measured, window: probe.window })
   } else if @unsettled_plan is none {
     // The warm-up is one that the joins needed, and these starts have yet to be compared.
     last_chance = max(probe.reached - rule.agree, @position.next + 1)
-    :measuring(Comparison { ..comparison, last_chance })
+    :measuring(Comparison { ..measured, last_chance })
   } else {
     :giving_up(comparison.start - 1)
   }
 }
 
-// Whether a gap up to `end` is too long, and has readings that --warm-up alone would have kept.
-fn Planner.loses_too_much(self, first_printed: Int, end: Int) -> Bool {
-  end - @position.next > max_unsettled_warm_ups * @policy.warm_up
-    and end - first_printed > stagger(@policy.warm_up) + @policy.warm_up
+// Whether a gap up to where this probe ended is too long, and has readings that --warm-up alone
+// would have kept.
+fn Planner.loses_too_much(self, probe: Report) -> Bool {
+  probe.reached - @position.next > max_unsettled_warm_ups * @policy.warm_up
+    and probe.lived > stagger(@policy.warm_up) + @policy.warm_up
 }
 
 fn Planner.note_later_start(edit self, comparison: Comparison, window: [Record], agrees: Bool) {
-  Comparison { start, first_printed, .. } = comparison
-  settled = @settled_after_gap(first_printed)
+  Comparison { start, holes, .. } = comparison
+  settled = @settled_after_gap(start, holes)
   plan = Plan { start, settled, goal: :resume(window.filter(record => record.sample >= settled)) }
   if not agrees and comparison.last_chance is not none {
     @search = :giving_up(start - 1)
@@ -336,13 +344,11 @@ fn Planner.note_later_start(edit self, comparison: Comparison, window: [Record],
     @search = :rechecking(plan)
   } else {
     @unsettled_plan = plan
-    @search = measuring_from(start, first_printed)
+    @search = measuring_from(start)
   }
 }
 
-fn measuring_from(start: Int, first_printed: Int) -> Search {
-  :measuring(Comparison { start, first_printed })
-}
+fn measuring_from(start: Int) -> Search { :measuring(Comparison { start }) }
 
 // Returns false if the warm-up is already as long as it may be.
 fn Planner.double_warm_up(edit self) -> Bool {
@@ -356,5 +362,5 @@ fn Planner.narrow(edit self, bad: Int, good: Int?) {
     fail Stuck { sample: @position.next }
   }
 
-  @search = if good == bad + 1 { measuring_from(bad + 1, bad + 1) } else { :probing(bad, good) }
+  @search = if good == bad + 1 { measuring_from(bad + 1) } else { :probing(bad, good) }
 }
