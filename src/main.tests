@@ -757,3 +757,12 @@ test "a stride isn't a hole, so it adds at most three strides to the gap at a ba
     expect_settled_after_crash_gaps(2)
   })
 }
+
+test "backing up across a hole doesn't widen the gap at a later bad sample" with scenarios {
+  (trouble, bad) = each(("", 324), ("--lifetime 114", 350))
+  command = aging("--tries 1 --agree 2 --warm-up 6", 400, 5) + hole(20, 320)
+  with_tool(() => {
+    expect run_command("{command} {trouble} --poison {bad}").exit_code == 0
+    expect gaps().last() == Gap { first: bad - 1, last: bad + 9, reason: :crash }
+  })
+}
