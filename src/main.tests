@@ -766,3 +766,28 @@ test "backing up across a hole doesn't widen the gap at a later bad sample" with
     expect gaps().last() == Gap { first: bad - 1, last: bad + 9, reason: :crash }
   })
 }
+
+// Doubling overshoots, so a warm-up may be up to twice what's needed.
+test "no earlier hole makes a bad sample cost over three times what the processor needs to settle" (
+  agree: Few,
+  warm_up: Few,
+  settles: Settling,
+  dropouts: Dropouts,
+  lifetime: u8?,
+  place: InInput,
+) with scenarios {
+  input = input_with(dropouts, 120)
+  var command = "--out out --tries 2 --agree {agree} --warm-up {warm_up} filter \{start}"
+    + " {input.options} --settles {settles} --poison {input.samples[place]}"
+  if lifetime is some(bytes) { command.add(" --lifetime {bytes}") }
+  with_tool(() => {
+    expect run_command(command).exit_code == 0
+    kept = values()
+    for sample in input.samples[place + 1 + 3 * max(settles, warm_up)..] {
+      expect kept.get(sample) == settles
+    }
+
+    expect gaps().all(gap => gap.reason is not :disagreement)
+    expect_settled_after_crash_gaps(settles)
+  })
+}
