@@ -72,9 +72,11 @@ pub type Planner {
   warm_up: Count,
   // What `warm_up` was when the series last grew, before any change since.
   trusted_warm_up: Count,
+  // How much further this join has to back up, because of holes. No other plan needs it.
+  detour: Int = 0,
   // The starts that have disagreed with the series, nearest first.
   disagreeing_starts: List<Int> = [],
-  // How many records the last of those had printed by then.
+  // How old the last of those was by then.
   age_at_disagreement: Size = 0,
   // Where to go on from, once no restart is going to agree.
   unjoinable_start: Int? = none,
@@ -159,8 +161,16 @@ fn Planner.direct_plan(self) -> Plan {
   }
 
   // The segment has no history before its origin, and what's there may crash the processor.
-  start = max(@position.origin, first.sample - @warm_up)
+  start = max(@position.origin, first.sample - @distance())
   Plan { start, settled: first.sample, goal: :join(@position.tail) }
+}
+
+// How far before the overlap a join starts.
+fn Planner.distance(self) -> Int { min(@warm_up + @detour, @policy.max_warm_up) }
+
+fn Planner.back_up_by(edit self, distance: Count) {
+  @warm_up = min(@warm_up, distance)
+  @detour = distance - @warm_up
 }
 
 // The origin of the segment that the current plan adds to.
@@ -176,12 +186,18 @@ pub fn Planner.note_progress(edit self, take position: Position) {
   self = Planner { policy: @policy, position, warm_up: @warm_up, trusted_warm_up: @warm_up }
 }
 
-pub fn Planner.note_disagreement(edit self, age: Size) {
+pub fn Planner.note_disagreement(edit self, attempt: Report) {
   start = @plan().start
   @forget_crashes()
   @disagreeing_starts.push(start)
-  @age_at_disagreement = age
-  if start == @position.origin or not @double_warm_up() { @go_on_unjoined(start) }
+  @age_at_disagreement = attempt.lived
+  distance = @distance()
+  if start == @position.origin or distance == @policy.max_warm_up { return @go_on_unjoined(start) }
+
+  // The distance doubles, but only the samples that it had are known to be too few.
+  further = min(2 * distance, @policy.max_warm_up)
+  @warm_up = max(@warm_up, min(2 * max(distance - attempt.holes, 0), further))
+  @back_up_by(further)
 }
 
 fn Planner.go_on_unjoined(edit self, start: Int) {
@@ -252,7 +268,7 @@ fn Planner.back_up_less(edit self, life: Int) -> Bool {
 
   // A hole in the input can leave room for a much longer warm-up between the two.
   if goal is :join(_) and life_margin * @age_at_disagreement < life and too_near - too_far > 1 {
-    @warm_up = settled - (too_far + (too_near - too_far) / 2)
+    @back_up_by(settled - (too_far + (too_near - too_far) / 2))
     return true
   }
 

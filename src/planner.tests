@@ -8,7 +8,9 @@ fn at_1000(origin: Int = 0) -> Position {
   Position { next: 1000, origin, tail: [record(998), record(999)] }
 }
 
-fn Planner.disagree(edit self) { @note_disagreement(@position.next - @plan().start) }
+fn Planner.disagree(edit self) {
+  @note_disagreement(Report { reached: @position.next, lived: @position.next - @plan().start })
+}
 
 fn Planner.disagree_until_unjoinable(edit self) -> List<Int> {
   var starts = List<Int>()

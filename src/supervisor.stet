@@ -32,7 +32,7 @@ pub fn Supervisor.complete(self, edit output: Archive) {
       }
       :disagreed(report) => {
         Log.line("splice: the attempt from sample {plan.start} disagreed with the series")
-        plans.note_disagreement(report.lived)
+        plans.note_disagreement(report)
       }
       :survived(report) => plans.note_survival(report, @rule)
     }
