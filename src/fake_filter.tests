@@ -7,6 +7,7 @@ import tasks
 data Options {
   start: Int,
   end: Int = 40,
+  ends: List<Int>,       // where the input ends for each attempt in turn, in place of --end
   memory: Int = 3,       // how many readings are in each sum
   settles: Int?,         // in place of a sum, print how many samples came before, up to this many
   blank: Bool,           // with --settles, print 0 until then
@@ -61,7 +62,7 @@ fn filter() -> u8 {
 
   start = options.start - options.first
   var first_read = start, printed = 0, unwritten = List<Text>()
-  for sample in start..options.end {
+  for sample in start..(options.ends.get(attempt) else options.end) {
     if options.poison.has(sample) or sample >= (options.poison_from else options.end) { return 9 }
     if options.omit.has(sample) {
       // A restart that falls in a hole has no readings until the hole ends.

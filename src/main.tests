@@ -791,3 +791,13 @@ test "no earlier hole makes a bad sample cost over three times what the processo
     expect_settled_after_crash_gaps(settles)
   })
 }
+
+test "a restart that ends early doesn't finish the series, even once none can agree"
+    with scenarios {
+  command = "{usual} --max-warm-up 2 filter \{start} --drifts --lifetime 134"
+  with_tool(() => {
+    result = run_command("{command} --ends 40 --ends 40 --ends 16")
+    expect result.exit_code == 1 and result.stderr.contains("now ends before the series does")
+    expect series() == truth(0, 19) and seams() == ""
+  })
+}
