@@ -801,3 +801,27 @@ test "a restart that ends early doesn't finish the series, even once none can ag
     expect series() == truth(0, 19) and seams() == ""
   })
 }
+
+test "whichever attempt finds the input shorter than the series, that isn't its end" (
+  trouble: Trouble,
+  drifts: Bool,
+  poison: Samples,
+  shorter: InInput,
+) with scenarios {
+  good_runs = 1 + Sim.below(8)
+  var command = "--tries 1 {trouble.arguments()}" + " --ends 40".repeat(good_runs)
+  command.add(" --end {shorter} --poison-from 40")
+  if drifts { command.add(" --drifts") }
+  for sample in poison { command.add(" --poison {sample}") }
+  with_tool(() => {
+    result = run_command(command)
+    last_kept = values().keys().last() else -1
+    last_start = number(starts().words().last() else panic("it was run"))
+    if result.exit_code == 0 {
+      expect starts().words().count() <= good_runs or max(shorter, last_start) > last_kept
+    } else {
+      expect result.exit_code == 1 and result.stderr.contains("now ends before the series does")
+      expect shorter <= last_kept
+    }
+  })
+}
