@@ -226,7 +226,7 @@ fn Attempt.gap_reason(self) -> Reason {
 // Call this when the processor has exited with success, and all its records have been offered.
 pub fn Attempt.reach_end(edit self) {
   if @stage is not :warming_up { return }
-  if @plan.goal is :join(_) and @reached < @stretch.next { fail EndedEarly {} }
+  if max(@plan.start, @reached) < @stretch.next { fail EndedEarly {} }
   @judge_window()
 
   // If the input ended during the warm-up, the series ends with a gap.
