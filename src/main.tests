@@ -2,7 +2,9 @@
 import sim
 import tasks
 import unix
-import server/scenarios { CommandResult, power_loss, read_file, run_command, start_command, wait }
+import server/scenarios {
+  CommandResult, power_loss, read_file, run_command, set_disk_fault, start_command, wait,
+}
 import ./audit
 import ./fake_filter
 import ./series as series_module { Gap, Reason }
@@ -824,4 +826,23 @@ test "whichever attempt finds the input shorter than the series, that isn't its 
       expect shorter <= last_kept
     }
   })
+}
+
+// Signals a run on a slow disk. It has to save all that it had written, and say how to carry on.
+fn expect_clean_stop(command: Str, after: Duration, signal: unix.SignalKind) {
+  set_disk_fault(:slow(100ms))
+  stopped = start_command(command)
+  wait(after)
+  stopped.signal(signal)
+  expect stopped.wait_for_exit(5s) is not none
+  expect stopped.stdout().contains("missing") or stopped.stderr().contains("run the same command")
+  checkpoint = read_file("out/checkpoint.json") else panic("it was saved")
+  expect checkpoint.contains("\"series_bytes\":{series().size},")
+  set_disk_fault(:ok)
+}
+
+test "a signal that comes during a checkpoint doesn't lose it" with scenarios {
+  with_tool(
+    () => expect_clean_stop("{usual} filter \{start} --lifetime 134", 100ms * each(10..16), :term)
+  )
 }
