@@ -846,3 +846,13 @@ test "a signal that comes during a checkpoint doesn't lose it" with scenarios {
     () => expect_clean_stop("{usual} filter \{start} --lifetime 134", 100ms * each(10..16), :term)
   )
 }
+
+test "whenever a signal comes, all that was written is saved, and the same command carries on"
+    with scenarios {
+  command = "{usual} --pause 200ms filter \{start} --omit 5 --lifetime 134 --lifetime 0"
+  after = 50ms * each(1..60)
+  with_tool(() => {
+    expect_clean_stop(command, after, each(unix.SignalKind.term, :int, :hup))
+    expect run_command(command).exit_code == 0 and expect_true_series(40) == [5]
+  })
+}
