@@ -6,6 +6,7 @@
 import error
 import io
 import json { Json }
+import tasks
 import ./attempts { Rule }
 import ./records { Record, Sample }
 import ./series { Position, Stretch }
@@ -121,7 +122,8 @@ pub fn Archive.position(self) -> Position {
 fn Archive.read_tail(self) -> List<Record> {
   if @series.size == 0 { return [] }
   count = @state.job.rule.agree
-  tail = last_lines(@series.file, @series.size, count).filter_map(line => records.parse(line))
+  lines = tasks.uncanceled(forever, () => last_lines(@series.file, @series.size, count))
+  tail = lines.filter_map(line => records.parse(line))
   if tail.size != count or tail[count - 1].sample + 1 != @state.next {
     fail error.other("the end of series.txt doesn't match its checkpoint")
   }
@@ -192,9 +194,13 @@ pub fn Archive.save(edit self) {
     has_synced(old @seams.file.name) and has_synced(old @series.file.name)
   }
 
-  @seams.sync()
-  @series.sync()
-  io.save("{@folder}/checkpoint.json", json.encode(@state))
+  // A signal mustn't cost the work since the last checkpoint.
+  tasks.uncanceled(forever, () => {
+    @seams.sync()
+    @series.sync()
+    io.save("{@folder}/checkpoint.json", json.encode(@state))
+  })
+
   @saved_at = Clock.monotonic()
 }
 

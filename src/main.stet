@@ -64,10 +64,11 @@ fn splice(options: Options) -> Totals {
 
   var command: List<Text> = [options.program.text()]
   command += arguments
-  var output = Archive.open(options.out.path(), Job { command, first: options.first, rule })
+  job = Job { command, first: options.first, rule }
+  var output = tasks.uncanceled(forever, () => Archive.open(options.out.path(), job))
   if not output.is_finished() {
     runner.complete(edit output) catch Interrupted(e) {
-      as_cleanup(() => output.save())
+      output.save()
       fail e
     }
   }

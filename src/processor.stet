@@ -53,6 +53,7 @@ fn Processor.launch(self, start: Int) -> exec.Child {
   match exec.start(exec.any_program(@program, arguments), options) {
     :started(child) => child
     :not_runnable => fail error.other("can't run {@program}: it isn't a program")
+    :failed(_) if tasks.is_canceled() => fail Interrupted {}
     :failed(cause) => fail error.other("can't run {@program}: {cause}")
   }
 }
