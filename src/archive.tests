@@ -148,3 +148,14 @@ test "a damaged folder is refused" {
   io.save("out/{name}", contents)
   expect refusal(job()).contains(message)
 }
+
+test "a finished series that has been given a heading isn't cut" {
+  var archive = Archive.open("out", job())
+  archive.add_samples([0, 1])
+  archive.finish()
+  _ = take archive
+
+  io.save("out/series.txt", "#\n0 0\n1 0\n")
+  _ = refusal(job())
+  expect io.read("out/series.txt") == "#\n0 0\n1 0\n"
+}
