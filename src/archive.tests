@@ -159,3 +159,25 @@ test "a finished series that has been given a heading isn't cut" {
   _ = refusal(job())
   expect io.read("out/series.txt") == "#\n0 0\n1 0\n"
 }
+
+test "wherever text has been put in, the folder is refused, and neither file is touched" {
+  var archive = Archive.open("out", job())
+  archive.add_samples([1, 2, 3])
+  if each(false, true) {
+    archive.finish()
+  } else {
+    archive.save()
+    archive.add_samples([8, 9])
+  }
+
+  _ = take archive
+  (name, saved_bytes) = each(("series.txt", 12), ("seams.txt", 16))
+  at = each(0..saved_bytes)
+  contents = io.read_text("out/{name}")
+  io.save("out/{name}", contents[..at] + each("\r", "#\n", "# a\n") + contents[at..])
+
+  before = (io.read("out/series.txt"), io.read("out/seams.txt"))
+  message = refusal(job())
+  expect (io.read("out/series.txt"), io.read("out/seams.txt")) == before
+  expect message.contains(name) and message.contains("doesn't match its checkpoint")
+}
