@@ -14,6 +14,8 @@ import ./series { Position, Stretch }
 // This bounds the work that a kill can lose.
 const checkpoint_interval = 5s
 
+const ending_bytes = 100  // This holds the longest line of seams.txt.
+
 // What has to stay the same for the whole of one series.
 pub data Job { command: List<Text>, first: Sample, rule: Rule }
 
@@ -25,6 +27,7 @@ data Checkpoint {
   origin: Int,
   series_bytes: Size = 0,
   seams_bytes: Size = 0,
+  seams_ending: Text = "",  // The last of those bytes, which show whether they have moved.
   totals: Totals = Totals {},
   is_finished: Bool = false,
 }
@@ -50,15 +53,22 @@ pub fn Archive.open(folder: Path, job: Job) -> Archive {
 
   state = load_checkpoint(folder, job)
   io.save("{folder}/checkpoint.json", json.encode(state))
-  Archive {
+  var archive = Archive {
     folder,
     lock,
-    // The samples are cut back first, so that none outlasts the gap before it.
-    series: open_at("{folder}/series.txt", state.series_bytes),
-    seams: open_at("{folder}/seams.txt", state.seams_bytes),
+    series: open_checked("{folder}/series.txt", state.series_bytes, "\n", state.is_finished),
+    seams: open_checked(
+      "{folder}/seams.txt",
+      state.seams_bytes,
+      state.seams_ending,
+      state.is_finished,
+    ),
     state,
     saved_at: Clock.monotonic(),
   }
+
+  if not archive.is_finished() { archive.cut_back() }
+  archive
 }
 
 fn load_checkpoint(folder: Path, job: Job) -> Checkpoint {
@@ -86,15 +96,31 @@ fn load_checkpoint(folder: Path, job: Job) -> Checkpoint {
   saved
 }
 
-fn open_at(path: Path, size: Size) -> io.Appender {
+// Refuses a file that can't be as splice left it, since what follows `size` may then be wanted.
+fn open_checked(path: Path, size: Size, ending: Str, is_finished: Bool) -> io.Appender {
   var file = io.open_appender(path)
   if file.size < size {
     fail error.other("{path.display()} is shorter than its checkpoint says")
   }
 
-  file.cut_to(size)
-  file.sync()
+  length = min(size, ending.size)
+  found = file.file.read_exact(size - length, length) else fail file.file.error(:changed)
+  if not ending.bytes.ends_with(found) or (is_finished and file.size > size) {
+    fail error.other("{path.display()} doesn't match its checkpoint")
+  }
+
   file
+}
+
+// Drops what was added after the checkpoint, once the series is seen to end there.
+fn Archive.cut_back(edit self) {
+  _ = @read_tail(@state.series_bytes)
+
+  // The samples go first, so that none outlasts the gap before it.
+  @series.cut_to(@state.series_bytes)
+  @series.sync()
+  @seams.cut_to(@state.seams_bytes)
+  @seams.sync()
 }
 
 pub fn Archive.is_finished(self) -> Bool { @state.is_finished }
@@ -116,13 +142,14 @@ pub spec fn Archive.is_at(self, position: Position) -> Bool {
 pub fn Archive.position(self) -> Position {
   claim if succeeds { @is_at(result) }
 
-  Position { next: @state.next, origin: @state.origin, tail: @read_tail() }
+  Position { next: @state.next, origin: @state.origin, tail: @read_tail(@series.size) }
 }
 
-fn Archive.read_tail(self) -> List<Record> {
-  if @series.size == 0 { return [] }
+// Reads the last records in the first `size` bytes of the series.
+fn Archive.read_tail(self, size: Size) -> List<Record> {
+  if size == 0 { return [] }
   count = @state.job.rule.agree
-  lines = tasks.uncanceled(forever, () => last_lines(@series.file, @series.size, count))
+  lines = tasks.uncanceled(forever, () => last_lines(@series.file, size, count))
   tail = lines.filter_map(line => records.parse(line))
   if tail.size != count or tail[count - 1].sample + 1 != @state.next {
     fail error.other("the end of series.txt doesn't match its checkpoint")
@@ -170,13 +197,15 @@ pub fn Archive.add(edit self, stretch: Stretch, origin: Int) {
       and @state.next == stretch.next
   }
 
-  @seams.add(stretch.seam_lines())
+  seam_lines = stretch.seam_lines()
+  @seams.add(seam_lines)
   if not stretch.gaps.is_empty() { @seams.sync() }
   @series.add(stretch.series_lines())
   @state.next = stretch.next
   @state.origin = origin
   @state.series_bytes = @series.size
   @state.seams_bytes = @seams.size
+  if not seam_lines.is_empty() { @state.seams_ending = seam_lines.last_bytes(ending_bytes) }
   @state.totals.count(stretch)
 }
 
