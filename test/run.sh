@@ -43,6 +43,10 @@ expect_text err 'printed nothing for 3s'
 
 expect_recovery closed "$cut_record; exec sleep 60 >&-"
 
+# Output that has stopped having newlines isn't gathered for as long as it lasts.
+expect_recovery runaway 'head -c 200000000 /dev/zero; exit 1'
+expect_text err 'without ending its line'
+
 # What a crashed script leaves behind is killed, and doesn't hold up the restart.
 expect_recovery orphan 'sleep 60 & echo $! > orphan.pid; exit 1'
 expect_text err 'exited with code 1'
