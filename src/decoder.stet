@@ -5,7 +5,7 @@
 // back until another follows it, or the processor exits with success.
 import ./records { Record, text_of }
 
-pub type Decoder { unfinished_line: List<u8> = [], held: Record? = none }
+pub type Decoder { max_line_bytes: Size, unfinished_line: List<u8> = [], held: Record? = none }
 
 pub type BadOutput = not_a_record(Text) | out_of_order(sample: Int, after: Int) | unfinished_line
 
@@ -35,7 +35,8 @@ pub spec fn goes_past(output: [u8], records: [Record]) -> Bool {
   }
 }
 
-pub fn Decoder.new() -> Decoder { Decoder {} }
+// The usual limit has room for millions of values to a sample.
+pub fn Decoder.new(max_line_bytes: Size = 64 << 20) -> Decoder { Decoder { max_line_bytes } }
 
 // Adds to `whole` the records that this chunk shows to be whole. If it fails, those that came
 // before the bad line have been added, and the attempt has to end.
@@ -45,6 +46,9 @@ pub fn Decoder.feed(edit self, chunk: [u8], edit whole: List<Record>) {
   // No byte is lost, repeated or changed, wherever the chunks are cut.
   claim if succeeds { text_of(whole) + @pending() == output }
   claim identical(whole, old whole) or goes_past(output, whole)
+
+  // Output that never ends its line can't use up the memory.
+  claim if succeeds { @unfinished_line.size <= old @max_line_bytes }
 
   var rest = chunk
   while rest.find('\n') is some(end) {
