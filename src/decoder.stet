@@ -7,7 +7,11 @@ import ./records { Record, text_of }
 
 pub type Decoder { max_line_bytes: Size, unfinished_line: List<u8> = [], held: Record? = none }
 
-pub type BadOutput = not_a_record(Text) | out_of_order(sample: Int, after: Int) | unfinished_line
+pub type BadOutput =
+  | not_a_record(Text)
+  | out_of_order(sample: Int, after: Int)
+  | unfinished_line
+  | endless_line
 
 pub BadOutput is Shown {
   fn text(self) -> LogLine {
@@ -15,6 +19,7 @@ pub BadOutput is Shown {
       :not_a_record(line) => "printed {line}, which isn't a record"
       :out_of_order(sample, after) => "printed sample {sample} after sample {after}"
       :unfinished_line => "ended in the middle of a line"
+      :endless_line => "printed too much without ending its line"
     }
   }
 }
@@ -67,6 +72,7 @@ pub fn Decoder.feed(edit self, chunk: [u8], edit whole: List<Record>) {
   }
 
   @unfinished_line.extend(rest)
+  if @unfinished_line.size > @max_line_bytes { fail BadOutput.endless_line }
 }
 
 // Holds this line's record, and returns the one before it.

@@ -32,3 +32,23 @@ test "a sample number that doesn't increase casts doubt on the one before it" {
   expect decoder.feed("1 0\n900 0\n{each(3, 900)} 0\n", edit whole) fails :out_of_order(_, 900)
   expect lines_of(whole) == ["1 0"]
 }
+
+test "however it arrives, only so much of a line is held, and a line that fits is never refused" (
+  padding: u8,
+  limit: u8,
+  chunk_size: u8,
+) {
+  line = "3 0" + " ".repeat(padding)
+  max_held = Int(limit) + 3
+  var decoder = Decoder.new(max_held), whole = List<Record>()
+  for chunk in "1 0\n2 0\n{line}\n4 0\n".bytes.chunks(Int(chunk_size) + 1) {
+    decoder.feed(chunk, edit whole) catch :endless_line {
+      expect line.size > max_held and lines_of(whole) == ["1 0"]
+      return
+    }
+
+    expect decoder.unfinished_line.size <= max_held
+  }
+
+  expect lines_of(whole) == ["1 0", "2 0", line]
+}
