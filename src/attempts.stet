@@ -112,6 +112,12 @@ pub type Attempt {
     }
   }
 
+  // A restart that wasn't joined is never passed off as samples that the processor left out.
+  claim if @plan.goal is :resume(_) and @stage is :keeping and not @window.is_empty() {
+    @stretch.next > @began_at
+      and every gap in @stretch.gaps { gap.first != @began_at or gap.reason is not :skipped }
+  }
+
   claim @holes >= 0
   claim every method {
     @began_at == old @began_at and identical(@plan, old @plan) and identical(@rule, old @rule)
