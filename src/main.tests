@@ -738,6 +738,10 @@ test "wherever the holes are, bad input costs one and a half real warm-ups, and 
     kept = input.samples[last_bad + 1 + 3 * half..]
     expect series() == kept.map(sample => "{sample} {2 * half}\n").join("")
     expect gaps()[0] == Gap { first: 0, last: kept[0] - 1, reason: :crash }
+
+    // The witness is half a warm-up younger. Then sample 0 is tried again, and the gap declared.
+    witness = input.samples[last_bad + 1 + half]
+    expect starts().ends_with(" {witness} 0 {input.samples[last_bad] + 1}")
     expect starts().words().count() <= 30
   })
 }

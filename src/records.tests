@@ -31,3 +31,10 @@ test "a NaN or an infinity agrees only with itself" {
   expect not lines_agree("1 {odd}", "1 0", 1e300) and not lines_agree("1 0", "1 {odd}", 1e300)
   expect not lines_agree("1 inf", each("1 -inf", "1 nan"), 1e300)
 }
+
+test "a value is read to the last bit of a 64-bit float" (bits: u64) {
+  value = F64.from_bits(bits)
+  record = parse("1 {value}") else panic("a record")
+  expect record.values == [value] or (value.is_nan() and record.values[0].is_nan())
+  expect not lines_agree("1 1", "1 1.0000000000000002")
+}

@@ -61,6 +61,12 @@ expect_exit 1 "$PROGRAM" --out shorter --agree 5 --warm-up 10 sh -c "
 expect_text err 'now ends before the series does'
 seq -f '%g 0' 0 48 | diff - shorter/series.txt
 
+# A restart that ends without agreeing doesn't finish the series short of its last sample.
+expect_exit 0 "$PROGRAM" --out thinner --agree 5 --warm-up 10 sh -c "
+  if mkdir ran; then seq -f '%g 0' 0 49; exit 1; else seq -f '%g 0' {start} 44; echo 50 0; fi"
+expect_text thinner/seams.txt 'gap 49 49 disagreement'
+expect_text out '50 samples, 0 joins, 1 gap'
+
 expect_exit 1 "$PROGRAM" --out missing --agree 1 ./no-such-filter '{start}'
 expect_text err "can't run ./no-such-filter"
 
