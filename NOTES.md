@@ -3,10 +3,12 @@
 ## Open questions
 - SPEC.md doesn't say how the processor is started, or what it prints. Here it takes its first sample number as an argument, and prints a line of text for each sample. A binary format needs a converter after it.
 - After bad input, what if the processor dies of age before two starts agree? Here the series goes on after a `disagreement` gap, as at `--max-warm-up`. Stopping would be the other choice.
-- Is a sample bad if it only kills the processor more than `--agree` samples later? Here it isn't, since a near restart gets past it. So it ends in a join, or a `disagreement` gap.
-- What if the processor never prints `--agree` + 3 samples, and so can't be joined at all? Here its input goes into a `crash` gap, as if it were bad.
+- Is a sample bad if it only kills the processor a few samples later, or more? Here it isn't, since a near restart gets past it. So it ends in a join, or in a `disagreement` gap of one sample that unsettled values follow.
+- What if the processor never prints `--agree` + 3 samples, and so can't be joined at all? Here its input goes into a `crash` gap, as if it were bad, and splice exits with 0. Stopping would be the other choice.
 - May a restart replace what was kept before? Here it may not. So if a dying processor prints several whole but wrong lines, they stay, just before a `disagreement` gap.
-- Should a flat stretch, such as a dead sensor's zeros, count as agreement? Here it does, so `--agree` should be longer than any that could hide an unsettled filter.
+- Should a flat stretch, such as a dead sensor's zeros, count as agreement? Here it does, so `--agree` should be longer than any that could hide an unsettled filter. Likewise, if a processor prints 0 or NaN until it has warmed up, two starts after bad input agree on that, so `--warm-up` has to cover it.
+- Are samples that the processor leaves out a hole in its input, or did it read them? Here they're a hole, and don't count as warm-up, unless it left out just as many before the previous line. So a processor that only prints occasional events loses one and a half warm-ups of lines after bad input.
+- Should the search past bad input look again at what it has jumped over? Here it doesn't. A good stretch between two bad ones may end up inside the gap, even one that's about as long as the gap before it. And if an outage outlasts `--tries` during that search, the starts that it hit count as bad, so the gap covers good input, and may run past the input's end. Looking again would cost more attempts.
 
 ## Rules that must always hold
 1. Sample numbers in the series strictly increase.
@@ -21,20 +23,22 @@
 
 ## Other rules
 - A crashed attempt also loses its last line that has a newline, since something else may have ended it. Output that ends without a newline is a crash, even after exit code 0.
-- Sample numbers are from 0 to 2^62 - 1. Values are compared as 64-bit floats, and the tolerance is absolute. A NaN agrees only with a NaN.
+- More than 64 MB of output without a newline is a crash.
+- Sample numbers are from 0 to 2^62 - 1. Values are compared as 64-bit floats, so 0.7 and 0.8 are just over 0.1 apart, and a line with 1e999 isn't a record. The tolerance is absolute. A NaN agrees only with a NaN.
 - The samples that have to agree are the series' last ones. They may span samples that both attempts skipped.
 - A restart that agrees, but adds nothing before it crashes or the input ends, isn't listed as a join.
 - An attempt at the start of the series, or after a gap, keeps nothing if it crashes before it has `--agree` whole samples.
 - A restart never backs up past `--first`, or past the start of the attempt that followed the last `crash` or `disagreement` gap.
-- A longer warm-up that turned out to be needed is used for the rest of the run. A shorter one is only used for later joins.
+- A longer warm-up that turned out to be needed is used for the rest of the run. A shorter one is only used for later joins. Holes that a join backed up across aren't part of it, though `--max-warm-up` limits the whole distance.
 - After `--tries` crashes in a row that add nothing, splice starts the processor where it died. If that gets further, the input isn't bad. The start gets its tries again, and then the warm-up is halved, or cut to half of what the last try printed if that's less. The same goes for the warm-up after a gap.
 - If a shorter warm-up has already disagreed, the series goes on with that one, after a `disagreement` gap. If no such restart lives to add `--agree` samples, nearer ones are tried, by halving. Starts between the one that disagreed and the one that died are only tried if the first had printed under a quarter of a life, as after a hole in the input.
-- If the input is bad, or even a warm-up of one sample is too long, splice looks ahead for a start that works, by doubling and then halving. A short good stretch between two bad ones may end up inside the gap. The join is tried again before the gap is declared.
+- If the input is bad, or even a warm-up of one sample is too long, splice looks ahead for a start that works, by doubling and then halving. The join is tried again before the gap is declared.
 - If no start within `--max-skip` works, splice exits with 1 and declares no gap. It does the same if a restart exits with 0 before the end of the series, or if the processor exits with 0 and leaves processes running for over a second.
-- After bad input, one and a half warm-ups are dropped. The warm-up doubles until a start that's half a warm-up later agrees on the first `--agree` samples to be kept. At `--max-warm-up` they're kept without agreeing, and the gap's reason is `disagreement`.
-- If the input ends during that warm-up, the starts "still disagree" if they did when last compared. If they never were, they're compared on the input's last `--agree` samples. Input that ends within one and a half times `--warm-up` of the bad input always ends the series with a gap, however long the bad stretch was.
+- After bad input, one and a half warm-ups are dropped, not counting holes. The warm-up doubles until a start that's half a warm-up later agrees on the first `--agree` samples to be kept. At `--max-warm-up` they're kept without agreeing, and the gap's reason is `disagreement`.
+- If the input ends during that warm-up, the starts "still disagree" if they did when last compared. If they never were, they're compared on the input's last `--agree` samples. Input that ends within one and a half times `--warm-up` of the bad input, not counting holes, always ends the series with a gap, however long the bad stretch was.
 - The series ends where the processor's output does, so samples that it skips at the very end aren't a gap.
 - A checkpoint is saved about every 5 seconds while output arrives, after each crash that added something, and at SIGINT, SIGTERM or SIGHUP.
 - Each batch of output (up to 64 KB) that has a gap waits for a sync of seams.txt, so a processor that keeps skipping samples is slowed by a slow disk.
 - A folder that has a series only takes the same processor command, `--first`, `--agree` and `--tolerance`, and one run at a time. Running a finished one again only prints its totals.
+- If either file doesn't end as it should where the checkpoint says, or a finished one has changed size, splice exits with 1 and cuts neither. An edit that keeps the size may go unnoticed.
 - The processor gets no standard input, and shares splice's standard error. To stop it, splice closes its output and sends SIGTERM, and SIGKILL 2 seconds later.
