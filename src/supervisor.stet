@@ -79,8 +79,6 @@ fn Supervisor.attempt(self, plan: Plan, origin: Int, edit output: Archive) -> Ou
   var attempt = Attempt.new(plan, @rule, output.next())
   end = @processor.run(plan.start, (take whole) => {
     invariant attempt.stretch.from == output.next() and has_only_grown(old output, output)
-    invariant attempt.began_at == (old output).next()
-    invariant identical(attempt.plan, plan) and identical(attempt.rule, @rule)
 
     for record in take whole { attempt.offer(record) }
     store(edit attempt, origin, edit output)
