@@ -582,6 +582,14 @@ test "one bad sample costs a short-lived processor less than two lives" (filter:
   })
 }
 
+test "a death of age just before a bad sample doesn't cost another sample" with scenarios {
+  filter = ShortLived { agree: 3, settles: 2, spare: [19, 3, 0], warm_up: 1, doublings: 6 }
+  with_tool(() => {
+    expect run_command("{filter.command(120)} --poison 96").exit_code == 0
+    expect gaps() == [Gap { first: 95, last: 119, reason: :crash }]
+  })
+}
+
 test "if restarts disagree or die, the furthest that lives goes on after one sample"
     with scenarios {
   with_tool(() => {
