@@ -655,6 +655,14 @@ test "output that's lost in a buffer doesn't shorten the warm-up after a second 
   })
 }
 
+test "a buffer of two lines doesn't shorten the warm-up after a bad sample" with scenarios {
+  with_tool(() => {
+    command = aging("--tries 1 --agree 2 --warm-up 6", 80, 2)
+    expect run_command("{command} --block 2 --poison 3").exit_code == 0
+    expect seams() == "gap 0 12 crash\n"
+  })
+}
+
 fn ShortLived.expect_only_the_hole(self, first: Int, last: Int) {
   var command = @command(@end() + last - first)
   for sample in first..=last { command.add(" --omit {sample}") }

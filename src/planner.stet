@@ -233,7 +233,12 @@ fn Planner.begin_diagnosis(edit self, attempt: Report) {
 // That one would then print nothing.
 fn Planner.note_headway(edit self, probe: Plan, attempt: Report) {
   if probe.settled == probe.start + 1 { return @diagnose_short_life() }
-  @probe_input(attempt.reached - attempt.lived / 2, 0)
+
+  // A lone line would be printed again, even just before bad input. That's only worth passing for
+  // old age if the series needs that very sample next, so that a nearer join may add it.
+  is_needed = @search is :not_needed and attempt.reached == @position.next + 1
+  half = if attempt.lived == 1 and not is_needed { 0 } else { attempt.lived.ceil_div(2) }
+  @probe_input(attempt.reached - half, 0)
 }
 
 fn Planner.probe_input(edit self, start: Int, extra_samples: Size) {
