@@ -710,6 +710,7 @@ test "a buffer doesn't make bad input look like old age if only some samples are
   (warm_up, trouble) = each(
     (2, "--stride 10 --block 4 --poison 70"),
     (14, "--stride 3 --block 2 --poison 141 --life 12"),
+    (36, "--stride 6 --block 3 --poison 30"),
   )
   command = aging("--tries 1 --agree 1 --warm-up {warm_up}", 200, 2)
   with_tool(() => {
