@@ -7,7 +7,7 @@
 - What if the processor never prints `--agree` + 3 samples, and so can't be joined at all? Here its input goes into a `crash` gap, as if it were bad, and splice exits with 0. Stopping would be the other choice.
 - May a restart replace what was kept before? Here it may not. So if a dying processor prints several whole but wrong lines, they stay, just before a `disagreement` gap.
 - Should a flat stretch, such as a dead sensor's zeros, count as agreement? Here it does, so `--agree` should be longer than any that could hide an unsettled filter. Likewise, if a processor prints 0 or NaN until it has warmed up, two starts after bad input agree on that, so `--warm-up` has to cover it.
-- Are samples that the processor leaves out a hole in its input, or did it read them? Here they're a hole, and don't count as warm-up, unless it left out just as many before the previous line. So a processor that only prints occasional events loses one and a half warm-ups of lines after bad input.
+- Are samples that the processor leaves out a hole in its input, or did it read them? Here they're a hole, and don't count as warm-up, unless it left out just as many between its last two lines. So a processor that only prints occasional events loses one and a half warm-ups of lines after bad input.
 - Should the search past bad input look again at what it has jumped over? Here it doesn't. A good stretch between two bad ones may end up inside the gap, even one that's about as long as the gap before it. And if an outage outlasts `--tries` during that search, the starts that it hit count as bad, so the gap covers good input, and may run past the input's end. Looking again would cost more attempts.
 
 ## Rules that must always hold
