@@ -15,6 +15,8 @@ data Options {
   life: List<Size>,      // how many samples each attempt in turn prints, round and round
   poison: List<Int>,     // the samples that always kill it
   poison_from: Int?,     // every sample from this one on kills it too
+  outage: Int = 0,       // how many attempts in a row fail at once, wherever they start
+  outage_at: Int = 0,    // the first of those, counting from 0
   omit: List<Int>,       // the samples that it leaves out
   stride: Int = 1,       // it only prints the multiples of this
   drifts: Bool,          // whether each attempt gives different values
@@ -56,6 +58,7 @@ fn filter() -> u8 {
   options = cli.read<Options>("filter")
   io.append_lines("starts", "{options.start}\n")
   attempt = io.read_text("starts").count("\n") - 1
+  if options.outage_at <= attempt < options.outage_at + options.outage { return 9 }
   var bytes_left: Int = options.lifetime.get(attempt) else Int.max_value()
   lives = options.life
   life: Int = if lives.is_empty() { Int.max_value() } else { lives[attempt % lives.size] }

@@ -877,3 +877,14 @@ test "whenever a signal comes, all that was written is saved, and the same comma
     expect run_command(command).exit_code == 0 and expect_true_series(40) == [5]
   })
 }
+
+// Attempt 10 is the first that starts after the bad sample.
+test "an outage during the search doesn't widen the gap" with scenarios {
+  command = aging("--agree 5 --warm-up 10", 3000, 0) + " --poison 100"
+  outage = each(36, 12)
+  with_tool(() => {
+    result = run_command("{command} --outage-at 10 --outage {outage}")
+    expect seams() == "gap 99 115 crash\n"
+    expect result.exit_code == 0 and result.stdout == "2,983 samples, 0 joins, 1 gap, 17 missing\n"
+  })
+}
