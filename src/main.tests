@@ -888,3 +888,25 @@ test "an outage during the search doesn't widen the gap" with scenarios {
     expect result.exit_code == 0 and result.stdout == "2,983 samples, 0 joins, 1 gap, 17 missing\n"
   })
 }
+
+type Tries = Int where 1 <= it <= 3
+
+test "wherever one outage falls, the gaps are as they'd be without it" (
+  agree: Few,
+  warm_up: Few,
+  tries: Tries,
+  settles: Settling,
+  bad: InInput,
+) with scenarios {
+  command =
+    aging("--tries {tries} --agree {agree} --warm-up {warm_up}", 120, settles) + " --poison {bad}"
+  with_tool(() => {
+    expect run_command(command.replace("--out out", "--out calm")).exit_code == 0
+    attempts = starts().words().count()
+
+    // The filter goes on counting its attempts. This outage is over before --max-skip is reached.
+    outage = "--outage-at {attempts + Sim.below(attempts)} --outage {1 + Sim.below(16 * tries)}"
+    expect run_command("{command} {outage}").exit_code == 0
+    expect read_file("calm/seams.txt") == seams() and read_file("calm/series.txt") == series()
+  })
+}
