@@ -1,6 +1,7 @@
 # Notes
 
 ## Open questions
+- What if the search past bad input has begun afresh `--tries` times, and its last bad start works yet again? Here splice declares no gap, and exits with 1, and the same command carries on. Declaring the gap anyway would be the other choice.
 - SPEC.md doesn't say how the processor is started, or what it prints. Here it takes its first sample number as an argument, and prints a line of text for each sample. A binary format needs a converter after it.
 - After bad input, what if the processor dies of age before two starts agree? Here the series goes on after a `disagreement` gap, as at `--max-warm-up`. Stopping would be the other choice.
 - Is a sample bad if it only kills the processor a few samples later, or more? Here it isn't, since a near restart gets past it. So it ends in a join, or in a `disagreement` gap of one sample that unsettled values follow.
@@ -8,7 +9,7 @@
 - May a restart replace what was kept before? Here it may not. So if a dying processor prints several whole but wrong lines, they stay, just before a `disagreement` gap.
 - Should a flat stretch, such as a dead sensor's zeros, count as agreement? Here it does, so `--agree` should be longer than any that could hide an unsettled filter. Likewise, if a processor prints 0 or NaN until it has warmed up, two starts after bad input agree on that, so `--warm-up` has to cover it.
 - Are samples that the processor leaves out a hole in its input, or did it read them? Here they're a hole, and don't count as warm-up, unless it left out just as many between its last two lines. So a processor that only prints occasional events loses one and a half warm-ups of lines after bad input.
-- Should the search past bad input look again at what it has jumped over? Here it doesn't. A good stretch between two bad ones may end up inside the gap, even one that's about as long as the gap before it. And if an outage outlasts `--tries` during that search, the starts that it hit count as bad, so the gap covers good input, and may run past the input's end. Looking again would cost more attempts.
+- Should the search past bad input look again at what it has jumped over? Here it doesn't. A good stretch between two bad ones may end up inside the gap, even one that's about as long as the gap before it. Looking again would cost more attempts.
 
 ## Rules that must always hold
 1. Sample numbers in the series strictly increase.
@@ -20,6 +21,7 @@
 7. Values that follow a `crash` gap have been seen to agree between two starts.
 8. If the wrapper itself is killed, or the power fails, running it again carries on with all of these intact.
 9. series.txt never has samples after a gap that seams.txt doesn't list yet, or no longer lists. So a reader during a run should read series.txt first.
+10. A single outage that's over is never recorded as bad input.
 
 ## Other rules
 - A crashed attempt also loses its last line that has a newline, since something else may have ended it. Output that ends without a newline is a crash, even after exit code 0.
@@ -33,6 +35,7 @@
 - After `--tries` crashes in a row that add nothing, splice starts the processor where it died. If that gets further, the input isn't bad. The start gets its tries again, and then the warm-up is halved, or cut to half of what the last try printed if that's less. The same goes for the warm-up after a gap.
 - If a shorter warm-up has already disagreed, the series goes on with that one, after a `disagreement` gap. If no such restart lives to add `--agree` samples, nearer ones are tried, by halving. Starts between the one that disagreed and the one that died are only tried if the first had printed under a quarter of a life, as after a hole in the input.
 - If the input is bad, or even a warm-up of one sample is too long, splice looks ahead for a start that works, by doubling and then halving. The join is tried again before the gap is declared.
+- Then the last start that the search found bad has to fail again, `--tries` times. If it gets `--agree` samples past where it died before, the search begins afresh from the join, up to `--tries` times until the series next grows. The same is done before splice says that the processor never settled.
 - If no start within `--max-skip` works, splice exits with 1 and declares no gap. It does the same if a restart exits with 0 before the end of the series, or if the processor exits with 0 and leaves processes running for over a second.
 - After bad input, one and a half warm-ups are dropped, not counting holes. The warm-up doubles until a start that's half a warm-up later agrees on the first `--agree` samples to be kept. At `--max-warm-up` they're kept without agreeing, and the gap's reason is `disagreement`.
 - If the input ends during that warm-up, the starts "still disagree" if they did when last compared. If they never were, they're compared on the input's last `--agree` samples. Input that ends within one and a half times `--warm-up` of the bad input, not counting holes, always ends the series with a gap, however long the bad stretch was.

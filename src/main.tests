@@ -756,9 +756,10 @@ test "wherever the holes are, bad input costs one and a half real warm-ups, and 
     expect series() == kept.map(sample => "{sample} {2 * half}\n").join("")
     expect gaps()[0] == Gap { first: 0, last: kept[0] - 1, reason: :crash }
 
-    // The witness is half a warm-up younger. Then sample 0 is tried again, and the gap declared.
+    // The witness is half a warm-up younger. Then sample 0 and the last bad one are tried again.
     witness = input.samples[last_bad + 1 + half]
-    expect starts().ends_with(" {witness} 0 {input.samples[last_bad] + 1}")
+    bad = input.samples[last_bad]
+    expect starts().ends_with(" {witness} 0 {bad} {bad + 1}")
     expect starts().words().count() <= 30
   })
 }
@@ -908,5 +909,14 @@ test "wherever one outage falls, the gaps are as they'd be without it" (
     outage = "--outage-at {attempts + Sim.below(attempts)} --outage {1 + Sim.below(16 * tries)}"
     expect run_command("{command} {outage}").exit_code == 0
     expect read_file("calm/seams.txt") == seams() and read_file("calm/series.txt") == series()
+  })
+}
+
+// The outage takes the search to sample 1123, which is too near the end for the filter to settle.
+test "an outage doesn't pass for a processor that never settles" with scenarios {
+  command = aging("--tries 1 --agree 3 --warm-up 2", 1150, 50) + " --poison 100"
+  with_tool(() => {
+    expect run_command("{command} --outage-at 8 --outage 10").exit_code == 0
+    expect starts().contains(" 1123 ") and seams() == "gap 99 196 crash\n"
   })
 }

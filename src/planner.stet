@@ -33,6 +33,16 @@ pub NeverSettled is Shown {
   }
 }
 
+// Search after search ended at a bad start that then worked.
+pub data Erratic { next: Int }
+
+pub Erratic is Shown {
+  fn text(self) -> LogLine {
+    advice: LogLine = "run the same command to carry on"
+    "starts keep failing and then working, so the series stops before {@next}; {advice}"
+  }
+}
+
 // There's nothing to agree with after a gap, so the good start is compared with a later one.
 data Comparison {
   start: Int,
@@ -45,6 +55,22 @@ data Comparison {
   window: List<Record>? = none,
 }
 
+// A run that keeps nothing, and works if it outlives `age` by a whole window.
+data Probe { start: Int, age: Size }
+
+// Where a search has come out.
+data Finding {
+  good: Int,
+  // The way past the gap, or none if the processor never settled.
+  plan: Plan?,
+  // What has to fail again, unless no start was found bad.
+  last_bad: Probe?,
+}
+
+spec fn Finding.leaves_gap_at(self, next: Int) -> Bool {
+  if @plan is some(plan) { plan.goal is :resume(_) and plan.settled > next } else { true }
+}
+
 // The search for the nearest start beyond input that always crashes the processor.
 type Search =
   | not_needed
@@ -52,9 +78,9 @@ type Search =
   | probing(bad: Int, good: Int?)
   | measuring(Comparison)
   // The processor works again, so before a gap is declared, see if the trouble was only passing.
-  | rechecking(then: Plan)
-  // The same, before the series is left unfinished because the processor never settled.
-  | giving_up(bad: Int)
+  | rechecking(Finding)
+  // A start has worked since this one failed, so no single outage can make it fail again.
+  | confirming(Probe, Finding)
   | skipping(Plan)
 
 // A plan that keeps crashing has either met bad input, or asks for a longer life than the processor
@@ -82,17 +108,19 @@ pub type Planner {
   unjoinable_start: Int? = none,
   search: Search = :not_needed,
   // The way past a gap with the longest warm-up that two starts have disagreed on.
-  unsettled_plan: Plan? = none,
+  unsettled: Finding? = none,
+  // Repeats the crash that ruled out the search's last bad start.
+  last_bad: Probe? = none,
+  // How many times the search has begun afresh since the series last grew.
+  fresh_searches: Int = 0,
   diagnosis: Diagnosis = :not_made,
   // How many times in a row the current plan has crashed with nothing kept.
   pub readonly crashes: Int = 0,
 }
-  claim if @search is :rechecking(plan) | :skipping(plan) {
-    plan.goal is :resume(_) and plan.settled > @position.next
-  }
-
-  claim if @unsettled_plan is some(plan) {
-    plan.goal is :resume(_) and plan.settled > @position.next
+  claim if @search is :skipping(plan) { plan.goal is :resume(_) and plan.settled > @position.next }
+  claim if @unsettled is some(finding) { finding.leaves_gap_at(@position.next) }
+  claim if @search is :rechecking(finding) | :confirming(_, finding) {
+    finding.leaves_gap_at(@position.next)
   }
 
   claim if @search is :measuring(comparison) and comparison.last_chance is some(sample) {
@@ -116,14 +144,21 @@ pub fn Planner.plan(self) -> Plan {
 
   if @diagnosis is :pending(probe) { return probe }
   match @search {
-    :not_needed | :rechecking(_) | :giving_up(_) => @direct_plan()
+    :not_needed | :rechecking(_) => @direct_plan()
     :probing(bad, good) => {
       start = @probe_start(bad, good)
       Plan { start, settled: @settled_after_gap(start), goal: :probe }
     }
     :measuring(comparison) => @comparison_plan(comparison)
+    :confirming(probe, _) => @probe_plan(probe)
     :skipping(plan) => plan
   }
+}
+
+fn Planner.probe_plan(self, probe: Probe) -> Plan {
+  require probe.start >= @position.next
+
+  Plan { start: probe.start, settled: probe.start + 1 + probe.age, goal: :probe }
 }
 
 fn Planner.probe_start(self, bad: Int, good: Int?) -> Int {
@@ -209,22 +244,23 @@ fn Planner.go_on_unjoined(edit self, start: Int) {
 // The attempt crashed with nothing kept.
 pub fn Planner.note_crash(edit self, attempt: Report) {
   @crashes += 1
+  repeat = Probe { start: @plan().start, age: attempt.lived }
   match @diagnosis {
     :pending(probe) if attempt.reached > probe.start => @note_headway(probe, attempt)
     _ if @crashes < @policy.tries => {}
-    :short_life => if not @ask_for_less(attempt.lived) { @look_ahead() }
+    :short_life => if not @ask_for_less(attempt.lived) { @look_ahead(repeat) }
     :pending(probe) => {
       @diagnosis = :bad_input(probe.start)
-      @look_ahead()
+      @look_ahead(repeat)
     }
-    :not_made | :bad_input(_) => @begin_diagnosis(attempt)
+    :not_made | :bad_input(_) => @begin_diagnosis(attempt, repeat)
   }
 }
 
-fn Planner.begin_diagnosis(edit self, attempt: Report) {
+fn Planner.begin_diagnosis(edit self, attempt: Report, repeat: Probe) {
   start = max(attempt.reached, @position.next)
   has_died_there = start == @plan().start or @diagnosis == :bad_input(start)
-  if has_died_there or @search is :rechecking(_) | :giving_up(_) { return @look_ahead() }
+  if has_died_there or @search is :rechecking(_) | :confirming(_, _) { return @look_ahead(repeat) }
   @probe_input(start, 2 * attempt.lived)
 }
 
@@ -242,10 +278,8 @@ fn Planner.note_headway(edit self, probe: Plan, attempt: Report) {
 }
 
 fn Planner.probe_input(edit self, start: Int, extra_samples: Size) {
-  require start >= @position.next
-
   @crashes = 0
-  @diagnosis = :pending(Plan { start, settled: start + 1 + extra_samples, goal: :probe })
+  @diagnosis = :pending(@probe_plan(Probe { start, age: extra_samples }))
 }
 
 fn Planner.diagnose_short_life(edit self) {
@@ -262,8 +296,8 @@ fn Planner.forget_crashes(edit self) {
 fn Planner.ask_for_less(edit self, life: Int) -> Bool {
   @forget_crashes()
   if @search is :not_needed { return @back_up_less(life) }
-  plan = @unsettled_plan.take() else return @shorten_warm_up(life)
-  @search = :rechecking(plan)
+  finding = @unsettled.take() else return @shorten_warm_up(life)
+  @search = :rechecking(finding)
   true
 }
 
@@ -292,15 +326,17 @@ fn Planner.shorten_warm_up(edit self, life: Int) -> Bool {
   match @search {
     :measuring(comparison) => @search = measuring_from(comparison.start)
     :skipping(_) => @search = measuring_from(plan.start)
-    :not_needed | :probing(_, _) | :rechecking(_) | :giving_up(_) => {}
+    :not_needed | :probing(_, _) | :rechecking(_) | :confirming(_, _) => {}
   }
 
   true
 }
 
-// Gives up on the current plan, and takes the search's next step.
-fn Planner.look_ahead(edit self) {
+// Gives up on the current plan, and takes the search's next step. `repeat` would meet its last
+// crash again.
+fn Planner.look_ahead(edit self, repeat: Probe) {
   @forget_crashes()
+  @last_bad = repeat
   next = @position.next
   match @search {
     :not_needed => {
@@ -310,9 +346,36 @@ fn Planner.look_ahead(edit self) {
     }
     :probing(_, good) => @narrow(@plan().start, good)
     :measuring(comparison) => @narrow(comparison.start, none)
-    :rechecking(plan) => @search = :skipping(plan)
-    :giving_up(bad) => fail NeverSettled { bad, next }
+    :rechecking(finding) => if finding.last_bad is some(probe) {
+      @search = :confirming(probe, finding)
+    } else {
+      @act_on(finding)
+    }
+    :confirming(_, finding) => @act_on(finding)
     :skipping(plan) => @narrow(plan.start, none)
+  }
+}
+
+fn Planner.finding(self, good: Int, take plan: Plan?) -> Finding {
+  Finding { good, plan, last_bad: if good > @position.next { @last_bad } else { none } }
+}
+
+fn Planner.act_on(edit self, finding: Finding) {
+  proved require finding.leaves_gap_at(@position.next)
+
+  plan = finding.plan else fail NeverSettled { bad: finding.good - 1, next: @position.next }
+  @search = :skipping(plan)
+}
+
+// An outage misled the search, so nothing that it has learned can be trusted.
+fn Planner.search_afresh(edit self) {
+  if @fresh_searches == @policy.tries { fail Erratic { next: @position.next } }
+  self = Planner {
+    policy: @policy,
+    position: @position,
+    warm_up: @trusted_warm_up,
+    trusted_warm_up: @trusted_warm_up,
+    fresh_searches: @fresh_searches + 1,
   }
 }
 
@@ -327,7 +390,8 @@ pub fn Planner.note_survival(edit self, probe: Report, rule: Rule) {
     } else {
       @search = @after_good_start(comparison, probe, rule)
     }
-    :not_needed | :rechecking(_) | :giving_up(_) | :skipping(_) => panic("only a probe survives")
+    :confirming(_, _) => @search_afresh()
+    :not_needed | :rechecking(_) | :skipping(_) => panic("only a probe survives")
   }
 }
 
@@ -339,12 +403,12 @@ fn Planner.after_good_start(self, comparison: Comparison, probe: Report, rule: R
   measured = Comparison { ..comparison, holes: probe.holes, early_holes: probe.early_holes }
   if not probe.window.is_empty() or not @loses_too_much(probe) {
     :measuring(Comparison { ..measured, window: probe.window })
-  } else if @unsettled_plan is none {
+  } else if @unsettled is none {
     // The warm-up is one that the joins needed, and these starts have yet to be compared.
     last_chance = max(probe.reached - rule.agree, @position.next + 1)
     :measuring(Comparison { ..measured, last_chance })
   } else {
-    :giving_up(comparison.start - 1)
+    :rechecking(@finding(comparison.start, none))
   }
 }
 
@@ -360,11 +424,11 @@ fn Planner.note_later_start(edit self, comparison: Comparison, window: [Record],
   settled = @settled_after_gap(start, holes)
   plan = Plan { start, settled, goal: :resume(window.filter(record => record.sample >= settled)) }
   if not agrees and comparison.last_chance is not none {
-    @search = :giving_up(start - 1)
+    @search = :rechecking(@finding(start, none))
   } else if agrees or not @double_warm_up() {
-    @search = :rechecking(plan)
+    @search = :rechecking(@finding(start, plan))
   } else {
-    @unsettled_plan = plan
+    @unsettled = @finding(start, plan)
     @search = measuring_from(start)
   }
 }

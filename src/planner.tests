@@ -74,7 +74,7 @@ fn Planner.search_for(edit self, first_good: Int) -> Int {
 test "the search finds the nearest start that works, in few attempts" {
   start = each(1000..=1100)
   var planner = Planner.new(policy, at_1000())
-  expect planner.search_for(start) <= 34
+  expect planner.search_for(start) <= 34 + policy.tries
   expect planner.plan() == Plan { start, settled: start + 15, goal: :resume(some([])) }
 }
 
@@ -89,4 +89,26 @@ test "the search goes on if the start that it found stops working" {
   for _ in 0..policy.tries { planner.crash_at_once() }
   _ = planner.search_for(1030)
   expect planner.plan().start == 1030
+}
+
+// Plays a processor that can't be joined, and whose starts before 1020 fail until one has worked.
+fn Planner.be_misled(edit self) {
+  while @search is not :confirming(_, _) {
+    report = Report { reached: @plan().start }
+    if @plan().start < 1020 { @note_crash(report) } else { @note_survival(report, rule) }
+  }
+
+  expect @plan().start == 1019
+  @note_survival(Report { reached: 1019 }, rule)
+}
+
+test "the search begins afresh up to --tries times, and then declares no gap" {
+  var planner = Planner.new(policy, at_1000())
+  join = planner.plan()
+  for _ in 0..policy.tries {
+    planner.be_misled()
+    expect planner.plan() == join
+  }
+
+  expect planner.be_misled() fails Erratic { next: 1000 }
 }
