@@ -15,6 +15,8 @@ data Options {
   life: List<Size>,      // how many samples each attempt in turn prints, round and round
   poison: List<Int>,     // the samples that always kill it
   poison_from: Int?,     // every sample from this one on kills it too
+  bad_from: List<Int>,   // so does every sample from each of these
+  bad_to: List<Int>,     // up to and including the matching one of these
   outage: Int = 0,       // how many attempts in a row fail at once, wherever they start
   outage_at: Int = 0,    // the first of those, counting from 0
   omit: List<Int>,       // the samples that it leaves out
@@ -67,6 +69,10 @@ fn filter() -> u8 {
   var first_read = start, printed = 0, unwritten = List<Text>()
   for sample in start..(options.ends.get(attempt) else options.end) {
     if options.poison.has(sample) or sample >= (options.poison_from else options.end) { return 9 }
+    for i, from in options.bad_from {
+      if from <= sample <= options.bad_to[i] { return 9 }
+    }
+
     if options.omit.has(sample) {
       // A restart that falls in a hole has no readings until the hole ends.
       if sample == first_read and start > 0 { first_read += 1 }

@@ -920,3 +920,18 @@ test "an outage doesn't pass for a processor that never settles" with scenarios 
     expect starts().contains(" 1123 ") and seams() == "gap 99 196 crash\n"
   })
 }
+
+fn bad_stretch(first: Int, last: Int) -> Text { " --bad-from {first} --bad-to {last}" }
+
+test "a long good stretch between two bad ones is kept" with scenarios {
+  (first, last, gap, totals) = each(
+    (4200, 4200, "4199 4215", "3,866 samples, 0 joins, 2 gaps, 2,134 missing\n"),
+    (4000, 5999, "3999 5999", "1,882 samples, 0 joins, 2 gaps, 4,118 missing\n"),
+  )
+  command = aging("--agree 5 --warm-up 10", 6000, 0) + bad_stretch(100, 2200)
+  with_tool(() => {
+    result = run_command(command + bad_stretch(first, last))
+    expect seams() == "gap 99 2215 crash\ngap {gap} crash\n"
+    expect result.exit_code == 0 and result.stdout == totals
+  })
+}
