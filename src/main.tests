@@ -935,3 +935,74 @@ test "a long good stretch between two bad ones is kept" with scenarios {
     expect result.exit_code == 0 and result.stdout == totals
   })
 }
+
+data Span { first: Int, last: Int }
+
+// An input whose good and bad stretches alternate.
+data Patchy { bad: List<Span>, end: Int }
+
+fn draw_length() -> Int { 1 + Sim.below(sim.one_of([3, 40, 150, 400])) }
+
+fn draw_patchy(stretches: Int, ends_badly: Bool) -> Patchy {
+  var bad = List<Span>(), next = Sim.below(30)
+  for _ in 0..stretches {
+    last = next + draw_length() - 1
+    bad.push(Span { first: next, last })
+    next = last + 1 + draw_length()
+  }
+
+  next += 30
+  end = next + draw_length()
+  if ends_badly { bad.push(Span { first: next, last: end - 1 }) }
+  Patchy { bad, end }
+}
+
+fn Patchy.command(self, options: Str) -> Text {
+  aging(options, @end, 0) + @bad.map(span => bad_stretch(span.first, span.last)).join("")
+}
+
+// This is README.md's limit.
+fn Patchy.expect_no_long_stretch_lost(self, agree: Int, warm_up: Int) {
+  for gap in gaps() {
+    expect gap.last < @end
+    covered = @bad.filter(span => gap.first <= span.first and span.last <= gap.last)
+    expect not covered.is_empty()
+    for i in 1..covered.size {
+      good = covered[i].first - covered[i - 1].last - 1
+      expect 8 * good <= gap.last + 1 - gap.first or good <= 10 * (agree + warm_up)
+    }
+  }
+
+  expect_unbroken(@end, 0)
+}
+
+test "no gap covers a long good stretch, however short the processor's life" (
+  agree: Few,
+  warm_up: Few,
+  stretches: Few,
+  ends_badly: Bool,
+  spare: InInput?,
+) with scenarios {
+  input = draw_patchy(stretches, ends_badly)
+  var command = input.command("--tries 1 --agree {agree} --warm-up {warm_up}")
+  if spare is some(more) { command.add(" --life {4 * agree + 4 + more}") }
+  with_tool(() => {
+    expect run_command(command).exit_code == 0
+    input.expect_no_long_stretch_lost(agree, warm_up)
+  })
+}
+
+test "no gap covers a long good stretch, wherever one outage falls" (
+  agree: Few,
+  warm_up: Few,
+  stretches: Few,
+  ends_badly: Bool,
+) with scenarios {
+  input = draw_patchy(stretches, ends_badly)
+  command = input.command("--tries 1 --agree {agree} --warm-up {warm_up}")
+    + " --outage-at {Sim.below(60)} --outage {Sim.below(13)}"
+  with_tool(() => {
+    expect run_command(command).exit_code == 0
+    input.expect_no_long_stretch_lost(agree, warm_up)
+  })
+}
