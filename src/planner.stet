@@ -94,6 +94,7 @@ type Diagnosis =
 
 pub type Planner {
   policy: Policy,
+  rule: Rule,
   pub readonly position: Position,
   warm_up: Count,
   // What `warm_up` was when the series last grew, before any change since.
@@ -130,8 +131,8 @@ pub type Planner {
   claim if @diagnosis is :pending(probe) { probe.goal is :probe and probe.settled > @position.next }
   claim every method except [note_progress] { identical(@position, old @position) }
 
-pub fn Planner.new(policy: Policy, take position: Position) -> Planner {
-  Planner { policy, position, warm_up: policy.warm_up, trusted_warm_up: policy.warm_up }
+pub fn Planner.new(policy: Policy, rule: Rule, take position: Position) -> Planner {
+  Planner { policy, rule, position, warm_up: policy.warm_up, trusted_warm_up: policy.warm_up }
 }
 
 pub fn Planner.plan(self) -> Plan {
@@ -218,7 +219,11 @@ pub fn Planner.origin(self) -> Int {
 pub fn Planner.note_progress(edit self, take position: Position) {
   claim identical(@position, old position)
 
-  self = Planner { policy: @policy, position, warm_up: @warm_up, trusted_warm_up: @warm_up }
+  self = @starting_over(position, @warm_up)
+}
+
+fn Planner.starting_over(self, take position: Position, warm_up: Count) -> Planner {
+  Planner { policy: @policy, rule: @rule, position, warm_up, trusted_warm_up: warm_up }
 }
 
 pub fn Planner.note_disagreement(edit self, attempt: Report) {
@@ -370,32 +375,27 @@ fn Planner.act_on(edit self, finding: Finding) {
 // An outage misled the search, so nothing that it has learned can be trusted.
 fn Planner.search_afresh(edit self) {
   if @fresh_searches == @policy.tries { fail Erratic { next: @position.next } }
-  self = Planner {
-    policy: @policy,
-    position: @position,
-    warm_up: @trusted_warm_up,
-    trusted_warm_up: @trusted_warm_up,
-    fresh_searches: @fresh_searches + 1,
-  }
+  fresh_searches = @fresh_searches + 1
+  self = Planner { ..@starting_over(@position, @trusted_warm_up), fresh_searches }
 }
 
 // The probe filled its window, or reached the end of the input.
-pub fn Planner.note_survival(edit self, probe: Report, rule: Rule) {
+pub fn Planner.note_survival(edit self, probe: Report) {
   if @diagnosis is :pending(_) { return @diagnose_short_life() }
   @forget_crashes()
   match @search {
     :probing(bad, _) => @narrow(bad, @plan().start)
     :measuring(comparison) => if comparison.window is some(warmer) {
-      @note_later_start(comparison, probe.window, rule.accepts(warmer, probe.window))
+      @note_later_start(comparison, probe.window, @rule.accepts(warmer, probe.window))
     } else {
-      @search = @after_good_start(comparison, probe, rule)
+      @search = @after_good_start(comparison, probe)
     }
     :confirming(_, _) => @search_afresh()
     :not_needed | :rechecking(_) | :skipping(_) => panic("only a probe survives")
   }
 }
 
-fn Planner.after_good_start(self, comparison: Comparison, probe: Report, rule: Rule) -> Search {
+fn Planner.after_good_start(self, comparison: Comparison, probe: Report) -> Search {
   if comparison.last_chance is not none {
     return :measuring(Comparison { ..comparison, window: probe.window })
   }
@@ -405,7 +405,7 @@ fn Planner.after_good_start(self, comparison: Comparison, probe: Report, rule: R
     :measuring(Comparison { ..measured, window: probe.window })
   } else if @unsettled is none {
     // The warm-up is one that the joins needed, and these starts have yet to be compared.
-    last_chance = max(probe.reached - rule.agree, @position.next + 1)
+    last_chance = max(probe.reached - @rule.agree, @position.next + 1)
     :measuring(Comparison { ..measured, last_chance })
   } else {
     :rechecking(@finding(comparison.start, none))

@@ -25,25 +25,25 @@ fn Planner.disagree_until_unjoinable(edit self) -> List<Int> {
 fn Planner.crash_at_once(edit self) { @note_crash(Report { reached: @plan().start }) }
 
 test "the first attempt has no warm-up" {
-  planner = Planner.new(policy, Position { next: 5, origin: 5, tail: [] })
+  planner = Planner.new(policy, rule, Position { next: 5, origin: 5, tail: [] })
   expect planner.plan() == Plan { start: 5, settled: 5, goal: :begin }
 }
 
 test "each disagreement doubles the warm-up, and the last leaves a gap of one sample" {
-  var planner = Planner.new(policy, at_1000())
+  var planner = Planner.new(policy, rule, at_1000())
   expect planner.disagree_until_unjoinable() == [988, 978, 958, 948]
   expect planner.plan() == Plan { start: 948, settled: 1001, goal: :resume(none) }
   expect planner.origin() == 948
 }
 
 test "a restart never backs up past the origin" {
-  var planner = Planner.new(policy, at_1000(origin: 980))
+  var planner = Planner.new(policy, rule, at_1000(origin: 980))
   expect planner.origin() == 980
   expect planner.disagree_until_unjoinable() == [988, 980]
 }
 
 test "a longer warm-up is only remembered if it helped" {
-  var planner = Planner.new(policy, at_1000())
+  var planner = Planner.new(policy, rule, at_1000())
   planner.disagree()
   planner.note_progress(at_1000())
   expect planner.disagree_until_unjoinable() == [978, 958, 948]
@@ -52,7 +52,7 @@ test "a longer warm-up is only remembered if it helped" {
 }
 
 test "a plan that crashes is tried again" {
-  var planner = Planner.new(policy, at_1000())
+  var planner = Planner.new(policy, rule, at_1000())
   before = planner.plan()
   planner.crash_at_once()
   expect planner.plan() == before
@@ -64,7 +64,7 @@ fn Planner.search_for(edit self, first_good: Int) -> Int {
   var count = 0
   while @plan().goal is not :resume(_) {
     report = Report { reached: @plan().start }
-    if @plan().start < first_good { @note_crash(report) } else { @note_survival(report, rule) }
+    if @plan().start < first_good { @note_crash(report) } else { @note_survival(report) }
     count += 1
   }
 
@@ -73,18 +73,18 @@ fn Planner.search_for(edit self, first_good: Int) -> Int {
 
 test "the search finds the nearest start that works, in few attempts" {
   start = each(1000..=1100)
-  var planner = Planner.new(policy, at_1000())
+  var planner = Planner.new(policy, rule, at_1000())
   expect planner.search_for(start) <= 34 + policy.tries
   expect planner.plan() == Plan { start, settled: start + 15, goal: :resume(some([])) }
 }
 
 test "the search stops at its limit" {
-  var planner = Planner.new(policy, at_1000())
+  var planner = Planner.new(policy, rule, at_1000())
   expect planner.search_for(1101) fails Stuck { sample: 1000 }
 }
 
 test "the search goes on if the start that it found stops working" {
-  var planner = Planner.new(policy, at_1000())
+  var planner = Planner.new(policy, rule, at_1000())
   _ = planner.search_for(1020)
   for _ in 0..policy.tries { planner.crash_at_once() }
   _ = planner.search_for(1030)
@@ -95,15 +95,15 @@ test "the search goes on if the start that it found stops working" {
 fn Planner.be_misled(edit self) {
   while @search is not :confirming(_, _) {
     report = Report { reached: @plan().start }
-    if @plan().start < 1020 { @note_crash(report) } else { @note_survival(report, rule) }
+    if @plan().start < 1020 { @note_crash(report) } else { @note_survival(report) }
   }
 
   expect @plan().start == 1019
-  @note_survival(Report { reached: 1019 }, rule)
+  @note_survival(Report { reached: 1019 })
 }
 
 test "the search begins afresh up to --tries times, and then declares no gap" {
-  var planner = Planner.new(policy, at_1000())
+  var planner = Planner.new(policy, rule, at_1000())
   join = planner.plan()
   for _ in 0..policy.tries {
     planner.be_misled()

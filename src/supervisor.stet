@@ -12,7 +12,7 @@ type Outcome = finished | crashed(LogLine, Report) | disagreed(Report) | survive
 pub fn Supervisor.complete(self, edit output: Archive) {
   claim before Archive.finish(_) { last Supervisor.attempt returned :finished }
 
-  var plans = Planner.new(@policy, output.position())
+  var plans = Planner.new(@policy, @rule, output.position())
   loop {
     invariant output.is_at(plans.position)
 
@@ -34,7 +34,7 @@ pub fn Supervisor.complete(self, edit output: Archive) {
         Log.line("splice: the attempt from sample {plan.start} disagreed with the series")
         plans.note_disagreement(report)
       }
-      :survived(report) => plans.note_survival(report, @rule)
+      :survived(report) => plans.note_survival(report)
     }
   }
 }
