@@ -9,7 +9,7 @@
 - May a restart replace what was kept before? Here it may not. So if a dying processor prints several whole but wrong lines, they stay, just before a `disagreement` gap.
 - Should a flat stretch, such as a dead sensor's zeros, count as agreement? Here it does, so `--agree` should be longer than any that could hide an unsettled filter. Likewise, if a processor prints 0 or NaN until it has warmed up, two starts after bad input agree on that, so `--warm-up` has to cover it.
 - Are samples that the processor leaves out a hole in its input, or did it read them? Here they're a hole, and don't count as warm-up, unless it left out just as many between its last two lines. So a processor that only prints occasional events loses one and a half warm-ups of lines after bad input.
-- Should the search past bad input look again at what it has jumped over? Here it doesn't. A good stretch between two bad ones may end up inside the gap, even one that's about as long as the gap before it. Looking again would cost more attempts.
+- May a lone bad sample cost extra attempts if it looks like a long bad stretch? That happens when a lost buffer or a hole, longer than ten times the sum of `--agree` and the warm-up, comes just before it, so that every start there dies with nothing printed. Here it may, since rule 11 matters more than the cost.
 
 ## Rules that must always hold
 1. Sample numbers in the series strictly increase.
@@ -22,6 +22,7 @@
 8. If the wrapper itself is killed, or the power fails, running it again carries on with all of these intact.
 9. series.txt never has samples after a gap that seams.txt doesn't list yet, or no longer lists. So a reader during a run should read series.txt first.
 10. A single outage that's over is never recorded as bad input.
+11. Within README.md's limits, a `crash` gap never takes a long stretch of good readings.
 
 ## Other rules
 - A crashed attempt also loses its last line that has a newline, since something else may have ended it. Output that ends without a newline is a crash, even after exit code 0.
@@ -36,6 +37,7 @@
 - If a shorter warm-up has already disagreed, the series goes on with that one, after a `disagreement` gap. If no such restart lives to add `--agree` samples, nearer ones are tried, by halving. Starts between the one that disagreed and the one that died are only tried if the first had printed under a quarter of a life, as after a hole in the input.
 - If the input is bad, or even a warm-up of one sample is too long, splice looks ahead for a start that works, by doubling and then halving. The join is tried again before the gap is declared.
 - Then the last start that the search found bad has to fail again, `--tries` times. If it gets `--agree` samples past where it died before, the search begins afresh from the join, up to `--tries` times until the series next grows. The same is done before splice says that the processor never settled.
+- If the bad input is long enough to hide a long good stretch, up to 24 evenly spaced starts in it have to fail too. They're tried in two sweeps, and the good start has to work again between those. If one works, the search goes back to the input before it.
 - If no start within `--max-skip` works, splice exits with 1 and declares no gap. It does the same if a restart exits with 0 before the end of the series, or if the processor exits with 0 and leaves processes running for over a second.
 - After bad input, one and a half warm-ups are dropped, not counting holes. The warm-up doubles until a start that's half a warm-up later agrees on the first `--agree` samples to be kept. At `--max-warm-up` they're kept without agreeing, and the gap's reason is `disagreement`.
 - If the input ends during that warm-up, the starts "still disagree" if they did when last compared. If they never were, they're compared on the input's last `--agree` samples. Input that ends within one and a half times `--warm-up` of the bad input, not counting holes, always ends the series with a gap, however long the bad stretch was.

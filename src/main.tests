@@ -759,8 +759,11 @@ test "wherever the holes are, bad input costs one and a half real warm-ups, and 
     // The witness is half a warm-up younger. Then sample 0 and the last bad one are tried again.
     witness = input.samples[last_bad + 1 + half]
     bad = input.samples[last_bad]
-    expect starts().ends_with(" {witness} 0 {bad} {bad + 1}")
-    expect starts().words().count() <= 30
+    (search, some(rest)) = starts().cut_text(" {witness} 0 {bad} ") else panic("they're tried")
+    expect search.words().count() + 4 <= 30 and starts().ends_with(" {bad + 1}")
+
+    // Starts in a hole look bad, so a long one is swept for good input.
+    expect rest.words().count() <= if bad < 10 * (agree + 2 * half) { 1 } else { 26 }
   })
 }
 
@@ -983,6 +986,7 @@ test "no gap covers a long good stretch, however short the processor's life" (
   ends_badly: Bool,
   spare: InInput?,
 ) with scenarios {
+  set_time_limit(120s)
   input = draw_patchy(stretches, ends_badly)
   var command = input.command("--tries 1 --agree {agree} --warm-up {warm_up}")
   if spare is some(more) { command.add(" --life {4 * agree + 4 + more}") }
@@ -998,11 +1002,43 @@ test "no gap covers a long good stretch, wherever one outage falls" (
   stretches: Few,
   ends_badly: Bool,
 ) with scenarios {
+  set_time_limit(120s)
   input = draw_patchy(stretches, ends_badly)
   command = input.command("--tries 1 --agree {agree} --warm-up {warm_up}")
     + " --outage-at {Sim.below(60)} --outage {Sim.below(13)}"
   with_tool(() => {
     expect run_command(command).exit_code == 0
     input.expect_no_long_stretch_lost(agree, warm_up)
+  })
+}
+
+// The search jumps from sample 136 to 264, so only a sweep finds the good stretch.
+test "an outage during either sweep doesn't hide a good stretch" with scenarios {
+  set_time_limit(120s)
+  command =
+    aging("--tries 1 --agree 1 --warm-up 1", 300, 0) + bad_stretch(10, 149) + bad_stretch(184, 270)
+  outage = "--outage-at {each(20..48)} --outage 12"
+  with_tool(() => {
+    expect run_command("{command} {outage}").exit_code == 0
+    expect seams() == "gap 9 151 crash\ngap 183 272 crash\n"
+  })
+}
+
+test "a death of age in a good stretch doesn't make it look bad" with scenarios {
+  command = aging("--tries 1 --agree 2 --warm-up 40", 1500, 0)
+    + bad_stretch(10, 549)
+    + bad_stretch(1000, 1499)
+  with_tool(() => {
+    expect run_command("{command} --life 50").exit_code == 0
+
+    // The warm-up is halved to 20.
+    expect gaps().map(gap => (gap.first, gap.last)) == [(9, 579), (999, 1499)]
+  })
+}
+
+test "a lone bad sample is tried --tries more times, and nothing is swept" with scenarios {
+  with_tool(() => {
+    expect run_command(aging("--agree 5 --warm-up 10", 200, 0) + " --poison 100").exit_code == 0
+    expect starts() == "0 84 84 84 99 99 99 100 100 100 102 101 101 106 84 84 84 100 100 100 101"
   })
 }

@@ -2,6 +2,7 @@
 import ./attempts { Count, Goal, Plan, Report, Rule }
 import ./records { Record }
 import ./series { Position }
+import ./sweeps
 
 pub const no_limit: Count = 1 << 56
 
@@ -58,13 +59,23 @@ data Comparison {
 // A run that keeps nothing, and works if it outlives `age` by a whole window.
 data Probe { start: Int, age: Size }
 
+// One step in the review of a search, before its gap is declared.
+type Check =
+  // This has to fail again. A start has worked since it failed, so no single outage explains both.
+  | last_bad(Probe)
+  // This has to fail too, or else there's good input in the gap.
+  | jumped_over(Probe)
+  // This has to work, so that no single outage spoils the sweeps on both sides of it.
+  | good_start(Probe)
+
 // Where a search has come out.
 data Finding {
   good: Int,
+  warm_up: Count,
   // The way past the gap, or none if the processor never settled.
   plan: Plan?,
-  // What has to fail again, unless no start was found bad.
-  last_bad: Probe?,
+  // Those that have yet to be made, in order.
+  checks: List<Check>,
 }
 
 spec fn Finding.leaves_gap_at(self, next: Int) -> Bool {
@@ -79,8 +90,7 @@ type Search =
   | measuring(Comparison)
   // The processor works again, so before a gap is declared, see if the trouble was only passing.
   | rechecking(Finding)
-  // A start has worked since this one failed, so no single outage can make it fail again.
-  | confirming(Probe, Finding)
+  | reviewing(Check, Finding)
   | skipping(Plan)
 
 // A plan that keeps crashing has either met bad input, or asks for a longer life than the processor
@@ -112,6 +122,8 @@ pub type Planner {
   unsettled: Finding? = none,
   // Repeats the crash that ruled out the search's last bad start.
   last_bad: Probe? = none,
+  // The starts that a review found good, and the search went back for.
+  revisited: List<Int> = [],
   // How many times the search has begun afresh since the series last grew.
   fresh_searches: Int = 0,
   diagnosis: Diagnosis = :not_made,
@@ -120,7 +132,7 @@ pub type Planner {
 }
   claim if @search is :skipping(plan) { plan.goal is :resume(_) and plan.settled > @position.next }
   claim if @unsettled is some(finding) { finding.leaves_gap_at(@position.next) }
-  claim if @search is :rechecking(finding) | :confirming(_, finding) {
+  claim if @search is :rechecking(finding) | :reviewing(_, finding) {
     finding.leaves_gap_at(@position.next)
   }
 
@@ -151,7 +163,7 @@ pub fn Planner.plan(self) -> Plan {
       Plan { start, settled: @settled_after_gap(start), goal: :probe }
     }
     :measuring(comparison) => @comparison_plan(comparison)
-    :confirming(probe, _) => @probe_plan(probe)
+    :reviewing(:last_bad(probe) | :jumped_over(probe) | :good_start(probe), _) => @probe_plan(probe)
     :skipping(plan) => plan
   }
 }
@@ -181,8 +193,10 @@ fn Planner.comparison_plan(self, comparison: Comparison) -> Plan {
 fn Planner.settled_after_gap(self, start: Int, holes: Int = 0) -> Int {
   require start >= @position.next and holes >= 0
 
-  start + stagger(@warm_up) + @warm_up + holes
+  start + warm_up_after_gap(@warm_up) + holes
 }
+
+fn warm_up_after_gap(warm_up: Count) -> Int { stagger(warm_up) + warm_up }
 
 // How far apart the two starts are that get compared after a gap. The later one has a whole
 // warm-up.
@@ -265,7 +279,8 @@ pub fn Planner.note_crash(edit self, attempt: Report) {
 fn Planner.begin_diagnosis(edit self, attempt: Report, repeat: Probe) {
   start = max(attempt.reached, @position.next)
   has_died_there = start == @plan().start or @diagnosis == :bad_input(start)
-  if has_died_there or @search is :rechecking(_) | :confirming(_, _) { return @look_ahead(repeat) }
+  is_retry = @search is :rechecking(_) | :reviewing(:last_bad(_) | :good_start(_), _)
+  if has_died_there or is_retry { return @look_ahead(repeat) }
   @probe_input(start, 2 * attempt.lived)
 }
 
@@ -301,8 +316,15 @@ fn Planner.forget_crashes(edit self) {
 fn Planner.ask_for_less(edit self, life: Int) -> Bool {
   @forget_crashes()
   if @search is :not_needed { return @back_up_less(life) }
-  finding = @unsettled.take() else return @shorten_warm_up(life)
-  @search = :rechecking(finding)
+  if @search is :reviewing(:jumped_over(probe), finding) {
+    // The input is good here, and going back to it will shorten the warm-up, if that can help.
+    can_help = finding.warm_up > 1 and life >= warm_up_after_gap(1) + @rule.agree
+    if can_help { @go_back(probe.start, finding.warm_up) }
+    return can_help
+  }
+
+  unsettled = @unsettled.take() else return @shorten_warm_up(life)
+  @search = :rechecking(unsettled)
   true
 }
 
@@ -331,7 +353,7 @@ fn Planner.shorten_warm_up(edit self, life: Int) -> Bool {
   match @search {
     :measuring(comparison) => @search = measuring_from(comparison.start)
     :skipping(_) => @search = measuring_from(plan.start)
-    :not_needed | :probing(_, _) | :rechecking(_) | :confirming(_, _) => {}
+    :not_needed | :probing(_, _) | :rechecking(_) | :reviewing(_, _) => {}
   }
 
   true
@@ -351,32 +373,56 @@ fn Planner.look_ahead(edit self, repeat: Probe) {
     }
     :probing(_, good) => @narrow(@plan().start, good)
     :measuring(comparison) => @narrow(comparison.start, none)
-    :rechecking(finding) => if finding.last_bad is some(probe) {
-      @search = :confirming(probe, finding)
-    } else {
-      @act_on(finding)
-    }
-    :confirming(_, finding) => @act_on(finding)
+    :reviewing(:good_start(probe), _) => @narrow(probe.start, none)
+    :rechecking(finding) | :reviewing(_, finding) => @review(finding)
     :skipping(plan) => @narrow(plan.start, none)
   }
 }
 
 fn Planner.finding(self, good: Int, take plan: Plan?) -> Finding {
-  Finding { good, plan, last_bad: if good > @position.next { @last_bad } else { none } }
+  var checks = List<Check>()
+  if good > @position.next and @last_bad is some(probe) { checks.push(:last_bad(probe)) }
+  (first_sweep, second_sweep) = sweeps.across(@position.next, good, @rule.agree, @warm_up)
+  checks += @checks_at(first_sweep)
+  if not second_sweep.is_empty() { checks.push(:good_start(Probe { start: good, age: 0 })) }
+  checks += @checks_at(second_sweep)
+  Finding { good, warm_up: @warm_up, plan, checks }
 }
 
-fn Planner.act_on(edit self, finding: Finding) {
+// Going back twice for a start that came to nothing could go on forever.
+fn Planner.checks_at(self, sweep: [Int]) -> List<Check> {
+  sweep
+    .filter(start => not @revisited.has(start))
+    .map(start => Check.jumped_over(Probe { start, age: warm_up_after_gap(@warm_up) - 1 }))
+}
+
+// Moves on to the next check, or acts on the finding if it has passed them all.
+fn Planner.review(edit self, take finding: Finding) {
   proved require finding.leaves_gap_at(@position.next)
+
+  if not finding.checks.is_empty() {
+    check = finding.checks.remove(0)
+    @search = :reviewing(check, finding)
+    return
+  }
 
   plan = finding.plan else fail NeverSettled { bad: finding.good - 1, next: @position.next }
   @search = :skipping(plan)
+}
+
+// Searches the input before this start, which the search had jumped over.
+fn Planner.go_back(edit self, good: Int, warm_up: Count) {
+  @revisited.push(good)
+  @unsettled = none
+  @warm_up = warm_up
+  @narrow(@position.next - 1, good)
 }
 
 // An outage misled the search, so nothing that it has learned can be trusted.
 fn Planner.search_afresh(edit self) {
   if @fresh_searches == @policy.tries { fail Erratic { next: @position.next } }
   fresh_searches = @fresh_searches + 1
-  self = Planner { ..@starting_over(@position, @trusted_warm_up), fresh_searches }
+  self = Planner { ..@starting_over(copy @position, @trusted_warm_up), fresh_searches }
 }
 
 // The probe filled its window, or reached the end of the input.
@@ -390,7 +436,9 @@ pub fn Planner.note_survival(edit self, probe: Report) {
     } else {
       @search = @after_good_start(comparison, probe)
     }
-    :confirming(_, _) => @search_afresh()
+    :reviewing(:last_bad(_), _) => @search_afresh()
+    :reviewing(:jumped_over(check), finding) => @go_back(check.start, finding.warm_up)
+    :reviewing(:good_start(_), finding) => @review(finding)
     :not_needed | :rechecking(_) | :skipping(_) => panic("only a probe survives")
   }
 }
@@ -442,7 +490,9 @@ fn Planner.double_warm_up(edit self) -> Bool {
   true
 }
 
-fn Planner.narrow(edit self, bad: Int, good: Int?) {
+fn Planner.narrow(edit self, bad: Int, works: Int?) {
+  // If a nearer start comes to nothing, the one that the search went back for isn't jumped again.
+  good = works else @revisited.filter(start => start > bad).min()
   if good is none and bad - @position.next >= @policy.max_skip {
     fail Stuck { sample: @position.next }
   }

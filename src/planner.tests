@@ -93,7 +93,7 @@ test "the search goes on if the start that it found stops working" {
 
 // Plays a processor that can't be joined, and whose starts before 1020 fail until one has worked.
 fn Planner.be_misled(edit self) {
-  while @search is not :confirming(_, _) {
+  while @search is not :reviewing(_, _) {
     report = Report { reached: @plan().start }
     if @plan().start < 1020 { @note_crash(report) } else { @note_survival(report) }
   }
@@ -111,4 +111,17 @@ test "the search begins afresh up to --tries times, and then declares no gap" {
   }
 
   expect planner.be_misled() fails Erratic { next: 1000 }
+}
+
+test "a start that only works as a probe is gone back for just once" {
+  var planner = Planner.new(Policy { ..policy, max_skip: 1000 }, rule, at_1000())
+  for _ in 0..500 {
+    Plan { start, goal, .. } = planner.plan()
+    if goal is :resume(_) { break }
+    works = start >= 1500 or (start == 1048 and goal is :probe)
+    if works { planner.note_survival(Report { reached: start }) } else { planner.crash_at_once() }
+  }
+
+  expect planner.revisited == [1048]
+  expect planner.plan() == Plan { start: 1500, settled: 1515, goal: :resume(some([])) }
 }
