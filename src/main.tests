@@ -1042,3 +1042,44 @@ test "a lone bad sample is tried --tries more times, and nothing is swept" with 
     expect starts() == "0 84 84 84 99 99 99 100 100 100 102 101 101 106 84 84 84 100 100 100 101"
   })
 }
+
+fn expect_refused_as_unjoinable(result: CommandResult) {
+  expect result.exit_code == 1 and result.stdout == "" and gaps() == []
+  expect result.stderr.contains("never printed enough to be joined")
+  expect result.stderr.contains("--agree")
+}
+
+test "a processor that can never be joined leaves the series unfinished" with scenarios {
+  (trouble, kept) = each(("--life 0", 0), ("--life 7", 6), ("--poison-from 0", 0))
+  command = aging("--agree 5 --warm-up 10", 100, 0)
+  with_tool(() => {
+    for _ in 0..2 {
+      expect_refused_as_unjoinable(run_command("{command} {trouble}"))
+      expect_unbroken(kept, 0)
+    }
+  })
+}
+
+test "a processor that only just prints enough to be joined leaves no gap" with scenarios {
+  with_tool(() => {
+    result = run_command(aging("--agree 5 --warm-up 10", 20, 0) + " --life 8")
+    expect result.exit_code == 0 and result.stdout == "20 samples, 12 joins, 0 gaps, 0 missing\n"
+  })
+}
+
+test "input may begin with a long bad stretch" with scenarios {
+  with_tool(() => {
+    result = run_command(aging("--agree 5 --warm-up 10", 6000, 0) + bad_stretch(0, 2200))
+    expect result.exit_code == 0 and seams() == "gap 0 2215 crash\n"
+    expect result.stdout == "3,784 samples, 0 joins, 1 gap, 2,216 missing\n"
+  })
+}
+
+test "a short or empty input finishes, even after an outage" with scenarios {
+  end = each(0, 1, 5, 7)
+  command = aging("--agree 5 --warm-up 10", end, 0) + " --outage {each(0, 7)}"
+  with_tool(() => {
+    expect run_command(command).exit_code == 0 and seams() == ""
+    expect_unbroken(end, 0)
+  })
+}
