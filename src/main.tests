@@ -1083,3 +1083,44 @@ test "a short or empty input finishes, even after an outage" with scenarios {
     expect_unbroken(end, 0)
   })
 }
+
+test "bad input is only blamed if the processor has printed enough to be joined" (
+  agree: Few,
+  warm_up: Few,
+  has_bad_sample: Bool,
+) with scenarios {
+  life = Sim.below(agree + 8)
+  end = Sim.below(2 * agree + 9)
+  bad = if has_bad_sample { Sim.below(end + 1) } else { end }
+  command = aging("--tries 1 --agree {agree} --warm-up {warm_up}", end, 0)
+  most_printed = min(life, max(bad, end - bad - 1))
+  with_tool(() => {
+    result = run_command("{command} --life {life} --poison {bad}")
+    if most_printed < min(agree + 3, end) {
+      expect_refused_as_unjoinable(result)
+    } else {
+      expect result.exit_code == 0 and gaps().size == if bad < end { 1 } else { 0 }
+    }
+  })
+}
+
+test "a last line counts as printed just once, whether or not the processor then dies"
+    with scenarios {
+  (bad, end, exit_code) = each((0, 8, 1), (0, 9, 0), (7, 9, 1), (8, 9, 0))
+  command = aging("--agree 5 --warm-up {each(1, 10)}", end, 0)
+  with_tool(() => {
+    expect run_command("{command} --poison {bad}").exit_code == exit_code
+  })
+}
+
+test "a long enough series from an earlier run shows that the processor can be joined"
+    with scenarios {
+  (bad, exit_code, expected) = each((7, 1, ""), (8, 0, "gap 7 39 crash\n"))
+  command = aging("--tries 1 --agree 5 --warm-up 10", 40, 0)
+    + " --poison {bad} --life 40"
+    + " --life 0".repeat(99)
+  with_tool(() => {
+    expect run_command("--max-skip 0 {command}").exit_code == 1
+    expect run_command(command).exit_code == exit_code and seams() == expected
+  })
+}
