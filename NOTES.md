@@ -5,7 +5,6 @@
 - SPEC.md doesn't say how the processor is started, or what it prints. Here it takes its first sample number as an argument, and prints a line of text for each sample. A binary format needs a converter after it.
 - After bad input, what if the processor dies of age before two starts agree? Here the series goes on after a `disagreement` gap, as at `--max-warm-up`. Stopping would be the other choice.
 - Is a sample bad if it only kills the processor a few samples later, or more? Here it isn't, since a near restart gets past it. So it ends in a join, or in a `disagreement` gap of one sample that unsettled values follow.
-- What if the processor never prints `--agree` + 3 samples, and so can't be joined at all? Here its input goes into a `crash` gap, as if it were bad, and splice exits with 0. Stopping would be the other choice.
 - May a restart replace what was kept before? Here it may not. So if a dying processor prints several whole but wrong lines, they stay, just before a `disagreement` gap.
 - Should a flat stretch, such as a dead sensor's zeros, count as agreement? Here it does, so `--agree` should be longer than any that could hide an unsettled filter. Likewise, if a processor prints 0 or NaN until it has warmed up, two starts after bad input agree on that, so `--warm-up` has to cover it.
 - Are samples that the processor leaves out a hole in its input, or did it read them? Here they're a hole, and don't count as warm-up, unless it left out just as many between its last two lines. So a processor that only prints occasional events loses one and a half warm-ups of lines after bad input.

@@ -24,6 +24,13 @@ pub fn Rule.accepts(self, a: [Record], b: [Record]) -> Bool {
   true
 }
 
+// Whether a series of this many samples, or an attempt that printed this many lines, shows that the
+// processor can be joined. That takes a sample of warm-up, a window, a sample to add, and the line
+// that a crash loses.
+pub fn Rule.is_within_reach(self, samples: Int, printed: Int) -> Bool {
+  samples >= @agree + 2 or printed >= @agree + 3
+}
+
 pub type Goal =
   // Carry on the series, if the window agrees with its last records.
   | join(tail: List<Record>)
@@ -51,6 +58,7 @@ pub data Report {
   lived: Size = 0,       // Its age, up to the end of its window.
   holes: Int = 0,        // How many samples of its warm-up were holes.
   early_holes: Int = 0,  // How many of those were in its head start.
+  printed: Int = 0,      // How many lines it's known to have printed.
   window: List<Record> = [],
 } where holes >= 0
 
@@ -78,6 +86,8 @@ pub type Attempt {
   age: Age,
   holes: Int = 0,
   early_holes: Int = 0,
+  offered: Int = 0,
+  has_ended: Bool = false,
   pub readonly stretch: Stretch,          // What has been kept, and not yet taken.
   reached: Int,                           // The input is known to have the samples before this one.
   pub readonly began_at: ProofOnly<Int>,  // Where its first stretch begins.
@@ -145,6 +155,8 @@ pub fn Attempt.report(self) -> Report {
     lived: min(@age.samples, max_age),
     holes: @holes,
     early_holes: @early_holes,
+    // Until the end, a record is only offered once another line has followed it.
+    printed: if @has_ended or @offered == 0 { @offered } else { @offered + 1 },
     window: @window,
   }
 }
@@ -164,6 +176,7 @@ pub fn Attempt.offer(edit self, take record: Record) {
   }
 
   if @stage is :warming_up { @grow_older(record.sample) }
+  @offered += 1
   @reached = record.sample + 1
   if record.sample < @plan.settled { return }
   match @stage {
@@ -231,6 +244,7 @@ fn Attempt.gap_reason(self) -> Reason {
 
 // Call this when the processor has exited with success, and all its records have been offered.
 pub fn Attempt.reach_end(edit self) {
+  @has_ended = true
   if @stage is not :warming_up { return }
   if max(@plan.start, @reached) < @stretch.next { fail EndedEarly {} }
   @judge_window()

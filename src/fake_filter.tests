@@ -26,6 +26,7 @@ data Options {
   block: Int = 1,        // how many lines it writes at a time; dying loses the rest
   slow: Bool,            // whether each sample takes a second
   ends_lines: Bool,      // whether the line that it dies in still gets a newline
+  enough: Int?,          // make the file "enough" if an attempt prints this many whole lines
   first: Int = 0,        // what it calls sample 0, in START and in its output
   width: Int?,           // print this many values to a line, as in a Layout
   column: Int = 0,       // which of those is the sum
@@ -95,6 +96,7 @@ fn filter() -> u8 {
     }
 
     line = "{options.first + sample} {values}\n"
+    if options.enough == printed + 1 and bytes_left >= line.size { io.save("enough", "") }
     is_ended = options.ends_lines and bytes_left < line.size
     unwritten.push(line.first_bytes(bytes_left) + if is_ended { "\n" } else { "" })
     if unwritten.size == options.block { io.write_stdout(replace(edit unwritten, []).join("")) }

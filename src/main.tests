@@ -262,7 +262,10 @@ fn Noisy.command(self, tolerance: Int) -> Text {
 
 // Runs the command to its end, audits the result, and sees that running it again changes nothing.
 fn expect_sound_run(command: Str, setup: audit.Setup) {
-  result = run_command(command)
+  expect_sound_result(run_command(command), command, setup)
+}
+
+fn expect_sound_result(result: CommandResult, command: Str, setup: audit.Setup) {
   expect result.exit_code == 0
   evidence = audit.Evidence {
     series: series(),
@@ -274,6 +277,11 @@ fn expect_sound_run(command: Str, setup: audit.Setup) {
   audit.check(setup, evidence)
   expect run_command(command) == CommandResult { stdout: result.stdout }
   expect series() == evidence.series and seams() == evidence.seams and starts() == evidence.starts
+}
+
+// The filter has to have been given --enough.
+fn is_rightly_refused(result: CommandResult) -> Bool {
+  result.stderr.contains("never printed enough") and read_file("enough") is none
 }
 
 const any_noise = 9999
@@ -295,10 +303,14 @@ test "whatever a noisy processor does, the seams say just where each line came f
   life: InInput?,
 ) with scenarios {
   tolerance: Int = tight else any_noise
-  var command = "--tries 1 {noisy.command(tolerance)}"
+  var command = "--tries 1 {noisy.command(tolerance)} --enough {noisy.trouble.agree + 3}"
   for sample in poison { command.add(" --poison {sample}") }
   if life is some(samples) { command.add(" --life {samples}") }
-  with_tool(() => expect_sound_run(command, noisy.setup(tolerance)))
+  with_tool(() => {
+    result = run_command(command)
+    if is_rightly_refused(result) { return expect_refused_as_unjoinable(result) }
+    expect_sound_result(result, command, noisy.setup(tolerance))
+  })
 }
 
 test "noise within the tolerance doesn't widen the gap at a bad sample" (noisy: Noisy, bad: InInput)
@@ -837,11 +849,12 @@ test "whichever attempt finds the input shorter than the series, that isn't its 
 ) with scenarios {
   good_runs = 1 + Sim.below(8)
   var command = "--tries 1 {trouble.arguments()}" + " --ends 40".repeat(good_runs)
-  command.add(" --end {shorter} --poison-from 40")
+  command.add(" --end {shorter} --poison-from 40 --enough {trouble.agree + 3}")
   if drifts { command.add(" --drifts") }
   for sample in poison { command.add(" --poison {sample}") }
   with_tool(() => {
     result = run_command(command)
+    if is_rightly_refused(result) { return expect_refused_as_unjoinable(result) }
     last_kept = values().keys().last() else -1
     last_start = number(starts().words().last() else panic("it was run"))
     if result.exit_code == 0 {
@@ -1044,7 +1057,8 @@ test "a lone bad sample is tried --tries more times, and nothing is swept" with 
 }
 
 fn expect_refused_as_unjoinable(result: CommandResult) {
-  expect result.exit_code == 1 and result.stdout == "" and gaps() == []
+  expect result.exit_code == 1 and result.stdout == ""
+  expect gaps().all(gap => gap.reason is not :crash)
   expect result.stderr.contains("never printed enough to be joined")
   expect result.stderr.contains("--agree")
 }
@@ -1055,6 +1069,7 @@ test "a processor that can never be joined leaves the series unfinished" with sc
   with_tool(() => {
     for _ in 0..2 {
       expect_refused_as_unjoinable(run_command("{command} {trouble}"))
+      expect seams() == ""
       expect_unbroken(kept, 0)
     }
   })
@@ -1098,6 +1113,7 @@ test "bad input is only blamed if the processor has printed enough to be joined"
     result = run_command("{command} --life {life} --poison {bad}")
     if most_printed < min(agree + 3, end) {
       expect_refused_as_unjoinable(result)
+      expect gaps() == []
     } else {
       expect result.exit_code == 0 and gaps().size == if bad < end { 1 } else { 0 }
     }
@@ -1122,5 +1138,13 @@ test "a long enough series from an earlier run shows that the processor can be j
   with_tool(() => {
     expect run_command("--max-skip 0 {command}").exit_code == 1
     expect run_command(command).exit_code == exit_code and seams() == expected
+  })
+}
+
+test "a refusal keeps an earlier gap that wasn't past bad input" with scenarios {
+  command = aging("--tries 1 --agree 1 --warm-up 1", 40, 0)
+  with_tool(() => {
+    expect_refused_as_unjoinable(run_command("{command} --drifts --omit 1 --life 2"))
+    expect seams() == "gap 1 1 disagreement\n" and values().keys() == [0, 2]
   })
 }

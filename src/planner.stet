@@ -223,6 +223,9 @@ fn Planner.back_up_by(edit self, distance: Count) {
   @detour = distance - @warm_up
 }
 
+// Whether the current plan declares a gap past bad input.
+pub fn Planner.is_skipping(self) -> Bool { @search is :skipping(_) }
+
 // The origin of the segment that the current plan adds to.
 pub fn Planner.origin(self) -> Int {
   plan = @plan()

@@ -107,9 +107,8 @@ fn Processor.follow<E>(
   end = @wait_for_exit(child)
   if end is not :finished { return end }
   last = lines.finish() catch problem { return :crashed(problem.text()) }
-  if last is some(record)
-      and not pass_on([record], proof_only(passed), proof_only(printed), on_records) {
-    return :not_wanted
+  if last is some(record) {
+    _ = pass_on([record], proof_only(passed), proof_only(printed), on_records)
   }
 
   :finished

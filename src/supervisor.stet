@@ -9,16 +9,35 @@ pub data Supervisor { processor: Processor, rule: Rule, policy: Policy, pause: D
 
 type Outcome = finished | crashed(LogLine, Report) | disagreed(Report) | survived(Report)
 
+// The processor may be at fault and not its input, since it has never been seen to work.
+pub data NeverJoinable { agree: Int }
+
+pub NeverJoinable is Shown {
+  fn text(self) -> LogLine {
+    outcome: LogLine = "so the series is unfinished"
+    "the processor never printed enough to be joined with --agree {@agree}, {outcome}"
+  }
+}
+
 pub fn Supervisor.complete(self, edit output: Archive) {
   claim before Archive.finish(_) { last Supervisor.attempt returned :finished }
 
-  var plans = Planner.new(@policy, @rule, output.position())
+  var plans = Planner.new(@policy, @rule, output.position()), most_printed = 0
   loop {
     invariant output.is_at(plans.position)
 
+    if plans.is_skipping() and not @rule.is_within_reach(output.totals().samples, most_printed) {
+      fail NeverJoinable { agree: @rule.agree }
+    }
+
     plan = plans.plan()
     next_before = output.next()
-    match @attempt(plan, plans.origin(), edit output) {
+    outcome = @attempt(plan, plans.origin(), edit output)
+    if outcome is :crashed(_, report) | :disagreed(report) | :survived(report) {
+      most_printed = max(most_printed, report.printed)
+    }
+
+    match outcome {
       :finished => return output.finish()
       :crashed(how, report) => {
         Log.line("splice: the attempt from sample {plan.start} {how}")
