@@ -2,12 +2,6 @@
 
 ## Open questions
 - What if the search past bad input has begun afresh `--tries` times, and its last bad start works yet again? Here splice declares no gap, and exits with 1, and the same command carries on. Declaring the gap anyway would be the other choice.
-- SPEC.md doesn't say how the processor is started, or what it prints. Here it takes its first sample number as an argument, and prints a line of text for each sample. A binary format needs a converter after it.
-- After bad input, what if the processor dies of age before two starts agree? Here the series goes on after a `disagreement` gap, as at `--max-warm-up`. Stopping would be the other choice.
-- Is a sample bad if it only kills the processor a few samples later, or more? Here it isn't, since a near restart gets past it. So it ends in a join, or in a `disagreement` gap of one sample that unsettled values follow.
-- May a restart replace what was kept before? Here it may not. So if a dying processor prints several whole but wrong lines, they stay, just before a `disagreement` gap.
-- Should a flat stretch, such as a dead sensor's zeros, count as agreement? Here it does, so `--agree` should be longer than any that could hide an unsettled filter. Likewise, if a processor prints 0 or NaN until it has warmed up, two starts after bad input agree on that, so `--warm-up` has to cover it.
-- Are samples that the processor leaves out a hole in its input, or did it read them? Here they're a hole, and don't count as warm-up, unless it left out just as many between its last two lines. So a processor that only prints occasional events loses one and a half warm-ups of lines after bad input.
 - May a lone bad sample cost extra attempts if it looks like a long bad stretch? That happens when a lost buffer or a hole, longer than ten times the sum of `--agree` and the warm-up, comes just before it, so that every start there dies with nothing printed. Here it may, since rule 11 matters more than the cost.
 
 ## Rules that must always hold
@@ -24,6 +18,12 @@
 11. Within README.md's limits, a `crash` gap never takes a long stretch of good readings.
 
 ## Other rules
+- The processor takes its first sample number as an argument, and prints a line of text for each sample. A binary format needs a converter after it.
+- If the processor dies of age after bad input, before two starts agree, the series goes on after a `disagreement` gap, as at `--max-warm-up`.
+- A sample that only kills the processor a few samples later, or more, isn't bad, since a near restart gets past it. So it ends in a join, or in a `disagreement` gap of one sample that unsettled values follow.
+- A restart never replaces what was kept before. So if a dying processor prints several whole but wrong lines, they stay, just before a `disagreement` gap.
+- A flat stretch counts as agreement, both at a join and between two starts after bad input.
+- Samples that the processor leaves out are a hole in its input, and don't count as warm-up, unless it left out just as many between its last two lines.
 - A crashed attempt also loses its last line that has a newline, since something else may have ended it. Output that ends without a newline is a crash, even after exit code 0.
 - More than 64 MB of output without a newline is a crash.
 - Sample numbers are from 0 to 2^62 - 1. Values are compared as 64-bit floats, so 0.7 and 0.8 are just over 0.1 apart, and a line with 1e999 isn't a record. The tolerance is absolute. A NaN agrees only with a NaN.
