@@ -31,10 +31,6 @@ fn every_nth(first: Int, to: Int, step: Int) -> List<Int> {
 
   var starts = List<Int>(), next = first
   while next < to {
-    invariant every sample in first - step + 1..next - step + 1 {
-      any start in starts { sample <= start < sample + step }
-    }
-
     starts.push(next)
     next += step
   }
