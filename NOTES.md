@@ -1,21 +1,24 @@
 # Notes
 
 ## Open questions
-- What if the search past bad input has begun afresh `--tries` times, and its last bad start works yet again? Here splice declares no gap, and exits with 1, and the same command carries on. Declaring the gap anyway would be the other choice.
-- May a lone bad sample cost extra attempts if it looks like a long bad stretch? That happens when a lost buffer or a hole, longer than ten times the sum of `--agree` and the warm-up, comes just before it, so that every start there dies with nothing printed. Here it may, since rule 11 matters more than the cost.
+- What if a fill's output ends inside a gap that ended the series? Here the series then ends where the output does, as after any run, and the rest of that gap is no longer listed. Listing it as `skipped` would be the other choice.
+- How far may a fill back up after a `crash` or `disagreement` gap that stayed? A folder only records the start that followed the last such gap. For the others, splice goes back no further than the beginning of a `crash` gap, or the end of any bad input that this run has found.
 
 ## Rules that must always hold
 1. Sample numbers in the series strictly increase.
-2. Every missing sample falls in a declared gap, and no sample in a declared gap is in the series.
+2. Every missing sample falls in a declared gap, and no sample in a declared gap is in the series. The two files can't be replaced at once, so a fill's gaps are still listed between its replacing series.txt and seams.txt, or until the next run if it's stopped there.
 3. Two attempts are joined only where the stated number of consecutive samples agree, and each join is listed with those samples.
 4. A partial last record from a crashed attempt is never kept.
 5. What a restarted processor prints while it warms up is never kept.
 6. A crash that a restart gets past leaves no gap. Within README.md's limits, a `crash` gap is declared only around input that no start gets past.
 7. Values that follow a `crash` gap have been seen to agree between two starts.
 8. If the wrapper itself is killed, or the power fails, running it again carries on with all of these intact.
-9. series.txt never has samples after a gap that seams.txt doesn't list yet, or no longer lists. So a reader during a run should read series.txt first.
+9. series.txt never has samples after a gap that seams.txt doesn't list yet, or no longer lists. So a reader during a run should read series.txt first, and start again if a fill has replaced that file by the time it has read seams.txt.
 10. A single outage that's over is never recorded as bad input.
 11. Within README.md's limits, a `crash` gap never takes a long stretch of good readings.
+12. A fill never loses a sample, and changes none before its join or after its rejoin.
+13. New and old values touch only where `--agree` consecutive samples agreed.
+14. However a fill is stopped, the next run finds a finished series, with each gap either filled or as it was.
 
 ## Other rules
 - The processor takes its first sample number as an argument, and prints a line of text for each sample. A binary format needs a converter after it.
@@ -35,14 +38,27 @@
 - After `--tries` crashes in a row that add nothing, splice starts the processor where it died. If that gets further, the input isn't bad. The start gets its tries again, and then the warm-up is halved, or cut to half of what the last try printed if that's less. The same goes for the warm-up after a gap.
 - If a shorter warm-up has already disagreed, the series goes on with that one, after a `disagreement` gap. If no such restart lives to add `--agree` samples, nearer ones are tried, by halving. Starts between the one that disagreed and the one that died are only tried if the first had printed under a quarter of a life, as after a hole in the input.
 - If the input is bad, or even a warm-up of one sample is too long, splice looks ahead for a start that works, by doubling and then halving. The join is tried again before the gap is declared.
-- Then the last start that the search found bad has to fail again, `--tries` times. If it gets `--agree` samples past where it died before, the search begins afresh from the join, up to `--tries` times until the series next grows. The same is done before splice says that the processor never settled.
+- Then the last start that the search found bad has to fail again, `--tries` times. If it gets `--agree` samples past where it died before, the search begins afresh from the join, up to `--tries` times until the series next grows. If it works yet again, splice declares no gap and exits with 1, and the same command carries on. The same is done before splice says that the processor never settled.
 - If the bad input is long enough to hide a long good stretch, up to 24 evenly spaced starts in it have to fail too. They're tried in two sweeps, and the good start has to work again between those. If one works, the search goes back to the input before it.
+- A lone bad sample is swept too if it looks like a long bad stretch, since rule 11 matters more than the cost. That happens just after a lost buffer or a hole that's longer than ten times the sum of `--agree` and the warm-up.
 - If no start within `--max-skip` works, splice exits with 1 and declares no gap. It does the same if a restart exits with 0 before the end of the series, or if the processor exits with 0 and leaves processes running for over a second.
 - After bad input, one and a half warm-ups are dropped, not counting holes. The warm-up doubles until a start that's half a warm-up later agrees on the first `--agree` samples to be kept. At `--max-warm-up` they're kept without agreeing, and the gap's reason is `disagreement`.
 - If the input ends during that warm-up, the starts "still disagree" if they did when last compared. If they never were, they're compared on the input's last `--agree` samples. Input that ends within one and a half times `--warm-up` of the bad input, not counting holes, always ends the series with a gap, however long the bad stretch was.
 - The series ends where the processor's output does, so samples that it skips at the very end aren't a gap.
 - A checkpoint is saved about every 5 seconds while output arrives, after each crash that added something, and at SIGINT, SIGTERM or SIGHUP.
 - Each batch of output (up to 64 KB) that has a gap waits for a sync of seams.txt, so a processor that keeps skipping samples is slowed by a slow disk.
-- A folder that has a series only takes the same processor command, `--first`, `--agree` and `--tolerance`, and one run at a time. Running a finished one again only prints its totals.
+- A folder that has a series only takes the same processor command, `--first`, `--agree` and `--tolerance`, and one run at a time. Running a finished one again without `--fill` only prints its totals.
 - If either file doesn't end as it should where the checkpoint says, or a finished one has changed size, splice exits with 1 and cuts neither. An edit that keeps the size may go unnoticed.
 - The processor gets no standard input, and shares splice's standard error. To stop it, splice closes its output and sends SIGTERM, and SIGKILL 2 seconds later.
+
+## Other rules of `--fill`
+- A gap's fill counts any sample that it adds, even in a later gap or past the old end. So among close gaps, the join may be listed a few gaps before the first new sample.
+- The gaps that a fill leaves, up to its rejoin, aren't tried again in that run.
+- An old join that ends just before a filled gap, or at the rejoin's last sample, stays listed. The new seams go between those two.
+- A later gap is joined to the series as the earlier fills left it, with the warm-up that they needed.
+- Before a gap stays for bad input, splice makes the usual search and checks, so one outage doesn't keep a gap. It doesn't compare two starts beyond that input.
+- Where a usual run would exit with 1 because no start works, starts keep failing and then working, or the output ends early, the gap stays and the fill goes on. A processor that can't be run or leaves processes running, or a failing disk, exits with 1.
+- A `skipped` gap gets no start of its own if the attempts for an earlier gap have passed it, and either printed nothing in it that its fill could add, or printed other samples than the series has among the `--agree` before it. They carry on for this while the next gap is `skipped`, and within `--warm-up` + `--agree` samples.
+- Nor does each of a run of `skipped` gaps, at most `--agree` samples apart, in input that those attempts found to be bad or gone.
+- The files are replaced once, after the last gap or at SIGINT, SIGTERM or SIGHUP, with the fills that are complete. A kill or a failure before then leaves every gap as it was, and so does a signal if the copy takes over 12 seconds.
+- `--fill` leaves a folder without a finished series untouched. A finished series with no samples counts as finished.
