@@ -3,13 +3,17 @@
 // series.txt and seams.txt only grow. checkpoint.json says how much of each has been synced, and
 // opening the folder cuts them back to that, so that a kill or a power cut can't leave a torn line
 // or put the two out of step.
+part readers
+
 import error
 import io
 import json { Json }
+import streams
+import system
 import tasks
 import ./attempts { Rule }
 import ./records { Record, Sample }
-import ./series { Position, Stretch }
+import ./series { Gap, Position, Seam, Stretch }
 
 // This bounds the work that a kill can lose.
 const checkpoint_interval = 5s

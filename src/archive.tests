@@ -181,3 +181,29 @@ test "wherever text has been put in, the folder is refused, and neither file is 
   expect (io.read("out/series.txt"), io.read("out/seams.txt")) == before
   expect message.contains(name) and message.contains("doesn't match its checkpoint")
 }
+
+test "any sample is found in the series, however long its lines are" {
+  (count, width) = each((0, 1), (3, 1), (200, 200), (12, 9000))
+  lines = List.filled_by(count, i => "{3 * i + 1}{" 0".repeat(width * (1 + i % 2))}\n")
+  Fs.files["out/series.txt"] = lines.join("").into_bytes()
+  var reader = SeriesReader.open("out")
+  for passed in reverse 0..=count {
+    reader.seek(3 * passed + passed % 2)
+    expect reader.offset == lines[..passed].sum(line => line.size)
+    expect reader.record?.sample == if passed < count { some(3 * passed + 1) } else { none }
+  }
+}
+
+fn read_gaps(seams: Str) -> List<Int> {
+  Fs.files["out/seams.txt"] = copy seams.bytes
+  var reader = SeamReader.open("out"), firsts = List<Int>()
+  while reader.next_gap() is some(gap) { firsts.push(gap.first) }
+  firsts
+}
+
+test "the gaps are read back in order, and damage is refused" {
+  expect read_gaps("") == []
+  expect read_gaps("gap 0 3 crash\njoin 7 9 agreed=3 start=2\ngap 10 10 skipped\n") == [0, 10]
+  expect read_gaps("gap 0 3 crash\n# a note\n") fails error.Error { .. }
+  expect read_gaps("gap 10 10 skipped\ngap 0 3 crash\n") fails error.Error { .. }
+}

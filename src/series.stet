@@ -1,5 +1,5 @@
 // The final series, a stretch at a time, since months of it don't fit in memory.
-import ./records { Record, text_of }
+import ./records { Record, Sample, text_of }
 
 // Why some samples are missing.
 pub type Reason =
@@ -109,6 +109,29 @@ spec fn join_text(join: Join?) -> [u8] {
 }
 
 spec fn gap_text(gap: Gap) -> [u8] { "gap {gap.first} {gap.last} {gap.reason.name}\n".bytes }
+
+// A line of seams.txt that has been read back. A rejoin counts as a join.
+pub type Seam = gap(Gap) | join(last: Int)
+
+// seams.txt is in order of this sample.
+pub fn Seam.last(self) -> Int {
+  match self {
+    :gap(gap) => gap.last
+    :join(last) => last
+  }
+}
+
+pub fn parse_seam(line: [u8]) -> Seam? {
+  match (try line.utf8()).words().list() {
+    ["gap", first, last, reason] => :gap(Gap {
+      first: try Sample.of(try first.to_int()),
+      last: try Sample.of(try last.to_int()),
+      reason: try Reason.from_name(reason),
+    })
+    ["join" | "rejoin", _, last, _, _] => :join(try last.to_int())
+    else => none
+  }
+}
 
 // What a restart needs to know about the end of the series.
 pub data Position {

@@ -13,3 +13,8 @@ test "skipping nothing declares no gap" {
   stretch.skip_to(5, :crash)
   expect stretch.is_empty() and stretch.seam_lines() == ""
 }
+
+expect parse_seam("gap 14 19 crash") == Seam.gap(Gap { first: 14, last: 19, reason: :crash })
+expect parse_seam("join 7 9 agreed=3 start=2") == Seam.join(9)
+expect parse_seam("rejoin 7 9 agreed=3 start=2") == Seam.join(9)
+expect parse_seam(each("", "gap 14 19", "gap -1 19 crash", "gap 14 19 lost", "join 7 9")) is none
