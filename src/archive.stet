@@ -1,9 +1,9 @@
 // The output folder.
 //
-// series.txt and seams.txt only grow. checkpoint.json says how much of each has been synced, and
-// opening the folder cuts them back to that, so that a kill or a power cut can't leave a torn line
-// or put the two out of step.
-part readers
+// Until they're finished, series.txt and seams.txt only grow. checkpoint.json says how much of each
+// has been synced, and opening the folder cuts them back to that, so that a kill or a power cut
+// can't leave a torn line or put the two out of step. After that, only a Draft replaces them.
+part drafts, readers
 
 import error
 import io
@@ -13,7 +13,7 @@ import system
 import tasks
 import ./attempts { Rule }
 import ./records { Record, Sample }
-import ./series { Gap, Position, Seam, Stretch }
+import ./series { Gap, Join, Position, Seam, Stretch }
 
 // This bounds the work that a kill can lose.
 const checkpoint_interval = 5s
@@ -55,6 +55,7 @@ pub fn Archive.open(folder: Path, job: Job) -> Archive {
     fail error.other("another splice is using {folder.display()}")
   }
 
+  settle_draft(folder)
   state = load_checkpoint(folder, job)
   io.save("{folder}/checkpoint.json", json.encode(state))
   var archive = Archive {

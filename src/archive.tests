@@ -207,3 +207,75 @@ test "the gaps are read back in order, and damage is refused" {
   expect read_gaps("gap 0 3 crash\n# a note\n") fails error.Error { .. }
   expect read_gaps("gap 10 10 skipped\ngap 0 3 crash\n") fails error.Error { .. }
 }
+
+fn finish_samples(samples: [Int]) {
+  var archive = Archive.open("out", job())
+  archive.add_samples(samples)
+  archive.finish()
+}
+
+fn open_draft() -> Draft { Draft.new(Archive.open("out", job())) }
+
+// Begins a patch at a gap of one sample, and adds these samples to it, with the value 1.
+fn Draft.patch_with(edit self, missing: Int, samples: [Int]) -> Position {
+  position = @begin(Gap { first: missing, last: missing, reason: :skipped }, 0)
+  var stretch = Stretch.new(position.next)
+  for sample in samples { stretch.keep(record(sample, 1), :skipped) }
+  @add(stretch)
+  position
+}
+
+const usual_names: List<Text> = ["checkpoint.json", "lock", "seams.txt", "series.txt"]
+
+test "a draft has the patches that were kept, and no trace of the others" {
+  finish_samples([0, 1, 3, 4, 6, 7, 8, 10])
+  var draft = open_draft()
+  _ = draft.patch_with(2, [2, 4, 6])
+  _ = draft.patch_with(5, [5, 6, 7])
+  draft.keep(Join { first: 6, last: 7, agreed: 2, start: 1 })
+  expect draft.patch_with(9, [9, 10, 20, 30]).tail == [record(7, 1), record(8)]
+  totals = draft.publish()
+
+  expect totals == Totals { samples: 9, joins: 1, gaps: 2, missing: 2 }
+  expect io.read("out/series.txt") == "0 0\n1 0\n3 0\n4 0\n5 1\n6 1\n7 1\n8 0\n10 0\n"
+  expect lines_on_disk("seams.txt")
+    == ["gap 2 2 skipped", "rejoin 6 7 agreed=2 start=1", "gap 9 9 skipped"]
+  expect io.list_names("out") == usual_names and Archive.open("out", job()).totals() == totals
+}
+
+// This removes one gap, and adds another past the old end.
+fn publish_longer_series() {
+  var draft = open_draft()
+  _ = draft.patch_with(1, [0, 1, 2, 3, 5])
+  draft.keep(none)
+  _ = draft.publish()
+}
+
+fn expect_old_or_longer_series() {
+  archive = Archive.open("out", job())
+  found = (archive.totals().samples, io.read_text("out/series.txt"), io.read_text("out/seams.txt"))
+  expect found == (3, "0 0\n2 0\n3 0\n", "gap 1 1 skipped\n")
+    or found == (5, "0 1\n1 1\n2 1\n3 1\n5 1\n", "gap 4 4 skipped\n")
+  expect archive.is_finished() and io.list_names("out") == usual_names
+}
+
+test "a reader never sees an undeclared gap while a draft is published, whatever fails" {
+  finish_samples([0, 2, 3])
+  always(are_holes_declared, () => {
+    simulate(() => {
+      publish_longer_series() catch _ {}
+      _ = Archive.open("out", job()) catch _ {}
+    })
+
+    expect_old_or_longer_series()
+  })
+}
+
+test "a power cut at any step leaves the old series or the new, and no undeclared gap" {
+  finish_samples([0, 2, 3])
+  steps = each(0..=60)
+  Disk.power_loss_after = steps
+  publish_longer_series() catch _ { expect steps < 60 }
+  Disk.restart(each(0..10))
+  always(are_holes_declared, expect_old_or_longer_series)
+}

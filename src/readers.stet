@@ -40,10 +40,10 @@ fn read_chunk(file: io.File, edit at: Size, end: Size) -> List<u8>? {
 
 fn damaged(file: io.File) -> error.Error { error.other("{file.name} isn't as splice left it") }
 
-pub type SeriesReader {
+type SeriesReader {
   lines: Lines,
-  pub readonly record: Record? = none,  // The first that hasn't been passed.
-  offset: Size = 0,                     // Where its line begins.
+  record: Record? = none,  // The first that hasn't been passed.
+  offset: Size = 0,        // Where its line begins.
 }
 
 fn SeriesReader.open(folder: Path) -> SeriesReader {
@@ -102,4 +102,19 @@ pub fn SeamReader.next_gap(edit self) -> Gap? {
   loop {
     if (try @next()) is :gap(gap) { return gap }
   }
+}
+
+// Passes the seams that end before this sample, and counts them.
+fn SeamReader.skip_to(edit self, sample: Int) -> Totals {
+  var passed = Totals {}
+  while @seam is some(seam) and seam.last() < sample {
+    if @next() is some(:gap(gap)) {
+      passed.gaps += 1
+      passed.missing += gap.last + 1 - gap.first
+    } else {
+      passed.joins += 1
+    }
+  }
+
+  passed
 }

@@ -94,13 +94,13 @@ pub fn Stretch.seam_lines(self) -> Text {
   claim result.bytes == join_text(@join) + @gaps.flat_map(gap => gap_text(gap))
 
   var lines = ""
-  if @join is some(join) {
-    lines.add("join {join.first} {join.last} agreed={join.agreed} start={join.start}\n")
-  }
-
-  for gap in @gaps { lines.add("gap {gap.first} {gap.last} {gap.reason.name}\n") }
+  if @join is some(join) { lines.add(join.line()) }
+  for gap in @gaps { lines.add(gap.line()) }
   lines
 }
+
+pub fn Join.line(self) -> Text { "join {@first} {@last} agreed={@agreed} start={@start}\n" }
+pub fn Gap.line(self) -> Text { "gap {@first} {@last} {@reason.name}\n" }
 
 // These are the two kinds of line that README.md shows.
 spec fn join_text(join: Join?) -> [u8] {
