@@ -48,15 +48,23 @@ pub type Archive {
 }
   claim every method except [add] { @state.next == old @state.next }
 
-// Begins a series in this folder, or carries on the one that's there.
-pub fn Archive.open(folder: Path, job: Job) -> Archive {
+// Begins a series in this folder, or carries on the one that's there. One that's to be filled has
+// to be finished.
+pub fn Archive.open(folder: Path, job: Job, is_to_fill: Bool = false) -> Archive {
+  // This is asked before anything is made, and again under the lock.
+  if is_to_fill { _ = load_finished_checkpoint(folder, job) }
   io.make_folders(folder)
   lock = io.lock("{folder}/lock", 0s) catch io.Error { reason: :busy, .. } {
     fail error.other("another splice is using {folder.display()}")
   }
 
   settle_draft(folder)
-  state = load_checkpoint(folder, job)
+  state = if is_to_fill {
+    load_finished_checkpoint(folder, job)
+  } else {
+    load_checkpoint(folder, job)
+  }
+
   io.save("{folder}/checkpoint.json", json.encode(state))
   var archive = Archive {
     folder,
@@ -78,7 +86,7 @@ pub fn Archive.open(folder: Path, job: Job) -> Archive {
 
 fn load_checkpoint(folder: Path, job: Job) -> Checkpoint {
   empty = Checkpoint { job, next: job.first, origin: job.first }
-  contents = io.read("{folder}/checkpoint.json") catch io.Error { reason: :missing, .. } {
+  saved = read_checkpoint(folder) else {
     if io.exists("{folder}/series.txt") or io.exists("{folder}/seams.txt") {
       fail error.other("there's a series in {folder.display()}, but no checkpoint.json")
     }
@@ -86,19 +94,37 @@ fn load_checkpoint(folder: Path, job: Job) -> Checkpoint {
     return empty
   }
 
-  saved = json.decode_saved<Checkpoint>(contents) catch e {
-    fail error.other("checkpoint.json is damaged: {e}")
-  }
-
   // A mistyped command leaves nothing that's worth protecting.
   if saved.next == saved.job.first { return empty }
-  if saved.job != job {
+  saved.check_job(folder, job)
+  saved
+}
+
+fn load_finished_checkpoint(folder: Path, job: Job) -> Checkpoint {
+  if read_checkpoint(folder) is some(saved) and saved.is_finished {
+    saved.check_job(folder, job)
+    return saved
+  }
+
+  fail error.other("--fill needs a finished series, and {folder.display()} has none")
+}
+
+fn read_checkpoint(folder: Path) -> Checkpoint? {
+  contents = io.read("{folder}/checkpoint.json") catch io.Error { reason: :missing, .. } {
+    return none
+  }
+
+  json.decode_saved<Checkpoint>(contents) catch e {
+    fail error.other("checkpoint.json is damaged: {e}")
+  }
+}
+
+fn Checkpoint.check_job(self, folder: Path, job: Job) {
+  if @job != job {
     fail error.other(
       "{folder.display()} has a series from another command, --first, --agree or --tolerance"
     )
   }
-
-  saved
 }
 
 // Refuses a file that can't be as splice left it, since what follows `size` may then be wanted.

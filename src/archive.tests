@@ -214,8 +214,6 @@ fn finish_samples(samples: [Int]) {
   archive.finish()
 }
 
-fn open_draft() -> Draft { Draft.new(Archive.open("out", job())) }
-
 // Begins a patch at a gap of one sample, and adds these samples to it, with the value 1.
 fn Draft.patch_with(edit self, missing: Int, samples: [Int]) -> Position {
   position = @begin(Gap { first: missing, last: missing, reason: :skipped }, 0)
@@ -229,12 +227,14 @@ const usual_names: List<Text> = ["checkpoint.json", "lock", "seams.txt", "series
 
 test "a draft has the patches that were kept, and no trace of the others" {
   finish_samples([0, 1, 3, 4, 6, 7, 8, 10])
-  var draft = open_draft()
+  var draft = Draft.open("out", job())
   _ = draft.patch_with(2, [2, 4, 6])
   _ = draft.patch_with(5, [5, 6, 7])
   draft.keep(Join { first: 6, last: 7, agreed: 2, start: 1 })
   expect draft.patch_with(9, [9, 10, 20, 30]).tail == [record(7, 1), record(8)]
-  totals = draft.publish()
+  draft.publish()
+  totals = draft.totals()
+  _ = take draft
 
   expect totals == Totals { samples: 9, joins: 1, gaps: 2, missing: 2 }
   expect io.read("out/series.txt") == "0 0\n1 0\n3 0\n4 0\n5 1\n6 1\n7 1\n8 0\n10 0\n"
@@ -245,10 +245,10 @@ test "a draft has the patches that were kept, and no trace of the others" {
 
 // This removes one gap, and adds another past the old end.
 fn publish_longer_series() {
-  var draft = open_draft()
+  var draft = Draft.open("out", job())
   _ = draft.patch_with(1, [0, 1, 2, 3, 5])
   draft.keep(none)
-  _ = draft.publish()
+  draft.publish()
 }
 
 fn expect_old_or_longer_series() {

@@ -57,15 +57,14 @@ pub type Draft {
   // The old seams, and any new gaps past the old end. That lists the gaps of both versions.
   interim_seams: Rewrite,
   state: Checkpoint,
+  pub readonly replaced_to: Int = 0,  // The kept patches end before this sample.
   // What the current patch has in it, and the first sample after it.
   patch: Totals = Totals {},
   patch_next: Int = 0,
 }
 
-pub fn Draft.new(take archive: Archive) -> Draft {
-  require archive.is_finished()
-
-  folder = archive.folder
+pub fn Draft.open(folder: Path, job: Job) -> Draft {
+  archive = Archive.open(folder, job, is_to_fill: true)
   Draft {
     old_series: SeriesReader.open(folder),
     old_seams: SeamReader.open(folder),
@@ -76,6 +75,10 @@ pub fn Draft.new(take archive: Archive) -> Draft {
     archive,
   }
 }
+
+pub fn Draft.totals(self) -> Totals { @state.totals }
+pub fn Draft.first(self) -> Int { @state.job.first }
+pub fn Draft.read_old_seams(self) -> SeamReader { SeamReader.open(@archive.folder) }
 
 // Begins a patch for this gap, and returns the end of the series before it. If that's too short to
 // be joined, the patch replaces it too. Gaps have to be taken in order.
@@ -105,9 +108,8 @@ pub fn Draft.begin(edit self, gap: Gap, origin: Int) -> Position {
 fn Draft.read_tail(self) -> List<Record> {
   count = @state.job.rule.agree
   var tail = last_records(@series.target, @series.size, count)
-  replaced_to = tail.last()?.sample else -1
   tail += last_records(@series.source, @old_series.offset, count)
-    .filter(record => record.sample > replaced_to)
+    .filter(record => record.sample >= @replaced_to)
   copy tail.last_items(count)
 }
 
@@ -138,18 +140,18 @@ pub fn Draft.add(edit self, stretch: Stretch) {
 
 // The patch replaces the old series up to its rejoin, or all the rest if it has none.
 pub fn Draft.keep(edit self, rejoin: Join?) {
-  var seams_end = Int.max_value()
   if rejoin is some(join) {
     @seams.add("re{join.line()}")
     @patch.joins += 1
-    seams_end = join.last
+    @replaced_to = @patch_next
   } else {
+    @replaced_to = Int.max_value()
     @state.next = @patch_next
     @interim_seams.keep(@archive.state.seams_bytes)
   }
 
   @old_series.skip_to(@patch_next)
-  gone = @old_seams.skip_to(seams_end)
+  gone = @old_seams.skip_to(@replaced_to - 1)
   @series.keep(@old_series.offset)
   @seams.keep(@old_seams.offset)
 
@@ -159,8 +161,8 @@ pub fn Draft.keep(edit self, rejoin: Join?) {
   @state.totals.samples = @state.next - @state.job.first - @state.totals.missing
 }
 
-// Replaces the series with one that has all the kept patches, and returns its totals.
-pub fn Draft.publish(take self) -> Totals {
+// Replaces the series with one that has all the kept patches.
+pub fn Draft.publish(edit self) {
   Archive { folder, state: was, .. } = @archive
   if @state.totals != was.totals {
     @series.finish(was.series_bytes)
@@ -180,9 +182,10 @@ pub fn Draft.publish(take self) -> Totals {
     io.rename("{folder}/checkpoint.draft", "{folder}/checkpoint.ready")
   }
 
-  settle_draft(folder)
-  @state.totals
+  @settle()
 }
+
+pub fn Draft.settle(self) { settle_draft(@archive.folder) }
 
 // In this order, seams.txt always lists every gap that series.txt has.
 const replacements: List<(Text, Text)> = [

@@ -3,8 +3,9 @@ import cli
 import io
 import sockets
 import tasks
-import ./archive { Archive, Job, Totals }
+import ./archive { Archive, Draft, Job, Totals }
 import ./attempts { Count, Rule }
+import ./filler
 import ./planner { Policy }
 import ./processor { Interrupted, Processor }
 import ./records { Sample }
@@ -29,6 +30,7 @@ data Options {
   max_skip: Size = 10_000_000,  // how far ahead to look for a start that works
   pause: Duration = 1s,         // how long to wait between tries of the same start
   stall: Stall?,                // treat this long without output as a crash
+  fill: Bool,                   // try to fill the gaps of a finished series
   program: cli.Setting,         // the processor
   arguments: cli.Rest,          // its arguments, where {start} stands for the sample to start at
 }
@@ -65,6 +67,7 @@ fn splice(options: Options) -> Totals {
   var command: List<Text> = [options.program.text()]
   command += arguments
   job = Job { command, first: options.first, rule }
+  if options.fill { return fill(runner, options.out.path(), job) }
   var output = tasks.uncanceled(forever, () => Archive.open(options.out.path(), job))
   if not output.is_finished() {
     runner.complete(edit output) catch Interrupted(e) {
@@ -76,6 +79,15 @@ fn splice(options: Options) -> Totals {
   output.totals()
 }
 
+fn fill(runner: Supervisor, folder: Path, job: Job) -> Totals {
+  draft = tasks.uncanceled(forever, () => Draft.open(folder, job))
+  samples_before = draft.totals().samples
+  totals = filler.fill_gaps(runner, draft)
+  gained = totals.samples - samples_before
+  Console.print("{gained.with_noun("sample", "samples")} filled")
+  totals
+}
+
 fn run(options: Options) -> u8 {
   totals = splice(options) catch e { return io.report(1, "splice: {e}") }
   samples = totals.samples.with_noun("sample", "samples")
@@ -85,7 +97,7 @@ fn run(options: Options) -> u8 {
   0
 }
 
-fn main() -> u8 {
+pub fn main() -> u8 {
   options = cli.read<Options>("splice") catch e { return cli.report(e) }
 
   // A signal cancels the work, which then has to stop the processor and save a checkpoint.

@@ -239,6 +239,18 @@ pub fn Planner.note_progress(edit self, take position: Position) {
   self = @starting_over(position, @warm_up)
 }
 
+// A planner for another gap's fill, with the warm-up that last got anywhere.
+pub fn Planner.moved_to(self, take position: Position) -> Planner {
+  @starting_over(position, @trusted_warm_up)
+}
+
+// A fill keeps nothing past bad input, so it needn't filter on until two starts agree there.
+pub fn Planner.forgo_comparison(edit self) {
+  :measuring(Comparison { start, .. }) = @search else return
+  plan = Plan { start, settled: @settled_after_gap(start), goal: :resume(none) }
+  @search = :rechecking(@finding(start, plan))
+}
+
 fn Planner.starting_over(self, take position: Position, warm_up: Count) -> Planner {
   Planner { policy: @policy, rule: @rule, position, warm_up, trusted_warm_up: warm_up }
 }

@@ -139,3 +139,10 @@ pub data Position {
   origin: Int,         // Where the attempt that began the last segment was started.
   tail: List<Record>,  // The records that a join has to agree with, or none if the series is empty.
 }
+
+// Moves to the end of the next stretch, and keeps a tail of `count` records.
+pub fn Position.advance(edit self, stretch: Stretch, count: Size) {
+  @next = stretch.next
+  @tail.extend(stretch.records.last_items(count))
+  if @tail.size > count { @tail.remove_range(0, @tail.size - count) }
+}

@@ -7,7 +7,7 @@ import ./processor { Interrupted, Processor }
 
 pub data Supervisor { processor: Processor, rule: Rule, policy: Policy, pause: Duration }
 
-type Outcome = finished | crashed(LogLine, Report) | disagreed(Report) | survived(Report)
+pub type Outcome = finished | crashed(LogLine, Report) | disagreed(Report) | survived(Report)
 
 // The processor may be at fault and not its input, since it has never been seen to work.
 pub data NeverJoinable { agree: Int }
@@ -37,24 +37,35 @@ pub fn Supervisor.complete(self, edit output: Archive) {
       most_printed = max(most_printed, report.printed)
     }
 
-    match outcome {
-      :finished => return output.finish()
-      :crashed(how, report) => {
-        Log.line("splice: the attempt from sample {plan.start} {how}")
-        if output.next() > next_before {
-          output.save()
-          plans.note_progress(output.position())
-        } else {
-          plans.note_crash(report)
-          if plans.crashes > 0 and tasks.sleep(@pause) is not :woke { fail Interrupted {} }
-        }
-      }
-      :disagreed(report) => {
-        Log.line("splice: the attempt from sample {plan.start} disagreed with the series")
-        plans.note_disagreement(report)
-      }
-      :survived(report) => plans.note_survival(report)
+    if outcome is :finished { return output.finish() }
+    outcome.log(plan.start)
+    if output.next() > next_before {
+      output.save()
+      plans.note_progress(output.position())
+    } else {
+      @replan(edit plans, outcome)
     }
+  }
+}
+
+pub fn Outcome.log(self, start: Int) {
+  match self {
+    :crashed(how, _) => Log.line("splice: the attempt from sample {start} {how}")
+    :disagreed(_) => Log.line("splice: the attempt from sample {start} disagreed with the series")
+    :finished | :survived(_) => {}
+  }
+}
+
+// Learns from an attempt that kept nothing.
+pub fn Supervisor.replan(self, edit plans: Planner, outcome: Outcome) {
+  match outcome {
+    :crashed(_, report) => {
+      plans.note_crash(report)
+      if plans.crashes > 0 and tasks.sleep(@pause) is not :woke { fail Interrupted {} }
+    }
+    :disagreed(report) => plans.note_disagreement(report)
+    :survived(report) => plans.note_survival(report)
+    :finished => {}
   }
 }
 
@@ -111,6 +122,11 @@ fn Supervisor.attempt(self, plan: Plan, origin: Int, edit output: Archive) -> Ou
     store(edit attempt, origin, edit output)
   }
 
+  outcome_of(attempt)
+}
+
+// How an attempt that didn't crash has ended.
+pub fn outcome_of(attempt: Attempt) -> Outcome {
   match attempt.stage {
     :keeping => :finished
     :disagreed => :disagreed(attempt.report())

@@ -1,0 +1,135 @@
+// Tries each gap of a finished series in turn.
+import tasks
+import ./archive { Draft, Totals }
+import ./attempts { Attempt, EndedEarly, Plan }
+import ./fills { Fill }
+import ./planner { Erratic, NeverSettled, Planner, Stuck }
+import ./processor { Interrupted }
+import ./series { Gap, Position }
+import ./supervisor { Outcome, Supervisor }
+
+// Why a gap stays.
+type Obstacle = nothing_new | loss(Int) | early_end | crash | disagreement
+
+Obstacle is Shown {
+  fn text(self) -> LogLine {
+    match self {
+      :nothing_new => "would add no sample"
+      :loss(sample) => "would lose sample {sample}"
+      :early_end => "would lose samples, as the processor's output now ends before the series does"
+      :crash => "would need a crash gap"
+      :disagreement => "would need a disagreement gap"
+    }
+  }
+}
+
+type Filler {
+  runner: Supervisor,
+  draft: Draft,
+  plans: Planner,
+  position: Position,  // The end of the output that's being followed.
+}
+
+// Returns the series' new totals.
+pub fn fill_gaps(runner: Supervisor, take draft: Draft) -> Totals {
+  position = Position { next: 0, origin: 0, tail: [] }
+  var filler = Filler {
+    runner,
+    draft,
+    plans: Planner.new(runner.policy, runner.rule, position),
+    position,
+  }
+
+  filler.run() catch e {
+    // The draft may be filling the disk. If it can't be removed now, the next run does that.
+    tasks.uncanceled(forever, () => filler.draft.settle()) catch _ {}
+    fail e
+  }
+
+  filler.draft.totals()
+}
+
+fn Filler.run(edit self) {
+  // A signal mustn't cost the fills that are complete.
+  var is_interrupted = false
+  @try_each_gap() catch Interrupted(_) { is_interrupted = true }
+  tasks.uncanceled(forever, () => @draft.publish())
+  if is_interrupted { fail Interrupted {} }
+}
+
+fn Filler.try_each_gap(edit self) {
+  var seams = tasks.uncanceled(forever, () => @draft.read_old_seams())
+  while tasks.uncanceled(forever, () => seams.next_gap()) is some(gap) {
+    if gap.first < @draft.replaced_to { continue }
+    if @try_gap(gap) is some(obstacle) and gap.reason is not :skipped {
+      Log.line("splice: gap {gap.first} {gap.last} {gap.reason} stays: its fill {obstacle}")
+    }
+  }
+}
+
+// Returns none if the gap was filled.
+fn Filler.try_gap(edit self, gap: Gap) -> Obstacle? {
+  @position = tasks.uncanceled(forever, () => @draft.begin(gap, @draft.first()))
+  @plans = @plans.moved_to(@position)
+  var fill = Fill.new(gap, @runner.rule, @position.next)
+  if @follow(edit fill) is some(obstacle) { return obstacle }
+  if fill.stage is :lost(sample) { return :loss(sample) }
+  if not fill.has_succeeded() { return :nothing_new }
+  rejoin = if fill.stage is :rejoined(join) { some(join) } else { none }
+  tasks.uncanceled(forever, () => @draft.keep(rejoin))
+  none
+}
+
+// Runs one attempt after another, until no more output is wanted, or there's an obstacle.
+fn Filler.follow(edit self, edit fill: Fill) -> Obstacle? {
+  while fill.stage is :open {
+    @plans.forgo_comparison()
+    plan = @plans.plan()
+    if @plans.is_skipping() { return :crash }
+    if plan.goal is :resume(_) { return :disagreement }
+    outcome = @attempt(plan, edit fill) catch EndedEarly(_) { return :early_end }
+    outcome.log(plan.start)
+    if @position.next > @plans.position.next {
+      @plans.note_progress(@position)
+    } else {
+      @runner.replan(edit @plans, outcome) catch Stuck(_) | Erratic(_) | NeverSettled(_) {
+        return :crash
+      }
+    }
+  }
+
+  none
+}
+
+fn Filler.attempt(edit self, plan: Plan, edit fill: Fill) -> Outcome {
+  var attempt = Attempt.new(plan, @runner.rule, @position.next)
+  processor = @runner.processor
+  end = processor.run(plan.start, (take whole) => {
+    for record in take whole { attempt.offer(record) }
+    tasks.uncanceled(forever, () => @compare(edit attempt, edit fill))
+    attempt.wants_more() and fill.stage is :open
+  })
+
+  if end is :crashed(how) { return :crashed(how, attempt.report()) }
+  if end is :finished {
+    attempt.reach_end()
+    tasks.uncanceled(forever, () => @compare(edit attempt, edit fill))
+    if attempt.stage is :keeping { fill.reach_end(@draft.next_old()) }
+  }
+
+  supervisor.outcome_of(attempt)
+}
+
+// Sets what the attempt has kept beside the old series.
+fn Filler.compare(edit self, edit attempt: Attempt, edit fill: Fill) {
+  stretch = attempt.take_stretch() else return
+  if stretch.join is some(join) { fill.note_join(join) }
+  for record in stretch.records {
+    if fill.stage is not :open { break }
+    fill.offer(record, @draft.next_old(), attempt.plan.start)
+    @draft.pass_old(record.sample + 1)
+  }
+
+  @draft.add(fill.take_stretch())
+  @position.advance(stretch, @runner.rule.agree)
+}

@@ -1,0 +1,180 @@
+// These tests run the real main on a simulated machine, with changing_filter.tests as the
+// processor.
+import json
+import server/scenarios { CommandResult, read_file, run_command, write_file }
+import ./changing_filter { Input }
+import ./main as program
+
+const usual = "--agree 5 --warm-up 10"
+
+fn with_tool(scene: fn()) {
+  scenarios.run(program.main, autostart: false, other_programs: _ => changing_filter.run(), scene)
+}
+
+fn command(options: Str) -> Text { "--out out {options} filter \{start}" }
+
+fn set_input(input: Input) {
+  write_file("input", json.encode(input))
+  write_file("starts", "")
+}
+
+fn splice(input: Input, options: Str = usual) -> CommandResult {
+  set_input(input)
+  run_command(command(options))
+}
+
+fn finish(input: Input, options: Str = usual) { expect splice(input, options).exit_code == 0 }
+
+fn fill(input: Input, options: Str = usual) -> CommandResult {
+  result = splice(input, "--fill {options}")
+  expect result.exit_code == 0
+  result
+}
+
+fn contents(name: Str) -> Text { read_file(name) else panic("the file is there") }
+fn both_files() -> (Text, Text) { (contents("out/series.txt"), contents("out/seams.txt")) }
+fn starts() -> List<Int> { contents("starts").lines().filter_map(line => line.to_int()) }
+
+// The seams, without their counts and starts.
+fn outline() -> Text {
+  contents("out/seams.txt").lines().map(line => line.cut_text(" agreed").0).join(", ")
+}
+
+fn range(from: Int, to: Int) -> List<Int> { List.filled_by(to - from, i => from + i) }
+
+fn expect_unbroken(input: Input) {
+  expect contents("out/series.txt") == input.output(0).0.map(line => input.text(line)).join("")
+}
+
+test "gaps are filled as their input is mended, and stay until then" with scenarios {
+  with_tool(() => {
+    expect splice(Input { dies: [100, 2000], left_out: range(1000, 1100) }).stdout
+      == "2,866 samples, 0 joins, 3 gaps, 134 missing\n"
+
+    partly = fill(Input { dies: [100], left_out: [2017] })
+    expect partly.stdout == "100 samples filled\n2,966 samples, 2 joins, 2 gaps, 34 missing\n"
+    expect partly.stderr.contains("gap 99 115 crash stays: its fill would need a crash gap\n")
+    expect partly.stderr.contains("gap 1999 2015 crash stays: its fill would lose sample 2017\n")
+    expect outline() == "gap 99 115 crash, join 995 999, rejoin 1103 1107, gap 1999 2015 crash"
+
+    totals = "2,999 samples, 6 joins, 1 gap, 1 missing\n"
+    expect fill(Input { left_out: [100] })
+      == CommandResult { stdout: "33 samples filled\n{totals}" }
+    expect contents("out/seams.txt") == """
+      join 94 98 agreed=5 start=84
+      gap 100 100 skipped
+      rejoin 116 120 agreed=5 start=84
+      join 995 999 agreed=5 start=985
+      rejoin 1103 1107 agreed=5 start=985
+      join 1994 1998 agreed=5 start=1984
+      rejoin 2016 2020 agreed=5 start=1984
+
+      """
+    expect_unbroken(Input { left_out: [100] })
+    expect splice(Input {}) == CommandResult { stdout: totals } and starts() == []
+  })
+}
+
+test "a fill needs no join at the beginning, passes close gaps, and needs no rejoin at the end"
+    with scenarios {
+  with_tool(() => {
+    expect splice(Input { dies: [2, 2990], left_out: [500, 503] }).stdout
+      == "2,969 samples, 0 joins, 4 gaps, 31 missing\n"
+    expect fill(Input {}).stdout == "31 samples filled\n3,000 samples, 4 joins, 0 gaps, 0 missing\n"
+    expect outline() == "rejoin 18 22, join 495 499, rejoin 507 511, join 2984 2988"
+    expect_unbroken(Input {})
+  })
+}
+
+test "a fill backs up until it agrees, and replaces the rest if that never does" with scenarios {
+  options = "--agree 5 --warm-up 100"
+  input = Input { end: 810, settles: 9999 }
+  short_lived = Input { ..input, life: 800 }
+  with_tool(() => {
+    expect splice(short_lived, options).stdout == "809 samples, 0 joins, 1 gap, 1 missing\n"
+    expect fill(short_lived, options).stderr
+      .contains("gap 799 799 disagreement stays: its fill would need a disagreement gap\n")
+    expect fill(input, options).stdout
+      == "1 sample filled\n810 samples, 1 join, 0 gaps, 0 missing\n"
+    expect outline() == "join 794 798"
+    expect_unbroken(input)
+  })
+}
+
+test "only a finished series can be filled" with scenarios {
+  with_tool(() => {
+    if each(false, true) {
+      expect splice(Input { dies: [20] }, "{usual} --max-skip 0").exit_code == 1
+    }
+
+    checkpoint = read_file("out/checkpoint.json")
+    result = splice(Input { end: 810 }, "{usual} --fill")
+    expect result.exit_code == 1 and result.stdout == "" and result.stderr.contains("--fill")
+    expect starts() == [] and read_file("out/checkpoint.json") == checkpoint
+  })
+}
+
+test "a series with no gaps starts no processor, even if it's empty" with scenarios {
+  end = each(0, 40)
+  with_tool(() => {
+    finish(Input { end })
+    for _ in 0..2 {
+      expect fill(Input {}).stdout
+        == "0 samples filled\n{end} samples, 0 joins, 0 gaps, 0 missing\n"
+      expect starts() == []
+    }
+  })
+}
+
+test "a gap stays exactly as it was, whatever is in the way" with scenarios {
+  (input, why) = each(
+    (Input { left_out: range(99, 116) }, "would add no sample"),
+    (Input { end: 118 }, "would lose sample 118"),
+    (Input { end: 90 }, "would lose samples, as"),
+    (Input { dies: [118] }, "would need a crash gap"),
+    (Input { outage: range(0, 99) }, "would need a crash gap"),
+    (Input { altered: [96] }, "would need a disagreement gap"),
+  )
+  with_tool(() => {
+    finish(Input { end: 200, dies: [100] })
+    before = both_files()
+    result = fill(input)
+    expect result.stdout == "0 samples filled\n183 samples, 0 joins, 1 gap, 17 missing\n"
+    expect result.stderr.contains("gap 99 115 crash stays: its fill {why}")
+    expect both_files() == before
+  })
+}
+
+test "a fill is joined after each crash, even among the samples that rejoin" with scenarios {
+  with_tool(() => {
+    finish(Input { end: 200, dies: [100] })
+    _ = fill(Input { life: 26 })
+    expect contents("out/seams.txt") == """
+      join 94 98 agreed=5 start=84
+      join 104 108 agreed=5 start=94
+      join 114 118 agreed=5 start=104
+      rejoin 116 120 agreed=5 start=104
+
+      """
+    expect_unbroken(Input { end: 200 })
+  })
+}
+
+test "one outage doesn't keep a gap, even if the processor dies young" with scenarios {
+  from = each(0..6)
+  input = Input { life: each(14, 26), outage: range(from, from + each(1, 7, 20)) }
+  with_tool(() => {
+    finish(Input { end: 200, dies: [100] })
+    _ = fill(input)
+    expect_unbroken(Input { end: 200 })
+  })
+}
+
+test "a fill doesn't filter on to compare two starts after bad input" with scenarios {
+  input = Input { dies: [100], settles: 9999 }
+  with_tool(() => {
+    finish(input, "{usual} --max-warm-up 10")
+    _ = fill(input)
+    expect starts().max() == 102
+  })
+}
