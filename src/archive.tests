@@ -216,7 +216,7 @@ fn finish_samples(samples: [Int]) {
 
 // Begins a patch at a gap of one sample, and adds these samples to it, with the value 1.
 fn Draft.patch_with(edit self, missing: Int, samples: [Int]) -> Position {
-  position = @begin(Gap { first: missing, last: missing, reason: :skipped }, 0)
+  position = @begin(Gap { first: missing, last: missing, reason: :skipped })
   var stretch = Stretch.new(position.next)
   for sample in samples { stretch.keep(record(sample, 1), :skipped) }
   @add(stretch)

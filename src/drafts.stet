@@ -58,6 +58,9 @@ pub type Draft {
   interim_seams: Rewrite,
   state: Checkpoint,
   pub readonly replaced_to: Int = 0,  // The kept patches end before this sample.
+  // The last crash or disagreement gap. The checkpoint only has the origin that follows that one.
+  last_break: Gap?,
+  origin: Int,  // As in a Position, or earlier if it isn't known.
   // What the current patch has in it, and the first sample after it.
   patch: Totals = Totals {},
   patch_next: Int = 0,
@@ -66,26 +69,45 @@ pub type Draft {
 pub fn Draft.open(folder: Path, job: Job) -> Draft {
   archive = Archive.open(folder, job, is_to_fill: true)
   Draft {
+    last_break: find_last_break(folder),
     old_series: SeriesReader.open(folder),
     old_seams: SeamReader.open(folder),
     series: Rewrite.create("{folder}/series.txt", "{folder}/series.draft"),
     seams: Rewrite.create("{folder}/seams.txt", "{folder}/seams.draft"),
     interim_seams: Rewrite.create("{folder}/seams.txt", "{folder}/interim.draft"),
     state: archive.state,
+    origin: job.first,
     archive,
   }
 }
 
+fn find_last_break(folder: Path) -> Gap? {
+  var seams = SeamReader.open(folder), found: Gap? = none
+  while seams.next_gap() is some(gap) {
+    if gap.reason is not :skipped { found = gap }
+  }
+
+  found
+}
+
 pub fn Draft.totals(self) -> Totals { @state.totals }
-pub fn Draft.first(self) -> Int { @state.job.first }
 pub fn Draft.read_old_seams(self) -> SeamReader { SeamReader.open(@archive.folder) }
+
+// This gap stays, which may limit how far a later fill backs up.
+pub fn Draft.leave(edit self, gap: Gap) {
+  if gap == @last_break {
+    @origin = @state.origin
+  } else if gap.reason is :crash {
+    @origin = gap.first
+  }
+}
 
 // Begins a patch for this gap, and returns the end of the series before it. If that's too short to
 // be joined, the patch replaces it too. Gaps have to be taken in order.
-pub fn Draft.begin(edit self, gap: Gap, origin: Int) -> Position {
+pub fn Draft.begin(edit self, gap: Gap) -> Position {
   Job { first, rule, .. } = @state.job
   @old_series.seek(gap.first)
-  var position = Position { next: gap.first, origin, tail: @read_tail() }
+  var position = Position { next: gap.first, origin: @origin, tail: @read_tail() }
   if (position.tail.last()?.sample else first - 1) != gap.first - 1 {
     fail error.other("series.txt doesn't match seams.txt before sample {gap.first}")
   }
@@ -148,6 +170,12 @@ pub fn Draft.keep(edit self, rejoin: Join?) {
     @replaced_to = Int.max_value()
     @state.next = @patch_next
     @interim_seams.keep(@archive.state.seams_bytes)
+  }
+
+  if @last_break is some(gap)
+      and @old_seams.seam is some(seam)
+      and seam.last() <= gap.last < @replaced_to {
+    @state.origin = @origin
   }
 
   @old_series.skip_to(@patch_next)

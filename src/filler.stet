@@ -27,7 +27,8 @@ type Filler {
   runner: Supervisor,
   draft: Draft,
   plans: Planner,
-  position: Position,  // The end of the output that's being followed.
+  position: Position,   // The end of the output that's being followed.
+  good_start: Int = 0,  // The first after the last bad input that was found.
 }
 
 // Returns the series' new totals.
@@ -62,6 +63,7 @@ fn Filler.try_each_gap(edit self) {
   while tasks.uncanceled(forever, () => seams.next_gap()) is some(gap) {
     if gap.first < @draft.replaced_to { continue }
     if @try_gap(gap) is some(obstacle) and gap.reason is not :skipped {
+      @draft.leave(gap)
       Log.line("splice: gap {gap.first} {gap.last} {gap.reason} stays: its fill {obstacle}")
     }
   }
@@ -69,7 +71,8 @@ fn Filler.try_each_gap(edit self) {
 
 // Returns none if the gap was filled.
 fn Filler.try_gap(edit self, gap: Gap) -> Obstacle? {
-  @position = tasks.uncanceled(forever, () => @draft.begin(gap, @draft.first()))
+  @position = tasks.uncanceled(forever, () => @draft.begin(gap))
+  if @good_start <= @position.next { @position.origin = max(@position.origin, @good_start) }
   @plans = @plans.moved_to(@position)
   var fill = Fill.new(gap, @runner.rule, @position.next)
   if @follow(edit fill) is some(obstacle) { return obstacle }
@@ -85,7 +88,11 @@ fn Filler.follow(edit self, edit fill: Fill) -> Obstacle? {
   while fill.stage is :open {
     @plans.forgo_comparison()
     plan = @plans.plan()
-    if @plans.is_skipping() { return :crash }
+    if @plans.is_skipping() {
+      if plan.start > @position.next { @good_start = plan.start }
+      return :crash
+    }
+
     if plan.goal is :resume(_) { return :disagreement }
     outcome = @attempt(plan, edit fill) catch EndedEarly(_) { return :early_end }
     outcome.log(plan.start)

@@ -178,3 +178,44 @@ test "a fill doesn't filter on to compare two starts after bad input" with scena
     expect starts().max() == 102
   })
 }
+
+// Only the start that first followed each crash gap gives the values before the hole after it.
+test "a fill backs up as far as bad input that's still there, and no further" with scenarios {
+  input = Input { end: 500, dies: [100, 300], settles: 60 }
+  with_tool(() => {
+    finish(Input { ..input, left_out: [150, 350] }, "{usual} --max-warm-up 10")
+    expect fill(input).stdout.starts_with("2 samples filled")
+    for join in ["145 149 agreed=5 start=101", "345 349 agreed=5 start=301"] {
+      expect contents("out/seams.txt").contains(join)
+    }
+  })
+}
+
+test "a fill doesn't back up past the start that followed a gap, until that's filled"
+    with scenarios {
+  with_tool(() => {
+    finish(Input { end: 200, dies: [100], left_out: [150] })
+    _ = fill(Input { end: 200, left_out: [117], altered: [148] })
+    expect starts() == [84, 135, 125, 105, 101]
+    _ = fill(Input { end: 200, altered: [148] })
+    expect starts() == [84, 135, 125, 105, 65, 0]
+  })
+}
+
+test "the start that followed a gap is forgotten once it's filled" with scenarios {
+  with_tool(() => {
+    finish(Input { end: 200, dies: [50, 150], left_out: [100] })
+    _ = fill(Input { end: 200, dies: [50], left_out: [100] })
+    _ = fill(Input { end: 200, dies: [50] })
+    expect outline() == "gap 49 65 crash, join 95 99, rejoin 104 108, join 144 148, rejoin 166 170"
+  })
+}
+
+test "a warm-up that one gap needed is used for the next" with scenarios {
+  input = Input { end: 300, settles: 15 }
+  with_tool(() => {
+    finish(Input { ..input, left_out: [100, 200] })
+    _ = fill(input)
+    expect starts() == [85, 75, 175]
+  })
+}
