@@ -8,21 +8,6 @@ import ./processor { Interrupted }
 import ./series { Gap, Position }
 import ./supervisor { Outcome, Supervisor }
 
-// Why a gap stays.
-type Obstacle = nothing_new | loss(Int) | early_end | crash | disagreement
-
-Obstacle is Shown {
-  fn text(self) -> LogLine {
-    match self {
-      :nothing_new => "would add no sample"
-      :loss(sample) => "would lose sample {sample}"
-      :early_end => "would lose samples, as the processor's output now ends before the series does"
-      :crash => "would need a crash gap"
-      :disagreement => "would need a disagreement gap"
-    }
-  }
-}
-
 type Filler {
   runner: Supervisor,
   draft: Draft,
@@ -62,50 +47,43 @@ fn Filler.try_each_gap(edit self) {
   var seams = tasks.uncanceled(forever, () => @draft.read_old_seams())
   while tasks.uncanceled(forever, () => seams.next_gap()) is some(gap) {
     if gap.first < @draft.replaced_to { continue }
-    if @try_gap(gap) is some(obstacle) and gap.reason is not :skipped {
-      @draft.leave(gap)
-      Log.line("splice: gap {gap.first} {gap.last} {gap.reason} stays: its fill {obstacle}")
-    }
+    @try_gap(gap)
   }
 }
 
-// Returns none if the gap was filled.
-fn Filler.try_gap(edit self, gap: Gap) -> Obstacle? {
+fn Filler.try_gap(edit self, gap: Gap) {
   @position = tasks.uncanceled(forever, () => @draft.begin(gap))
   if @good_start <= @position.next { @position.origin = max(@position.origin, @good_start) }
   @plans = @plans.moved_to(@position)
   var fill = Fill.new(gap, @runner.rule, @position.next)
-  if @follow(edit fill) is some(obstacle) { return obstacle }
-  if fill.stage is :lost(sample) { return :loss(sample) }
-  if not fill.has_succeeded() { return :nothing_new }
-  rejoin = if fill.stage is :rejoined(join) { some(join) } else { none }
-  tasks.uncanceled(forever, () => @draft.keep(rejoin))
-  none
-}
-
-// Runs one attempt after another, until no more output is wanted, or there's an obstacle.
-fn Filler.follow(edit self, edit fill: Fill) -> Obstacle? {
   while fill.stage is :open {
-    @plans.forgo_comparison()
-    plan = @plans.plan()
-    if @plans.is_skipping() {
-      if plan.start > @position.next { @good_start = plan.start }
-      return :crash
-    }
-
-    if plan.goal is :resume(_) { return :disagreement }
-    outcome = @attempt(plan, edit fill) catch EndedEarly(_) { return :early_end }
-    outcome.log(plan.start)
-    if @position.next > @plans.position.next {
-      @plans.note_progress(@position)
-    } else {
-      @runner.replan(edit @plans, outcome) catch Stuck(_) | Erratic(_) | NeverSettled(_) {
-        return :crash
-      }
-    }
+    @follow_plan(edit fill) catch EndedEarly(_) { fill.give_up(:early_end) }
   }
 
-  none
+  if fill.has_succeeded() {
+    tasks.uncanceled(forever, () => @draft.keep(fill.rejoin()))
+  } else if fill.stage is :given_up(obstacle) and gap.reason is not :skipped {
+    @draft.leave(gap)
+    Log.line("splice: gap {gap.first} {gap.last} {gap.reason} stays: its fill {obstacle}")
+  }
+}
+
+// Makes the next attempt, and learns from it.
+fn Filler.follow_plan(edit self, edit fill: Fill) {
+  @plans.forgo_comparison()
+  plan = @plans.plan()
+  if @plans.is_skipping() {
+    if plan.start > @position.next { @good_start = plan.start }
+    return fill.give_up(:crash)
+  }
+
+  if plan.goal is :resume(_) { return fill.give_up(:disagreement) }
+  outcome = @attempt(plan, edit fill)
+  outcome.log(plan.start)
+  if @position.next > @plans.position.next { return @plans.note_progress(@position) }
+  @runner.replan(edit @plans, outcome) catch Stuck(_) | Erratic(_) | NeverSettled(_) {
+    fill.give_up(:crash)
+  }
 }
 
 fn Filler.attempt(edit self, plan: Plan, edit fill: Fill) -> Outcome {

@@ -43,10 +43,10 @@ test "a fill only succeeds if it adds a sample and loses none" {
   (now, stage, has_succeeded) = each(
     ("000001111", Stage.ended, true),
     ("000..11111", Stage.ended, true),
-    ("000..1111", Stage.ended, false),
-    ("0.0000000", Stage.lost(1), false),
-    ("0000000.0", Stage.lost(7), false),
-    ("00000111", Stage.lost(8), false),
+    ("000..1111", Stage.given_up(:nothing_new), false),
+    ("0.0000000", Stage.given_up(:loss(1)), false),
+    ("0000000.0", Stage.given_up(:loss(7)), false),
+    ("00000111", Stage.given_up(:loss(8)), false),
   )
   fill = filled("000..0000", now)
   expect fill.stage == stage and fill.has_succeeded() == has_succeeded
