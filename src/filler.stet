@@ -1,8 +1,9 @@
 // Tries each gap of a finished series in turn.
 import tasks
+import ./agenda { Agenda }
 import ./archive { Draft, Totals }
 import ./attempts { Attempt, EndedEarly, Plan }
-import ./fills { Fill }
+import ./fills { Fill, Obstacle }
 import ./planner { Erratic, NeverSettled, Planner, Stuck }
 import ./processor { Interrupted }
 import ./series { Gap, Position }
@@ -11,6 +12,7 @@ import ./supervisor { Outcome, Supervisor }
 type Filler {
   runner: Supervisor,
   draft: Draft,
+  agenda: Agenda,
   plans: Planner,
   position: Position,   // The end of the output that's being followed.
   good_start: Int = 0,  // The first after the last bad input that was found.
@@ -21,6 +23,10 @@ pub fn fill_gaps(runner: Supervisor, take draft: Draft) -> Totals {
   position = Position { next: 0, origin: 0, tail: [] }
   var filler = Filler {
     runner,
+    agenda: tasks.uncanceled(
+      forever,
+      () => Agenda.new(draft.read_old_seams(), runner.rule, runner.policy.warm_up),
+    ),
     draft,
     plans: Planner.new(runner.policy, runner.rule, position),
     position,
@@ -44,10 +50,8 @@ fn Filler.run(edit self) {
 }
 
 fn Filler.try_each_gap(edit self) {
-  var seams = tasks.uncanceled(forever, () => @draft.read_old_seams())
-  while tasks.uncanceled(forever, () => seams.next_gap()) is some(gap) {
-    if gap.first < @draft.replaced_to { continue }
-    @try_gap(gap)
+  while tasks.uncanceled(forever, () => @agenda.take_gap()) is some(gap) {
+    if gap.first >= @draft.replaced_to { @try_gap(gap) }
   }
 }
 
@@ -55,9 +59,10 @@ fn Filler.try_gap(edit self, gap: Gap) {
   @position = tasks.uncanceled(forever, () => @draft.begin(gap))
   if @good_start <= @position.next { @position.origin = max(@position.origin, @good_start) }
   @plans = @plans.moved_to(@position)
+  @agenda.watch_from(@position)
   var fill = Fill.new(gap, @runner.rule, @position.next)
-  while fill.stage is :open {
-    @follow_plan(edit fill) catch EndedEarly(_) { fill.give_up(:early_end) }
+  while @wants_more(fill) {
+    @follow_plan(edit fill) catch EndedEarly(_) { @stop(edit fill, :early_end, Int.max_value()) }
   }
 
   if fill.has_succeeded() {
@@ -68,21 +73,43 @@ fn Filler.try_gap(edit self, gap: Gap) {
   }
 }
 
+fn Filler.wants_more(self, fill: Fill) -> Bool {
+  fill.stage is :open or (fill.stage is :given_up(_) and @agenda.wants_more())
+}
+
+// There will be no more output, and the input is of no use before `bad_to`.
+fn Filler.stop(edit self, edit fill: Fill, obstacle: Obstacle, bad_to: Int) {
+  fill.give_up(obstacle)
+  tasks.uncanceled(forever, () => @agenda.note_dead_end(bad_to))
+}
+
 // Makes the next attempt, and learns from it.
 fn Filler.follow_plan(edit self, edit fill: Fill) {
   @plans.forgo_comparison()
-  plan = @plans.plan()
+  var plan = @plans.plan()
   if @plans.is_skipping() {
     if plan.start > @position.next { @good_start = plan.start }
-    return fill.give_up(:crash)
+    return @stop(edit fill, :crash, plan.start)
   }
 
-  if plan.goal is :resume(_) { return fill.give_up(:disagreement) }
+  if plan.goal is :resume(_) {
+    fill.give_up(:disagreement)
+    @agenda.note_break()
+    if not @wants_more(fill) { return }
+
+    // This output is only for the agenda, so it needs no gap before it.
+    plan = Plan { start: plan.start, settled: @position.next, goal: :begin }
+  }
+
   outcome = @attempt(plan, edit fill)
   outcome.log(plan.start)
   if @position.next > @plans.position.next { return @plans.note_progress(@position) }
-  @runner.replan(edit @plans, outcome) catch Stuck(_) | Erratic(_) | NeverSettled(_) {
-    fill.give_up(:crash)
+  @runner.replan(edit @plans, outcome) catch e {
+    match e {
+      Stuck(_) => @stop(edit fill, :crash, @position.next + @runner.policy.max_skip)
+      Erratic(_) | NeverSettled(_) => @stop(edit fill, :crash, @position.next)
+      Interrupted(interrupted) => fail interrupted
+    }
   }
 }
 
@@ -92,14 +119,17 @@ fn Filler.attempt(edit self, plan: Plan, edit fill: Fill) -> Outcome {
   end = processor.run(plan.start, (take whole) => {
     for record in take whole { attempt.offer(record) }
     tasks.uncanceled(forever, () => @compare(edit attempt, edit fill))
-    attempt.wants_more() and fill.stage is :open
+    attempt.wants_more() and @wants_more(fill)
   })
 
   if end is :crashed(how) { return :crashed(how, attempt.report()) }
   if end is :finished {
     attempt.reach_end()
     tasks.uncanceled(forever, () => @compare(edit attempt, edit fill))
-    if attempt.stage is :keeping { fill.reach_end(@draft.next_old()) }
+    if attempt.stage is :keeping {
+      fill.reach_end(@draft.next_old())
+      tasks.uncanceled(forever, () => @agenda.note_dead_end(Int.max_value()))
+    }
   }
 
   supervisor.outcome_of(attempt)
@@ -108,10 +138,16 @@ fn Filler.attempt(edit self, plan: Plan, edit fill: Fill) -> Outcome {
 // Sets what the attempt has kept beside the old series.
 fn Filler.compare(edit self, edit attempt: Attempt, edit fill: Fill) {
   stretch = attempt.take_stretch() else return
-  if stretch.join is some(join) { fill.note_join(join) }
+  if stretch.join is some(join) and fill.stage is :open { fill.note_join(join) }
   for record in stretch.records {
-    if fill.stage is not :open { break }
+    if not @wants_more(fill) { break }
     fill.offer(record, @draft.next_old(), attempt.plan.start)
+    if @draft.next_old() is some(former) and former.sample < record.sample {
+      @agenda.note_loss()
+      @draft.pass_old(record.sample)
+    }
+
+    @agenda.note(record, @draft.next_old(), fill.stage is :open)
     @draft.pass_old(record.sample + 1)
   }
 

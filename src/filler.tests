@@ -219,3 +219,49 @@ test "a warm-up that one gap needed is used for the next" with scenarios {
     expect starts() == [85, 75, 175]
   })
 }
+
+const tenths = Input { stride: 10 }
+
+// There are 299 gaps.
+test "a processor that prints every tenth sample isn't started for each gap" with scenarios {
+  (input, gained, most_starts) = each(
+    (tenths, 0, 1),
+    (Input { ..tenths, life: 100 }, 0, 4),
+    (Input { ..tenths, settles: 2 }, 0, 1),
+    (Input { ..tenths, altered: range(1000, 2000) }, 0, 1),
+    (Input { ..tenths, left_out: [1500] }, 0, 1),
+    (Input { ..tenths, end: 1500 }, 0, 1),
+    (Input { ..tenths, end: 3100 }, 10, 2),
+    (Input { ..tenths, dies: [1505] }, 0, 45),
+    (Input { ..tenths, outage: range(0, 999) }, 0, 80),
+    (Input {}, 2700, 1),
+    (Input { left_out: [2990] }, 0, 1),
+    (Input { dies: [1505] }, 0, 30),
+  )
+  with_tool(() => {
+    finish(tenths)
+    expect fill(input).stdout.starts_with("{gained.with_commas()} samples filled")
+    expect starts().size <= most_starts
+  })
+}
+
+test "a real gap is filled among those of a stride, and costs few starts until then"
+    with scenarios {
+  with_tool(() => {
+    finish(Input { ..tenths, dies: [1005], left_out: [2000] })
+    expect fill(Input { ..tenths, dies: [1005] }).stdout.starts_with("1 sample filled")
+    expect starts().size <= 80
+    _ = fill(tenths)
+    expect starts().size == 3
+    expect_unbroken(tenths)
+  })
+}
+
+test "the output isn't watched across a long stretch" with scenarios {
+  input = Input { left_out: [100, 110, 2000] }
+  with_tool(() => {
+    finish(input)
+    _ = fill(input)
+    expect starts() == [85, 1985]
+  })
+}

@@ -55,7 +55,7 @@ pub fn Fill.note_join(edit self, join: Join) {
 
 // Takes the next new record, from the attempt that began at `start`. `next_old` is the old series'
 // first record after those that have been offered.
-pub fn Fill.offer(edit self, record: Record, next_old: Record?, start: Int) {
+pub fn Fill.offer(edit self, record: Record, next_old: read Record?, start: Int) {
   if @stage is not :open { return }
   if next_old is some(former) and former.sample < record.sample {
     return @give_up(:loss(former.sample))
@@ -73,7 +73,7 @@ pub fn Fill.offer(edit self, record: Record, next_old: Record?, start: Int) {
 }
 
 // Call this when the processor has exited with success, and all its records have been offered.
-pub fn Fill.reach_end(edit self, next_old: Record?) {
+pub fn Fill.reach_end(edit self, next_old: read Record?) {
   if next_old is some(former) { return @give_up(:loss(former.sample)) }
   if @stage is :open {
     @stage = if @has_added { :ended } else { :given_up(:nothing_new) }
