@@ -206,6 +206,7 @@ test "the gaps are read back in order, and damage is refused" {
   expect read_gaps("gap 0 3 crash\njoin 7 9 agreed=3 start=2\ngap 10 10 skipped\n") == [0, 10]
   expect read_gaps("gap 0 3 crash\n# a note\n") fails error.Error { .. }
   expect read_gaps("gap 10 10 skipped\ngap 0 3 crash\n") fails error.Error { .. }
+  expect read_gaps("gap 9 9 skipped\ngap 4 24 skipped\n") fails error.Error { .. }
 }
 
 fn finish_samples(samples: [Int]) {
@@ -241,6 +242,16 @@ test "a draft has the patches that were kept, and no trace of the others" {
   expect lines_on_disk("seams.txt")
     == ["gap 2 2 skipped", "rejoin 6 7 agreed=2 start=1", "gap 9 9 skipped"]
   expect io.list_names("out") == usual_names and Archive.open("out", job()).totals() == totals
+}
+
+test "a draft isn't published if seams.txt has grown since it was checked" {
+  finish_samples([0, 2, 3])
+  var draft = Draft.open("out", job())
+  io.open_to_write("out/seams.txt").add("gap 9 9 skipped\n")
+  draft.old_seams = draft.read_old_seams()
+  _ = draft.patch_with(1, [0, 1, 2, 3])
+  draft.keep(none)
+  expect draft.publish() fails error.Error { .. }
 }
 
 // This removes one gap, and adds another past the old end.

@@ -18,8 +18,7 @@ fn Rewrite.create(source: Path, target: Path) -> Rewrite {
 
 // Begins a patch at this offset in the source, and drops any that wasn't kept.
 fn Rewrite.begin(edit self, offset: Size) {
-  require offset >= @passed
-
+  if offset < @passed { fail damaged(@source) }
   @patch_at = offset
   @patch_size = 0
 }

@@ -1,8 +1,10 @@
 // These tests run the real main on a simulated machine, with changing_filter.tests as the
 // processor.
 import json
+import sim
 import server/scenarios { CommandResult, read_file, run_command, write_file }
 import ./changing_filter { Input }
+import ./fill_model { Model }
 import ./main as program
 
 const usual = "--agree 5 --warm-up 10"
@@ -263,5 +265,63 @@ test "the output isn't watched across a long stretch" with scenarios {
     finish(input)
     _ = fill(input)
     expect starts() == [85, 1985]
+  })
+}
+
+type Few = Int where 1 <= it <= 4
+
+fn draw_samples(most: Int) -> List<Int> { List.filled_by(Sim.below(most + 1), _ => Sim.below(70)) }
+
+fn draw_input(settles: Int) -> Input {
+  Input {
+    end: 60,
+    settles,
+    dies: draw_samples(2),
+    left_out: draw_samples(sim.one_of([4, 20])),
+    stride: sim.one_of([1, 1, 2]),
+  }
+}
+
+// Mends some of the input, and may spoil some.
+fn draw_change(input: Input, round: Int) -> Input {
+  Input {
+    ..input,
+    end: input.end + sim.one_of([0, 0, 6, -3]),
+    dies: input.dies.filter(_ => Sim.below(2) == 0),
+    left_out: input.left_out.filter(_ => Sim.below(3) > 0) + draw_samples(2),
+    altered: draw_samples(3),
+    stride: sim.one_of([input.stride, input.stride, 1]),
+    fraction: ".{round}",
+  }
+}
+
+fn lines_of(name: Str) -> List<Text> { contents(name).lines().map(line => "{line}") }
+
+fn read_model(agree: Int, warm_up: Int) -> Model {
+  Model { agree, warm_up, series: lines_of("out/series.txt"), seams: lines_of("out/seams.txt") }
+}
+
+fn report(was: Model, now: Model) -> Text {
+  "{(now.series.size - was.series.size).with_noun("sample", "samples")} filled\n{now.totals()}"
+}
+
+test "two fills in a row do just what the model does" (agree: Few, warm_up: Few) with scenarios {
+  options = "--agree {agree} --warm-up {warm_up} --tolerance 0.15 --tries 1"
+  with_tool(() => {
+    var input = draw_input(Sim.below(warm_up + 1))
+    finish(input, options)
+    for round in 1..=2 {
+      was = read_model(agree, warm_up)
+      var model = copy was
+      input = draw_change(input, round)
+      model.fill(input)
+      result = fill(input, options)
+      expect read_model(agree, warm_up) == model
+      expect result.stdout == report(was, model)
+      for seam in model.seams {
+        expect result.stderr.contains("{seam} stays")
+          == (seam.ends_with("crash") or seam.ends_with("disagreement"))
+      }
+    }
   })
 }

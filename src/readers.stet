@@ -94,7 +94,13 @@ fn SeamReader.next(edit self) -> Seam? {
   @offset = @lines.offset()
   following = @lines.read(line => series.parse_seam(line))
   passed = try replace(edit @seam, following)
-  if following is some(seam) and seam.last() < passed.last() { fail damaged(@lines.file) }
+  is_in_order = match following {
+    some(:gap(gap)) => passed.last() < gap.first <= gap.last
+    some(:join(last)) => passed.last() <= last
+    none => true
+  }
+
+  if not is_in_order { fail damaged(@lines.file) }
   passed
 }
 
