@@ -45,7 +45,9 @@ pub fn Input.text(self, line: Line) -> Text { "{line.sample} {line.value}{@fract
 fn filter() -> u8 {
   start = Env.args()[0].to_int() else panic("a start")
   input = json.decode<Input>(io.read("input"))
-  io.append_lines("starts", "{start}\n")
+
+  // A failing disk is meant for splice, and mustn't stop the processor first.
+  io.append_lines("starts", "{start}\n") catch _ {}
   if input.outage.has(io.read_text("starts").count("\n") - 1) { return 1 }
   (lines, exit_code) = input.output(start)
   for block in lines.chunks(if input.is_slow { 1 } else { 7 }) {

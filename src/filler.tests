@@ -2,7 +2,12 @@
 // processor.
 import json
 import sim
-import server/scenarios { CommandResult, read_file, run_command, write_file }
+import tasks
+import unix
+import server/scenarios {
+  CommandResult, power_loss, read_file, run_command, set_disk_fault, start_command, wait,
+  write_file,
+}
 import ./changing_filter { Input }
 import ./fill_model { Model }
 import ./main as program
@@ -323,5 +328,138 @@ test "two fills in a row do just what the model does" (agree: Few, warm_up: Few)
           == (seam.ends_with("crash") or seam.ends_with("disagreement"))
       }
     }
+  })
+}
+
+fn number(line: Str, index: Int = 0) -> Int {
+  line.words().list()[index].to_int() else panic("a number")
+}
+
+fn missing_samples(now: Model) -> List<Int> {
+  now.seams
+    .filter(seam => seam.starts_with("gap"))
+    .flat_map(gap => range(number(gap, 1), number(gap, 2) + 1))
+}
+
+// The rules that must hold of a fill whose lines all end with ".0".
+fn expect_no_harm(was: Model, now: Model) {
+  samples = now.series.map(line => number(line))
+  expect was.series.all(line => samples.has(number(line)))
+  missing = missing_samples(now)
+  expect samples.is_sorted()
+    and (samples + missing).sorted() == range(0, samples.size + missing.size)
+
+  for i in 1..samples.size {
+    is_new = now.series[i].ends_with(".0")
+    if is_new == now.series[i - 1].ends_with(".0") { continue }
+    name = if is_new { "join" } else { "rejoin" }
+    expect now.seams.any(
+      seam => seam.starts_with("{name} {samples[i - now.agree]} {samples[i - 1]} ")
+    )
+    expect now.series[i - now.agree..i].all(line => was.series.has(line.trim_suffix(".0")))
+  }
+}
+
+test "a processor that dies young and settles slowly does a series no harm" (
+  agree: Few,
+  warm_up: Few,
+) with scenarios {
+  options = "--agree {agree} --warm-up {warm_up} --max-warm-up 16 --tries 1"
+  with_tool(() => {
+    input = Input { ..draw_input(sim.one_of([2, 9, 99])), life: 8 + Sim.below(50) }
+    finish(input, options)
+    was = read_model(agree, warm_up)
+    result =
+      fill(Input { ..draw_change(input, 0), dies: draw_samples(1), life: Sim.below(80) }, options)
+    now = read_model(agree, warm_up)
+    expect_no_harm(was, now)
+    expect result.stdout == report(was, now) and splice(input, options).stdout == now.totals()
+  })
+}
+
+test "after a kill, a power cut or a failing disk, each gap is filled or as it was" with scenarios {
+  options = "--agree 2 --warm-up 1"
+  with_tool(() => {
+    finish(Input { end: 12, settles: 0, left_out: [3, 10] }, options)
+    was = read_model(2, 1)
+    input = Input { end: 14, settles: 0, left_out: [12], fraction: ".0" }
+    set_input(input)
+    result = simulate(() => run_command(command("--fill {options}")))
+    expect_holes_declared(read_model(2, 1))
+
+    totals = run_command(command(options)).stdout
+    power_loss()
+    now = read_model(2, 1)
+    expect totals == now.totals()
+    expect_no_harm(was, now)
+
+    // A fault in the processor can add a join, so only the series is compared.
+    var filled = copy was, half_filled = copy was
+    filled.fill(input)
+    half_filled.fill(Input { ..input, end: 12, left_out: [10] })
+    if now.series != filled.series {
+      expect result.exit_code != 0 and (now == was or now.series == half_filled.series)
+    }
+
+    _ = fill(input, options)
+    expect lines_of("out/series.txt") == filled.series
+  })
+}
+
+fn expect_holes_declared(now: Model) {
+  samples = now.series.map(line => number(line))
+  missing = missing_samples(now)
+  expect every sample in 0..samples[samples.size - 1] { samples.has(sample) or missing.has(sample) }
+}
+
+const two_holes = Input { end: 100, left_out: [20, 60] }
+
+test "a signal keeps the fills that are complete, and a kill leaves the gaps as they were"
+    with scenarios {
+  signal = each(unix.SignalKind.term, :int, :hup, :kill)
+  with_tool(() => {
+    finish(two_holes)
+    set_input(Input { end: 100, is_slow: true })
+    stopped = start_command(command("--fill {usual}"))
+    wait(45s)
+    stopped.signal(signal)
+    expect stopped.wait_for_exit(5s) != 0
+    power_loss()
+    expect splice(two_holes).exit_code == 0 and starts() == []
+    first = if signal is :kill { "gap 20 20 skipped" } else { "join 15 19, rejoin 24 28" }
+    expect outline() == "{first}, gap 60 60 skipped" and read_file("out/series.draft") is none
+  })
+}
+
+test "whenever a signal comes, the same fill carries on" with scenarios {
+  after = 300ms * each(0..40)
+  with_tool(() => {
+    finish(two_holes)
+    set_input(Input { end: 100 })
+    set_disk_fault(:slow(100ms))
+    stopped = start_command(command("--fill {usual}"))
+    wait(after + 50ms)
+    stopped.signal(:term)
+    expect stopped.wait_for_exit(10s) is not none
+    expect stopped.stdout().contains("missing") or stopped.stderr().contains("run the same command")
+    set_disk_fault(:ok)
+    _ = fill(Input { end: 100 })
+    expect outline() == "join 15 19, rejoin 24 28, join 55 59, rejoin 64 68"
+    expect_unbroken(Input { end: 100 })
+  })
+}
+
+test "while a fill runs, no other run touches its draft" with scenarios {
+  with_tool(() => {
+    finish(two_holes)
+    set_input(Input { end: 100, is_slow: true })
+    results = tasks.map_index(4, i => {
+      _ = tasks.sleep(20s * (i / 2))
+      run_command(command(if i == 3 { usual } else { "--fill {usual}" }))
+    })
+
+    expect results.count(result => result.stdout.starts_with("2 samples filled")) == 1
+    expect results.count(result => result.stderr.contains("another splice is using")) == 3
+    expect_unbroken(Input { end: 100 })
   })
 }
