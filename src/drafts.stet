@@ -190,6 +190,11 @@ pub fn Draft.keep(edit self, rejoin: Join?) {
 
 // Replaces the series with one that has all the kept patches.
 pub fn Draft.publish(edit self) {
+  // A draft is never marked as ready while a power cut could lose any of its series or seams.
+  claim before io.stage(_, _, _, _) {
+    has_synced_file(old @series.target.name) and has_synced_file(old @seams.target.name)
+  }
+
   Archive { folder, state: was, .. } = @archive
   if @state.totals != was.totals {
     @series.finish(was.series_bytes)
@@ -210,6 +215,10 @@ pub fn Draft.publish(edit self) {
   }
 
   @settle()
+}
+
+spec fn has_synced_file(name: Str) -> Bool {
+  any io.File.sync(synced) returned _ { synced.name == name }
 }
 
 pub fn Draft.settle(self) { settle_draft(@archive.folder) }

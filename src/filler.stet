@@ -56,6 +56,8 @@ fn Filler.try_each_gap(edit self) {
 }
 
 fn Filler.try_gap(edit self, gap: Gap) {
+  claim before Draft.keep(_, _) { last Fill.has_succeeded returned true }
+
   @position = tasks.uncanceled(forever, () => @draft.begin(gap))
   if @good_start <= @position.next { @position.origin = max(@position.origin, @good_start) }
   @plans = @plans.moved_to(@position)

@@ -24,6 +24,9 @@ pub type Stage =
   | ended  // The processor exited with 0 first.
   | given_up(Obstacle)
 
+// A new record that was kept, and the old series' next record at that point.
+spec data Step { record: Record, next_old: Record? }
+
 pub type Fill {
   gap: Gap,
   rule: Rule,
@@ -32,7 +35,35 @@ pub type Fill {
   stretch: Stretch,  // What has been kept, and not yet taken.
   agreed: Size = 0,  // How many consecutive samples after the gap have just agreed.
   agreed_from: Int = 0,
+  steps: ProofOnly<List<Step>> = proof_only([]),
 }
+  // Nothing is kept past an old sample that the processor left out.
+  claim every step in @steps {
+    if step.next_old is some(former) { former.sample >= step.record.sample }
+  }
+
+  // Only a fill that adds a sample replaces anything.
+  claim if @stage is :rejoined(_) | :ended { @has_added }
+  claim if @has_added {
+    any step in @steps { step.next_old?.sample != step.record.sample }
+  }
+
+  // A rejoin is the last records that were kept, which all follow the gap and agree with the old.
+  claim @agreed <= @steps.size and every i in @steps.size - @agreed..@steps.size {
+    @steps[i].record.sample > @gap.last
+      and @steps[i].next_old is some(former)
+      and records.agree(former, @steps[i].record, @rule.tolerance)
+  }
+
+  claim if 0 < @agreed <= @steps.size {
+    @agreed_from == @steps[@steps.size - @agreed].record.sample
+  }
+  claim if @stage is :rejoined(join) {
+    @agreed == @rule.agree
+      and join.agreed == @agreed
+      and join.first == @agreed_from
+      and join.last == @steps.last()?.record.sample
+  }
 
 // `from` is the first sample to be replaced.
 pub fn Fill.new(gap: Gap, rule: Rule, from: Int) -> Fill {
@@ -56,12 +87,24 @@ pub fn Fill.note_join(edit self, join: Join) {
 // Takes the next new record, from the attempt that began at `start`. `next_old` is the old series'
 // first record after those that have been offered.
 pub fn Fill.offer(edit self, record: Record, next_old: read Record?, start: Int) {
+  // Nothing is kept after the rejoin.
+  claim if old @stage is not :open { identical(self, old self) }
+
+  // Before it, each record is kept just as it came, unless a sample has been lost.
+  claim if old @stage is :open and (next_old?.sample else record.sample) >= record.sample {
+    identical(@stretch.records, old @stretch.records + [record])
+      and identical(@steps, old @steps + [Step { record, next_old }])
+  } else {
+    identical(@stretch, old @stretch) and (old @stage is not :open or @stage is :given_up(_))
+  }
+
   if @stage is not :open { return }
   if next_old is some(former) and former.sample < record.sample {
     return @give_up(:loss(former.sample))
   }
 
   @stretch.keep(record, :skipped)
+  @steps = proof_only(@steps + [Step { record, next_old }])
   if next_old?.sample != record.sample { @has_added = true }
   agrees = next_old is some(former) and records.agree(former, record, @rule.tolerance)
   @agreed = if agrees and record.sample > @gap.last { @agreed + 1 } else { 0 }
@@ -74,6 +117,9 @@ pub fn Fill.offer(edit self, record: Record, next_old: read Record?, start: Int)
 
 // Call this when the processor has exited with success, and all its records have been offered.
 pub fn Fill.reach_end(edit self, next_old: read Record?) {
+  // The output only replaces the rest of the series if there's no more of that.
+  claim if old @stage is :open and @has_succeeded() { next_old is none }
+
   if next_old is some(former) { return @give_up(:loss(former.sample)) }
   if @stage is :open {
     @stage = if @has_added { :ended } else { :given_up(:nothing_new) }

@@ -14,7 +14,7 @@ import ./supervisor { Supervisor }
 // An attempt only gets records that have been shown to be whole.
 claim before attempts.Attempt.offer(_, _) inside processor.pass_on { true }
 
-// Nothing else adds to series.txt or seams.txt, so these functions' claims cover every line.
+// Nothing else adds to an unfinished series, so these functions' claims cover every line of it.
 claim never uses io.Appender.add except [Archive.add]
 claim never uses Archive.add except [Supervisor.attempt]
 
@@ -46,6 +46,8 @@ type Tolerance = F64 where 0.0 <= it <= F64.max_value(), "can't be negative"
 type Stall = Duration where it > 0s, "has to be longer than 0s"
 
 fn splice(options: Options) -> Totals {
+  claim if not options.fill { Draft.open never called }
+
   rule = Rule { agree: options.agree, tolerance: options.tolerance }
   arguments = options.arguments.texts()
   runner = Supervisor {
