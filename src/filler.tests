@@ -310,11 +310,27 @@ fn report(was: Model, now: Model) -> Text {
   "{(now.series.size - was.series.size).with_noun("sample", "samples")} filled\n{now.totals()}"
 }
 
+// Early bad input can make splice refuse the first run, which leaves nothing to fill.
+fn can_finish(input: Input, options: Str) -> Bool {
+  result = splice(input, options)
+  if result.exit_code == 0 { return true }
+  expect result.exit_code == 1 and result.stderr.contains("never printed enough to be joined")
+  expect splice(input, "--fill {options}").stderr.contains("--fill needs a finished series")
+  false
+}
+
+test "a series whose processor was never seen to work can't be filled" with scenarios {
+  input = Input { end: 60, settles: 0, dies: [7, 20], stride: 2, life: 6 }
+  with_tool(() => {
+    expect not can_finish(input, "--agree 4 --warm-up 1 --tries 1")
+  })
+}
+
 test "two fills in a row do just what the model does" (agree: Few, warm_up: Few) with scenarios {
   options = "--agree {agree} --warm-up {warm_up} --tolerance 0.15 --tries 1"
   with_tool(() => {
     var input = draw_input(Sim.below(warm_up + 1))
-    finish(input, options)
+    if not can_finish(input, options) { return }
     for round in 1..=2 {
       was = read_model(agree, warm_up)
       var model = copy was
@@ -367,7 +383,7 @@ test "a processor that dies young and settles slowly does a series no harm" (
   options = "--agree {agree} --warm-up {warm_up} --max-warm-up 16 --tries 1"
   with_tool(() => {
     input = Input { ..draw_input(sim.one_of([2, 9, 99])), life: 8 + Sim.below(50) }
-    finish(input, options)
+    if not can_finish(input, options) { return }
     was = read_model(agree, warm_up)
     result =
       fill(Input { ..draw_change(input, 0), dies: draw_samples(1), life: Sim.below(80) }, options)
