@@ -48,6 +48,8 @@ pub type Fill {
     any step in @steps { step.next_old?.sample != step.record.sample }
   }
 
+  claim every method except [reach_end] { @stage is not :ended or old @stage is :ended }
+
   // A rejoin is the last records that were kept, which all follow the gap and agree with the old.
   claim @agreed <= @steps.size and every i in @steps.size - @agreed..@steps.size {
     @steps[i].record.sample > @gap.last
@@ -71,7 +73,11 @@ pub fn Fill.new(gap: Gap, rule: Rule, from: Int) -> Fill {
 }
 
 // Whether what was kept is to replace the old lines.
-pub fn Fill.has_succeeded(self) -> Bool { @stage is :rejoined(_) | :ended }
+pub fn Fill.has_succeeded(self) -> Bool {
+  claim if result { @has_added and @stage is not :open }
+
+  @stage is :rejoined(_) | :ended
+}
 
 pub fn Fill.rejoin(self) -> Join? {
   if @stage is :rejoined(join) { join } else { none }
