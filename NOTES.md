@@ -1,8 +1,8 @@
 # Notes
 
 ## Open questions
-- What if a fill's output ends inside a gap that ended the series? Here the series then ends where the output does, as after any run, and the rest of that gap is no longer listed. Listing it as `skipped` would be the other choice.
-- How far may a fill back up after a `crash` or `disagreement` gap that stayed? A folder only records the start that followed the last such gap. For the others, splice goes back no further than the beginning of a `crash` gap, or the end of any bad input that this run has found.
+- What if a finished series has fewer than `--agree` samples, in all or since its last `crash` or `disagreement` gap? The ticket asks for a join, which rules 3 and 13 forbid. Here the extension goes on after a `disagreement` gap of one sample, as when any restart can't agree. Accepting a shorter join would be the other choice.
+- What if a finished series ends with a gap? Here the old end is the gap's end, and the gap is left for `--fill`. There's no sample to join to, so no `join` line marks the place. Rules 5 and 7 still hold, so a second gap may follow the first at once.
 
 ## Rules that must always hold
 1. Sample numbers in the series strictly increase.
@@ -19,6 +19,8 @@
 12. A fill never loses a sample, and changes none before its join or after its rejoin.
 13. New and old values touch only where `--agree` consecutive samples agreed.
 14. However a fill is stopped, the next run finds a finished series, with each gap either filled or as it was.
+15. An extension never changes or loses a sample that the finished series had.
+16. However an extension is stopped, running the same command again carries it on.
 
 ## Other rules
 - The processor takes its first sample number as an argument, and prints a line of text for each sample. A binary format needs a converter after it.
@@ -47,12 +49,15 @@
 - The series ends where the processor's output does, so samples that it skips at the very end aren't a gap.
 - A checkpoint is saved about every 5 seconds while output arrives, after each crash that added something, and at SIGINT, SIGTERM or SIGHUP.
 - Each batch of output (up to 64 KB) that has a gap waits for a sync of seams.txt, so a processor that keeps skipping samples is slowed by a slow disk.
-- A folder that has a series only takes the same processor command, `--first`, `--agree` and `--tolerance`, and one run at a time. Running a finished one again without `--fill` only prints its totals.
+- A folder that has a series only takes the same processor command, `--first`, `--agree` and `--tolerance`, and one run at a time. Running a finished one again without `--fill` or `--extend` only prints its totals.
 - If either file doesn't end as it should where the checkpoint says, or a finished one has changed size, splice exits with 1 and cuts neither. An edit that keeps the size may go unnoticed.
 - The processor gets no standard input, and shares splice's standard error. To stop it, splice closes its output and sends SIGTERM, and SIGKILL 2 seconds later.
 
 ## Other rules of `--fill`
 - A gap's fill counts any sample that it adds, even in a later gap or past the old end. So among close gaps, the join may be listed a few gaps before the first new sample.
+- If a fill's output ends inside a gap that ended the series, the series ends where the output does, and the rest of that gap is no longer listed.
+- A folder only records the start that followed its last `crash` or `disagreement` gap. After earlier ones that stay, a fill backs up no further than the beginning of a `crash` gap, or the end of any bad input that this run has found.
+- A gap that follows another at once is filled with it, or stays for the same reason.
 - The gaps that a fill leaves, up to its rejoin, aren't tried again in that run.
 - An old join that ends just before a filled gap, or at the rejoin's last sample, stays listed. The new seams go between those two.
 - A later gap is joined to the series as the earlier fills left it, with the warm-up that they needed.
@@ -62,3 +67,9 @@
 - Nor does each of a run of `skipped` gaps, at most `--agree` samples apart, in input that those attempts found to be bad or gone.
 - The files are replaced once, after the last gap or at SIGINT, SIGTERM or SIGHUP, with the fills that are complete. A kill or a failure before then leaves every gap as it was, and so does a signal if the copy takes over 12 seconds.
 - `--fill` leaves a folder without a finished series untouched. A finished series with no samples counts as finished.
+
+## Other rules of `--extend`
+- The series stays finished until the first new samples or gap have been saved, which is done at once. From then on it's unfinished like any other: a run without `--extend` carries it on too, and `--fill` refuses it. If that first write is cut short, the next run of any kind removes it.
+- The count of added samples is only printed with the totals. It leaves out those that an earlier, stopped run had saved.
+- After a `crash` gap that ended the series, the processor starts one and a half warm-ups before the old end, in case the input has been mended. If that crashes `--tries` times, it starts no earlier than the start that followed the gap. Two starts are compared as after any bad input. If the warm-up, not counting holes, runs past the old end, or they never agree, a second gap follows.
+- After a `disagreement` gap that ended the series, the start that followed that gap is run again, and kept from the old end.
