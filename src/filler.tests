@@ -1,56 +1,22 @@
 // These tests run the real main on a simulated machine, with changing_filter.tests as the
 // processor.
-import json
 import sim
 import tasks
 import unix
 import server/scenarios {
   CommandResult, power_loss, read_file, run_command, set_disk_fault, start_command, wait,
-  write_file,
 }
 import ./changing_filter { Input }
 import ./fill_model { Model }
-import ./main as program
-
-const usual = "--agree 5 --warm-up 10"
-
-fn with_tool(scene: fn()) {
-  scenarios.run(program.main, autostart: false, other_programs: _ => changing_filter.run(), scene)
+import ./runs {
+  both_files, command, contents, expect_unbroken, finish, lines_of, number, outline, range,
+  set_input, splice, starts, usual, with_tool,
 }
-
-fn command(options: Str) -> Text { "--out out {options} filter \{start}" }
-
-fn set_input(input: Input) {
-  write_file("input", json.encode(input))
-  write_file("starts", "")
-}
-
-fn splice(input: Input, options: Str = usual) -> CommandResult {
-  set_input(input)
-  run_command(command(options))
-}
-
-fn finish(input: Input, options: Str = usual) { expect splice(input, options).exit_code == 0 }
 
 fn fill(input: Input, options: Str = usual) -> CommandResult {
   result = splice(input, "--fill {options}")
   expect result.exit_code == 0
   result
-}
-
-fn contents(name: Str) -> Text { read_file(name) else panic("the file is there") }
-fn both_files() -> (Text, Text) { (contents("out/series.txt"), contents("out/seams.txt")) }
-fn starts() -> List<Int> { contents("starts").lines().filter_map(line => line.to_int()) }
-
-// The seams, without their counts and starts.
-fn outline() -> Text {
-  contents("out/seams.txt").lines().map(line => line.cut_text(" agreed").0).join(", ")
-}
-
-fn range(from: Int, to: Int) -> List<Int> { List.filled_by(to - from, i => from + i) }
-
-fn expect_unbroken(input: Input) {
-  expect contents("out/series.txt") == input.output(0).0.map(line => input.text(line)).join("")
 }
 
 test "gaps are filled as their input is mended, and stay until then" with scenarios {
@@ -300,8 +266,6 @@ fn draw_change(input: Input, round: Int) -> Input {
   }
 }
 
-fn lines_of(name: Str) -> List<Text> { contents(name).lines().map(line => "{line}") }
-
 fn read_model(agree: Int, warm_up: Int) -> Model {
   Model { agree, warm_up, series: lines_of("out/series.txt"), seams: lines_of("out/seams.txt") }
 }
@@ -345,10 +309,6 @@ test "two fills in a row do just what the model does" (agree: Few, warm_up: Few)
       }
     }
   })
-}
-
-fn number(line: Str, index: Int = 0) -> Int {
-  line.words().list()[index].to_int() else panic("a number")
 }
 
 fn missing_samples(now: Model) -> List<Int> {
