@@ -2,7 +2,8 @@
 //
 // Until they're finished, series.txt and seams.txt only grow. checkpoint.json says how much of each
 // has been synced, and opening the folder cuts them back to that, so that a kill or a power cut
-// can't leave a torn line or put the two out of step. After that, only a Draft replaces them.
+// can't leave a torn line or put the two out of step. After that, only an extension adds to them,
+// and only a Draft replaces them.
 part drafts, readers
 
 import error
@@ -34,9 +35,15 @@ data Checkpoint {
   seams_ending: Text = "",  // The last of those bytes, which show whether they have moved.
   totals: Totals = Totals {},
   is_finished: Bool = false,
+  is_unsealed: Bool = false,  // An extension may have begun to write past the finished series.
 }
 
 Checkpoint is Json { is_saved = true }
+
+// Whether splice has written nothing past this checkpoint.
+fn Checkpoint.is_sealed(self) -> Bool { @is_finished and not @is_unsealed }
+
+pub type Purpose = run | fill | extend
 
 pub type Archive {
   folder: Path,
@@ -50,41 +57,42 @@ pub type Archive {
 
 // Begins a series in this folder, or carries on the one that's there. One that's to be filled has
 // to be finished.
-pub fn Archive.open(folder: Path, job: Job, is_to_fill: Bool = false) -> Archive {
+pub fn Archive.open(folder: Path, job: Job, purpose: Purpose = :run) -> Archive {
   // This is asked before anything is made, and again under the lock.
-  if is_to_fill { _ = load_finished_checkpoint(folder, job) }
+  if purpose is :fill { _ = load_finished_checkpoint(folder, job) }
   io.make_folders(folder)
   lock = io.lock("{folder}/lock", 0s) catch io.Error { reason: :busy, .. } {
     fail error.other("another splice is using {folder.display()}")
   }
 
   settle_draft(folder)
-  state = if is_to_fill {
+  state = if purpose is :fill {
     load_finished_checkpoint(folder, job)
   } else {
-    load_checkpoint(folder, job)
+    load_checkpoint(folder, job, purpose)
   }
 
   io.save("{folder}/checkpoint.json", json.encode(state))
   var archive = Archive {
     folder,
     lock,
-    series: open_checked("{folder}/series.txt", state.series_bytes, "\n", state.is_finished),
+    series: open_checked("{folder}/series.txt", state.series_bytes, "\n", state.is_sealed()),
     seams: open_checked(
       "{folder}/seams.txt",
       state.seams_bytes,
       state.seams_ending,
-      state.is_finished,
+      state.is_sealed(),
     ),
     state,
     saved_at: Clock.monotonic(),
   }
 
-  if not archive.is_finished() { archive.cut_back() }
+  if not archive.state.is_sealed() { archive.cut_back() }
+  if archive.state.is_unsealed { archive.finish() }
   archive
 }
 
-fn load_checkpoint(folder: Path, job: Job) -> Checkpoint {
+fn load_checkpoint(folder: Path, job: Job, purpose: Purpose) -> Checkpoint {
   empty = Checkpoint { job, next: job.first, origin: job.first }
   saved = read_checkpoint(folder) else {
     if io.exists("{folder}/series.txt") or io.exists("{folder}/seams.txt") {
@@ -93,6 +101,9 @@ fn load_checkpoint(folder: Path, job: Job) -> Checkpoint {
 
     return empty
   }
+
+  // Even an empty series stays finished until it's extended.
+  if purpose is :extend and saved.job == job { return saved }
 
   // A mistyped command leaves nothing that's worth protecting.
   if saved.next == saved.job.first { return empty }
@@ -203,6 +214,13 @@ fn last_lines(file: io.File, size: Size, count: Size) -> List<List<u8>> {
   }
 }
 
+// Lets a finished series be added to. On disk it stays finished until a checkpoint counts more, so
+// a first write that fails or is cut short leaves it as it was.
+pub fn Archive.unseal(edit self) {
+  @state.is_unsealed = true
+  @save()
+}
+
 // Adds the next stretch of the series. `origin` is as in a Position.
 pub fn Archive.add(edit self, stretch: Stretch, origin: Int) {
   require stretch.from == @state.next
@@ -238,6 +256,8 @@ pub fn Archive.add(edit self, stretch: Stretch, origin: Int) {
   @state.seams_bytes = @seams.size
   if not seam_lines.is_empty() { @state.seams_ending = seam_lines.last_bytes(ending_bytes) }
   @state.totals.count(stretch)
+  @state.is_finished = false
+  @state.is_unsealed = false
 }
 
 fn Totals.count(edit self, stretch: Stretch) {
@@ -274,5 +294,6 @@ pub fn Archive.save_if_due(edit self) {
 
 pub fn Archive.finish(edit self) {
   @state.is_finished = true
+  @state.is_unsealed = false
   @save()
 }

@@ -66,7 +66,7 @@ pub type Draft {
 }
 
 pub fn Draft.open(folder: Path, job: Job) -> Draft {
-  archive = Archive.open(folder, job, is_to_fill: true)
+  archive = Archive.open(folder, job, :fill)
   Draft {
     last_break: find_last_break(folder),
     old_series: SeriesReader.open(folder),

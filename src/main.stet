@@ -1,15 +1,16 @@
 // splice --out FOLDER --agree N [OPTIONS] PROGRAM ARGUMENT...
 import cli
+import error
 import io
 import sockets
 import tasks
-import ./archive { Archive, Draft, Job, Totals }
+import ./archive { Archive, Draft, Job, Purpose, Totals }
 import ./attempts { Count, Rule }
 import ./filler
-import ./planner { Policy }
+import ./planner { Policy, Stuck }
 import ./processor { Interrupted, Processor }
 import ./records { Sample }
-import ./supervisor { Supervisor }
+import ./supervisor { NeverJoinable, Supervisor }
 
 // An attempt only gets records that have been shown to be whole.
 claim before attempts.Attempt.offer(_, _) inside processor.pass_on { true }
@@ -31,10 +32,12 @@ data Options {
   pause: Duration = 1s,         // how long to wait between tries of the same start
   stall: Stall?,                // treat this long without output as a crash
   fill: Bool,                   // try to fill the gaps of a finished series
+  extend: Bool,                 // carry a finished series on to the new end of its input
   program: cli.Setting,         // the processor
   arguments: cli.Rest,          // its arguments, where {start} stands for the sample to start at
 }
   where warm_up <= (max_warm_up else planner.no_limit), "--warm-up is above --max-warm-up",
+    not (extend and fill), "--extend can't be used with --fill",
     arguments.texts().any(word => word.contains(processor.placeholder)),
     "one of the processor's arguments has to contain \{start}"
 
@@ -70,15 +73,25 @@ fn splice(options: Options) -> Totals {
   command += arguments
   job = Job { command, first: options.first, rule }
   if options.fill { return fill(runner, options.out.path(), job) }
-  var output = tasks.uncanceled(forever, () => Archive.open(options.out.path(), job))
-  if not output.is_finished() {
-    runner.complete(edit output) catch Interrupted(e) {
-      output.save()
-      fail e
-    }
+  purpose: Purpose = if options.extend { :extend } else { :run }
+  var output = tasks.uncanceled(forever, () => Archive.open(options.out.path(), job, purpose))
+  samples_before = output.totals().samples
+  if options.extend or not output.is_finished() { complete(runner, edit output) }
+  added = output.totals().samples - samples_before
+  if options.extend {
+    Console.print("{added.with_noun("sample", "samples")} added")
   }
 
   output.totals()
+}
+
+fn complete(runner: Supervisor, edit output: Archive) {
+  runner.complete(edit output) catch e {
+    if e is Interrupted(_) { output.save() }
+    if e is not Stuck(_) | NeverJoinable(_) { fail e }
+    outcome: LogLine = if output.is_finished() { "wasn't extended" } else { "is unfinished" }
+    fail error.other("{e}, so the series {outcome}")
+  }
 }
 
 fn fill(runner: Supervisor, folder: Path, job: Job) -> Totals {

@@ -18,9 +18,7 @@ pub data Policy { warm_up: Count, max_warm_up: Count, tries: Count, max_skip: Si
 pub data Stuck { sample: Int }
 
 pub Stuck is Shown {
-  fn text(self) -> LogLine {
-    "no start from sample {@sample} up to --max-skip works, so the series is unfinished"
-  }
+  fn text(self) -> LogLine { "no start from sample {@sample} up to --max-skip works" }
 }
 
 // The input ended, long after this bad sample, with the starts still disagreeing.

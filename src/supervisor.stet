@@ -14,8 +14,7 @@ pub data NeverJoinable { agree: Int }
 
 pub NeverJoinable is Shown {
   fn text(self) -> LogLine {
-    outcome: LogLine = "so the series is unfinished"
-    "the processor never printed enough to be joined with --agree {@agree}, {outcome}"
+    "the processor never printed enough to be joined with --agree {@agree}"
   }
 }
 
@@ -143,5 +142,10 @@ fn store(edit attempt: Attempt, origin: Int, edit output: Archive) {
   stretch = attempt.take_stretch() else return
 
   // A signal mustn't come between a stretch's seams and its samples.
-  tasks.uncanceled(forever, () => output.add(stretch, origin))
+  tasks.uncanceled(forever, () => {
+    was_finished = output.is_finished()
+    if was_finished { output.unseal() }
+    output.add(stretch, origin)
+    if was_finished { output.save() }
+  })
 }
