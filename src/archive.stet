@@ -193,7 +193,7 @@ fn Archive.read_tail(self, size: Size) -> List<Record> {
   count = @state.job.rule.agree
   lines = tasks.uncanceled(forever, () => last_lines(@series.file, size, count))
   tail = lines.filter_map(line => records.parse(line))
-  if tail.size != count or tail[count - 1].sample + 1 != @state.next {
+  if tail.size != min(count, @state.totals.samples) or tail.last()?.sample != @state.next - 1 {
     fail error.other("the end of series.txt doesn't match its checkpoint")
   }
 

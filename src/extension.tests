@@ -99,3 +99,25 @@ test "an extension that can't agree leaves out one sample, but only if the input
     expect outline() == expected and starts() == [25, 15, 0, 0]
   })
 }
+
+test "a series that's too short to be joined loses one sample, which a fill restores"
+    with scenarios {
+  (end, expected) =
+    each((0, ""), (1, "gap 1 1 disagreement"), (4, "gap 4 4 disagreement"), (5, "join 0 4"))
+  with_tool(() => {
+    finish(Input { end })
+    expect extend(Input { end }).stdout.starts_with("0 samples added") and outline() == ""
+    expect extend(Input { end: 40 }).exit_code == 0 and outline() == expected
+    finish(Input { end: 40 }, "--fill {usual}")
+    expect_unbroken(Input { end: 40 })
+  })
+}
+
+test "samples before a crash gap don't count toward a join after it" with scenarios {
+  (end, expected) = each((40, "gap 40 40 disagreement"), (41, "join 36 40"))
+  with_tool(() => {
+    finish(Input { end, dies: [20] })
+    expect extend(Input { end: 80, dies: [20] }).exit_code == 0
+    expect outline() == "gap 19 35 crash, {expected}"
+  })
+}
