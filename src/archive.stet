@@ -14,7 +14,7 @@ import system
 import tasks
 import ./attempts { Rule }
 import ./records { Record, Sample }
-import ./series { Gap, Join, Position, Seam, Stretch }
+import ./series { Ending, Gap, Join, Position, Seam, Stretch }
 
 // This bounds the work that a kill can lose.
 const checkpoint_interval = 5s
@@ -156,7 +156,7 @@ fn open_checked(path: Path, size: Size, ending: Str, is_finished: Bool) -> io.Ap
 
 // Drops what was added after the checkpoint, once the series is seen to end there.
 fn Archive.cut_back(edit self) {
-  _ = @read_tail(@state.series_bytes)
+  _ = @read_end(@state.series_bytes)
 
   // The samples go first, so that none outlasts the gap before it.
   @series.cut_to(@state.series_bytes)
@@ -175,7 +175,7 @@ pub spec fn Archive.is_empty(self) -> Bool { @series.size == 0 }
 pub spec fn Archive.is_at(self, position: Position) -> Bool {
   position.next == @state.next
     and if position.tail.last() is some(last) {
-      last.sample + 1 == @state.next
+      last.sample < @state.next and (last.sample + 1 == @state.next) == (position.ending is :sample)
     } else {
       @is_empty()
     }
@@ -184,20 +184,41 @@ pub spec fn Archive.is_at(self, position: Position) -> Bool {
 pub fn Archive.position(self) -> Position {
   claim if succeeds { @is_at(result) }
 
-  Position { next: @state.next, origin: @state.origin, tail: @read_tail(@series.size) }
+  @read_end(@series.size)
 }
 
-// Reads the last records in the first `size` bytes of the series.
-fn Archive.read_tail(self, size: Size) -> List<Record> {
-  if size == 0 { return [] }
-  count = @state.job.rule.agree
-  lines = tasks.uncanceled(forever, () => last_lines(@series.file, size, count))
+// Reads how the first `size` bytes of the series end.
+fn Archive.read_end(self, size: Size) -> Position {
+  Checkpoint { job, next, origin, totals, .. } = @state
+  lines = tasks.uncanceled(forever, () => last_lines(@series.file, size, job.rule.agree))
   tail = lines.filter_map(line => records.parse(line))
-  if tail.size != min(count, @state.totals.samples) or tail.last()?.sample != @state.next - 1 {
-    fail error.other("the end of series.txt doesn't match its checkpoint")
+  after_tail = (tail.last()?.sample else job.first - 1) + 1
+  if tail.size != min(job.rule.agree, totals.samples)
+      or tail.is_empty() != (size == 0)
+      or after_tail > next {
+    fail mismatched_end()
   }
 
-  tail
+  ending: Ending = if after_tail == next { :sample } else { @read_last_gap(after_tail) }
+  Position { next, origin, tail, ending }
+}
+
+// The series has no samples from this one on, so its last seam has to be a gap that ends it.
+fn Archive.read_last_gap(self, from: Int) -> Ending {
+  claim if succeeds { result is not :sample }
+
+  lines = tasks.uncanceled(forever, () => last_lines(@seams.file, @state.seams_bytes, 1))
+  [:gap(gap)] = lines.filter_map(line => series.parse_seam(line)) else fail mismatched_end()
+  if gap.first < from or gap.last + 1 != @state.next { fail mismatched_end() }
+  match gap.reason {
+    :crash => :crash_gap(@state.job.first)
+    :disagreement => :disagreement_gap
+    :skipped => fail mismatched_end()
+  }
+}
+
+fn mismatched_end() -> error.Error {
+  error.other("the end of series.txt doesn't match its checkpoint")
 }
 
 // Returns the last `count` whole lines of a file of this size, or all if it has fewer.

@@ -39,6 +39,9 @@ pub type Goal =
   | begin
   // Do the same after a gap. `witness` is the window that another start gave, if there was one.
   | resume(witness: List<Record>?)
+  // Carry on straight after a crash gap that ended the series, if the window agrees with the one
+  // that another start gave.
+  | follow(witness: List<Record>)
   // Keep nothing, and only find out whether the processor can begin here.
   | probe
   // Do the same, and find where to start a witness that's `head_start` samples younger.
@@ -206,7 +209,7 @@ fn Attempt.judge_window(edit self) {
   claim if @plan.goal is :join(tail) and all_agree(tail, @window, @rule) { @stage is :keeping }
 
   // A new segment begins with its window, and a join doesn't repeat it.
-  claim if @plan.goal is :begin | :resume(_) {
+  claim if @plan.goal is :begin | :resume(_) or (@plan.goal is :follow(_) and @stage is :keeping) {
     identical(@stretch.records, @window)
   } else {
     @stretch.records.is_empty()
@@ -222,7 +225,8 @@ fn Attempt.judge_window(edit self) {
     } else {
       @stage = :disagreed
     }
-    :begin | :resume(_) => {
+    :follow(witness) if not @rule.accepts(witness, @window) => @stage = :disagreed
+    :begin | :resume(_) | :follow(_) => {
       reason = @gap_reason()
       @stage = :keeping
       for i, record in @window {
@@ -238,7 +242,7 @@ fn Attempt.gap_reason(self) -> Reason {
   match @plan.goal {
     :resume(some(witness)) if @rule.accepts(witness, @window) => :crash
     :resume(_) => :disagreement
-    :begin | :join(_) | :probe | :measure(_) | :witness => :skipped
+    :begin | :join(_) | :follow(_) | :probe | :measure(_) | :witness => :skipped
   }
 }
 
@@ -246,7 +250,12 @@ fn Attempt.gap_reason(self) -> Reason {
 pub fn Attempt.reach_end(edit self) {
   @has_ended = true
   if @stage is not :warming_up { return }
-  if max(@plan.start, @reached) < @stretch.next { fail EndedEarly {} }
+
+  // A witness may be started too near the end to print anything.
+  if max(@plan.start, @reached) < @stretch.next and @plan.goal is not :witness {
+    fail EndedEarly {}
+  }
+
   @judge_window()
 
   // If the input ended during the warm-up, the series ends with a gap.

@@ -92,11 +92,12 @@ fn find_last_break(folder: Path) -> Gap? {
 pub fn Draft.totals(self) -> Totals { @state.totals }
 pub fn Draft.read_old_seams(self) -> SeamReader { SeamReader.open(@archive.folder) }
 
-// This gap stays, which may limit how far a later fill backs up.
-pub fn Draft.leave(edit self, gap: Gap) {
+// This gap stays, which may limit how far a later fill backs up. If it continues another, the start
+// that followed it may be in that one.
+pub fn Draft.leave(edit self, gap: Gap, is_continued: Bool) {
   if gap == @last_break {
     @origin = @state.origin
-  } else if gap.reason is :crash {
+  } else if gap.reason is :crash and not is_continued {
     @origin = gap.first
   }
 }

@@ -2,7 +2,8 @@
 import server/scenarios { CommandResult }
 import ./changing_filter { Input }
 import ./runs {
-  both_files, contents, expect_unbroken, finish, outline, range, splice, starts, usual, with_tool,
+  both_files, contents, expect_unbroken, finish, number, outline, range, splice, starts, usual,
+  with_tool,
 }
 
 fn extend(input: Input, options: Str = usual) -> CommandResult {
@@ -119,5 +120,86 @@ test "samples before a crash gap don't count toward a join after it" with scenar
     finish(Input { end, dies: [20] })
     expect extend(Input { end: 80, dies: [20] }).exit_code == 0
     expect outline() == "gap 19 35 crash, {expected}"
+  })
+}
+
+test "a series that ends with a crash gap goes on with settled values, as soon as it can"
+    with scenarios {
+  (bad, later, expected) = each(
+    (84, Input { dies: [84] }, "gap 83 99 crash"),
+    (85, Input { dies: [85] }, "gap 84 99 crash, gap 100 100 crash"),
+    (99, Input { dies: [99] }, "gap 98 99 crash, gap 100 114 crash"),
+    (99, Input {}, "gap 98 99 crash"),
+    (99, Input { settles: 30 }, "gap 98 99 crash"),
+    (84, Input { dies: [84], settles: 15 }, "gap 83 99 crash, gap 100 114 crash"),
+    (84, Input { dies: [84, 102] }, "gap 83 99 crash, gap 100 117 crash"),
+  )
+  input = Input { ..later, end: 200 }
+  with_tool(() => {
+    finish(Input { end: 100, dies: [bad] })
+    before = both_files()
+    expect extend(Input { ..input, end: 100 }).stdout.starts_with("0 samples added")
+    expect extend(Input { end: 99 }).stderr.contains("ends before the series does")
+    expect both_files() == before and is_finished()
+
+    expect extend(input).exit_code == 0 and outline() == expected
+    kept = range(number(expected, expected.words().count() - 2) + 1, 200)
+    expect both_files().0 == before.0 + kept.map(sample => "{sample} {input.settles}\n").join("")
+  })
+}
+
+test "one outage doesn't lengthen the crash gap that ended a series" with scenarios {
+  (bad, more) = each((84, ""), (200, ""), (90, ", gap 100 105 crash"))
+  from = each(0..8)
+  with_tool(() => {
+    finish(Input { end: 100, dies: [min(bad, 99)] })
+    input = Input { end: 200, dies: [bad], outage: range(from, from + each(1, 3, 7, 20)) }
+    expect extend(input).exit_code == 0 and outline().ends_with(" 99 crash{more}")
+  })
+}
+
+test "values that two starts didn't agree on never follow the old crash gap" with scenarios {
+  input = Input { end: 100, dies: [84], settles: 9999 }
+  options = "{usual} --max-warm-up 10"
+  with_tool(() => {
+    finish(input, options)
+    expect extend(Input { ..input, end: 200 }, options).exit_code == 0
+    expect outline() == "gap 83 99 crash, gap 100 100 disagreement"
+  })
+}
+
+test "a series that's only a gap still needs its warm-up" with scenarios {
+  with_tool(() => {
+    expect extend(Input { end: 10, dies: [0] }).stdout.ends_with("1 gap, 10 missing\n")
+    expect extend(Input { end: 40, dies: [0] }).stdout.starts_with("24 samples added")
+    expect outline() == "gap 0 9 crash, gap 10 15 crash"
+  })
+}
+
+test "a series that ends with a disagreement needs no second one" with scenarios {
+  input = Input { end: 41, altered: [38] }
+  (life, expected) = each((99, "[0]"), (30, "[0, 0, 0, 41, 0, 0, 0, 21]"))
+  with_tool(() => {
+    finish(Input { end: 40 })
+    expect extend(input).stdout.starts_with("0 samples added")
+    expect extend(Input { ..input, end: 50, life }).stdout.starts_with("9 samples added")
+    expect outline() == "gap 40 40 disagreement" and "{starts()}" == expected
+  })
+}
+
+test "two gaps that touch stay together, and are filled together" with scenarios {
+  input = Input { end: 200, dies: [90] }
+  with_tool(() => {
+    finish(Input { ..input, end: 100 })
+    expect extend(input).exit_code == 0
+    result = splice(input, "--fill {usual}")
+    expect result.stdout.starts_with("0 samples filled")
+    for gap in ["89 99", "100 105"] {
+      expect result.stderr.contains("gap {gap} crash stays: its fill would need a crash gap")
+    }
+
+    finish(Input { end: 200 }, "--fill {usual}")
+    expect outline() == "join 84 88, rejoin 106 110"
+    expect_unbroken(Input { end: 200 })
   })
 }

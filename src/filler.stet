@@ -50,12 +50,23 @@ fn Filler.run(edit self) {
 }
 
 fn Filler.try_each_gap(edit self) {
+  var obstacle: Obstacle? = none, last_end: Int? = none
   while tasks.uncanceled(forever, () => @agenda.take_gap()) is some(gap) {
-    if gap.first >= @draft.replaced_to { @try_gap(gap) }
+    if gap.first < @draft.replaced_to { continue }
+
+    // An extension can leave a gap right after another, which is only more of the same.
+    is_continued = gap.first == last_end
+    last_end = gap.last + 1
+    if not is_continued { obstacle = @try_gap(gap) }
+    if obstacle is some(why) and gap.reason is not :skipped {
+      @draft.leave(gap, is_continued)
+      Log.line("splice: gap {gap.first} {gap.last} {gap.reason} stays: its fill {why}")
+    }
   }
 }
 
-fn Filler.try_gap(edit self, gap: Gap) {
+// Returns why the gap stays, if it does.
+fn Filler.try_gap(edit self, gap: Gap) -> Obstacle? {
   claim before Draft.keep(_, _) { last Fill.has_succeeded returned true }
 
   @position = tasks.uncanceled(forever, () => @draft.begin(gap))
@@ -67,12 +78,9 @@ fn Filler.try_gap(edit self, gap: Gap) {
     @follow_plan(edit fill) catch EndedEarly(_) { @stop(edit fill, :early_end, Int.max_value()) }
   }
 
-  if fill.has_succeeded() {
-    tasks.uncanceled(forever, () => @draft.keep(fill.rejoin()))
-  } else if fill.stage is :given_up(obstacle) and gap.reason is not :skipped {
-    @draft.leave(gap)
-    Log.line("splice: gap {gap.first} {gap.last} {gap.reason} stays: its fill {obstacle}")
-  }
+  if fill.has_succeeded() { tasks.uncanceled(forever, () => @draft.keep(fill.rejoin())) }
+
+  if fill.stage is :given_up(obstacle) { obstacle } else { none }
 }
 
 fn Filler.wants_more(self, fill: Fill) -> Bool {

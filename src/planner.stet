@@ -90,6 +90,8 @@ type Search =
   | rechecking(Finding)
   | reviewing(Check, Finding)
   | skipping(Plan)
+  // This start has settled within the crash gap that ends the series, so it needs no more of one.
+  | following(start: Int, witness: List<Record>)
 
 // A plan that keeps crashing has either met bad input, or asks for a longer life than the processor
 // has. A probe that starts where it died tells which. Meanwhile, the search waits.
@@ -116,6 +118,8 @@ pub type Planner {
   // Where to go on from, once no restart is going to agree.
   unjoinable_start: Int? = none,
   search: Search = :not_needed,
+  // Whether the input in a crash gap that ends the series has been found to be still bad.
+  is_unmended: Bool = false,
   // The way past a gap with the longest warm-up that two starts have disagreed on.
   unsettled: Finding? = none,
   // Repeats the crash that ruled out the search's last bad start.
@@ -142,12 +146,21 @@ pub type Planner {
   claim every method except [note_progress] { identical(@position, old @position) }
 
 pub fn Planner.new(policy: Policy, rule: Rule, take position: Position) -> Planner {
-  Planner { policy, rule, position, warm_up: policy.warm_up, trusted_warm_up: policy.warm_up }
+  planner_with(policy, rule, position, policy.warm_up)
 }
+
+fn planner_with(policy: Policy, rule: Rule, take position: Position, warm_up: Count) -> Planner {
+  var plans = Planner { policy, rule, position, warm_up, trusted_warm_up: warm_up }
+  if plans.ends_with_crash_gap() { plans.measure_from(plans.position.next - 1) }
+  plans
+}
+
+// Then there's nothing to join, so the search goes on from where the input ended.
+fn Planner.ends_with_crash_gap(self) -> Bool { @position.ending is :crash_gap(_) }
 
 pub fn Planner.plan(self) -> Plan {
   // Only a join may put a sample right after another attempt's.
-  claim if not @position.tail.is_empty() {
+  claim if not @position.tail.is_empty() and @position.ending is :sample {
     result.goal is :join(_) or result.settled > @position.next
   }
 
@@ -163,11 +176,12 @@ pub fn Planner.plan(self) -> Plan {
     :measuring(comparison) => @comparison_plan(comparison)
     :reviewing(:last_bad(probe) | :jumped_over(probe) | :good_start(probe), _) => @probe_plan(probe)
     :skipping(plan) => plan
+    :following(start, witness) => Plan { start, settled: @position.next, goal: :follow(witness) }
   }
 }
 
 fn Planner.probe_plan(self, probe: Probe) -> Plan {
-  require probe.start >= @position.next
+  require probe.start >= @position.next or @position.ending is not :sample
 
   Plan { start: probe.start, settled: probe.start + 1 + probe.age, goal: :probe }
 }
@@ -189,7 +203,7 @@ fn Planner.comparison_plan(self, comparison: Comparison) -> Plan {
 }
 
 fn Planner.settled_after_gap(self, start: Int, holes: Int = 0) -> Int {
-  require start >= @position.next and holes >= 0
+  require (start >= @position.next or @ends_with_crash_gap()) and holes >= 0
 
   start + warm_up_after_gap(@warm_up) + holes
 }
@@ -203,6 +217,11 @@ fn stagger(warm_up: Count) -> Int { warm_up.ceil_div(2) }
 // The plan that carries on from the end of the series, without skipping any input.
 fn Planner.direct_plan(self) -> Plan {
   next = @position.next
+  if @position.ending is not :sample {
+    // The disagreement has been declared already.
+    return Plan { start: @unjoinable_start else @position.origin, settled: next, goal: :begin }
+  }
+
   first = @position.tail.first() else return Plan { start: next, settled: next, goal: :begin }
   if @unjoinable_start is some(start) {
     return Plan { start, settled: next + 1, goal: :resume(none) }
@@ -221,8 +240,10 @@ fn Planner.back_up_by(edit self, distance: Count) {
   @detour = distance - @warm_up
 }
 
-// Whether the current plan declares a gap past bad input.
-pub fn Planner.is_skipping(self) -> Bool { @search is :skipping(_) }
+// Whether the current plan declares a gap past bad input that no gap covers yet.
+pub fn Planner.is_skipping(self) -> Bool {
+  @search is :skipping(plan) and (plan.start > @position.next or not @ends_with_crash_gap())
+}
 
 // The origin of the segment that the current plan adds to.
 pub fn Planner.origin(self) -> Int {
@@ -250,12 +271,17 @@ pub fn Planner.forgo_comparison(edit self) {
 }
 
 fn Planner.starting_over(self, take position: Position, warm_up: Count) -> Planner {
-  Planner { policy: @policy, rule: @rule, position, warm_up, trusted_warm_up: warm_up }
+  planner_with(@policy, @rule, position, warm_up)
 }
 
 pub fn Planner.note_disagreement(edit self, attempt: Report) {
   start = @plan().start
   @forget_crashes()
+  if @search is :following(_, _) {
+    @search = :skipping(Plan { start, settled: @position.next + 1, goal: :resume(none) })
+    return
+  }
+
   @disagreeing_starts.push(start)
   @age_at_disagreement = attempt.lived
   distance = @distance()
@@ -280,6 +306,8 @@ pub fn Planner.note_crash(edit self, attempt: Report) {
   match @diagnosis {
     :pending(probe) if attempt.reached > probe.start => @note_headway(probe, attempt)
     _ if @crashes < @policy.tries => {}
+    _ if @search is :measuring(comparison) and comparison.start < @position.origin =>
+      @keep_to_origin(repeat)
     :short_life => if not @ask_for_less(attempt.lived) { @look_ahead(repeat) }
     :pending(probe) => {
       @diagnosis = :bad_input(probe.start)
@@ -287,6 +315,14 @@ pub fn Planner.note_crash(edit self, attempt: Report) {
     }
     :not_made | :bad_input(_) => @begin_diagnosis(attempt, repeat)
   }
+}
+
+// The input that a crash gap was declared for still crashes the processor.
+fn Planner.keep_to_origin(edit self, repeat: Probe) {
+  @forget_crashes()
+  @last_bad = repeat
+  @is_unmended = true
+  @measure_from(@position.origin)
 }
 
 fn Planner.begin_diagnosis(edit self, attempt: Report, repeat: Probe) {
@@ -337,16 +373,21 @@ fn Planner.ask_for_less(edit self, life: Int) -> Bool {
   }
 
   unsettled = @unsettled.take() else return @shorten_warm_up(life)
-  @search = :rechecking(unsettled)
+  @recheck(unsettled)
   true
 }
 
 fn Planner.back_up_less(edit self, life: Int) -> Bool {
   Plan { start: too_far, settled, goal } = @plan()
-  too_near = @disagreeing_starts.last() else return @shorten_warm_up(life)
+  if @disagreeing_starts.is_empty() and @position.ending is :sample {
+    return @shorten_warm_up(life)
+  }
 
   // A hole in the input can leave room for a much longer warm-up between the two.
-  if goal is :join(_) and life_margin * @age_at_disagreement < life and too_near - too_far > 1 {
+  if goal is :join(_)
+      and @disagreeing_starts.last() is some(too_near)
+      and life_margin * @age_at_disagreement < life
+      and too_near - too_far > 1 {
     @back_up_by(settled - (too_far + (too_near - too_far) / 2))
     return true
   }
@@ -364,8 +405,8 @@ fn Planner.shorten_warm_up(edit self, life: Int) -> Bool {
   if too_long <= 1 { return false }
   @warm_up = max(min(too_long, life) / 2, 1)
   match @search {
-    :measuring(comparison) => @search = measuring_from(comparison.start)
-    :skipping(_) => @search = measuring_from(plan.start)
+    :measuring(comparison) => @measure_from(comparison.start)
+    :skipping(_) | :following(_, _) => @measure_from(plan.start)
     :not_needed | :probing(_, _) | :rechecking(_) | :reviewing(_, _) => {}
   }
 
@@ -388,13 +429,16 @@ fn Planner.look_ahead(edit self, repeat: Probe) {
     :measuring(comparison) => @narrow(comparison.start, none)
     :reviewing(:good_start(probe), _) => @narrow(probe.start, none)
     :rechecking(finding) | :reviewing(_, finding) => @review(finding)
-    :skipping(plan) => @narrow(plan.start, none)
+    :skipping(_) | :following(_, _) => @narrow(@plan().start, none)
   }
 }
 
 fn Planner.finding(self, good: Int, take plan: Plan?) -> Finding {
   var checks = List<Check>()
-  if good > @position.next and @last_bad is some(probe) { checks.push(:last_bad(probe)) }
+  if (good > @position.next or @ends_with_crash_gap()) and @last_bad is some(probe) {
+    checks.push(:last_bad(probe))
+  }
+
   (first_sweep, second_sweep) = sweeps.across(@position.next, good, @rule.agree, @warm_up)
   checks += @checks_at(first_sweep)
   if not second_sweep.is_empty() { checks.push(:good_start(Probe { start: good, age: 0 })) }
@@ -407,6 +451,13 @@ fn Planner.checks_at(self, sweep: [Int]) -> List<Check> {
   sweep
     .filter(start => not @revisited.has(start))
     .map(start => Check.jumped_over(Probe { start, age: warm_up_after_gap(@warm_up) - 1 }))
+}
+
+// Tries the direct plan again before the checks, if there is one.
+fn Planner.recheck(edit self, take finding: Finding) {
+  proved require finding.leaves_gap_at(@position.next)
+
+  if @ends_with_crash_gap() { @review(finding) } else { @search = :rechecking(finding) }
 }
 
 // Moves on to the next check, or acts on the finding if it has passed them all.
@@ -447,29 +498,30 @@ pub fn Planner.note_survival(edit self, probe: Report) {
     :measuring(comparison) => if comparison.window is some(warmer) {
       @note_later_start(comparison, probe.window, @rule.accepts(warmer, probe.window))
     } else {
-      @search = @after_good_start(comparison, probe)
+      @note_good_start(comparison, probe)
     }
     :reviewing(:last_bad(_), _) => @search_afresh()
     :reviewing(:jumped_over(check), finding) => @go_back(check.start, finding.warm_up)
     :reviewing(:good_start(_), finding) => @review(finding)
-    :not_needed | :rechecking(_) | :skipping(_) => panic("only a probe survives")
+    :not_needed | :rechecking(_) | :skipping(_) | :following(_, _) => panic("only a probe survives")
   }
 }
 
-fn Planner.after_good_start(self, comparison: Comparison, probe: Report) -> Search {
+fn Planner.note_good_start(edit self, comparison: Comparison, probe: Report) {
   if comparison.last_chance is not none {
-    return :measuring(Comparison { ..comparison, window: probe.window })
+    @search = :measuring(Comparison { ..comparison, window: probe.window })
+    return
   }
 
   measured = Comparison { ..comparison, holes: probe.holes, early_holes: probe.early_holes }
   if not probe.window.is_empty() or not @loses_too_much(probe) {
-    :measuring(Comparison { ..measured, window: probe.window })
+    @search = :measuring(Comparison { ..measured, window: probe.window })
   } else if @unsettled is none {
     // The warm-up is one that the joins needed, and these starts have yet to be compared.
     last_chance = max(probe.reached - @rule.agree, @position.next + 1)
-    :measuring(Comparison { ..measured, last_chance })
+    @search = :measuring(Comparison { ..measured, last_chance })
   } else {
-    :rechecking(@finding(comparison.start, none))
+    @recheck(@finding(comparison.start, none))
   }
 }
 
@@ -482,19 +534,35 @@ fn Planner.loses_too_much(self, probe: Report) -> Bool {
 
 fn Planner.note_later_start(edit self, comparison: Comparison, window: [Record], agrees: Bool) {
   Comparison { start, holes, .. } = comparison
-  settled = @settled_after_gap(start, holes)
+  warm = @settled_after_gap(start, holes)
+  if agrees and warm == @position.next {
+    @search = :following(start, window)
+    return
+  }
+
+  settled = max(warm, @position.next + 1)
   plan = Plan { start, settled, goal: :resume(window.filter(record => record.sample >= settled)) }
   if not agrees and comparison.last_chance is not none {
-    @search = :rechecking(@finding(start, none))
+    @recheck(@finding(start, none))
   } else if agrees or not @double_warm_up() {
-    @search = :rechecking(@finding(start, plan))
+    @recheck(@finding(start, plan))
   } else {
     @unsettled = @finding(start, plan)
-    @search = measuring_from(start)
+    @measure_from(start)
   }
 }
 
-fn measuring_from(start: Int) -> Search { :measuring(Comparison { start }) }
+// Begins a comparison. A start before the end of the series is moved so that its warm-up ends
+// there, or as soon after as it can.
+fn Planner.measure_from(edit self, good: Int) {
+  var start = good
+  if good < @position.next and @position.ending is :crash_gap(input_from) {
+    earliest = if @is_unmended { @position.origin } else { input_from }
+    start = max(earliest, @position.next - warm_up_after_gap(@warm_up))
+  }
+
+  @search = :measuring(Comparison { start })
+}
 
 // Returns false if the warm-up is already as long as it may be.
 fn Planner.double_warm_up(edit self) -> Bool {
@@ -503,12 +571,14 @@ fn Planner.double_warm_up(edit self) -> Bool {
   true
 }
 
-fn Planner.narrow(edit self, bad: Int, works: Int?) {
+fn Planner.narrow(edit self, failed: Int, works: Int?) {
+  bad = max(failed, @position.next - 1)  // The search doesn't look before the end of the series.
+
   // If a nearer start comes to nothing, the one that the search went back for isn't jumped again.
   good = works else @revisited.filter(start => start > bad).min()
   if good is none and bad - @position.next >= @policy.max_skip {
     fail Stuck { sample: @position.next }
   }
 
-  @search = if good == bad + 1 { measuring_from(bad + 1) } else { :probing(bad, good) }
+  if good == bad + 1 { @measure_from(bad + 1) } else { @search = :probing(bad, good) }
 }

@@ -133,11 +133,18 @@ pub fn parse_seam(line: [u8]) -> Seam? {
   }
 }
 
+// What the series ends with. It's only a gap if the input ended there.
+pub type Ending =
+  | sample
+  | disagreement_gap
+  | crash_gap(input_from: Int)  // This is --first.
+
 // What a restart needs to know about the end of the series.
 pub data Position {
   next: Int,           // The first sample that isn't accounted for.
   origin: Int,         // Where the attempt that began the last segment was started.
   tail: List<Record>,  // The records that a join has to agree with, or none if the series is empty.
+  ending: Ending = :sample,
 }
 
 // Moves to the end of the next stretch, and keeps a tail of `count` records.
