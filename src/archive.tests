@@ -290,3 +290,29 @@ test "a power cut at any step leaves the old series or the new, and no undeclare
   Disk.restart(each(0..10))
   always(are_holes_declared, expect_old_or_longer_series)
 }
+
+test "an extension's first write is dropped if it wasn't saved, and the series is sealed again" {
+  finish_samples([0, 1])
+  sealed = io.read("out/checkpoint.json")
+  var archive = Archive.open("out", job(), :extend)
+  archive.unseal()
+  archive.add_samples([3, 4])
+  _ = take archive
+
+  expect Archive.open("out", job(), each(Purpose.all)).is_finished()
+  expect io.read("out/series.txt") == "0 0\n1 0\n" and io.read("out/seams.txt") == ""
+  expect io.read("out/checkpoint.json") == sealed
+}
+
+test "an extension doesn't cut off what someone else has added to a finished series" {
+  finish_samples([0, 1])
+  io.append_lines("out/series.txt", "2 0\n")
+  expect Archive.open("out", job(), :extend) fails error.Error { .. }
+  expect io.read("out/series.txt") == "0 0\n1 0\n2 0\n"
+}
+
+test "a series that stops short of its checkpoint is refused, unless its last gap says why" {
+  save_samples([1, 2, 5])
+  io.save("out/series.txt", "1 0\n2 0\n3 0\n")
+  expect refusal(job()).contains("doesn't match its checkpoint")
+}

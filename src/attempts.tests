@@ -92,3 +92,11 @@ test "a probe keeps nothing" {
   attempt.reach_end()
   expect attempt.stage is :survived and attempt.written() == ""
 }
+
+test "nothing follows an old crash gap unless another start gave the same" {
+  (value, expected) = each((0, "10 0\n11 0\n12 0\n13 0\n"), (1, ""))
+  goal = Goal.follow([record(10), record(11), record(12, value)])
+  var attempt = Attempt.new(Plan { start: 8, settled: 10, goal }, rule, 10)
+  attempt.offer_all([8, 9, 10, 11, 12, 13])
+  expect attempt.written() == expected
+}

@@ -1,9 +1,15 @@
 // Tests of --extend, which run the real main on a simulated machine.
-import server/scenarios { CommandResult }
-import ./changing_filter { Input }
+import sim
+import tasks
+import unix
+import server/scenarios {
+  CommandResult, power_loss, run_command, set_disk_fault, start_command, wait,
+}
+import ./changing_filter { Input, Line }
+import ./fill_model { Model }
 import ./runs {
-  both_files, contents, expect_unbroken, finish, number, outline, range, splice, starts, usual,
-  with_tool,
+  both_files, command, contents, expect_unbroken, finish, lines_of, number, outline, range,
+  set_input, splice, starts, usual, with_tool,
 }
 
 fn extend(input: Input, options: Str = usual) -> CommandResult {
@@ -168,6 +174,15 @@ test "values that two starts didn't agree on never follow the old crash gap" wit
   })
 }
 
+test "a start that only just lives to be compared isn't tried forever" with scenarios {
+  input = Input { end: 100, dies: [84], settles: 9999 }
+  with_tool(() => {
+    finish(input)
+    expect extend(Input { ..input, end: 108, life: 21 }).exit_code == 0
+    expect outline() == "gap 83 99 crash, gap 100 100 disagreement"
+  })
+}
+
 test "a series that's only a gap still needs its warm-up" with scenarios {
   with_tool(() => {
     expect extend(Input { end: 10, dies: [0] }).stdout.ends_with("1 gap, 10 missing\n")
@@ -201,5 +216,168 @@ test "two gaps that touch stay together, and are filled together" with scenarios
     finish(Input { end: 200 }, "--fill {usual}")
     expect outline() == "join 84 88, rejoin 106 110"
     expect_unbroken(Input { end: 200 })
+  })
+}
+
+type Few = Int where 1 <= it <= 4
+
+fn draw_samples(most: Int) -> List<Int> { List.filled_by(Sim.below(most + 1), _ => Sim.below(60)) }
+
+fn true_output(input: Input) -> List<Line> { Input { ..input, dies: [], life: none }.output(0).0 }
+
+// The rules that must hold of a series whose lines each end with the number of their run.
+// Returns the sample after its end.
+fn expect_sound(input: Input, agree: Int) -> Int {
+  series = lines_of("out/series.txt")
+  seams = lines_of("out/seams.txt")
+  samples = series.map(line => number(line))
+  missing = seams
+    .filter(seam => seam.starts_with("gap"))
+    .flat_map(gap => range(number(gap, 1), number(gap, 2) + 1))
+  expect samples.is_sorted() and seams.map(seam => number(seam, 2)).is_sorted()
+  expect (samples + missing).sorted() == range(0, samples.size + missing.size)
+
+  truth = true_output(input)
+  for i, line in series {
+    (whole, run) = line.cut('.')
+    earlier = seams.filter(seam => number(seam, 2) < samples[i])
+    if not earlier.any(seam => seam.ends_with("disagreement")) {
+      expect truth.any(printed => "{printed.sample} {printed.value}" == whole)
+    }
+
+    if i == 0 or run == series[i - 1].cut('.').1 { continue }
+    is_break = earlier.any(
+      seam => seam.starts_with("gap {samples[i - 1] + 1} ") and not seam.ends_with("skipped")
+    )
+    expect is_break
+      or earlier.any(seam => seam.starts_with("join {samples[i - agree]} {samples[i - 1]} "))
+  }
+
+  samples.size + missing.size
+}
+
+test "night after night, whatever the processor does, a series only grows, and stays sound" (
+  agree: Few,
+  warm_up: Few,
+  is_limited: Bool,
+) with scenarios {
+  set_time_limit(120s)
+  options = "--agree {agree} --warm-up {warm_up} --tolerance 0.1 --tries 1"
+    + if is_limited { " --max-warm-up 4" } else { "" }
+  with_tool(() => {
+    var input = Input {
+      end: 0,
+      settles: sim.one_of([0, 2, 9, 99]),
+      left_out: draw_samples(sim.one_of([0, 4, 20])),
+      stride: sim.one_of([1, 1, 2]),
+    }
+
+    finish(input, options)
+    var was_finished = true, finished_end = 0, series_end = 0
+    for night in 1..=6 {
+      input.end += Sim.below(sim.one_of([3, 12, 25]))
+      input.dies.retain(_ => Sim.below(4) > 0)
+      if Sim.below(2) == 0 { input.dies.push(input.end - 1 - Sim.below(8)) }
+      input.life = if Sim.below(4) == 0 { some(Sim.below(30)) } else { none }
+      outage = Sim.below(20)
+      input.outage = range(outage, outage + Sim.below(6))
+      input.fraction = ".0{night}"
+
+      before = both_files()
+      result = extend(input, options)
+      (series, seams) = both_files()
+      expect series.starts_with(before.0) and seams.starts_with(before.1)
+
+      // A sample past the series' end that now kills is new input, even if it was left out before.
+      has_grown = input.end > finished_end or input.output(series_end).1 != 0
+      expect has_grown or both_files() == before
+      series_end = expect_sound(input, agree)
+      if result.exit_code == 0 {
+        added = (series.count("\n") - before.0.count("\n")).with_noun("sample", "samples")
+        now = Model {
+          agree,
+          warm_up,
+          series: lines_of("out/series.txt"),
+          seams: lines_of("out/seams.txt"),
+        }
+
+        expect result.stdout == "{added} added\n{now.totals()}"
+        (was_finished, finished_end) = (true, input.end)
+      } else {
+        if result.stderr.contains("ends before the series does") {
+          // The bad input that ended the series is now left out.
+          expect (true_output(input).last()?.sample else -1) + 1 < series_end
+        } else {
+          expect result.stderr.contains("never printed enough") and series.count("\n") < agree + 2
+        }
+
+        was_finished = was_finished and both_files() == before
+      }
+
+      expect is_finished(options) == was_finished
+    }
+  })
+}
+
+test "after a kill, a power cut or a failing disk, the same extension carries on" with scenarios {
+  options = "--agree 2 --warm-up 1"
+  input = Input { end: 20, settles: 0, left_out: [6, 15] }
+  with_tool(() => {
+    finish(Input { ..input, end: 6 }, options)
+    before = both_files()
+    set_input(input)
+    simulate(() => { _ = run_command(command("--extend {options}")) })
+    expect both_files().0.starts_with(before.0)
+    if both_files().0 == before.0 { expect is_finished(options) and both_files() == before }
+
+    expect extend(input, options).exit_code == 0
+    power_loss()
+    expect_unbroken(input)
+    expect expect_sound(input, 2) == 20
+  })
+}
+
+test "an extension that's stopped is carried on, and is only unfinished once it has added something"
+    with scenarios {
+  (after, has_added) = each((5s, false), (17.5s, true), (30s, true))
+  with_tool(() => {
+    finish(Input { end: 40 })
+    set_input(Input { end: 80, is_slow: true })
+    stopped = start_command(command("--extend {usual}"))
+    wait(after)
+    stopped.signal(each(unix.SignalKind.term, :int, :hup, :kill))
+    expect stopped.wait_for_exit(5s) != 0
+    if each(false, true) { power_loss() }
+    expect is_finished() != has_added
+    expect extend(Input { end: 80 }).exit_code == 0
+    expect_unbroken(Input { end: 80 })
+  })
+}
+
+test "whenever a signal comes, the same extension carries on" with scenarios {
+  after = 100ms * each(0..30)
+  with_tool(() => {
+    finish(Input { end: 40 })
+    set_input(Input { end: 60 })
+    set_disk_fault(:slow(100ms))
+    stopped = start_command(command("--extend {usual}"))
+    wait(after + 50ms)
+    stopped.signal(:term)
+    expect stopped.wait_for_exit(10s) is not none
+    expect stopped.stdout().contains("missing") or stopped.stderr().contains("run the same command")
+    set_disk_fault(:ok)
+    expect extend(Input { end: 60 }).exit_code == 0
+    expect_unbroken(Input { end: 60 })
+  })
+}
+
+test "of several extensions at once, only one writes" with scenarios {
+  with_tool(() => {
+    finish(Input { end: 40 })
+    set_input(Input { end: 60, is_slow: true })
+    results = tasks.map_index(3, _ => run_command(command("--extend {usual}")))
+    expect results.count(result => result.stdout.starts_with("20 samples added")) == 1
+    expect results.count(result => result.stderr.contains("another splice is using")) == 2
+    expect_unbroken(Input { end: 60 })
   })
 }

@@ -120,6 +120,9 @@ pub type Planner {
   search: Search = :not_needed,
   // Whether the input in a crash gap that ends the series has been found to be still bad.
   is_unmended: Bool = false,
+  // Whether a start in such a gap lived to be compared, but not for the one more sample that a
+  // disagreement leaves out. Doubling the warm-up again would only lead back there.
+  is_warm_up_capped: Bool = false,
   // The way past a gap with the longest warm-up that two starts have disagreed on.
   unsettled: Finding? = none,
   // Repeats the crash that ruled out the search's last bad start.
@@ -404,6 +407,7 @@ fn Planner.shorten_warm_up(edit self, life: Int) -> Bool {
   too_long = min(@warm_up, plan.settled - plan.start)
   if too_long <= 1 { return false }
   @warm_up = max(min(too_long, life) / 2, 1)
+  if @search is :skipping(_) and plan.start < @position.next { @is_warm_up_capped = true }
   match @search {
     :measuring(comparison) => @measure_from(comparison.start)
     :skipping(_) | :following(_, _) => @measure_from(plan.start)
@@ -566,7 +570,7 @@ fn Planner.measure_from(edit self, good: Int) {
 
 // Returns false if the warm-up is already as long as it may be.
 fn Planner.double_warm_up(edit self) -> Bool {
-  if @warm_up >= @policy.max_warm_up { return false }
+  if @warm_up >= @policy.max_warm_up or @is_warm_up_capped { return false }
   @warm_up = min(@warm_up * 2, @policy.max_warm_up)
   true
 }

@@ -125,3 +125,17 @@ test "a start that only works as a probe is gone back for just once" {
   expect planner.revisited == [1048]
   expect planner.plan() == Plan { start: 1500, settled: 1515, goal: :resume(some([])) }
 }
+
+test "a start that stops agreeing with its witness goes on after a disagreement" {
+  position = Position { ..at_1000(origin: 1001), next: 1020, ending: :crash_gap(0) }
+  var planner = Planner.new(policy, rule, position)
+  window: List<Record> = [record(1020), record(1021)]
+  for start in [1005, 1010] {
+    expect planner.plan().start == start
+    planner.note_survival(Report { reached: 1022, window })
+  }
+
+  expect planner.plan() == Plan { start: 1005, settled: 1020, goal: :follow(window) }
+  planner.disagree()
+  expect planner.plan() == Plan { start: 1005, settled: 1021, goal: :resume(none) }
+}
