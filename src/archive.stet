@@ -156,6 +156,12 @@ fn open_checked(path: Path, size: Size, ending: Str, is_finished: Bool) -> io.Ap
 
 // Drops what was added after the checkpoint, once the series is seen to end there.
 fn Archive.cut_back(edit self) {
+  // Nothing that the checkpoint counts is lost.
+  claim before io.Appender.cut_to(target, size) {
+    (target.file.name == old @series.file.name and size == old @state.series_bytes)
+      or (target.file.name == old @seams.file.name and size == old @state.seams_bytes)
+  }
+
   _ = @read_end(@state.series_bytes)
 
   // The samples go first, so that none outlasts the gap before it.
@@ -169,6 +175,7 @@ pub fn Archive.is_finished(self) -> Bool { @state.is_finished }
 pub fn Archive.next(self) -> Int { @state.next }
 pub fn Archive.totals(self) -> Totals { @state.totals }
 
+pub spec fn Archive.is_sealed(self) -> Bool { @state.is_sealed() }
 pub spec fn Archive.is_empty(self) -> Bool { @series.size == 0 }
 
 // Whether this is where the series ends.

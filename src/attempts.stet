@@ -125,6 +125,12 @@ pub type Attempt {
     }
   }
 
+  // That goes for one that an earlier run ended the series with.
+  claim if @plan.goal is :follow(witness) and @stage is :keeping {
+    witness.size == @window.size
+      and every i in 0..@window.size { records.agree(witness[i], @window[i], @rule.tolerance) }
+  }
+
   // A restart that wasn't joined is never passed off as samples that the processor left out.
   claim if @plan.goal is :resume(_) and @stage is :keeping and not @window.is_empty() {
     @stretch.next > @began_at

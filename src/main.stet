@@ -1,6 +1,7 @@
 // splice --out FOLDER --agree N [OPTIONS] PROGRAM ARGUMENT...
 import cli
 import error
+import exec
 import io
 import sockets
 import tasks
@@ -86,6 +87,15 @@ fn splice(options: Options) -> Totals {
 }
 
 fn complete(runner: Supervisor, edit output: Archive) {
+  // An open series is only added to, so an extension can't change or lose what it had.
+  claim never uses files except [
+    files.read,
+    io.Appender.add,
+    io.Appender.sync,
+    Archive.save,
+    exec.start,
+  ]
+
   runner.complete(edit output) catch e {
     if e is Interrupted(_) { output.save() }
     if e is not Stuck(_) | NeverJoinable(_) { fail e }

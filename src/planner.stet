@@ -145,6 +145,11 @@ pub type Planner {
     sample > @position.next
   }
 
+  claim if @position.ending is :crash_gap(_) {
+    @search is not :not_needed | :rechecking(_)
+  } else {
+    @search is not :following(_, _)
+  }
   claim if @diagnosis is :pending(probe) { probe.goal is :probe and probe.settled > @position.next }
   claim every method except [note_progress] { identical(@position, old @position) }
 
@@ -153,9 +158,13 @@ pub fn Planner.new(policy: Policy, rule: Rule, take position: Position) -> Plann
 }
 
 fn planner_with(policy: Policy, rule: Rule, take position: Position, warm_up: Count) -> Planner {
-  var plans = Planner { policy, rule, position, warm_up, trusted_warm_up: warm_up }
-  if plans.ends_with_crash_gap() { plans.measure_from(plans.position.next - 1) }
-  plans
+  search: Search = if position.ending is :crash_gap(input_from) {
+    measuring_to(position.next, warm_up, earliest: input_from)
+  } else {
+    :not_needed
+  }
+
+  Planner { policy, rule, position, warm_up, trusted_warm_up: warm_up, search }
 }
 
 // Then there's nothing to join, so the search goes on from where the input ended.
@@ -167,7 +176,14 @@ pub fn Planner.plan(self) -> Plan {
     result.goal is :join(_) or result.settled > @position.next
   }
 
-  claim if result.goal is :join(tail) { identical(tail, @position.tail) }
+  claim if result.goal is :join(tail) {
+    identical(tail, @position.tail) and @position.ending is :sample
+  }
+
+  // What comes straight after a crash gap has to be compared with another start's.
+  claim if @position.ending is :crash_gap(_) {
+    result.goal is not :begin and (result.goal is not :resume(_) or result.settled > @position.next)
+  }
 
   if @diagnosis is :pending(probe) { return probe }
   match @search {
@@ -268,6 +284,8 @@ pub fn Planner.moved_to(self, take position: Position) -> Planner {
 
 // A fill keeps nothing past bad input, so it needn't filter on until two starts agree there.
 pub fn Planner.forgo_comparison(edit self) {
+  require not @ends_with_crash_gap()
+
   :measuring(Comparison { start, .. }) = @search else return
   plan = Plan { start, settled: @settled_after_gap(start), goal: :resume(none) }
   @search = :rechecking(@finding(start, plan))
@@ -350,6 +368,8 @@ fn Planner.note_headway(edit self, probe: Plan, attempt: Report) {
 }
 
 fn Planner.probe_input(edit self, start: Int, extra_samples: Size) {
+  require start >= @position.next
+
   @crashes = 0
   @diagnosis = :pending(@probe_plan(Probe { start, age: extra_samples }))
 }
@@ -512,6 +532,8 @@ pub fn Planner.note_survival(edit self, probe: Report) {
 }
 
 fn Planner.note_good_start(edit self, comparison: Comparison, probe: Report) {
+  proved require if comparison.last_chance is some(sample) { sample > @position.next }
+
   if comparison.last_chance is not none {
     @search = :measuring(Comparison { ..comparison, window: probe.window })
     return
@@ -556,16 +578,19 @@ fn Planner.note_later_start(edit self, comparison: Comparison, window: [Record],
   }
 }
 
-// Begins a comparison. A start before the end of the series is moved so that its warm-up ends
-// there, or as soon after as it can.
+// Begins a comparison. A start before the end of the series is moved to suit the warm-up.
 fn Planner.measure_from(edit self, good: Int) {
-  var start = good
-  if good < @position.next and @position.ending is :crash_gap(input_from) {
+  @search = if good < @position.next and @position.ending is :crash_gap(input_from) {
     earliest = if @is_unmended { @position.origin } else { input_from }
-    start = max(earliest, @position.next - warm_up_after_gap(@warm_up))
+    measuring_to(@position.next, @warm_up, earliest)
+  } else {
+    :measuring(Comparison { start: good })
   }
+}
 
-  @search = :measuring(Comparison { start })
+// A comparison whose warm-up ends at `next`, or as soon after as it can.
+fn measuring_to(next: Int, warm_up: Count, earliest: Int) -> Search {
+  :measuring(Comparison { start: max(earliest, next - warm_up_after_gap(warm_up)) })
 }
 
 // Returns false if the warm-up is already as long as it may be.

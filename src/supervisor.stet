@@ -4,6 +4,7 @@ import ./archive { Archive }
 import ./attempts { Attempt, Plan, Report, Rule }
 import ./planner { Planner, Policy }
 import ./processor { Interrupted, Processor }
+import ./series { Position }
 
 pub data Supervisor { processor: Processor, rule: Rule, policy: Policy, pause: Duration }
 
@@ -20,10 +21,12 @@ pub NeverJoinable is Shown {
 
 pub fn Supervisor.complete(self, edit output: Archive) {
   claim before Archive.finish(_) { last Supervisor.attempt returned :finished }
+  claim stays_finished(old output, output)
 
   var plans = Planner.new(@policy, @rule, output.position()), most_printed = 0
   loop {
     invariant output.is_at(plans.position)
+    invariant stays_finished(old output, output)
 
     if plans.is_skipping() and not @rule.is_within_reach(output.totals().samples, most_printed) {
       fail NeverJoinable { agree: @rule.agree }
@@ -31,7 +34,7 @@ pub fn Supervisor.complete(self, edit output: Archive) {
 
     plan = plans.plan()
     next_before = output.next()
-    outcome = @attempt(plan, plans.origin(), edit output)
+    outcome = @attempt(plan, plans.origin(), proof_only(plans.position), edit output)
     if outcome is :crashed(_, report) | :disagreed(report) | :survived(report) {
       most_printed = max(most_printed, report.printed)
     }
@@ -68,11 +71,18 @@ pub fn Supervisor.replan(self, edit plans: Planner, outcome: Outcome) {
   }
 }
 
-fn Supervisor.attempt(self, plan: Plan, origin: Int, edit output: Archive) -> Outcome {
+fn Supervisor.attempt(
+  self,
+  plan: Plan,
+  origin: Int,
+  position: ProofOnly<Position>,
+  edit output: Archive,
+) -> Outcome {
+  proved require output.is_at(position)
   proved require if plan.goal is :join(tail) {
     tail.last() is some(last) and last.sample + 1 == output.next()
   } else {
-    output.is_empty() or plan.settled > output.next()
+    output.is_empty() or plan.settled > output.next() or position.ending is not :sample
   }
 
   // Each stretch begins where the last one ended, so what holds of one holds of them all together.
@@ -82,7 +92,8 @@ fn Supervisor.attempt(self, plan: Plan, origin: Int, edit output: Archive) -> Ou
   claim before Archive.add(_, stretch, _) {
     (old output).is_empty()
       or stretch.join is not none
-      or every record in stretch.records { record.sample > (old output).next() }
+      or (position.tail.last() is some(last)
+        and every record in stretch.records { record.sample > last.sample + 1 })
   }
 
   // A join that's listed ends at the series' last sample, and says where the processor was started.
@@ -95,11 +106,15 @@ fn Supervisor.attempt(self, plan: Plan, origin: Int, edit output: Archive) -> Ou
     }
   }
 
+  // Nothing is written past a finished series until a checkpoint lets the next run remove it.
+  claim before Archive.add(so_far, _, _) { not so_far.is_sealed() }
+
   claim before Processor.launch(_, start) { start == plan.start }
 
   // Only a processor that got to the end of its input finishes the series.
   claim if succeeds and result is :finished { Processor.follow returned :finished }
 
+  claim stays_finished(old output, output)
   claim if succeeds { has_only_grown(old output, output) }
   claim if succeeds and result is :disagreed(_) | :survived(_) {
     output.next() == (old output).next()
@@ -108,6 +123,7 @@ fn Supervisor.attempt(self, plan: Plan, origin: Int, edit output: Archive) -> Ou
   var attempt = Attempt.new(plan, @rule, output.next())
   end = @processor.run(plan.start, (take whole) => {
     invariant attempt.stretch.from == output.next() and has_only_grown(old output, output)
+    invariant stays_finished(old output, output)
 
     for record in take whole { attempt.offer(record) }
     store(edit attempt, origin, edit output)
@@ -136,6 +152,12 @@ pub fn outcome_of(attempt: Attempt) -> Outcome {
 
 spec fn has_only_grown(was: Archive, now: Archive) -> Bool {
   now.next() > was.next() or (now.next() == was.next() and now.is_empty() == was.is_empty())
+}
+
+// However an extension ends, a finished series is still finished unless it has grown.
+spec fn stays_finished(was: Archive, now: Archive) -> Bool {
+  now.next() > was.next()
+    or (now.next() == was.next() and (now.is_finished() or not was.is_finished()))
 }
 
 fn store(edit attempt: Attempt, origin: Int, edit output: Archive) {
