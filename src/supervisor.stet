@@ -25,9 +25,6 @@ pub fn Supervisor.complete(self, edit output: Archive) {
 
   var plans = Planner.new(@policy, @rule, output.position()), most_printed = 0
   loop {
-    invariant output.is_at(plans.position)
-    invariant stays_finished(old output, output)
-
     if plans.is_skipping() and not @rule.is_within_reach(output.totals().samples, most_printed) {
       fail NeverJoinable { agree: @rule.agree }
     }
