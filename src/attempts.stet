@@ -103,6 +103,9 @@ pub type Attempt {
   claim @stage is :keeping or @stretch.is_empty()
   claim if @plan.goal is :join(tail) and @stage is :keeping { all_agree(tail, @window, @rule) }
 
+  // One that's only a trial keeps nothing.
+  claim if @plan.goal is :probe | :measure(_) | :witness { @stage is not :keeping }
+
   // A join is listed just once, with the first samples that it adds.
   claim (@stretch.join is not none)
     == (@plan.goal is :join(_) and @stage is :keeping and @stretch.from == @began_at)
