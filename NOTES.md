@@ -35,7 +35,7 @@
 - The samples that have to agree are the series' last ones. They may span samples that both attempts skipped.
 - A restart that agrees, but adds nothing before it crashes or the input ends, isn't listed as a join.
 - An attempt at the start of the series, or after a gap, keeps nothing if it crashes before it has `--agree` whole samples.
-- A restart never backs up past `--first`, or past the start of the attempt that followed the last `crash` or `disagreement` gap.
+- A restart never backs up past `--first`, or past the start of the attempt that followed the last `crash` or `disagreement` gap, unless it extends a series that ends with a `crash` gap.
 - A longer warm-up that turned out to be needed is used for the rest of the run. A shorter one is only used for later joins. Holes that a join backed up across aren't part of it, though `--max-warm-up` limits the whole distance.
 - After `--tries` crashes in a row that add nothing, splice starts the processor where it died. If that gets further, the input isn't bad. The start gets its tries again, and then the warm-up is halved, or cut to half of what the last try printed if that's less. The same goes for the warm-up after a gap.
 - If a shorter warm-up has already disagreed, the series goes on with that one, after a `disagreement` gap. If no such restart lives to add `--agree` samples, nearer ones are tried, by halving. Starts between the one that disagreed and the one that died are only tried if the first had printed under a quarter of a life, as after a hole in the input.
@@ -73,3 +73,4 @@
 - The count of added samples is only printed with the totals. It leaves out those that an earlier, stopped run had saved.
 - After a `crash` gap that ended the series, the processor starts one and a half warm-ups before the old end, in case the input has been mended. If that crashes `--tries` times, it starts no earlier than the start that followed the gap. Two starts are compared as after any bad input. If the warm-up, not counting holes, runs past the old end, or they never agree, a second gap follows.
 - After a `disagreement` gap that ended the series, the start that followed that gap is run again, and kept from the old end.
+- Output that now ends inside a gap that ended the series ends before the series does, so the extension exits with 1.
