@@ -1,8 +1,7 @@
 # Notes
 
 ## Open questions
-- What if a finished series has fewer than `--agree` samples, in all or since its last `crash` or `disagreement` gap? The ticket asks for a join, which rules 3 and 13 forbid. Here the extension goes on after a `disagreement` gap of one sample, as when any restart can't agree. Accepting a shorter join would be the other choice.
-- What if a finished series ends with a gap? Here the old end is the gap's end, and the gap is left for `--fill`. There's no sample to join to, so no `join` line marks the place. Rules 5 and 7 still hold, so a second gap may follow the first at once.
+None.
 
 ## Rules that must always hold
 1. Sample numbers in the series strictly increase.
@@ -69,6 +68,8 @@
 - `--fill` leaves a folder without a finished series untouched. A finished series with no samples counts as finished.
 
 ## Other rules of `--extend`
+- A shorter join is never accepted. A series with fewer than `--agree` samples, in all or since its last `crash` or `disagreement` gap, goes on after a `disagreement` gap of one sample.
+- If the series ends with a gap, the old end is the gap's end, and the gap is left for `--fill`. No `join` line marks the place. Rules 5 and 7 still hold, so a second gap may follow the first at once.
 - The series stays finished until the first new samples or gap have been saved, which is done at once. From then on it's unfinished like any other: a run without `--extend` carries it on too, and `--fill` refuses it. If that first write is cut short, the next run of any kind removes it.
 - The count of added samples is only printed with the totals. It leaves out those that an earlier, stopped run had saved.
 - After a `crash` gap that ended the series, the processor starts one and a half warm-ups before the old end, in case the input has been mended. If that crashes `--tries` times, it starts no earlier than the start that followed the gap. Two starts are compared as after any bad input. If the warm-up, not counting holes, runs past the old end, or they never agree, a second gap follows.
