@@ -10,12 +10,13 @@ pub data Input {
   settles: Int = 3,      // The greatest age that it prints.
   dies: List<Int> = [],  // The samples that kill it.
   left_out: List<Int> = [],
-  altered: List<Int> = [],  // The samples whose values are 100 higher.
-  life: Int? = none,        // How many lines it prints before it dies.
-  stride: Int = 1,          // It only prints the multiples of this.
-  outage: List<Int> = [],   // The attempts, counting from 0, that fail at once.
-  fraction: Text = "",      // This follows each value, to show which run printed it.
-  is_slow: Bool = false,    // Whether each line takes a second.
+  altered: List<Int> = [],      // The samples whose values are 100 higher.
+  misnumbered: List<Int> = [],  // The samples whose numbers are 9,000,000 higher.
+  life: Int? = none,            // How many lines it prints before it dies.
+  stride: Int = 1,              // It only prints the multiples of this.
+  outage: List<Int> = [],       // The attempts, counting from 0, that fail at once.
+  fraction: Text = "",          // This follows each value, to show which run printed it.
+  is_slow: Bool = false,        // Whether each line takes a second.
 }
 
 pub Input is Json
@@ -33,7 +34,8 @@ pub fn Input.output(self, start: Int) -> (List<Line>, u8) {
     }
 
     value = min(age, @settles) + if @altered.has(sample) { 100 } else { 0 }
-    if sample % @stride == 0 { lines.push(Line { sample, value }) }
+    number = sample + if @misnumbered.has(sample) { 9_000_000 } else { 0 }
+    if sample % @stride == 0 { lines.push(Line { sample: number, value }) }
     age += 1
   }
 
