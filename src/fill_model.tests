@@ -39,7 +39,8 @@ fn Model.fill_gap(edit self, input: Input, first: Int, last: Int) -> Int? {
   (start, from) = if has_join { (max(number(overlap[0]) - @warm_up, 0), first) } else { (0, 0) }
   (printed, exit_code) = input.output(start)
   var output = printed.map(line => "{input.text(line).trim()}")
-  if exit_code != 0 { _ = output.pop() }
+  jump = find_false_jump(output, start)
+  if jump is some(at) { output.truncate(at) } else if exit_code != 0 { _ = output.pop() }
 
   var seams = List<Text>()
   if has_join {
@@ -48,7 +49,7 @@ fn Model.fill_gap(edit self, input: Input, first: Int, last: Int) -> Int? {
   }
 
   rejoin = @find_rejoin(between(output, last + 1))
-  if rejoin is none and exit_code != 0 { return none }
+  if rejoin is none and (exit_code != 0 or jump is not none) { return none }
   through = rejoin?.1 else Int.max_value() - 1
   (was, now) = (between(@series, from, through), between(output, from, through))
   samples = now.map(line => number(line))
@@ -66,6 +67,17 @@ fn Model.fill_gap(edit self, input: Input, first: Int, last: Int) -> Int? {
     + seams
     + @seams.filter(seam => number(seam, 2) >= through)
   through
+}
+
+// The first line whose number jumps ahead, over one that comes at most 100 lines later.
+fn find_false_jump(output: [Text], start: Int) -> Int? {
+  numbers = output.map(line => number(line))
+  for i, sample in numbers {
+    next = if i == 0 { start } else { numbers[i - 1] + 1 }
+    if numbers[i + 1..].first_items(100).any(later => next <= later < sample) { return i }
+  }
+
+  none
 }
 
 fn Model.find_rejoin(self, output: [Text]) -> (Int, Int)? {

@@ -1,4 +1,5 @@
 import exec { FakeExec, FakeStreams, Script, Scripts }
+import sim
 
 with Exec, Scripts = FakeExec.new(), Net = FakeStreams.new()
 
@@ -103,6 +104,52 @@ test "bad output is a crash, whatever the exit code" {
   expect play(Script { steps: [:stdout("7 0\n8 0\n9 0.")] }) == "[7] ended in the middle of a line"
   expect play(Script { steps: [:stdout("7 0\n8 0\nout of memory\n9 0\n")] })
     == `[7] printed "out of memory", which isn't a record`
+}
+
+// Runs of sample numbers, with holes, strides and wrong numbers. None stands for any other line.
+fn draw_numbers() -> List<Int?> {
+  var numbers = List<Int?>(), next = 7
+  stride = sim.one_of([1, 1, 3])
+  for _ in 0..Sim.below(7) {
+    next += sim.one_of([0, 0, 0, 5])
+    offset = sim.one_of([0, 0, 0, -4, 50, 5000, 9000])
+    for _ in 0..sim.one_of([1, 2, 3, 50, 98, 99, 100, 101]) {
+      numbers.push(next + offset)
+      next += stride
+    }
+
+    if Sim.below(8) == 0 { numbers.push(none) }
+  }
+
+  numbers
+}
+
+// The samples that README.md lets a run from sample 7 keep.
+fn sound_samples(numbers: [Int?], has_crashed: Bool) -> List<Int> {
+  var sound = List<Int>(), next = 7
+  for i, number in numbers {
+    sample = number else break
+    later = numbers[i + 1..].first_items(100)
+    is_whole = if later.is_empty() { not has_crashed } else { (later[0] else -1) > sample }
+    if not is_whole or later.any(other => next <= (other else -1) < sample) { break }
+    sound.push(sample)
+    next = sample + 1
+  }
+
+  sound
+}
+
+test "just the lines before the first bad one, or a jump that falls back, are passed on" (
+  has_crashed: Bool,
+) {
+  numbers = draw_numbers()
+  lines = numbers.map(number => if number is some(sample) { "{sample} 0\n" } else { "oops\n" })
+  var script = Script { code: if has_crashed { 1 } else { 0 } }
+  for block in lines.chunks(sim.one_of([1, 7, 1000])) {
+    script.steps += [:stdout(block.join("")), :sleep(1s)]
+  }
+
+  expect play(script).starts_with("{sound_samples(numbers, has_crashed)} ")
 }
 
 test "a processor that hangs is killed" {
