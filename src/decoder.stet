@@ -3,9 +3,14 @@
 // A newline doesn't show that a record is whole. If a processor dies after "7 0.1" of "7 0.125", a
 // crash handler or an awk further down its pipeline may still end the line. So each record is held
 // back until another follows it, or the processor exits with success.
-import ./records { Record, text_of }
+import ./records { Record, Sample, text_of }
 
-pub type Decoder { max_line_bytes: Size, unfinished_line: List<u8> = [], held: Record? = none }
+pub type Decoder {
+  max_line_bytes: Size,
+  unfinished_line: List<u8> = [],
+  held: Record? = none,
+  unread: List<u8> = [],  // What `feed` left of its chunk, from a bad line on.
+}
 
 pub type BadOutput =
   | not_a_record(Text)
@@ -44,7 +49,7 @@ pub spec fn goes_past(output: [u8], records: [Record]) -> Bool {
 pub fn Decoder.new(max_line_bytes: Size = 64 << 20) -> Decoder { Decoder { max_line_bytes } }
 
 // Adds to `whole` the records that this chunk shows to be whole. If it fails, those that came
-// before the bad line have been added, and the attempt has to end.
+// before the bad line have been added, and what follows can only be skimmed.
 pub fn Decoder.feed(edit self, chunk: [u8], edit whole: List<Record>) {
   spec output = text_of(old whole) + (old self).pending() + chunk
 
@@ -60,19 +65,23 @@ pub fn Decoder.feed(edit self, chunk: [u8], edit whole: List<Record>) {
     invariant text_of(whole) + @pending() + rest == output
     invariant identical(whole, old whole) or @held is not none
 
-    released = if @unfinished_line.is_empty() {
-      @accept_line(rest[..end])
-    } else {
-      line = replace(edit @unfinished_line, []) + rest[..end]
-      @accept_line(line)
+    released = @end_line(rest[..end]) catch e {
+      @unread = copy rest
+      fail e
     }
 
+    @unfinished_line.clear()
     if take released is some(record) { whole.push(record) }
     rest = rest[end + 1..]
   }
 
   @unfinished_line.extend(rest)
   if @unfinished_line.size > @max_line_bytes { fail BadOutput.endless_line }
+}
+
+fn Decoder.end_line(edit self, ending: [u8]) -> Record? {
+  if @unfinished_line.is_empty() { return @accept_line(ending) }
+  @accept_line(@unfinished_line + ending)
 }
 
 // Holds this line's record, and returns the one before it.
@@ -90,6 +99,21 @@ fn Decoder.accept_line(edit self, line: [u8]) -> Record? {
   }
 
   replace(edit @held, record)
+}
+
+// Takes the place of `feed` once that has failed. Returns the sample of each further line, from the
+// bad one on, or none for a line that isn't a record.
+pub fn Decoder.skim(edit self, chunk: [u8]) -> List<Sample?> {
+  if @unfinished_line.size > @max_line_bytes { fail BadOutput.endless_line }
+  bytes = replace(edit @unread, []) + chunk
+  var samples = List<Sample?>(), rest = bytes[..]
+  while rest.find('\n') is some(end) {
+    samples.push(records.parse(replace(edit @unfinished_line, []) + rest[..end])?.sample)
+    rest = rest[end + 1..]
+  }
+
+  @unfinished_line.extend(rest)
+  samples
 }
 
 // Returns the last record. Only call this if the processor exited with success.

@@ -33,6 +33,19 @@ test "a sample number that doesn't increase casts doubt on the one before it" {
   expect lines_of(whole) == ["1 0"]
 }
 
+test "however it arrives, each line from the first bad one on is skimmed" {
+  var decoder = Decoder.new(), whole = List<Record>(), strays = List<Sample?>()
+  for chunk in "1 0\n900 0\n30 0\noops\n40 0\n5".bytes.chunks(each(1..30)) {
+    if strays.is_empty() {
+      decoder.feed(chunk, edit whole) catch _ { strays = decoder.skim([]) }
+    } else {
+      strays += decoder.skim(chunk)
+    }
+  }
+
+  expect strays == [30, none, 40]
+}
+
 test "however it arrives, only so much of a line is held, and a line that fits is never refused" (
   padding: u8,
   limit: u8,

@@ -5,6 +5,7 @@ import net
 import system
 import tasks
 import ./decoder { BadOutput, Decoder }
+import ./jumps { Backlog }
 import ./records { Record, text_of }
 
 pub const placeholder = `{start}`
@@ -27,8 +28,9 @@ pub Interrupted is Shown {
   fn text(self) -> LogLine { "interrupted; run the same command to carry on" }
 }
 
-// Passes the records that are known to be whole to `on_records`, until that returns false. When
-// this returns, the processor and all that it started are gone.
+// Passes the records that are known to be whole, and weren't seen to be misnumbered, to
+// `on_records`, until that returns false. When this returns, the processor and all that it started
+// are gone.
 pub fn Processor.run<E>(
   self,
   start: Int,
@@ -36,7 +38,7 @@ pub fn Processor.run<E>(
 ) -> End {
   child = @launch(start)
   output = Exec.stream(child, :output) else panic("the output is a pipe")
-  end = @follow(child, output, on_records) catch e {
+  end = @follow(start, child, output, on_records) catch e {
     stop(child, output)
     fail e
   }
@@ -60,6 +62,7 @@ fn Processor.launch(self, start: Int) -> exec.Child {
 
 fn Processor.follow<E>(
   self,
+  start: Int,
   child: exec.Child,
   output: net.ConnId,
   on_records: fn(take List<Record>) -> Bool fails E,
@@ -77,33 +80,44 @@ fn Processor.follow<E>(
 
   spec var printed: [u8] = []
   spec var passed: [Record] = []
-  var lines = Decoder.new(), chunk = List<u8>()
+  var lines = Decoder.new(), backlog = Backlog.new(start), chunk = List<u8>()
+  var crash: LogLine? = none
   loop {
-    invariant text_of(passed) + lines.pending() == printed
+    invariant text_of(passed + backlog.records) + lines.pending() == printed
 
-    chunk.clear()
-    chunk.reserve(pipe_bytes)
-    read = tasks.limit_waits(@stall, () => Net.read(output, edit chunk, pipe_bytes))
-    if tasks.is_canceled() { fail Interrupted {} }
-    match read {
-      :ok(_) => {}
-      :closed => break
-      :timed_out | :canceled => return :crashed("printed nothing for {@stall}")
-      :malformed => return :crashed("lost its output")
+    read = read_chunk(output, edit chunk, @stall)
+    if read is not :ok(_) {
+      crash = match read {
+        :ok(_) | :closed => none
+        :timed_out | :canceled => "printed nothing for {@stall}"
+        :malformed => "lost its output"
+      }
+
+      break
     }
 
     spec printed += chunk
-    var whole = List<Record>(), bad: BadOutput? = none
-    lines.feed(chunk, edit whole) catch e { bad = e }
+    var whole = List<Record>()
+    lines.feed(chunk, edit whole) catch problem { crash = problem.text() }
+    backlog.add(whole)
+    sure = backlog.take_sure()
     spec earlier = passed
-    spec passed += whole
-    if not pass_on(whole, proof_only(earlier), proof_only(printed), on_records) {
+    spec passed += sure
+    if not pass_on(sure, proof_only(earlier), proof_only(printed), on_records) {
       return :not_wanted
     }
 
-    if bad is some(problem) { return :crashed(problem.text()) }
+    if crash is not none {
+      look_for_fall_back(output, edit lines, edit backlog, min(@stall, grace))
+      break
+    }
   }
 
+  if not pass_on(backlog.take_all(), proof_only(passed), proof_only(printed), on_records) {
+    return :not_wanted
+  }
+
+  if crash is some(how) { return :crashed(how) }
   end = @wait_for_exit(child)
   if end is not :finished { return end }
   last = lines.finish() catch problem { return :crashed(problem.text()) }
@@ -112,6 +126,30 @@ fn Processor.follow<E>(
   }
 
   :finished
+}
+
+fn read_chunk(output: net.ConnId, edit chunk: List<u8>, patience: Duration) -> Net.read {
+  chunk.clear()
+  chunk.reserve(pipe_bytes)
+  read = tasks.limit_waits(patience, () => Net.read(output, edit chunk, pipe_bytes))
+  if tasks.is_canceled() { fail Interrupted {} }
+  read
+}
+
+// Misnumbered lines needn't be in order themselves, so it may be a line after the first bad one
+// that falls back. Only a recent jump makes this wait for more output.
+fn look_for_fall_back(
+  output: net.ConnId,
+  edit lines: Decoder,
+  edit backlog: Backlog,
+  patience: Duration,
+) {
+  var chunk = List<u8>()
+  loop {
+    strays = lines.skim(chunk) catch _ { return }
+    for stray in strays { backlog.note_stray(stray) }
+    if not backlog.has_doubt() or read_chunk(output, edit chunk, patience) is not :ok(_) { return }
+  }
 }
 
 // The output was read to its end, and the processor exited with 0.

@@ -152,6 +152,14 @@ test "just the lines before the first bad one, or a jump that falls back, are pa
   expect play(script).starts_with("{sound_samples(numbers, has_crashed)} ")
 }
 
+test "a processor that hangs after a bad line is only waited for after a jump, and not for long" {
+  (first, waited) = each((7, 0), (8, 2))
+  began = Clock.monotonic()
+  expect play(Script { steps: [:stdout("{first} 0\n9 0\noops\n"), :sleep(24h)] })
+    == "[{first}] printed oops, which isn't a record"
+  expect (Clock.monotonic() - began).seconds() == waited
+}
+
 test "a processor that hangs is killed" {
   hung = Script { steps: [:stdout("7 0\n8 0\n"), :sleep(24h)], ignores_signals: true }
   expect play(hung) == "[7] printed nothing for 60s"

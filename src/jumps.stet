@@ -1,0 +1,66 @@
+// Tells samples that the processor left out from lines whose numbers are too high.
+//
+// Both begin with a jump in the numbers, but misnumbered lines are followed by a sample that was
+// jumped over. So the records from a jump on are held back, for as long as that may still come.
+import ./records { Record, Sample }
+
+// A longer run of misnumbered lines is taken for real samples.
+const max_misnumbered = 100
+
+// One attempt's whole records that haven't been passed on.
+pub type Backlog {
+  pub readonly records: List<Record> = [],
+  next: Int,  // The sample after the last that was passed on, or else the attempt's start.
+  // How many lines have followed `records`. It takes one to show that a record is whole.
+  later_lines: Int = 1,
+}
+
+pub fn Backlog.new(start: Int) -> Backlog { Backlog { next: start } }
+
+pub fn Backlog.add(edit self, take whole: List<Record>) { @records.append(whole) }
+
+// The first sample that this record may have jumped over.
+fn Backlog.expected(self, index: Size) -> Int {
+  if index == 0 { @next } else { @records[index - 1].sample + 1 }
+}
+
+// The first record that the next line could show to be misnumbered, if it's a jump.
+fn Backlog.first_recent(self) -> Int { max(@records.size + @later_lines - max_misnumbered, 0) }
+
+// Notes the attempt's first bad line, or a later one, with its sample if it has one. If a recent
+// jump passed over that, the records from the jump on are dropped.
+pub fn Backlog.note_stray(edit self, stray: Sample?) {
+  for i in @first_recent()..@records.size {
+    if stray is some(sample) and @expected(i) <= sample < @records[i].sample {
+      @later_lines += @records.size - i
+      @records.truncate(i)
+      break
+    }
+  }
+
+  @later_lines += 1
+}
+
+fn Backlog.find_recent_jump(self) -> Size? {
+  for i in @first_recent()..@records.size {
+    if @records[i].sample > @expected(i) { return i }
+  }
+
+  none
+}
+
+pub fn Backlog.has_doubt(self) -> Bool { @find_recent_jump() is not none }
+
+// Returns the records that no later line can show to be misnumbered.
+pub fn Backlog.take_sure(edit self) -> List<Record> {
+  @take_first(@find_recent_jump() else @records.size)
+}
+
+// Only call this if no more lines will be read.
+pub fn Backlog.take_all(edit self) -> List<Record> { @take_first(@records.size) }
+
+fn Backlog.take_first(edit self, count: Size) -> List<Record> {
+  @next = @expected(count)
+  rest = @records.split_off(count)
+  replace(edit @records, rest)
+}
