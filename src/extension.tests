@@ -219,6 +219,25 @@ test "two gaps that touch stay together, and are filled together" with scenarios
   })
 }
 
+test "a second night doesn't get round the limit on a processor that never settles" with scenarios {
+  input = Input { end: 2800, dies: [1000], settles: 1_000_000 }
+  with_tool(() => {
+    expect extend(Input { ..input, end: 1900 }).stdout
+      == "999 samples added\n999 samples, 0 joins, 1 gap, 901 missing\n"
+    before = both_files()
+    result = extend(input)
+    expect outline() == "gap 999 1899 crash" and both_files() == before
+    expect result.exit_code == 1 and result.stdout == "" and is_finished()
+    expect result.stderr.contains(
+      "never settled after sample 1000, so the series stops before 1900"
+    )
+
+    expect extend(input, "{usual} --max-warm-up 100").stdout
+      == "899 samples added\n1,898 samples, 0 joins, 2 gaps, 902 missing\n"
+    expect outline() == "gap 999 1899 crash, gap 1900 1900 disagreement"
+  })
+}
+
 type Few = Int where 1 <= it <= 4
 
 fn draw_samples(most: Int) -> List<Int> { List.filled_by(Sim.below(most + 1), _ => Sim.below(60)) }
