@@ -338,6 +338,78 @@ test "night after night, whatever the processor does, a series only grows, and s
   })
 }
 
+// How many samples are in the crash gaps that follow the series' last sample and other seams.
+fn lost_at_end() -> Int {
+  last_kept = lines_of("out/series.txt").last().map(line => number(line)) else -1
+  var lost = 0
+  for seam in reverse lines_of("out/seams.txt") {
+    if not seam.ends_with("crash") or number(seam, 1) < last_kept { break }
+    lost += number(seam, 2) + 1 - number(seam, 1)
+  }
+
+  lost
+}
+
+test "however short the nights, a processor that never settles loses at most 100 warm-ups" (
+  agree: Few,
+  warm_up: Few,
+  is_limited: Bool,
+) with scenarios {
+  set_time_limit(120s)
+  options = "--agree {agree} --warm-up {warm_up} --tries 1"
+    + if is_limited { " --max-warm-up {80 * warm_up}" } else { "" }
+  limit = 19 + 100 * warm_up
+  with_tool(() => {
+    var input = Input { end: limit - Sim.below(sim.one_of([4, 60])), dies: [20], settles: 9999 }
+    finish(input, "--agree {agree} --warm-up {warm_up} --tries 1")
+    longest_night = sim.one_of([1, 3, 40])
+    for _ in 0..6 {
+      input.end += Sim.below(longest_night + 1)
+      if Sim.below(12) == 0 { input.dies = [] }
+      before = both_files()
+      result = extend(input, options)
+      expect lost_at_end() <= 100 * warm_up
+      if result.exit_code != 0 {
+        expect result.exit_code == 1 and result.stderr.contains("never settled")
+        expect input.end > limit and both_files() == before
+      }
+    }
+  })
+}
+
+test "a night of one sample doesn't get round the limit, even with --max-warm-up" with scenarios {
+  input = Input { end: 1019, dies: [20], settles: 9999 }
+  with_tool(() => {
+    finish(input)
+    for end in [1020, 1021] {
+      finish(Input { ..input, end }, "--extend {usual} --max-warm-up 10")
+      expect outline() == "gap 19 1018 crash, gap 1019 1019 disagreement"
+    }
+  })
+}
+
+// The hole is in the warm-up that the extension begins with.
+test "a night that's shorter than a hole doesn't get round the limit" with scenarios {
+  (settles, exit_code) = each((9999, 1), (0, 0))
+  input = Input { end: 1019, dies: [20], settles: 9999, stride: 2 }
+  with_tool(() => {
+    finish(Input { ..input, end: 1017 })
+    expect extend(Input { ..input, settles }).exit_code == exit_code
+  })
+}
+
+test "only crash gaps that touch count together, and only toward a new one" with scenarios {
+  input = Input { end: 1600, dies: range(20, 1500) + [1590] }
+  with_tool(() => {
+    for _ in 0..2 { finish(Input { ..input, end: 1510 }, "--extend {usual}") }
+    finish(Input { ..input, end: 1510, dies: [], settles: 9999 }, "--extend {usual}")
+    for end in [1515, 1600] { finish(Input { ..input, end }, "--extend {usual}") }
+    finish(Input { ..input, end: 1700, settles: 9999 }, "--extend {usual}")
+    expect outline()
+      == "gap 19 1509 crash, gap 1510 1514 crash, gap 1589 1599 crash, gap 1600 1699 crash"
+  })
+}
+
 test "after a kill, a power cut or a failing disk, the same extension carries on" with scenarios {
   options = "--agree 2 --warm-up 1"
   input = Input { end: 20, settles: 0, left_out: [6, 15] }
