@@ -214,14 +214,35 @@ fn Archive.read_end(self, size: Size) -> Position {
 fn Archive.read_last_gap(self, from: Int) -> Ending {
   claim if succeeds { result is not :sample }
 
-  lines = tasks.uncanceled(forever, () => last_lines(@seams.file, @state.seams_bytes, 1))
-  [:gap(gap)] = lines.filter_map(line => series.parse_seam(line)) else fail mismatched_end()
+  [:gap(gap)] = @last_seams(1) else fail mismatched_end()
   if gap.first < from or gap.last + 1 != @state.next { fail mismatched_end() }
   match gap.reason {
-    :crash => :crash_gap(@state.job.first)
+    :crash => :crash_gap(@find_first_lost(), @state.job.first)
     :disagreement => :disagreement_gap
     :skipped => fail mismatched_end()
   }
+}
+
+// Where the touching crash gaps that end the series begin.
+fn Archive.find_first_lost(self) -> Int {
+  var count: Size = 2
+  loop {
+    seams = @last_seams(count)
+    var from = @state.next
+    for seam in reverse seams {
+      :gap(gap) = seam else return from
+      if gap.reason is not :crash or gap.last + 1 != from { return from }
+      from = gap.first
+    }
+
+    if seams.size < count { return from }
+    count *= 2
+  }
+}
+
+fn Archive.last_seams(self, count: Size) -> List<Seam> {
+  lines = tasks.uncanceled(forever, () => last_lines(@seams.file, @state.seams_bytes, count))
+  lines.map(line => series.parse_seam(line) else fail mismatched_end())
 }
 
 fn mismatched_end() -> error.Error {

@@ -316,3 +316,15 @@ test "a series that stops short of its checkpoint is refused, unless its last ga
   io.save("out/series.txt", "1 0\n2 0\n3 0\n")
   expect refusal(job()).contains("doesn't match its checkpoint")
 }
+
+test "the crash gaps that touch at the end of the series are read back as one" {
+  count = each(1..=9)
+  var archive = Archive.open("out", job()), stretch = Stretch.new(0)
+  stretch.skip_to(10, :crash)
+  from = each(0, 11, 12)
+  if from == 11 { stretch.keep(record(10), :skipped) }
+  if from == 12 { stretch.skip_to(12, :disagreement) }
+  for night in 1..=count { stretch.skip_to(20 * night, :crash) }
+  archive.add(stretch, 0)
+  expect archive.position().first_lost() == from
+}

@@ -142,10 +142,10 @@ pub type Planner {
   }
 
   claim if @search is :measuring(comparison) and comparison.last_chance is some(sample) {
-    sample > @position.next
+    sample > @position.first_lost()
   }
 
-  claim if @position.ending is :crash_gap(_) {
+  claim if @position.ending is :crash_gap(_, _) {
     @search is not :not_needed | :rechecking(_)
   } else {
     @search is not :following(_, _)
@@ -158,7 +158,7 @@ pub fn Planner.new(policy: Policy, rule: Rule, take position: Position) -> Plann
 }
 
 fn planner_with(policy: Policy, rule: Rule, take position: Position, warm_up: Count) -> Planner {
-  search: Search = if position.ending is :crash_gap(input_from) {
+  search: Search = if position.ending is :crash_gap(_, input_from) {
     measuring_to(position.next, warm_up, earliest: input_from)
   } else {
     :not_needed
@@ -168,7 +168,7 @@ fn planner_with(policy: Policy, rule: Rule, take position: Position, warm_up: Co
 }
 
 // Then there's nothing to join, so the search goes on from where the input ended.
-fn Planner.ends_with_crash_gap(self) -> Bool { @position.ending is :crash_gap(_) }
+fn Planner.ends_with_crash_gap(self) -> Bool { @position.ending is :crash_gap(_, _) }
 
 pub fn Planner.plan(self) -> Plan {
   // Only a join may put a sample right after another attempt's.
@@ -181,7 +181,7 @@ pub fn Planner.plan(self) -> Plan {
   }
 
   // What comes straight after a crash gap has to be compared with another start's.
-  claim if @position.ending is :crash_gap(_) {
+  claim if @position.ending is :crash_gap(_, _) {
     result.goal is not :begin and (result.goal is not :resume(_) or result.settled > @position.next)
   }
 
@@ -494,7 +494,9 @@ fn Planner.review(edit self, take finding: Finding) {
     return
   }
 
-  plan = finding.plan else fail NeverSettled { bad: finding.good - 1, next: @position.next }
+  // A start within the old gap was only chosen to suit the warm-up.
+  good = if finding.good < @position.next { @position.origin } else { finding.good }
+  plan = finding.plan else fail NeverSettled { bad: good - 1, next: @position.next }
   @search = :skipping(plan)
 }
 
@@ -532,7 +534,7 @@ pub fn Planner.note_survival(edit self, probe: Report) {
 }
 
 fn Planner.note_good_start(edit self, comparison: Comparison, probe: Report) {
-  proved require if comparison.last_chance is some(sample) { sample > @position.next }
+  proved require if comparison.last_chance is some(sample) { sample > @position.first_lost() }
 
   if comparison.last_chance is not none {
     @search = :measuring(Comparison { ..comparison, window: probe.window })
@@ -540,11 +542,11 @@ fn Planner.note_good_start(edit self, comparison: Comparison, probe: Report) {
   }
 
   measured = Comparison { ..comparison, holes: probe.holes, early_holes: probe.early_holes }
-  if not probe.window.is_empty() or not @loses_too_much(probe) {
+  if not probe.window.is_empty() or not @loses_too_much(comparison.start, probe) {
     @search = :measuring(Comparison { ..measured, window: probe.window })
   } else if @unsettled is none {
-    // The warm-up is one that the joins needed, and these starts have yet to be compared.
-    last_chance = max(probe.reached - @rule.agree, @position.next + 1)
+    // The joins or a hole have made the warm-up this long, and the starts have yet to be compared.
+    last_chance = max(probe.reached - @rule.agree, @position.first_lost() + 1)
     @search = :measuring(Comparison { ..measured, last_chance })
   } else {
     @recheck(@finding(comparison.start, none))
@@ -552,10 +554,17 @@ fn Planner.note_good_start(edit self, comparison: Comparison, probe: Report) {
 }
 
 // Whether a gap up to where this probe ended is too long, and has readings that --warm-up alone
-// would have kept.
-fn Planner.loses_too_much(self, probe: Report) -> Bool {
-  probe.reached - @position.next > max_unsettled_warm_ups * @policy.warm_up
-    and probe.lived > stagger(@policy.warm_up) + @policy.warm_up
+// would have kept. A start that's later than the one that followed the old gap has had only some of
+// the input since then, so its age excuses nothing.
+fn Planner.loses_too_much(self, start: Int, probe: Report) -> Bool {
+  is_late_start = @position.origin < start < @position.next
+  @is_over_limit(probe.reached)
+    and (is_late_start or probe.lived > warm_up_after_gap(@policy.warm_up))
+}
+
+// Whether a new gap that stops before `end` is too long for starts that still disagree.
+fn Planner.is_over_limit(self, end: Int) -> Bool {
+  end > @position.next and end - @position.first_lost() > max_unsettled_warm_ups * @policy.warm_up
 }
 
 fn Planner.note_later_start(edit self, comparison: Comparison, window: [Record], agrees: Bool) {
@@ -567,7 +576,11 @@ fn Planner.note_later_start(edit self, comparison: Comparison, window: [Record],
   }
 
   settled = max(warm, @position.next + 1)
-  plan = Plan { start, settled, goal: :resume(window.filter(record => record.sample >= settled)) }
+  witness = window.filter(record => record.sample >= settled)
+
+  // If the input ends with the sample that's left out, an empty witness would make it a crash gap.
+  must_own_up = not agrees and witness.is_empty() and @is_over_limit(settled)
+  plan = Plan { start, settled, goal: :resume(if must_own_up { none } else { witness }) }
   if not agrees and comparison.last_chance is not none {
     @recheck(@finding(start, none))
   } else if agrees or not @double_warm_up() {
@@ -580,7 +593,7 @@ fn Planner.note_later_start(edit self, comparison: Comparison, window: [Record],
 
 // Begins a comparison. A start before the end of the series is moved to suit the warm-up.
 fn Planner.measure_from(edit self, good: Int) {
-  @search = if good < @position.next and @position.ending is :crash_gap(input_from) {
+  @search = if good < @position.next and @position.ending is :crash_gap(_, input_from) {
     earliest = if @is_unmended { @position.origin } else { input_from }
     measuring_to(@position.next, @warm_up, earliest)
   } else {

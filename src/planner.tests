@@ -127,7 +127,7 @@ test "a start that only works as a probe is gone back for just once" {
 }
 
 test "a start that stops agreeing with its witness goes on after a disagreement" {
-  position = Position { ..at_1000(origin: 1001), next: 1020, ending: :crash_gap(0) }
+  position = Position { ..at_1000(origin: 1001), next: 1020, ending: :crash_gap(1000, 0) }
   var planner = Planner.new(policy, rule, position)
   window: List<Record> = [record(1020), record(1021)]
   for start in [1005, 1010] {

@@ -137,7 +137,8 @@ pub fn parse_seam(line: [u8]) -> Seam? {
 pub type Ending =
   | sample
   | disagreement_gap
-  | crash_gap(input_from: Int)  // This is --first.
+  // `from` is where it begins, with any crash gaps that touch it, and `input_from` is --first.
+  | crash_gap(from: Int, input_from: Int)
 
 // What a restart needs to know about the end of the series.
 pub data Position {
@@ -145,6 +146,11 @@ pub data Position {
   origin: Int,         // Where the attempt that began the last segment was started.
   tail: List<Record>,  // The records that a join has to agree with, or none if the series is empty.
   ending: Ending = :sample,
+}
+
+// Where a new crash gap would begin, counting any that it would touch.
+pub fn Position.first_lost(self) -> Int {
+  if @ending is :crash_gap(from, _) { from } else { @next }
 }
 
 // Moves to the end of the next stretch, and keeps a tail of `count` records.
