@@ -238,6 +238,23 @@ test "a second night doesn't get round the limit on a processor that never settl
   })
 }
 
+fn expect_refused_as_silent(input: Input, options: Str = usual) {
+  before = both_files()
+  result = extend(input, options)
+  expect both_files().1 == before.1 and both_files().0 == before.0
+  expect result.exit_code == 1 and result.stdout == "" and is_finished(options)
+  expect result.stderr.contains("splice: the processor printed nothing")
+}
+
+test "an outage that lasts through an extension doesn't turn the night into a gap" with scenarios {
+  input = Input { end: 2800, dies: [1000], settles: 1_000_000 }
+  with_tool(() => {
+    finish(Input { ..input, end: 1900 })
+    finish(input, "--extend {usual} --max-warm-up 100")
+    expect_refused_as_silent(Input { end: 3700, dies: range(0, 3700) })
+  })
+}
+
 type Few = Int where 1 <= it <= 4
 
 fn draw_samples(most: Int) -> List<Int> { List.filled_by(Sim.below(most + 1), _ => Sim.below(60)) }
