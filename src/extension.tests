@@ -427,6 +427,40 @@ test "only crash gaps that touch count together, and only toward a new one" with
   })
 }
 
+test "however a series ends, a processor that prints nothing leaves it as it was" (
+  agree: Few,
+  warm_up: Few,
+  tries: Few,
+) with scenarios {
+  options = "--agree {agree} --warm-up {warm_up} --tries {tries}"
+  input = Input { end: sim.one_of([0, 2, 40, 40, 40]), dies: range(sim.one_of([30, 39, 40]), 40) }
+  with_tool(() => {
+    finish(input, options)
+    if Sim.below(3) == 0 {
+      finish(Input { ..input, end: input.end + 1, altered: [39] }, "--extend {options}")
+    }
+
+    old_end = expect_sound(input, agree)
+    end = old_end + sim.one_of([0, 1, 2, 30, 2000])
+    silent = Input { end, life: 0 }
+    if end > old_end { return expect_refused_as_silent(silent, options) }
+
+    // It needs no gap, so it's only refused if the processor has never been seen to work.
+    before = both_files()
+    result = extend(silent, options)
+    expect both_files() == before and not result.stderr.contains("printed nothing")
+    expect result.exit_code == if 0 < before.0.count("\n") < agree + 2 { 1 } else { 0 }
+  })
+}
+
+test "one sample from any attempt lets an extension declare its gap" with scenarios {
+  input = each(Input { end: 80, dies: range(40, 80) }, Input { end: 80, dies: range(26, 80) })
+  with_tool(() => {
+    finish(Input { end: 40 })
+    expect extend(input).exit_code == 0 and outline() == "gap 40 79 crash"
+  })
+}
+
 test "after a kill, a power cut or a failing disk, the same extension carries on" with scenarios {
   options = "--agree 2 --warm-up 1"
   input = Input { end: 20, settles: 0, left_out: [6, 15] }
