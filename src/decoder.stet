@@ -116,6 +116,8 @@ pub fn Decoder.skim(edit self, chunk: [u8]) -> List<Sample?> {
   samples
 }
 
+pub fn Decoder.has_seen_record(self) -> Bool { @held is not none }
+
 // Returns the last record. Only call this if the processor exited with success.
 pub fn Decoder.finish(take self) -> Record? {
   if not @unfinished_line.is_empty() { fail BadOutput.unfinished_line }

@@ -343,6 +343,11 @@ test "night after night, whatever the processor does, a series only grows, and s
         if result.stderr.contains("ends before the series does") {
           // The bad input that ended the series is now left out.
           expect (true_output(input).last()?.sample else -1) + 1 < series_end
+        } else if result.stderr.contains("printed nothing") {
+          expect was_finished and both_files() == before
+          for attempt, start in starts() {
+            expect input.outage.has(attempt) or input.output(start).0.is_empty()
+          }
         } else {
           expect result.stderr.contains("never printed enough") and series.count("\n") < agree + 2
         }

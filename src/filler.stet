@@ -132,7 +132,7 @@ fn Filler.attempt(edit self, plan: Plan, edit fill: Fill) -> Outcome {
     attempt.wants_more() and @wants_more(fill)
   })
 
-  if end is :crashed(how) { return :crashed(how, attempt.report()) }
+  if end is :crashed(how, _) { return :crashed(how, attempt.report()) }
   if end is :finished {
     attempt.reach_end()
     tasks.uncanceled(forever, () => @compare(edit attempt, edit fill))

@@ -11,7 +11,7 @@ import ./filler
 import ./planner { Policy, Stuck }
 import ./processor { Interrupted, Processor }
 import ./records { Sample }
-import ./supervisor { NeverJoinable, Supervisor }
+import ./supervisor { NotSeenToWork, Supervisor }
 
 // An attempt only gets records that have been shown to be whole.
 claim before attempts.Attempt.offer(_, _) inside processor.pass_on { true }
@@ -98,7 +98,7 @@ fn complete(runner: Supervisor, edit output: Archive) {
 
   runner.complete(edit output) catch e {
     if e is Interrupted(_) { output.save() }
-    if e is not Stuck(_) | NeverJoinable(_) { fail e }
+    if e is not Stuck(_) | NotSeenToWork(_) { fail e }
     outcome: LogLine = if output.is_finished() { "wasn't extended" } else { "is unfinished" }
     fail error.other("{e}, so the series {outcome}")
   }

@@ -18,9 +18,12 @@ const pipe_bytes = 64 << 10
 pub data Processor { program: Setting, arguments: List<Text>, stall: Duration }
 
 pub type End =
-  | finished          // It exited with success, and all its output was good.
-  | crashed(LogLine)  // This says what it did, as in "exited with code 3".
-  | not_wanted        // The caller had seen enough.
+  // It exited with success, and all its output was good.
+  | finished
+  // `how` is what it did, as in "exited with code 3". It may have printed a record that was lost.
+  | crashed(how: LogLine, has_printed: Bool)
+  // The caller had seen enough.
+  | not_wanted
 
 pub data Interrupted {}
 
@@ -117,10 +120,9 @@ fn Processor.follow<E>(
     return :not_wanted
   }
 
-  if crash is some(how) { return :crashed(how) }
-  end = @wait_for_exit(child)
-  if end is not :finished { return end }
-  last = lines.finish() catch problem { return :crashed(problem.text()) }
+  has_printed = lines.has_seen_record()
+  if (crash else @wait_for_exit(child)) is some(how) { return :crashed(how, has_printed) }
+  last = lines.finish() catch problem { return :crashed(problem.text(), has_printed) }
   if last is some(record) {
     _ = pass_on([record], proof_only(passed), proof_only(printed), on_records)
   }
@@ -168,18 +170,19 @@ fn pass_on<E>(
   on_records(whole)
 }
 
-fn Processor.wait_for_exit(self, child: exec.Child) -> End {
+// Returns how it crashed, if it did.
+fn Processor.wait_for_exit(self, child: exec.Child) -> LogLine? {
   waited = tasks.limit_waits(@stall, () => Exec.wait_without_reaping(child))
   if tasks.is_canceled() { fail Interrupted {} }
-  if waited is not :exited { return :crashed("closed its output, but didn't exit") }
+  if waited is not :exited { return "closed its output, but didn't exit" }
   had_leftovers = Exec.killed_leftovers(child)
   match exec.wait_for_end(child) {
     // They may have had more to print, so this can't be taken for the end of the input.
     :exited(0) if had_leftovers => fail error.other("{@program} exited, but left processes running")
-    :exited(0) => :finished
-    :exited(code) => :crashed("exited with code {code}")
-    :killed(signal) => :crashed("was killed by signal {signal}")
-    :gone | :timed_out => :crashed("ended in an unknown way")
+    :exited(0) => none
+    :exited(code) => "exited with code {code}"
+    :killed(signal) => "was killed by signal {signal}"
+    :gone | :timed_out => "ended in an unknown way"
   }
 }
 

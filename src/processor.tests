@@ -18,7 +18,7 @@ fn play(script: Script, wants_more: Bool = true) -> Text {
 
   match end {
     :finished => "{samples} finished"
-    :crashed(how) => "{samples} {how}"
+    :crashed(how, _) => "{samples} {how}"
     :not_wanted => "{samples} not wanted"
   }
 }
@@ -55,7 +55,7 @@ test "wherever a run is cut off, and however it crashes, only true lines are pas
     true
   })
 
-  expect end is :crashed(_)
+  expect end is :crashed(_, _)
   expect printed.starts_with(passed) and passed.count("\n") >= cut.count("\n") - 1
 }
 

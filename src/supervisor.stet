@@ -10,12 +10,17 @@ pub data Supervisor { processor: Processor, rule: Rule, policy: Policy, pause: D
 
 pub type Outcome = finished | crashed(LogLine, Report) | disagreed(Report) | survived(Report)
 
-// The processor may be at fault and not its input, since it has never been seen to work.
-pub data NeverJoinable { agree: Int }
+// Why the processor may be at fault, and not its input.
+pub type NotSeenToWork = silent | never_joinable(agree: Int) | both(agree: Int)
 
-pub NeverJoinable is Shown {
+pub NotSeenToWork is Shown {
   fn text(self) -> LogLine {
-    "the processor never printed enough to be joined with --agree {@agree}"
+    too_little: LogLine = "never printed enough to be joined with --agree"
+    match self {
+      :silent => "the processor printed nothing"
+      :never_joinable(agree) => "the processor {too_little} {agree}"
+      :both(agree) => "the processor printed nothing, and has {too_little} {agree}"
+    }
   }
 }
 
@@ -25,11 +30,8 @@ pub fn Supervisor.complete(self, edit output: Archive) {
 
   var plans = Planner.new(@policy, @rule, output.position()), most_printed = 0
   loop {
-    if plans.is_skipping() and not @rule.is_within_reach(output.totals().samples, most_printed) {
-      fail NeverJoinable { agree: @rule.agree }
-    }
-
     plan = plans.plan()
+    if plans.is_skipping() { @check_seen_to_work(plan, output, most_printed) }
     next_before = output.next()
     outcome = @attempt(plan, plans.origin(), proof_only(plans.position), edit output)
     if outcome is :crashed(_, report) | :disagreed(report) | :survived(report) {
@@ -45,6 +47,17 @@ pub fn Supervisor.complete(self, edit output: Archive) {
       @replan(edit plans, outcome)
     }
   }
+}
+
+// Refuses a plan that skips bad input, if the processor may be to blame. `most_printed` is the most
+// lines that any attempt of this run has printed.
+fn Supervisor.check_seen_to_work(self, plan: Plan, output: Archive, most_printed: Int) {
+  is_silent = output.is_finished() and most_printed == 0 and plan.start > output.next()
+  if not @rule.is_within_reach(output.totals().samples, most_printed) {
+    fail if is_silent { NotSeenToWork.both(@rule.agree) } else { :never_joinable(@rule.agree) }
+  }
+
+  if is_silent { fail NotSeenToWork.silent }
 }
 
 pub fn Outcome.log(self, start: Int) {
@@ -128,7 +141,12 @@ fn Supervisor.attempt(
     attempt.wants_more()
   })
 
-  if end is :crashed(how) { return :crashed(how, attempt.report()) }
+  if end is :crashed(how, has_printed) {
+    var report = attempt.report()
+    if has_printed { report.printed = max(report.printed, 1) }
+    return :crashed(how, report)
+  }
+
   if end is :finished {
     attempt.reach_end()
     store(edit attempt, origin, edit output)
