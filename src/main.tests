@@ -906,6 +906,19 @@ test "an outage during the search doesn't widen the gap" with scenarios {
   })
 }
 
+// Attempt 50 is the first restart at sample 2000.
+test "an outage isn't bad input because the search ran into a bad sample" with scenarios {
+  command = aging("--agree 5", 3050, 0)
+    + " --life 100 --poison 3036"
+    + " --lifetime 9999".repeat(49)
+    + " --lifetime {74 * "2000 0\n".size}"
+  with_tool(() => {
+    result = run_command("{command} --outage-at 50 --outage {each(32, 35, 40)}")
+    expect gaps() == [Gap { first: 3035, last: 3049, reason: :crash }]
+    expect result.exit_code == 0 and result.stdout == "3,035 samples, 64 joins, 1 gap, 15 missing\n"
+  })
+}
+
 type Tries = Int where 1 <= it <= 3
 
 test "wherever one outage falls, the gaps are as they'd be without it" (
