@@ -466,6 +466,38 @@ test "one sample from any attempt lets an extension declare its gap" with scenar
   })
 }
 
+// The search doubles its distance, so an outage often takes it to just before the bad sample.
+test "wherever one outage falls, and however short the processor's life, it begins no gap" (
+  agree: Few,
+  tries: Few,
+  ends_with_gap: Bool,
+  is_mended: Bool,
+) with scenarios {
+  set_time_limit(120s)
+  options = "--agree {agree} --warm-up {sim.one_of([2, 10, 100])} --tries {tries}"
+  doublings = 1 + Sim.below(6)
+  bad = 100 + (1 << doublings) + Sim.below(4)
+  outage = Sim.below(2 * tries + 1)
+  input = Input {
+    end: bad + 1 + Sim.below(40),
+    settles: 0,
+    dies: if ends_with_gap and not is_mended { [bad, 97] } else { [bad] },
+    life: sim.one_of([4 * agree + 4, 40, 999]),
+  }
+
+  // The samples before the bad one, after a night with these failed attempts.
+  var kept = List<List<Text>>()
+  for failed in [range(0, 0), range(outage, (doublings + 2) * tries + Sim.below(3))] {
+    with_tool(() => {
+      finish(Input { end: 100, settles: 0, dies: if ends_with_gap { [97] } else { [] } }, options)
+      finish(Input { ..input, outage: failed }, "--extend {options}")
+      kept.push(lines_of("out/series.txt").filter(line => number(line) < bad))
+    })
+  }
+
+  expect kept[1].size >= kept[0].size
+}
+
 test "after a kill, a power cut or a failing disk, the same extension carries on" with scenarios {
   options = "--agree 2 --warm-up 1"
   input = Input { end: 20, settles: 0, left_out: [6, 15] }
