@@ -61,6 +61,8 @@ data Probe { start: Int, age: Size }
 type Check =
   // This has to fail again. A start has worked since it failed, so no single outage explains both.
   | last_bad(Probe)
+  // So does this, or else an outage may have begun the gap, though bad input ends it.
+  | first_bad(Probe)
   // This has to fail too, or else there's good input in the gap.
   | jumped_over(Probe)
   // This has to work, so that no single outage spoils the sweeps on both sides of it.
@@ -118,8 +120,8 @@ pub type Planner {
   // Where to go on from, once no restart is going to agree.
   unjoinable_start: Int? = none,
   search: Search = :not_needed,
-  // Whether the input in a crash gap that ends the series has been found to be still bad.
-  is_unmended: Bool = false,
+  // Repeats the crash that showed the input to be still bad, in a crash gap that ends the series.
+  unmended: Probe? = none,
   // Whether a start in such a gap lived to be compared, but not for the one more sample that a
   // disagreement leaves out. Doubling the warm-up again would only lead back there.
   is_warm_up_capped: Bool = false,
@@ -127,6 +129,8 @@ pub type Planner {
   unsettled: Finding? = none,
   // Repeats the crash that ruled out the search's last bad start.
   last_bad: Probe? = none,
+  // Repeats the crash that began the search.
+  first_bad: Probe? = none,
   // The starts that a review found good, and the search went back for.
   revisited: List<Int> = [],
   // How many times the search has begun afresh since the series last grew.
@@ -193,7 +197,10 @@ pub fn Planner.plan(self) -> Plan {
       Plan { start, settled: @settled_after_gap(start), goal: :probe }
     }
     :measuring(comparison) => @comparison_plan(comparison)
-    :reviewing(:last_bad(probe) | :jumped_over(probe) | :good_start(probe), _) => @probe_plan(probe)
+    :reviewing(
+      :last_bad(probe) | :first_bad(probe) | :jumped_over(probe) | :good_start(probe),
+      _,
+    ) => @probe_plan(probe)
     :skipping(plan) => plan
     :following(start, witness) => Plan { start, settled: @position.next, goal: :follow(witness) }
   }
@@ -322,6 +329,11 @@ fn Planner.go_on_unjoined(edit self, start: Int) {
 
 // The attempt crashed with nothing kept.
 pub fn Planner.note_crash(edit self, attempt: Report) {
+  // Bad input may be too near for a whole window, but it isn't what kept this start silent before.
+  if @search is :reviewing(:first_bad(Probe { age: 0, .. }), _) and attempt.lived > 0 {
+    return @search_afresh()
+  }
+
   @crashes += 1
   repeat = Probe { start: @plan().start, age: attempt.lived }
   match @diagnosis {
@@ -342,14 +354,15 @@ pub fn Planner.note_crash(edit self, attempt: Report) {
 fn Planner.keep_to_origin(edit self, repeat: Probe) {
   @forget_crashes()
   @last_bad = repeat
-  @is_unmended = true
+  @unmended = repeat
   @measure_from(@position.origin)
 }
 
 fn Planner.begin_diagnosis(edit self, attempt: Report, repeat: Probe) {
   start = max(attempt.reached, @position.next)
   has_died_there = start == @plan().start or @diagnosis == :bad_input(start)
-  is_retry = @search is :rechecking(_) | :reviewing(:last_bad(_) | :good_start(_), _)
+  is_retry =
+    @search is :rechecking(_) | :reviewing(:last_bad(_) | :first_bad(_) | :good_start(_), _)
   if has_died_there or is_retry { return @look_ahead(repeat) }
   @probe_input(start, 2 * attempt.lived)
 }
@@ -443,6 +456,7 @@ fn Planner.look_ahead(edit self, repeat: Probe) {
   @forget_crashes()
   @last_bad = repeat
   next = @position.next
+  if @first_bad is none and repeat.start >= next { @first_bad = repeat }
   match @search {
     :not_needed => {
       // Starts that are close together agree too easily, so a join's shortened warm-up isn't used.
@@ -461,6 +475,11 @@ fn Planner.finding(self, good: Int, take plan: Plan?) -> Finding {
   var checks = List<Check>()
   if (good > @position.next or @ends_with_crash_gap()) and @last_bad is some(probe) {
     checks.push(:last_bad(probe))
+    for earlier in [@first_bad, @unmended] {
+      if earlier is some(first) and not @is_tried_anyway(first.start, probe) {
+        checks.push(:first_bad(first))
+      }
+    }
   }
 
   (first_sweep, second_sweep) = sweeps.across(@position.next, good, @rule.agree, @warm_up)
@@ -468,6 +487,12 @@ fn Planner.finding(self, good: Int, take plan: Plan?) -> Finding {
   if not second_sweep.is_empty() { checks.push(:good_start(Probe { start: good, age: 0 })) }
   checks += @checks_at(second_sweep)
   Finding { good, warm_up: @warm_up, plan, checks }
+}
+
+// Whether the last bad start, or the direct plan, would meet the same crash as this start.
+fn Planner.is_tried_anyway(self, start: Int, last_bad: Probe) -> Bool {
+  begins_series = @position.tail.is_empty() and @position.ending is :sample
+  begins_series or start <= last_bad.start <= start + 1
 }
 
 // Going back twice for a start that came to nothing could go on forever.
@@ -526,7 +551,7 @@ pub fn Planner.note_survival(edit self, probe: Report) {
     } else {
       @note_good_start(comparison, probe)
     }
-    :reviewing(:last_bad(_), _) => @search_afresh()
+    :reviewing(:last_bad(_) | :first_bad(_), _) => @search_afresh()
     :reviewing(:jumped_over(check), finding) => @go_back(check.start, finding.warm_up)
     :reviewing(:good_start(_), finding) => @review(finding)
     :not_needed | :rechecking(_) | :skipping(_) | :following(_, _) => panic("only a probe survives")
@@ -594,7 +619,7 @@ fn Planner.note_later_start(edit self, comparison: Comparison, window: [Record],
 // Begins a comparison. A start before the end of the series is moved to suit the warm-up.
 fn Planner.measure_from(edit self, good: Int) {
   @search = if good < @position.next and @position.ending is :crash_gap(_, input_from) {
-    earliest = if @is_unmended { @position.origin } else { input_from }
+    earliest = if @unmended is none { input_from } else { @position.origin }
     measuring_to(@position.next, @warm_up, earliest)
   } else {
     :measuring(Comparison { start: good })

@@ -74,7 +74,7 @@ fn Planner.search_for(edit self, first_good: Int) -> Int {
 test "the search finds the nearest start that works, in few attempts" {
   start = each(1000..=1100)
   var planner = Planner.new(policy, rule, at_1000())
-  expect planner.search_for(start) <= 34 + policy.tries
+  expect planner.search_for(start) <= 34 + 2 * policy.tries
   expect planner.plan() == Plan { start, settled: start + 15, goal: :resume(some([])) }
 }
 
