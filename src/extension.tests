@@ -445,16 +445,17 @@ test "however a series ends, a processor that prints nothing leaves it as it was
       finish(Input { ..input, end: input.end + 1, altered: [39] }, "--extend {options}")
     }
 
-    old_end = expect_sound(input, agree)
+    old_end = expect_sound(Input { ..input, end: input.end + 1 }, agree)
     end = old_end + sim.one_of([0, 1, 2, 30, 2000])
     silent = Input { end, life: 0 }
     if end > old_end { return expect_refused_as_silent(silent, options) }
 
-    // It needs no gap, so it's only refused if the processor has never been seen to work.
+    // It needs no gap, so it's only refused if it has to join a series that's too short.
     before = both_files()
     result = extend(silent, options)
     expect both_files() == before and not result.stderr.contains("printed nothing")
-    expect result.exit_code == if 0 < before.0.count("\n") < agree + 2 { 1 } else { 0 }
+    expect result.exit_code
+      == if not outline().contains("gap") and 0 < old_end < agree + 2 { 1 } else { 0 }
   })
 }
 
