@@ -230,6 +230,23 @@ test "a real gap is filled among those of a stride, and costs few starts until t
   })
 }
 
+test "a bad sample near the beginning isn't searched for again for each gap" with scenarios {
+  input = Input { ..tenths, end: 20_000, settles: 0, dies: [500] }
+  totals = "1,798 samples, 0 joins, 1,798 gaps, 18,193 missing\n"
+  with_tool(() => {
+    expect splice(input, "--agree 100").stdout == totals
+    before = both_files()
+    expect before.1.starts_with("gap 0 2019 crash\n") and before.1.count("skipped") == 1797
+
+    set_input(input)
+    running = start_command(command("--fill --agree 100"))
+    exit_code = running.wait_for_exit(150s)
+    expect starts().size <= 150
+    expect exit_code == 0 and running.stdout() == "0 samples filled\n{totals}"
+    expect both_files() == before
+  })
+}
+
 test "the output isn't watched across a long stretch" with scenarios {
   input = Input { left_out: [100, 110, 2000] }
   with_tool(() => {
