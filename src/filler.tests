@@ -256,6 +256,67 @@ test "the output isn't watched across a long stretch" with scenarios {
   })
 }
 
+// A gap that's filled needs a start of its own, and the others are spent on the bad stretch.
+fn expect_few_starts(was: Input, now: Input, options: Str) {
+  with_tool(() => {
+    finish(was, options)
+    _ = fill(now, options)
+    expect starts().size - outline().count("rejoin") <= 70
+  })
+}
+
+test "however many gaps are before, in or after a bad stretch, it costs few starts" (
+  is_new: Bool,
+  have_readings_come: Bool,
+) with scenarios {
+  set_time_limit(120s)
+  bad = sim.one_of([Sim.below(20), 200])
+  dies = range(bad, bad + sim.one_of([1, 1, 20, 150]))
+  (first, spacing) = (bad + sim.one_of([-100, -5, 3, 25]), sim.one_of([2, 3, 7]))
+  input = Input {
+    end: 700,
+    settles: 0,
+    dies,
+    left_out: List.filled_by(60, i => first + i * spacing),
+  }
+
+  expect_few_starts(
+    Input { ..input, dies: if is_new { [] } else { dies } },
+    Input { ..input, left_out: if have_readings_come { [] } else { input.left_out } },
+    "--agree {sim.one_of([2, 5, 30])} --warm-up {sim.one_of([10, 50])} --tries 1",
+  )
+}
+
+test "gaps whose joins would have to back up past a new bad sample share a start" with scenarios {
+  input = Input { end: 1500, settles: 1000, left_out: List.filled_by(80, i => 420 + 12 * i) }
+  expect_few_starts(input, Input { ..input, left_out: [], dies: [400] }, "{usual} --tries 1")
+}
+
+test "crash gaps in input that has all gone bad are only searched past once" with scenarios {
+  input = Input { end: 700, dies: List.filled_by(10, i => 100 + 50 * i) }
+  expect_few_starts(input, Input { ..input, dies: range(50, 600) }, "{usual} --tries 1")
+}
+
+// The search for the first gap's fill goes past both, as they're within a warm-up of each other.
+test "a gap between two bad samples is still filled" with scenarios {
+  options = "--agree 5 --warm-up 100"
+  input = Input { end: 500, settles: 0 }
+  with_tool(() => {
+    finish(Input { ..input, left_out: [98, 150, 300] }, options)
+    _ = fill(Input { ..input, dies: [100, 200] }, options)
+    expect outline()
+      == "gap 98 98 skipped, join 145 149, rejoin 151 155, join 295 299, rejoin 301 305"
+  })
+}
+
+test "an outage that lasts up to --max-skip only keeps one gap" with scenarios {
+  with_tool(() => {
+    finish(Input { end: 300, dies: [100, 200] })
+    _ = fill(Input { end: 300, outage: range(0, 99) })
+    expect outline() == "gap 99 115 crash, join 194 198, rejoin 216 220"
+  })
+}
+
 type Few = Int where 1 <= it <= 4
 
 fn draw_samples(most: Int) -> List<Int> { List.filled_by(Sim.below(most + 1), _ => Sim.below(70)) }
