@@ -14,6 +14,7 @@ data Watch {
   matched: Int = 0,  // How many consecutive samples both it and the old series have just had.
   agreed: Int = 0,  // How many of those have just agreed.
   is_held: Bool = false,  // No more gaps are to be looked at.
+  is_furthest: Bool = false,  // Bad input keeps any start from backing up further than this one.
   has_found: Bool = false,  // The first undecided gap's fill would add a sample.
 }
 
@@ -94,7 +95,7 @@ fn Agenda.pass_gaps(edit self, sample: Int) {
   while @next_to_cross_off() is some(gap) and gap.first <= sample {
     if @watch.agreed >= @rule.agree or @watch.passed < @rule.agree {
       @undecided.push_back(Undecided { gap, passed: @watch.passed })
-    } else if sample <= gap.last and @watch.matched >= @rule.agree {
+    } else if sample <= gap.last and @watch.matched >= @rule.agree and not @watch.is_furthest {
       // There's a sample to gain, and another start may agree where this one doesn't.
       @watch.is_held = true
       return
@@ -115,12 +116,15 @@ fn Agenda.note_match(edit self, agrees: Bool) {
 }
 
 // The output can't be carried on with a join, so no undecided gap's fill could be.
-pub fn Agenda.note_break(edit self) { @undecided.clear() }
+pub fn Agenda.note_break(edit self, is_furthest: Bool) {
+  @undecided.clear()
+  @watch.is_furthest = is_furthest
+}
 
 // The output has stopped, and the input from there up to this sample is bad or gone.
 pub fn Agenda.note_dead_end(edit self, sample: Int) {
   if @watch.has_found { return }
-  @note_break()
+  @undecided.clear()
   while @next_to_cross_off() is some(gap)
       and gap.first < sample
       and gap.first - @last_end <= @rule.agree {

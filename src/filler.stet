@@ -3,6 +3,7 @@ import tasks
 import ./agenda { Agenda }
 import ./archive { Draft, Totals }
 import ./attempts { Attempt, EndedEarly, Plan }
+import ./bad_input { BadInput }
 import ./fills { Fill, Obstacle }
 import ./planner { Erratic, NeverSettled, Planner, Stuck }
 import ./processor { Interrupted }
@@ -14,8 +15,8 @@ type Filler {
   draft: Draft,
   agenda: Agenda,
   plans: Planner,
-  position: Position,   // The end of the output that's being followed.
-  good_start: Int = 0,  // The first after the last bad input that was found.
+  position: Position,  // The end of the output that's being followed.
+  bad: BadInput = BadInput.new(),
 }
 
 // Returns the series' new totals.
@@ -70,17 +71,66 @@ fn Filler.try_gap(edit self, gap: Gap) -> Obstacle? {
   claim before Draft.keep(_, _) { last Fill.has_succeeded returned true }
 
   @position = tasks.uncanceled(forever, () => @draft.begin(gap))
-  if @good_start <= @position.next { @position.origin = max(@position.origin, @good_start) }
+  from = @position.next
+  if @bad.good_start(from) is some(start) { @position.origin = max(@position.origin, start) }
+  @bad.forget_crashes()
   @plans = @plans.moved_to(@position)
   @agenda.watch_from(@position)
-  var fill = Fill.new(gap, @runner.rule, @position.next)
+  var fill = Fill.new(gap, @runner.rule, from)
+
+  // A fill has to get through the samples that it joins on, and those that it rejoins on.
+  first_needed = @position.tail.first()?.sample else from
+  if @bad.end_among(first_needed, gap.last + @runner.rule.agree) is some(bad_to) {
+    @stop(edit fill, if from < bad_to { :crash } else { :disagreement }, bad_to)
+  }
+
   while @wants_more(fill) {
     @follow_plan(edit fill) catch EndedEarly(_) { @stop(edit fill, :early_end, Int.max_value()) }
   }
 
   if fill.has_succeeded() { tasks.uncanceled(forever, () => @draft.keep(fill.rejoin())) }
 
+  if fill.stage is :given_up(:crash | :disagreement) and @bad.last_crash_before(from) is some(at) {
+    @search_behind(at)
+  }
+
   if fill.stage is :given_up(obstacle) { obstacle } else { none }
+}
+
+// A join crashed at this sample, short of its gap. If that's bad input, the next gaps' joins would
+// run into it too, so this finds where it ends.
+fn Filler.search_behind(edit self, from: Int) {
+  var plans = @plans.moved_to(Position { next: from, origin: from, tail: [] })
+  loop {
+    plans.forgo_comparison()
+    plan = plans.plan()
+    if plans.is_skipping() { return @bad.note_search(from, plan.start) }
+    outcome = @probe(plan)
+    @note(outcome, plan.start)
+    if plan.goal is :begin and outcome is :survived(_) { return }
+    @runner.replan(edit plans, outcome) catch e {
+      if e is Interrupted(interrupted) { fail interrupted }
+      return
+    }
+  }
+}
+
+// Runs this plan, but keeps nothing.
+fn Filler.probe(self, plan: Plan) -> Outcome {
+  var attempt = Attempt.new(Plan { ..plan, goal: :probe }, @runner.rule, plan.start)
+  end = @runner.processor.run(plan.start, (take whole) => {
+    for record in take whole { attempt.offer(record) }
+    attempt.wants_more()
+  })
+
+  if end is :crashed(how, _) { return :crashed(how, attempt.report()) }
+  if end is :finished { attempt.reach_end() }
+  supervisor.outcome_of(attempt)
+}
+
+fn Filler.note(edit self, outcome: Outcome, start: Int) {
+  outcome.log(start)
+  if outcome is :crashed(_, report) { @bad.note_crash(start, report.reached) }
 }
 
 fn Filler.wants_more(self, fill: Fill) -> Bool {
@@ -98,13 +148,13 @@ fn Filler.follow_plan(edit self, edit fill: Fill) {
   @plans.forgo_comparison()
   var plan = @plans.plan()
   if @plans.is_skipping() {
-    if plan.start > @position.next { @good_start = plan.start }
+    @bad.note_search(@position.next, plan.start)
     return @stop(edit fill, :crash, plan.start)
   }
 
   if plan.goal is :resume(_) {
     fill.give_up(:disagreement)
-    @agenda.note_break()
+    @agenda.note_break(is_furthest: plan.start == @bad.good_start(@position.next))
     if not @wants_more(fill) { return }
 
     // This output is only for the agenda, so it needs no gap before it.
@@ -112,11 +162,19 @@ fn Filler.follow_plan(edit self, edit fill: Fill) {
   }
 
   outcome = @attempt(plan, edit fill)
-  outcome.log(plan.start)
+  @note(outcome, plan.start)
+  if outcome is :crashed(_, _) and @bad.end_among(@position.next, @position.next) is some(bad_to) {
+    return @stop(edit fill, :crash, bad_to)
+  }
+
   if @position.next > @plans.position.next { return @plans.note_progress(@position) }
   @runner.replan(edit @plans, outcome) catch e {
     match e {
-      Stuck(_) => @stop(edit fill, :crash, @position.next + @runner.policy.max_skip)
+      Stuck(_) => {
+        bad_to = @position.next + @runner.policy.max_skip
+        @bad.note_stuck(@position.next, bad_to)
+        @stop(edit fill, :crash, bad_to)
+      }
       Erratic(_) | NeverSettled(_) => @stop(edit fill, :crash, @position.next)
       Interrupted(interrupted) => fail interrupted
     }
