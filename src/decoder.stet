@@ -45,6 +45,35 @@ pub spec fn goes_past(output: [u8], records: [Record]) -> Bool {
   }
 }
 
+pub spec fn shows_whole(output: [u8], records: [Record]) -> Bool {
+  records.is_empty() or goes_past(output, records)
+}
+
+// Records stay whole as more output comes, and shows more to be whole.
+pub proof fn still_whole(
+  output: [u8],
+  earlier: [Record],
+  pending: [u8],
+  chunk: [u8],
+  more: [Record],
+) {
+  require text_of(earlier) + pending == output
+  require shows_whole(output, earlier) and shows_whole(pending + chunk, more)
+  claim shows_whole(output + chunk, earlier + more)
+}
+
+// The first of some whole records are whole too.
+pub proof fn first_are_whole(output: [u8], first: [Record], rest: [Record]) {
+  require shows_whole(output, first + rest)
+  claim shows_whole(output, first)
+
+  if not rest.is_empty() {
+    prove identical(rest, [rest[0]] + rest[1..])
+    prove text_of(first + rest) == text_of(first) + rest[0].line + ['\n'] + text_of(rest[1..])
+    prove (text_of(first) + rest[0].line + ['\n']).is_prefix_of(output)
+  }
+}
+
 // The usual limit has room for millions of values to a sample.
 pub fn Decoder.new(max_line_bytes: Size = 64 << 20) -> Decoder { Decoder { max_line_bytes } }
 

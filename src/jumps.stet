@@ -27,9 +27,22 @@ fn Backlog.expected(self, index: Size) -> Int {
 // The first record that the next line could show to be misnumbered, if it's a jump.
 fn Backlog.first_recent(self) -> Int { max(@records.size + @later_lines - max_misnumbered, 0) }
 
+// Whether the next line, with this sample, would show this record to be misnumbered.
+spec fn Backlog.falls_back(self, stray: Sample?, index: Int) -> Bool {
+  0 <= index < @records.size
+    and @records.size - index + @later_lines <= 100
+    and stray is some(sample)
+    and sample < @records[index].sample
+    and if index == 0 { sample >= @next } else { sample > @records[index - 1].sample }
+}
+
 // Notes the attempt's first bad line, or a later one, with its sample if it has one. If a recent
 // jump passed over that, the records from the jump on are dropped.
 pub fn Backlog.note_stray(edit self, stray: Sample?) {
+  claim identical(@records, (old @records)[..@records.size])
+  claim every i in 0..@records.size { not (old self).falls_back(stray, i) }
+  claim @records.size == (old @records).size or (old self).falls_back(stray, @records.size)
+
   for i in @first_recent()..@records.size {
     if stray is some(sample) and @expected(i) <= sample < @records[i].sample {
       @later_lines += @records.size - i
@@ -53,6 +66,11 @@ pub fn Backlog.has_doubt(self) -> Bool { @find_recent_jump() is not none }
 
 // Returns the records that no later line can show to be misnumbered.
 pub fn Backlog.take_sure(edit self) -> List<Record> {
+  claim identical(result + @records, old @records)
+  claim every i in 0..result.size {
+    every stray: Sample { not (old self).falls_back(stray, i) }
+  }
+
   @take_first(@find_recent_jump() else @records.size)
 }
 

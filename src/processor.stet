@@ -87,6 +87,7 @@ fn Processor.follow<E>(
   var crash: LogLine? = none
   loop {
     invariant text_of(passed + backlog.records) + lines.pending() == printed
+    invariant decoder.shows_whole(printed, passed + backlog.records)
 
     read = read_chunk(output, edit chunk, @stall)
     if read is not :ok(_) {
@@ -99,24 +100,34 @@ fn Processor.follow<E>(
       break
     }
 
-    spec printed += chunk
+    spec pending = lines.pending()
     var whole = List<Record>()
     lines.feed(chunk, edit whole) catch problem { crash = problem.text() }
+    proof decoder.still_whole(printed, passed + backlog.records, pending, chunk, whole)
+    spec printed += chunk
+    spec decoded = passed + backlog.records + whole
     backlog.add(whole)
     sure = backlog.take_sure()
     spec earlier = passed
     spec passed += sure
+    prove identical(passed + backlog.records, decoded)
+    proof decoder.first_are_whole(printed, passed, backlog.records)
     if not pass_on(sure, proof_only(earlier), proof_only(printed), on_records) {
       return :not_wanted
     }
 
     if crash is not none {
+      spec held = backlog.records
       look_for_fall_back(output, edit lines, edit backlog, min(@stall, grace))
+      proof decoder.first_are_whole(printed, passed + backlog.records, held[backlog.records.size..])
       break
     }
   }
 
-  if not pass_on(backlog.take_all(), proof_only(passed), proof_only(printed), on_records) {
+  rest = backlog.take_all()
+  spec all_but_rest = passed
+  spec passed += rest
+  if not pass_on(rest, proof_only(all_but_rest), proof_only(printed), on_records) {
     return :not_wanted
   }
 
@@ -146,6 +157,8 @@ fn look_for_fall_back(
   edit backlog: Backlog,
   patience: Duration,
 ) {
+  claim identical(backlog.records, (old backlog).records[..backlog.records.size])
+
   var chunk = List<u8>()
   loop {
     strays = lines.skim(chunk) catch _ { return }
