@@ -108,10 +108,7 @@ fn Filler.search_behind(edit self, from: Int) {
     outcome = @probe(plan)
     @note(outcome, plan.start)
     if plan.goal is :begin and outcome is :survived(_) { return }
-    @runner.replan(edit plans, outcome) catch e {
-      if e is Interrupted(interrupted) { fail interrupted }
-      return
-    }
+    if replan(@runner, edit plans, edit @bad, outcome) is not none { return }
   }
 }
 
@@ -168,17 +165,28 @@ fn Filler.follow_plan(edit self, edit fill: Fill) {
   }
 
   if @position.next > @plans.position.next { return @plans.note_progress(@position) }
-  @runner.replan(edit @plans, outcome) catch e {
+  if replan(@runner, edit @plans, edit @bad, outcome) is some(bad_to) {
+    @stop(edit fill, :crash, bad_to)
+  }
+}
+
+// Learns from an attempt that kept nothing. If the search gives up, returns how far it found no
+// start that works.
+fn replan(runner: Supervisor, edit plans: Planner, edit bad: BadInput, outcome: Outcome) -> Int? {
+  next = plans.position.next
+  runner.replan(edit plans, outcome) catch e {
     match e {
       Stuck(_) => {
-        bad_to = @position.next + @runner.policy.max_skip
-        @bad.note_stuck(@position.next, bad_to)
-        @stop(edit fill, :crash, bad_to)
+        bad_to = next + runner.policy.max_skip
+        bad.note_stuck(next, bad_to)
+        return bad_to
       }
-      Erratic(_) | NeverSettled(_) => @stop(edit fill, :crash, @position.next)
+      Erratic(_) | NeverSettled(_) => return next
       Interrupted(interrupted) => fail interrupted
     }
   }
+
+  none
 }
 
 fn Filler.attempt(edit self, plan: Plan, edit fill: Fill) -> Outcome {

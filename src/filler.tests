@@ -297,6 +297,13 @@ test "crash gaps in input that has all gone bad are only searched past once" wit
   expect_few_starts(input, Input { ..input, dies: range(50, 600) }, "{usual} --tries 1")
 }
 
+test "bad input behind the gaps isn't searched for each, even if it's longer than --max-skip"
+    with scenarios {
+  input = Input { end: 700, settles: 0, left_out: List.filled_by(60, i => 210 + 2 * i) }
+  options = "--agree 60 --warm-up 10 --tries 1 --max-skip 1"
+  expect_few_starts(input, Input { ..input, dies: [200] }, options)
+}
+
 // The search for the first gap's fill goes past both, as they're within a warm-up of each other.
 test "a gap between two bad samples is still filled" with scenarios {
   options = "--agree 5 --warm-up 100"
