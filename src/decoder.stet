@@ -67,11 +67,7 @@ pub proof fn first_are_whole(output: [u8], first: [Record], rest: [Record]) {
   require shows_whole(output, first + rest)
   claim shows_whole(output, first)
 
-  if not rest.is_empty() {
-    prove identical(rest, [rest[0]] + rest[1..])
-    prove text_of(first + rest) == text_of(first) + rest[0].line + ['\n'] + text_of(rest[1..])
-    prove (text_of(first) + rest[0].line + ['\n']).is_prefix_of(output)
-  }
+  if not rest.is_empty() { prove identical(rest, [rest[0]] + rest[1..]) }
 }
 
 // The usual limit has room for millions of values to a sample.
