@@ -20,6 +20,9 @@ None.
 14. However a fill is stopped, the next run finds a finished series, with each gap either filled or as it was.
 15. An extension never changes or loses a sample that the finished series had.
 16. However an extension is stopped, running the same command again carries it on.
+17. Within README.md's limit, a misnumbered line is never kept.
+18. Extending nightly never gets round the limit on a processor that doesn't settle.
+19. The starts that a fill spends on one bad stretch don't grow with the number of gaps near it.
 
 ## Other rules
 - The processor takes its first sample number as an argument, and prints a line of text for each sample. A binary format needs a converter after it.
@@ -29,6 +32,8 @@ None.
 - A flat stretch counts as agreement, both at a join and between two starts after bad input.
 - Samples that the processor leaves out are a hole in its input, and don't count as warm-up, unless it left out just as many between its last two lines.
 - A crashed attempt also loses its last line that has a newline, since something else may have ended it. Output that ends without a newline is a crash, even after exit code 0.
+- Up to 100 lines from a jump on are held back until more follow or the attempt ends. So the series lags that far behind a processor with a stride, and a signal leaves those lines to the next run.
+- A bad line within 100 lines of a jump doesn't stop splice from reading the rest of those, to see whether the numbers fall back. It keeps none of them, and 2 seconds of silence then counts as a stall.
 - More than 64 MB of output without a newline is a crash.
 - Sample numbers are from 0 to 2^62 - 1. Values are compared as 64-bit floats, so 0.7 and 0.8 are just over 0.1 apart, and a line with 1e999 isn't a record. The tolerance is absolute. A NaN agrees only with a NaN.
 - The samples that have to agree are the series' last ones. They may span samples that both attempts skipped.
@@ -39,12 +44,12 @@ None.
 - After `--tries` crashes in a row that add nothing, splice starts the processor where it died. If that gets further, the input isn't bad. The start gets its tries again, and then the warm-up is halved, or cut to half of what the last try printed if that's less. The same goes for the warm-up after a gap.
 - If a shorter warm-up has already disagreed, the series goes on with that one, after a `disagreement` gap. If no such restart lives to add `--agree` samples, nearer ones are tried, by halving. Starts between the one that disagreed and the one that died are only tried if the first had printed under a quarter of a life, as after a hole in the input.
 - If the input is bad, or even a warm-up of one sample is too long, splice looks ahead for a start that works, by doubling and then halving. The join is tried again before the gap is declared.
-- Then the last start that the search found bad has to fail again, `--tries` times. If it gets `--agree` samples past where it died before, the search begins afresh from the join, up to `--tries` times until the series next grows. If it works yet again, splice declares no gap and exits with 1, and the same command carries on. The same is done before splice says that the processor never settled.
+- Then the last start that the search found bad has to fail again, `--tries` times. So does the first, unless it's next to the last or the series is empty, and any that found a last `crash` gap's input still bad. If one gets `--agree` samples past where it died before, or one of those two prints a whole record where it had printed none, the search begins afresh from the join, up to `--tries` times until the series next grows. If it works yet again, splice declares no gap and exits with 1, and the same command carries on. The same is done before splice says that the processor never settled.
 - If the bad input is long enough to hide a long good stretch, up to 24 evenly spaced starts in it have to fail too. They're tried in two sweeps, and the good start has to work again between those. If one works, the search goes back to the input before it.
 - A lone bad sample is swept too if it looks like a long bad stretch, since rule 11 matters more than the cost. That happens just after a lost buffer or a hole that's longer than ten times the sum of `--agree` and the warm-up.
 - If no start within `--max-skip` works, splice exits with 1 and declares no gap. It does the same if a restart exits with 0 before the end of the series, or if the processor exits with 0 and leaves processes running for over a second.
 - After bad input, one and a half warm-ups are dropped, not counting holes. The warm-up doubles until a start that's half a warm-up later agrees on the first `--agree` samples to be kept. At `--max-warm-up` they're kept without agreeing, and the gap's reason is `disagreement`.
-- If the input ends during that warm-up, the starts "still disagree" if they did when last compared. If they never were, they're compared on the input's last `--agree` samples. Input that ends within one and a half times `--warm-up` of the bad input, not counting holes, always ends the series with a gap, however long the bad stretch was.
+- If the input ends during that warm-up, the starts "still disagree" if they did when last compared. If they never were, they're compared on the input's last `--agree` samples. Input that ends within one and a half times `--warm-up` of the bad input, not counting holes, ends the series with a gap, however long the bad stretch was.
 - The series ends where the processor's output does, so samples that it skips at the very end aren't a gap.
 - A checkpoint is saved about every 5 seconds while output arrives, after each crash that added something, and at SIGINT, SIGTERM or SIGHUP.
 - Each batch of output (up to 64 KB) that has a gap waits for a sync of seams.txt, so a processor that keeps skipping samples is slowed by a slow disk.
@@ -64,6 +69,8 @@ None.
 - Where a usual run would exit with 1 because no start works, starts keep failing and then working, or the output ends early, the gap stays and the fill goes on. A processor that can't be run or leaves processes running, or a failing disk, exits with 1.
 - A `skipped` gap gets no start of its own if the attempts for an earlier gap have passed it, and either printed nothing in it that its fill could add, or printed other samples than the series has among the `--agree` before it. They carry on for this while the next gap is `skipped`, and within `--warm-up` + `--agree` samples.
 - Nor does each of a run of `skipped` gaps, at most `--agree` samples apart, in input that those attempts found to be bad or gone.
+- A gap of any kind stays without a start if it, the samples that it would join on, or the `--agree` after it are in input that this run's last search found bad. What that search's attempts got through isn't counted as bad. A search that reached `--max-skip` may have met an outage, so it only counts if it began within another that did.
+- If a gap stays after a join crashed short of it, splice searches past that crash too. Close `skipped` gaps that disagree with the first good start after bad input get no nearer start.
 - The files are replaced once, after the last gap or at SIGINT, SIGTERM or SIGHUP, with the fills that are complete. A kill or a failure before then leaves every gap as it was, and so does a signal if the copy takes over 12 seconds.
 - `--fill` leaves a folder without a finished series untouched. A finished series with no samples counts as finished.
 
@@ -73,5 +80,7 @@ None.
 - The series stays finished until the first new samples or gap have been saved, which is done at once. From then on it's unfinished like any other: a run without `--extend` carries it on too, and `--fill` refuses it. If that first write is cut short, the next run of any kind removes it.
 - The count of added samples is only printed with the totals. It leaves out those that an earlier, stopped run had saved.
 - After a `crash` gap that ended the series, the processor starts one and a half warm-ups before the old end, in case the input has been mended. If that crashes `--tries` times, it starts no earlier than the start that followed the gap. Two starts are compared as after any bad input. If the warm-up, not counting holes, runs past the old end, or they never agree, a second gap follows.
+- The limit on never settling only refuses a new gap, so an extension whose input hasn't grown still exits with 0. Past the limit, holes in the old gap don't excuse a short night: the starts are compared on the input's last `--agree` samples. With `--max-warm-up`, a night of one sample is then a `disagreement` gap.
+- One line is enough for the processor to have printed a sample, even if its crash loses that line.
 - After a `disagreement` gap that ended the series, the start that followed that gap is run again, and kept from the old end.
 - Output that now ends inside a gap that ended the series ends before the series does, so the extension exits with 1.

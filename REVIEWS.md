@@ -1,4 +1,5 @@
 # Reviews
+The four bugs below have been fixed, and so has the outage that lasts through an extension. The other points for the owner stand.
 
 ## 2027-01-08, at 7635ea0
 Two bugs were found. In each, good readings go into a `crash` gap with exit code 0, and `--fill` can't get them back while the bad sample is there.
