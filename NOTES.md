@@ -4,25 +4,16 @@
 None.
 
 ## Rules that must always hold
-1. Sample numbers in the series strictly increase.
-2. Every missing sample falls in a declared gap, and no sample in a declared gap is in the series. The two files can't be replaced at once, so a fill's gaps are still listed between its replacing series.txt and seams.txt, or until the next run if it's stopped there.
-3. Two attempts are joined only where the stated number of consecutive samples agree, and each join is listed with those samples.
-4. A partial last record from a crashed attempt is never kept.
-5. What a restarted processor prints while it warms up is never kept.
-6. A crash that a restart gets past leaves no gap. Within README.md's limits, a `crash` gap is declared only around input that no start gets past.
-7. Values that follow a `crash` gap have been seen to agree between two starts.
-8. If the wrapper itself is killed, or the power fails, running it again carries on with all of these intact.
-9. series.txt never has samples after a gap that seams.txt doesn't list yet, or no longer lists. So a reader during a run should read series.txt first, and start again if a fill has replaced that file by the time it has read seams.txt.
-10. A single outage that's over is never recorded as bad input.
-11. Within README.md's limits, a `crash` gap never takes a long stretch of good readings.
-12. A fill never loses a sample, and changes none before its join or after its rejoin.
-13. New and old values touch only where `--agree` consecutive samples agreed.
-14. However a fill is stopped, the next run finds a finished series, with each gap either filled or as it was.
-15. An extension never changes or loses a sample that the finished series had.
-16. However an extension is stopped, running the same command again carries it on.
-17. Within README.md's limit, a misnumbered line is never kept.
-18. Extending nightly never gets round the limit on a processor that doesn't settle.
-19. The starts that a fill spends on one bad stretch don't grow with the number of gaps near it.
+1. **Order.** Sample numbers in the series strictly increase.
+2. **Declared gaps.** Every missing sample falls in a declared gap, and no sample in a declared gap is in the series. series.txt never has samples after a gap that seams.txt doesn't list, even during a run. The two files can't be replaced at once, so a fill's gaps are still listed between its replacing series.txt and seams.txt, or until the next run if it's stopped there.
+3. **Joins.** Two attempts' samples, or a fill's and the old series', touch only where `--agree` consecutive samples agreed, and each join is listed with those samples.
+4. **Sound lines.** A partial last record from a crashed attempt is never kept. Within README.md's limit, nor is a misnumbered line.
+5. **Warm-ups.** What a restarted processor prints while it warms up is never kept, and values that follow a `crash` gap have been seen to agree between two starts.
+6. **No needless gap.** A crash that a restart gets past leaves no gap, and a single outage that's over is never recorded as bad input. Within README.md's limits, a `crash` gap is declared only around input that no start gets past, and never takes a long stretch of good readings.
+7. **No loss.** Neither an extension nor a fill loses a sample that the finished series had. An extension changes none, and a fill changes none before its join or after its rejoin.
+8. **Stopping.** However splice is stopped, even by a kill or a power cut, the same command carries on with all of these rules intact. After a stopped fill, the next run finds a finished series, with each gap either filled or as it was.
+9. **Never settling.** Extending nightly never gets round the limit on a processor that doesn't settle.
+10. **A fill's cost.** The starts that a fill spends on one bad stretch don't grow with the number of gaps near it.
 
 ## Other rules
 - The processor takes its first sample number as an argument, and prints a line of text for each sample. A binary format needs a converter after it.
@@ -46,7 +37,7 @@ None.
 - If the input is bad, or even a warm-up of one sample is too long, splice looks ahead for a start that works, by doubling and then halving. The join is tried again before the gap is declared.
 - Then the last start that the search found bad has to fail again, `--tries` times. So does the first, unless it's next to the last or the series is empty, and any that found a last `crash` gap's input still bad. If one gets `--agree` samples past where it died before, or one of those two prints a whole record where it had printed none, the search begins afresh from the join, up to `--tries` times until the series next grows. If it works yet again, splice declares no gap and exits with 1, and the same command carries on. The same is done before splice says that the processor never settled.
 - If the bad input is long enough to hide a long good stretch, up to 24 evenly spaced starts in it have to fail too. They're tried in two sweeps, and the good start has to work again between those. If one works, the search goes back to the input before it.
-- A lone bad sample is swept too if it looks like a long bad stretch, since rule 11 matters more than the cost. That happens just after a lost buffer or a hole that's longer than ten times the sum of `--agree` and the warm-up.
+- A lone bad sample is swept too if it looks like a long bad stretch, since rule 6 matters more than the cost. That happens just after a lost buffer or a hole that's longer than ten times the sum of `--agree` and the warm-up.
 - If no start within `--max-skip` works, splice exits with 1 and declares no gap. It does the same if a restart exits with 0 before the end of the series, or if the processor exits with 0 and leaves processes running for over a second.
 - After bad input, one and a half warm-ups are dropped, not counting holes. The warm-up doubles until a start that's half a warm-up later agrees on the first `--agree` samples to be kept. At `--max-warm-up` they're kept without agreeing, and the gap's reason is `disagreement`.
 - If the input ends during that warm-up, the starts "still disagree" if they did when last compared. If they never were, they're compared on the input's last `--agree` samples. Input that ends within one and a half times `--warm-up` of the bad input, not counting holes, ends the series with a gap, however long the bad stretch was.
@@ -76,7 +67,7 @@ None.
 
 ## Other rules of `--extend`
 - A shorter join is never accepted. A series with fewer than `--agree` samples, in all or since its last `crash` or `disagreement` gap, goes on after a `disagreement` gap of one sample.
-- If the series ends with a gap, the old end is the gap's end, and the gap is left for `--fill`. No `join` line marks the place. Rules 5 and 7 still hold, so a second gap may follow the first at once.
+- If the series ends with a gap, the old end is the gap's end, and the gap is left for `--fill`. No `join` line marks the place. Rule 5 still holds, so a second gap may follow the first at once.
 - The series stays finished until the first new samples or gap have been saved, which is done at once. From then on it's unfinished like any other: a run without `--extend` carries it on too, and `--fill` refuses it. If that first write is cut short, the next run of any kind removes it.
 - The count of added samples is only printed with the totals. It leaves out those that an earlier, stopped run had saved.
 - After a `crash` gap that ended the series, the processor starts one and a half warm-ups before the old end, in case the input has been mended. If that crashes `--tries` times, it starts no earlier than the start that followed the gap. Two starts are compared as after any bad input. If the warm-up, not counting holes, runs past the old end, or they never agree, a second gap follows.
