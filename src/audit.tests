@@ -14,7 +14,7 @@ pub data Setup {
 }
 
 // What the run left in its files, and printed.
-pub data Evidence { series: Text, seams: Text, starts: Text, totals: Text }
+pub data Evidence { series: Text, seams: Text, starts: List<Int>, totals: Text }
 
 // A line of the series, and the attempt that printed it.
 data Kept { sample: Int, attempt: Int }
@@ -22,7 +22,7 @@ data Kept { sample: Int, attempt: Int }
 data Audit { setup: Setup, starts: List<Int>, seams: Text }
 
 pub fn check(setup: Setup, evidence: Evidence) {
-  starts = evidence.starts.words().map(start => number(start) - setup.first)
+  starts = evidence.starts.map(start => start - setup.first)
   expect starts.all(start => start >= 0)
   audit = Audit { setup, starts, seams: evidence.seams }
   series = evidence.series.lines().map(line => audit.trace_line(line))

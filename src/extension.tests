@@ -6,9 +6,10 @@ import server/scenarios {
   CommandResult, power_loss, run_command, set_disk_fault, start_command, wait,
 }
 import ./changing_filter { Input, Line }
+import ./draws { VeryFew, draw_samples }
 import ./fill_model { Model }
 import ./runs {
-  both_files, command, contents, expect_unbroken, finish, lines_of, number, outline, range,
+  both_files, command, contents, expect_unbroken, finish, lines_of, number, outline, range, seams,
   set_input, splice, starts, usual, with_tool,
 }
 
@@ -37,14 +38,14 @@ test "one command begins a series, and extends it as its input grows" with scena
       ("--fill", troubled, CommandResult { stdout: "0 samples filled\n{totals}" }),
     ] {
       expect splice(input, "{option} {usual}") == expected
-      expect contents("out/seams.txt") == "join 995 999 agreed=5 start=985\n"
+      expect seams() == "join 995 999 agreed=5 start=985\n"
       expect_unbroken(Input { end: 2000 })
     }
 
     result = extend(troubled)
     expect result.exit_code == 0
     expect result.stdout == "973 samples added\n2,973 samples, 2 joins, 2 gaps, 27 missing\n"
-    expect contents("out/seams.txt") == """
+    expect seams() == """
       join 995 999 agreed=5 start=985
       join 1995 1999 agreed=5 start=1985
       gap 2000 2009 skipped
@@ -255,10 +256,6 @@ test "an outage that lasts through an extension doesn't turn the night into a ga
   })
 }
 
-type Few = Int where 1 <= it <= 4
-
-fn draw_samples(most: Int) -> List<Int> { List.filled_by(Sim.below(most + 1), _ => Sim.below(60)) }
-
 fn true_output(input: Input) -> List<Line> { Input { ..input, dies: [], life: none }.output(0).0 }
 
 // The rules that must hold of a series whose lines each end with the number of their run.
@@ -293,8 +290,8 @@ fn expect_sound(input: Input, agree: Int) -> Int {
 }
 
 test "night after night, whatever the processor does, a series only grows, and stays sound" (
-  agree: Few,
-  warm_up: Few,
+  agree: VeryFew,
+  warm_up: VeryFew,
   is_limited: Bool,
 ) with scenarios {
   set_time_limit(120s)
@@ -304,7 +301,7 @@ test "night after night, whatever the processor does, a series only grows, and s
     var input = Input {
       end: 0,
       settles: sim.one_of([0, 2, 9, 99]),
-      left_out: draw_samples(sim.one_of([0, 4, 20])),
+      left_out: draw_samples(sim.one_of([0, 4, 20]), 60),
       stride: sim.one_of([1, 1, 2]),
     }
 
@@ -373,8 +370,8 @@ fn lost_at_end() -> Int {
 }
 
 test "however short the nights, a processor that never settles loses at most 100 warm-ups" (
-  agree: Few,
-  warm_up: Few,
+  agree: VeryFew,
+  warm_up: VeryFew,
   is_limited: Bool,
 ) with scenarios {
   set_time_limit(120s)
@@ -433,9 +430,9 @@ test "only crash gaps that touch count together, and only toward a new one" with
 }
 
 test "however a series ends, a processor that prints nothing leaves it as it was" (
-  agree: Few,
-  warm_up: Few,
-  tries: Few,
+  agree: VeryFew,
+  warm_up: VeryFew,
+  tries: VeryFew,
 ) with scenarios {
   options = "--agree {agree} --warm-up {warm_up} --tries {tries}"
   input = Input { end: sim.one_of([0, 2, 40, 40, 40]), dies: range(sim.one_of([30, 39, 40]), 40) }
@@ -469,8 +466,8 @@ test "one sample from any attempt lets an extension declare its gap" with scenar
 
 // The search doubles its distance, so an outage often takes it to just before the bad sample.
 test "wherever one outage falls, and however short the processor's life, it begins no gap" (
-  agree: Few,
-  tries: Few,
+  agree: VeryFew,
+  tries: VeryFew,
   ends_with_gap: Bool,
   is_mended: Bool,
 ) with scenarios {

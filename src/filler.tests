@@ -7,9 +7,10 @@ import server/scenarios {
   CommandResult, power_loss, read_file, run_command, set_disk_fault, start_command, wait,
 }
 import ./changing_filter { Input }
+import ./draws { VeryFew, draw_samples }
 import ./fill_model { Model }
 import ./runs {
-  both_files, command, contents, expect_unbroken, finish, lines_of, number, outline, range,
+  both_files, command, contents, expect_unbroken, finish, lines_of, number, outline, range, seams,
   set_input, splice, starts, usual, with_tool,
 }
 
@@ -33,7 +34,7 @@ test "gaps are filled as their input is mended, and stay until then" with scenar
     totals = "2,999 samples, 6 joins, 1 gap, 1 missing\n"
     expect fill(Input { left_out: [100] })
       == CommandResult { stdout: "33 samples filled\n{totals}" }
-    expect contents("out/seams.txt") == """
+    expect seams() == """
       join 94 98 agreed=5 start=84
       gap 100 100 skipped
       rejoin 116 120 agreed=5 start=84
@@ -122,7 +123,7 @@ test "a fill is joined after each crash, even among the samples that rejoin" wit
   with_tool(() => {
     finish(Input { end: 200, dies: [100] })
     _ = fill(Input { life: 26 })
-    expect contents("out/seams.txt") == """
+    expect seams() == """
       join 94 98 agreed=5 start=84
       join 104 108 agreed=5 start=94
       join 114 118 agreed=5 start=104
@@ -159,7 +160,7 @@ test "a fill backs up as far as bad input that's still there, and no further" wi
     finish(Input { ..input, left_out: [150, 350] }, "{usual} --max-warm-up 10")
     expect fill(input).stdout.starts_with("2 samples filled")
     for join in ["145 149 agreed=5 start=101", "345 349 agreed=5 start=301"] {
-      expect contents("out/seams.txt").contains(join)
+      expect seams().contains(join)
     }
   })
 }
@@ -324,16 +325,12 @@ test "an outage that lasts up to --max-skip only keeps one gap" with scenarios {
   })
 }
 
-type Few = Int where 1 <= it <= 4
-
-fn draw_samples(most: Int) -> List<Int> { List.filled_by(Sim.below(most + 1), _ => Sim.below(70)) }
-
 fn draw_input(settles: Int) -> Input {
   Input {
     end: 60,
     settles,
-    dies: draw_samples(2),
-    left_out: draw_samples(sim.one_of([4, 20])),
+    dies: draw_samples(2, 70),
+    left_out: draw_samples(sim.one_of([4, 20]), 70),
     stride: sim.one_of([1, 1, 2]),
   }
 }
@@ -344,8 +341,8 @@ fn draw_change(input: Input, round: Int) -> Input {
     ..input,
     end: input.end + sim.one_of([0, 0, 6, -3]),
     dies: input.dies.filter(_ => Sim.below(2) == 0),
-    left_out: input.left_out.filter(_ => Sim.below(3) > 0) + draw_samples(2),
-    altered: draw_samples(3),
+    left_out: input.left_out.filter(_ => Sim.below(3) > 0) + draw_samples(2, 70),
+    altered: draw_samples(3, 70),
     stride: sim.one_of([input.stride, input.stride, 1]),
     fraction: ".{round}",
   }
@@ -375,7 +372,8 @@ test "a series whose processor was never seen to work can't be filled" with scen
   })
 }
 
-test "two fills in a row do just what the model does" (agree: Few, warm_up: Few) with scenarios {
+test "two fills in a row do just what the model does" (agree: VeryFew, warm_up: VeryFew)
+    with scenarios {
   options = "--agree {agree} --warm-up {warm_up} --tolerance 0.15 --tries 1"
   with_tool(() => {
     var input = draw_input(Sim.below(warm_up + 1))
@@ -422,16 +420,18 @@ fn expect_no_harm(was: Model, now: Model) {
 }
 
 test "a processor that dies young and settles slowly does a series no harm" (
-  agree: Few,
-  warm_up: Few,
+  agree: VeryFew,
+  warm_up: VeryFew,
 ) with scenarios {
   options = "--agree {agree} --warm-up {warm_up} --max-warm-up 16 --tries 1"
   with_tool(() => {
     input = Input { ..draw_input(sim.one_of([2, 9, 99])), life: 8 + Sim.below(50) }
     if not can_finish(input, options) { return }
     was = read_model(agree, warm_up)
-    result =
-      fill(Input { ..draw_change(input, 0), dies: draw_samples(1), life: Sim.below(80) }, options)
+    result = fill(
+      Input { ..draw_change(input, 0), dies: draw_samples(1, 70), life: Sim.below(80) },
+      options,
+    )
     now = read_model(agree, warm_up)
     expect_no_harm(was, now)
     expect result.stdout == report(was, now) and splice(input, options).stdout == now.totals()

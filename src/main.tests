@@ -6,22 +6,10 @@ import server/scenarios {
   CommandResult, power_loss, read_file, run_command, set_disk_fault, start_command, wait,
 }
 import ./audit
+import ./draws { Few }
 import ./fake_filter
+import ./runs { brief, number, range, seams, series, starts, with_tool }
 import ./series as series_module { Gap, Reason }
-
-const usual = "--out out --agree 3 --warm-up 2"
-
-fn with_tool(scene: fn()) {
-  scenarios.run(main, autostart: false, other_programs: _ => fake_filter.run(), scene)
-}
-
-fn series() -> Text { read_file("out/series.txt") else panic("there's a series") }
-
-fn seams() -> Text {
-  read_file("out/seams.txt") else panic("there's a list of seams")
-}
-
-fn starts() -> Text { (read_file("starts") else "").lines().join(" ") }
 
 // What a filter that never crashed prints for these samples.
 fn truth(from: Int, to: Int, memory: Int = 3) -> Text {
@@ -36,18 +24,18 @@ fn truth(from: Int, to: Int, memory: Int = 3) -> Text {
 test "a processor that doesn't crash is run once" with scenarios {
   with_tool(() => {
     for _ in 0..2 {
-      expect run_command("{usual} filter \{start}")
+      expect run_command("{brief} filter \{start}")
         == CommandResult { stdout: "40 samples, 0 joins, 0 gaps, 0 missing\n" }
     }
 
-    expect series() == truth(0, 40) and seams() == "" and starts() == "0"
+    expect series() == truth(0, 40) and seams() == "" and starts() == [0]
   })
 }
 
 test "a restart backs up until it agrees, and leaves no jolt" with scenarios {
   with_tool(() => {
     lifetime = truth(0, 20, memory: 7).size + 4  // It dies in the middle of sample 20's value.
-    expect run_command("{usual} filter \{start} --memory 7 --lifetime {lifetime}")
+    expect run_command("{brief} filter \{start} --memory 7 --lifetime {lifetime}")
       == CommandResult {
         stdout: "40 samples, 1 join, 0 gaps, 0 missing\n",
         stderr: """
@@ -67,14 +55,14 @@ test "attempts that never agree are kept apart by a gap" with scenarios {
   (tolerance, expected) =
     each(("0.9", "gap 19 19 disagreement\n"), ("1", "join 16 18 agreed=3 start=14\n"))
   with_tool(() => {
-    command = "{usual} --tolerance {tolerance} filter \{start} --drifts --lifetime 134"
+    command = "{brief} --tolerance {tolerance} filter \{start} --drifts --lifetime 134"
     expect run_command(command).exit_code == 0 and seams() == expected
   })
 }
 
 test "samples that the processor leaves out are declared, and don't prevent a join" with scenarios {
   with_tool(() => {
-    result = run_command("{usual} --first 10 filter \{start} --omit 10 --omit 17 --lifetime 56")
+    result = run_command("{brief} --first 10 filter \{start} --omit 10 --omit 17 --lifetime 56")
     expect result.stdout == "28 samples, 1 join, 2 gaps, 2 missing\n"
     expect seams() == "gap 10 10 skipped\ngap 17 17 skipped\njoin 15 18 agreed=3 start=13\n"
   })
@@ -88,8 +76,8 @@ test "a wrong command line is refused" with scenarios {
     (`--max-warm-up 1 filter {start}`, "--warm-up is above --max-warm-up"),
   )
   with_tool(() => {
-    result = run_command("{usual} {arguments}")
-    expect result.exit_code == 2 and result.stderr.contains(message) and starts() == ""
+    result = run_command("{brief} {arguments}")
+    expect result.exit_code == 2 and result.stderr.contains(message) and starts() == []
   })
 }
 
@@ -97,7 +85,7 @@ test "a sample that always kills the processor costs the one before it, and a wa
     with scenarios {
   (poison, first, last) = each((20, 19, 23), (0, 0, 3), (2, 0, 5), (38, 37, 39), (39, 38, 39))
   with_tool(() => {
-    expect run_command("{usual} filter \{start} --poison {poison}").exit_code == 0
+    expect run_command("{brief} filter \{start} --poison {poison}").exit_code == 0
     expect series() == truth(0, first) + truth(last + 1, 40)
     expect seams() == "gap {first} {last} crash\n"
   })
@@ -106,19 +94,19 @@ test "a sample that always kills the processor costs the one before it, and a wa
 test "an outage that outlasts the tries leaves no gap" with scenarios {
   outage = " --lifetime 0".repeat(each(3, 10))
   with_tool(() => {
-    expect run_command("{usual} filter \{start} --lifetime 134{outage}").exit_code == 0
+    expect run_command("{brief} filter \{start} --lifetime 134{outage}").exit_code == 0
     expect series() == truth(0, 40) and seams() == "join 16 18 agreed=3 start=14\n"
   })
 }
 
 test "when no start works, no gap is declared, and a later run carries on" with scenarios {
   with_tool(() => {
-    stuck = run_command("{usual} --max-skip 1 filter \{start} --poison 20")
+    stuck = run_command("{brief} --max-skip 1 filter \{start} --poison 20")
     expect stuck.exit_code == 1 and stuck.stderr.contains("no start from sample 19")
     expect series() == truth(0, 19) and seams() == ""
-    expect starts() == "0 14 14 14 19 19 19 20 20 20"
+    expect starts() == [0, 14, 14, 14, 19, 19, 19, 20, 20, 20]
 
-    expect run_command("{usual} filter \{start} --poison 20").exit_code == 0
+    expect run_command("{brief} filter \{start} --poison 20").exit_code == 0
     expect series() == truth(0, 19) + truth(24, 40)
   })
 }
@@ -126,7 +114,7 @@ test "when no start works, no gap is declared, and a later run carries on" with 
 test "the warm-up after a gap grows until two starts agree, or up to its limit" with scenarios {
   (limit, settled, reason) = each(("", 13, "crash"), ("--max-warm-up 4", 7, "disagreement"))
   with_tool(() => {
-    expect run_command("{usual} {limit} filter \{start} --poison 0 --memory 7").exit_code == 0
+    expect run_command("{brief} {limit} filter \{start} --poison 0 --memory 7").exit_code == 0
     expect series() == truth(settled, 40, memory: 7) and seams() == "gap 0 {settled - 1} {reason}\n"
   })
 }
@@ -168,7 +156,6 @@ fn expect_true_series(
   missing
 }
 
-type Few = Int where 1 <= it <= 6
 type Lifetimes = List<u8> where it.size <= 8
 type InInput = Int where 0 <= it < 40
 type Samples = List<InInput> where it.size <= 3
@@ -350,7 +337,7 @@ test "a noisy run that's stopped again and again is still joined wherever it was
 
 test "after a kill, a power cut or a failing disk, the same command finishes the series"
     with scenarios {
-  command = "{usual} filter \{start} --end 12 --omit 2 --lifetime 45"
+  command = "{brief} filter \{start} --end 12 --omit 2 --lifetime 45"
   with_tool(() => {
     simulate(() => { _ = run_command(command) })
     expect run_command(command).exit_code == 0
@@ -366,7 +353,7 @@ test "a run that's stopped is carried on with a join, from its last checkpoint" 
     (unix.SignalKind.hup, "join 9 11 agreed=3 start=7\n"),
     (unix.SignalKind.kill, "join 7 9 agreed=3 start=5\n"),  // The checkpoints are at 5 and 11 s.
   )
-  command = "{usual} filter \{start} --slow"
+  command = "{brief} filter \{start} --slow"
   with_tool(() => {
     first = start_command(command)
     wait(13.8s)
@@ -378,13 +365,13 @@ test "a run that's stopped is carried on with a join, from its last checkpoint" 
 }
 
 test "a crash saves a checkpoint, and a start that got nowhere waits for --pause" with scenarios {
-  command = "{usual} --pause 1h filter \{start} --lifetime 134 --lifetime 0"
+  command = "{brief} --pause 1h filter \{start} --lifetime 134 --lifetime 0"
   with_tool(() => {
     first = start_command(command)
     wait(59m)
-    expect starts() == "0 14"
+    expect starts() == [0, 14]
     first.signal(each(unix.SignalKind.term, :kill))
-    expect first.wait_for_exit(5s) != 0 and starts() == "0 14"
+    expect first.wait_for_exit(5s) != 0 and starts() == [0, 14]
     power_loss()
 
     expect run_command(command).exit_code == 0
@@ -394,15 +381,15 @@ test "a crash saves a checkpoint, and a start that got nowhere waits for --pause
 
 test "of several runs at once in one folder, only one writes" with scenarios {
   with_tool(() => {
-    results = tasks.map_index(3, _ => run_command("{usual} filter \{start} --slow"))
+    results = tasks.map_index(3, _ => run_command("{brief} filter \{start} --slow"))
     expect results.count(result => result.exit_code == 0) == 1
     expect results.count(result => result.stderr.contains("another splice is using")) == 2
-    expect series() == truth(0, 40) and starts() == "0"
+    expect series() == truth(0, 40) and starts() == [0]
   })
 }
 
 test "a hole in the input after a gap doesn't count as warm-up" with scenarios {
-  var command = "{usual} filter \{start} --poison 20"
+  var command = "{brief} filter \{start} --poison 20"
   for sample in 21..30 { command.add(" --omit {sample}") }
   with_tool(() => {
     expect run_command(command).exit_code == 0
@@ -424,8 +411,6 @@ test "a gap is a disagreement if two starts didn't agree on what follows it" wit
     expect seams() == "gap 99 115 {reason}\n"
   })
 }
-
-fn number(digits: Str) -> Int { digits.to_int() else panic("a number") }
 
 fn gaps() -> List<Gap> {
   seams().lines().filter_map(line => {
@@ -560,8 +545,8 @@ fn ShortLived.command(self, end: Int) -> Text {
   "{words} --life {@life()}"
 }
 
-// Outside its gaps, the series has to be what one unbroken run prints.
-fn expect_unbroken(end: Int, settles: Int) {
+// Outside its gaps, the series has to be what one unbroken run of `aging` prints.
+fn expect_ages_outside_gaps(end: Int, settles: Int) {
   declared = gaps()
   var expected = ""
   for sample in 0..end {
@@ -576,7 +561,7 @@ test "a short-lived processor leaves no gap, whatever the warm-up" (filter: Shor
     with scenarios {
   with_tool(() => {
     expect run_command(filter.command(filter.end())).exit_code == 0 and gaps() == []
-    expect_unbroken(filter.end(), filter.settles)
+    expect_ages_outside_gaps(filter.end(), filter.settles)
   })
 }
 
@@ -590,7 +575,7 @@ test "one bad sample costs a short-lived processor less than two lives" (filter:
     expect gap.reason is :crash and gap.last >= bad
     expect gap.first == if bad <= filter.agree { 0 } else { bad - 1 }
     expect gap.last + 1 - gap.first < 2 * filter.life() + (filter.spare.max() else 0)
-    expect_unbroken(filter.end(), filter.settles)
+    expect_ages_outside_gaps(filter.end(), filter.settles)
   })
 }
 
@@ -640,8 +625,7 @@ test "with no bad input, a gap is one sample, and the furthest start that lives 
 
     // To add anything, a start has to print the gap, a whole window, and the line that it loses.
     if gaps().first() is some(gap) {
-      tried = starts().words().map(start => number(start))
-      furthest = tried.filter(start => start + life >= gap.first + agree + 2).min()
+      furthest = starts().filter(start => start + life >= gap.first + agree + 2).min()
       expect values().get(gap.last + 1) == furthest.map(start => min(gap.last + 1 - start, settles))
     }
   })
@@ -653,7 +637,7 @@ test "output that's lost in a buffer doesn't make bad input look like old age" w
     command = aging("--tries 1 --agree 2 --warm-up 3", 160, 10)
     expect run_command("{command} --block 8 --poison {bad}").exit_code == 0
     expect gaps().map(gap => (gap.last, gap.reason)) == [(bad + 18, Reason.crash)]
-    expect_unbroken(160, 10)
+    expect_ages_outside_gaps(160, 10)
   })
 }
 
@@ -713,7 +697,7 @@ test "a hole between two bad samples isn't crossed a sample at a time" with scen
   command = aging("--tries 1 --agree 3 --warm-up 10", 200, 8) + hole(21, 120)
   with_tool(() => {
     expect run_command("{command} --poison 20 --poison 126").exit_code == 0
-    expect seams() == "gap 19 141 crash\n" and starts().words().count() <= 30
+    expect seams() == "gap 19 141 crash\n" and starts().size <= 30
   })
 }
 
@@ -771,11 +755,13 @@ test "wherever the holes are, bad input costs one and a half real warm-ups, and 
     // The witness is half a warm-up younger. Then sample 0 and the last bad one are tried again.
     witness = input.samples[last_bad + 1 + half]
     bad = input.samples[last_bad]
-    (search, some(rest)) = starts().cut_text(" {witness} 0 {bad} ") else panic("they're tried")
-    expect search.words().count() + 4 <= 30 and starts().ends_with(" {bad + 1}")
+    tried = starts()
+    searched = range(1, tried.size - 3).first_where(i => tried[i..i + 3] == [witness, 0, bad])
+      else panic("they're tried")
+    expect searched + 4 <= 30 and tried.last() == bad + 1
 
     // Starts in a hole look bad, so a long one is swept for good input.
-    expect rest.words().count() <= if bad < 10 * (agree + 2 * half) { 1 } else { 26 }
+    expect tried[searched + 3..].size <= if bad < 10 * (agree + 2 * half) { 1 } else { 26 }
   })
 }
 
@@ -833,7 +819,7 @@ test "no earlier hole makes a bad sample cost over three times what the processo
 
 test "a restart that ends early doesn't finish the series, even once none can agree"
     with scenarios {
-  command = "{usual} --max-warm-up 2 filter \{start} --drifts --lifetime 134"
+  command = "{brief} --max-warm-up 2 filter \{start} --drifts --lifetime 134"
   with_tool(() => {
     result = run_command("{command} --ends 40 --ends 40 --ends 16")
     expect result.exit_code == 1 and result.stderr.contains("now ends before the series does")
@@ -856,9 +842,9 @@ test "whichever attempt finds the input shorter than the series, that isn't its 
     result = run_command(command)
     if is_rightly_refused(result) { return expect_refused_as_unjoinable(result) }
     last_kept = values().keys().last() else -1
-    last_start = number(starts().words().last() else panic("it was run"))
+    last_start = starts().last() else panic("it was run")
     if result.exit_code == 0 {
-      expect starts().words().count() <= good_runs or max(shorter, last_start) > last_kept
+      expect starts().size <= good_runs or max(shorter, last_start) > last_kept
     } else {
       expect result.exit_code == 1 and result.stderr.contains("now ends before the series does")
       expect shorter <= last_kept
@@ -881,13 +867,13 @@ fn expect_clean_stop(command: Str, after: Duration, signal: unix.SignalKind) {
 
 test "a signal that comes during a checkpoint doesn't lose it" with scenarios {
   with_tool(
-    () => expect_clean_stop("{usual} filter \{start} --lifetime 134", 100ms * each(10..16), :term)
+    () => expect_clean_stop("{brief} filter \{start} --lifetime 134", 100ms * each(10..16), :term)
   )
 }
 
 test "whenever a signal comes, all that was written is saved, and the same command carries on"
     with scenarios {
-  command = "{usual} --pause 200ms filter \{start} --omit 5 --lifetime 134 --lifetime 0"
+  command = "{brief} --pause 200ms filter \{start} --omit 5 --lifetime 134 --lifetime 0"
   after = 50ms * each(1..60)
   with_tool(() => {
     expect_clean_stop(command, after, each(unix.SignalKind.term, :int, :hup))
@@ -932,7 +918,7 @@ test "wherever one outage falls, the gaps are as they'd be without it" (
     aging("--tries {tries} --agree {agree} --warm-up {warm_up}", 120, settles) + " --poison {bad}"
   with_tool(() => {
     expect run_command(command.replace("--out out", "--out calm")).exit_code == 0
-    attempts = starts().words().count()
+    attempts = starts().size
 
     // The filter goes on counting its attempts. This outage is over before --max-skip is reached.
     outage = "--outage-at {attempts + Sim.below(attempts)} --outage {1 + Sim.below(16 * tries)}"
@@ -946,7 +932,7 @@ test "an outage doesn't pass for a processor that never settles" with scenarios 
   command = aging("--tries 1 --agree 3 --warm-up 2", 1150, 50) + " --poison 100"
   with_tool(() => {
     expect run_command("{command} --outage-at 8 --outage 10").exit_code == 0
-    expect starts().contains(" 1123 ") and seams() == "gap 99 196 crash\n"
+    expect starts()[..starts().size - 1].has(1123) and seams() == "gap 99 196 crash\n"
   })
 }
 
@@ -1002,7 +988,7 @@ fn Patchy.expect_no_long_stretch_lost(self, agree: Int, warm_up: Int) {
     }
   }
 
-  expect_unbroken(@end, 0)
+  expect_ages_outside_gaps(@end, 0)
 }
 
 test "no gap covers a long good stretch, however short the processor's life" (
@@ -1065,7 +1051,9 @@ test "a death of age in a good stretch doesn't make it look bad" with scenarios 
 test "a lone bad sample is tried --tries more times, and nothing is swept" with scenarios {
   with_tool(() => {
     expect run_command(aging("--agree 5 --warm-up 10", 200, 0) + " --poison 100").exit_code == 0
-    expect starts() == "0 84 84 84 99 99 99 100 100 100 102 101 101 106 84 84 84 100 100 100 101"
+    expect starts() == [
+      0, 84, 84, 84, 99, 99, 99, 100, 100, 100, 102, 101, 101, 106, 84, 84, 84, 100, 100, 100, 101,
+    ]
   })
 }
 
@@ -1083,7 +1071,7 @@ test "a processor that can never be joined leaves the series unfinished" with sc
     for _ in 0..2 {
       expect_refused_as_unjoinable(run_command("{command} {trouble}"))
       expect seams() == ""
-      expect_unbroken(kept, 0)
+      expect_ages_outside_gaps(kept, 0)
     }
   })
 }
@@ -1108,7 +1096,7 @@ test "a short or empty input finishes, even after an outage" with scenarios {
   command = aging("--agree 5 --warm-up 10", end, 0) + " --outage {each(0, 7)}"
   with_tool(() => {
     expect run_command(command).exit_code == 0 and seams() == ""
-    expect_unbroken(end, 0)
+    expect_ages_outside_gaps(end, 0)
   })
 }
 
