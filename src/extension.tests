@@ -12,6 +12,7 @@ import ./runs {
   both_files, command, contents, expect_unbroken, finish, lines_of, number, outline, range, seams,
   set_input, splice, starts, usual, with_tool,
 }
+import ./seam_lines { Seam, missing_samples, read_seams }
 
 fn extend(input: Input, options: Str = usual) -> CommandResult {
   splice(input, "--extend {options}")
@@ -262,28 +263,26 @@ fn true_output(input: Input) -> List<Line> { Input { ..input, dies: [], life: no
 // Returns the sample after its end.
 fn expect_sound(input: Input, agree: Int) -> Int {
   series = lines_of("out/series.txt")
-  seams = lines_of("out/seams.txt")
+  listed = read_seams()
   samples = series.map(line => number(line))
-  missing = seams
-    .filter(seam => seam.starts_with("gap"))
-    .flat_map(gap => range(number(gap, 1), number(gap, 2) + 1))
-  expect samples.is_sorted() and seams.map(seam => number(seam, 2)).is_sorted()
+  missing = missing_samples(listed)
+  expect samples.is_sorted() and listed.map(seam => seam.last).is_sorted()
   expect (samples + missing).sorted() == range(0, samples.size + missing.size)
 
   truth = true_output(input)
   for i, line in series {
     (whole, run) = line.cut('.')
-    earlier = seams.filter(seam => number(seam, 2) < samples[i])
-    if not earlier.any(seam => seam.ends_with("disagreement")) {
+    earlier = listed.filter(seam => seam.last < samples[i])
+    if not earlier.any(seam => seam.kind is :gap(:disagreement)) {
       expect truth.any(printed => "{printed.sample} {printed.value}" == whole)
     }
 
     if i == 0 or run == series[i - 1].cut('.').1 { continue }
     is_break = earlier.any(
-      seam => seam.starts_with("gap {samples[i - 1] + 1} ") and not seam.ends_with("skipped")
+      seam => seam.kind is :gap(:crash | :disagreement) and seam.first == samples[i - 1] + 1
     )
     expect is_break
-      or earlier.any(seam => seam.starts_with("join {samples[i - agree]} {samples[i - 1]} "))
+      or earlier.has(Seam { kind: :join, first: samples[i - agree], last: samples[i - 1] })
   }
 
   samples.size + missing.size
@@ -361,9 +360,9 @@ test "night after night, whatever the processor does, a series only grows, and s
 fn lost_at_end() -> Int {
   last_kept = lines_of("out/series.txt").last().map(line => number(line)) else -1
   var lost = 0
-  for seam in reverse lines_of("out/seams.txt") {
-    if not seam.ends_with("crash") or number(seam, 1) < last_kept { break }
-    lost += number(seam, 2) + 1 - number(seam, 1)
+  for seam in reverse read_seams() {
+    if seam.kind is not :gap(:crash) or seam.first < last_kept { break }
+    lost += seam.last + 1 - seam.first
   }
 
   lost

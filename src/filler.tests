@@ -13,6 +13,7 @@ import ./runs {
   both_files, command, contents, expect_unbroken, finish, lines_of, number, outline, range, seams,
   set_input, splice, starts, usual, with_tool,
 }
+import ./seam_lines { Kind, Seam, missing_samples, parse_seams }
 
 fn fill(input: Input, options: Str = usual) -> CommandResult {
   result = splice(input, "--fill {options}")
@@ -394,27 +395,20 @@ test "two fills in a row do just what the model does" (agree: VeryFew, warm_up: 
   })
 }
 
-fn missing_samples(now: Model) -> List<Int> {
-  now.seams
-    .filter(seam => seam.starts_with("gap"))
-    .flat_map(gap => range(number(gap, 1), number(gap, 2) + 1))
-}
-
 // The rules that must hold of a fill whose lines all end with ".0".
 fn expect_no_harm(was: Model, now: Model) {
   samples = now.series.map(line => number(line))
   expect was.series.all(line => samples.has(number(line)))
-  missing = missing_samples(now)
+  listed = parse_seams(now.seams)
+  missing = missing_samples(listed)
   expect samples.is_sorted()
     and (samples + missing).sorted() == range(0, samples.size + missing.size)
 
   for i in 1..samples.size {
     is_new = now.series[i].ends_with(".0")
     if is_new == now.series[i - 1].ends_with(".0") { continue }
-    name = if is_new { "join" } else { "rejoin" }
-    expect now.seams.any(
-      seam => seam.starts_with("{name} {samples[i - now.agree]} {samples[i - 1]} ")
-    )
+    kind: Kind = if is_new { :join } else { :rejoin }
+    expect listed.has(Seam { kind, first: samples[i - now.agree], last: samples[i - 1] })
     expect now.series[i - now.agree..i].all(line => was.series.has(line.trim_suffix(".0")))
   }
 }
@@ -469,7 +463,7 @@ test "after a kill, a power cut or a failing disk, each gap is filled or as it w
 
 fn expect_holes_declared(now: Model) {
   samples = now.series.map(line => number(line))
-  missing = missing_samples(now)
+  missing = missing_samples(parse_seams(now.seams))
   expect every sample in 0..samples[samples.size - 1] { samples.has(sample) or missing.has(sample) }
 }
 

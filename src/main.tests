@@ -9,6 +9,7 @@ import ./audit
 import ./draws { Few }
 import ./fake_filter
 import ./runs { brief, number, range, seams, series, starts, with_tool }
+import ./seam_lines { gaps, missing_samples, read_seams }
 import ./series as series_module { Gap, Reason }
 
 // What a filter that never crashed prints for these samples.
@@ -128,15 +129,9 @@ fn expect_true_series(
   omitted: [InInput] = [],
   step: Int = 0,
 ) -> List<Int> {
-  var missing = List<Int>()
-  for line in seams().lines() {
-    if line.words().list() is ["gap", first, last, _] {
-      for sample in (first.to_int() else panic("a number"))..=(last.to_int()
-          else panic("a number")) {
-        expect 0 <= sample < end and missing.all(earlier => earlier < sample)
-        missing.push(sample)
-      }
-    }
+  missing = missing_samples(read_seams())
+  for i, sample in missing {
+    expect 0 <= sample < end and missing[..i].all(earlier => earlier < sample)
   }
 
   disagreements = gaps().filter(gap => gap.reason is :disagreement)
@@ -409,14 +404,6 @@ test "a gap is a disagreement if two starts didn't agree on what follows it" wit
     result = run_command("{command} --poison 100")
     expect result.exit_code == 0 and result.stdout == "2,983 samples, 0 joins, 1 gap, 17 missing\n"
     expect seams() == "gap 99 115 {reason}\n"
-  })
-}
-
-fn gaps() -> List<Gap> {
-  seams().lines().filter_map(line => {
-    ["gap", first, last, name] = line.words().list() else return none
-    reason = Reason.from_name(name) else panic("a reason")
-    Gap { first: number(first), last: number(last), reason }
   })
 }
 

@@ -4,6 +4,7 @@ import server/scenarios
 import ./changing_filter { Input }
 import ./fill_model { Model }
 import ./runs { finish, lines_of, number, outline, range, splice, usual, with_tool }
+import ./seam_lines { gaps }
 
 test "up to 100 misnumbered lines are bad input, and the series goes on after them" with scenarios {
   with_tool(() => {
@@ -60,10 +61,9 @@ test "wherever misnumbered lines are, a run or an extension only loses them and 
     }
 
     finish(input, "--extend {usual}")
-    gaps = lines_of("out/seams.txt")
-      .filter(seam => seam.starts_with("gap") and not seam.ends_with("skipped"))
-    expect gaps.size == 1 and gaps[0].ends_with("crash")
-    (from, to) = (if has_window { first } else { 0 }, number(gaps[0], 2))
+    declared = gaps().filter(gap => gap.reason is not :skipped)
+    expect declared.size == 1 and declared[0].reason is :crash
+    (from, to) = (if has_window { first } else { 0 }, declared[0].last)
     expect last + 15 <= to <= last + 30
     expect lines_of("out/series.txt")
       == truth.filter(line => not (from <= line.sample <= to)).map(line => "{line.sample} 0")
