@@ -5,11 +5,11 @@ import unix
 import server/scenarios {
   CommandResult, power_loss, read_file, run_command, set_disk_fault, start_command, wait,
 }
-import ./audit
-import ./draws { Few }
-import ./fake_filter
-import ./runs { brief, number, range, seams, series, starts, with_tool }
-import ./seam_lines { gaps, missing_samples, read_seams }
+import ./end_to_end/helpers/audit
+import ./end_to_end/helpers/draws { Few }
+import ./end_to_end/helpers/fake_filter
+import ./end_to_end/helpers/runs { brief, number, range, seams, series, starts, with_tool }
+import ./end_to_end/helpers/seam_lines { gaps, missing_samples, read_seams }
 import ./series as series_module { Gap, Reason }
 
 // What a filter that never crashed prints for these samples.

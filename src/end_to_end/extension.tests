@@ -1,18 +1,18 @@
-// Tests of --extend, which run the real main on a simulated machine.
+// Tests of --extend.
 import sim
 import tasks
 import unix
 import server/scenarios {
   CommandResult, power_loss, run_command, set_disk_fault, start_command, wait,
 }
-import ./changing_filter { Input, Line }
-import ./draws { VeryFew, draw_samples }
-import ./fill_model { Model }
-import ./runs {
+import ./helpers/changing_filter { Input, Line }
+import ./helpers/draws { VeryFew, draw_samples }
+import ./helpers/fill_model { Model }
+import ./helpers/runs {
   both_files, command, contents, expect_unbroken, finish, lines_of, number, outline, range, seams,
   set_input, splice, starts, usual, with_tool,
 }
-import ./seam_lines { Seam, missing_samples, read_seams }
+import ./helpers/seam_lines { Seam, missing_samples, read_seams }
 
 fn extend(input: Input, options: Str = usual) -> CommandResult {
   splice(input, "--extend {options}")

@@ -1,19 +1,18 @@
-// These tests run the real main on a simulated machine, with changing_filter.tests as the
-// processor.
+// Tests of --fill.
 import sim
 import tasks
 import unix
 import server/scenarios {
   CommandResult, power_loss, read_file, run_command, set_disk_fault, start_command, wait,
 }
-import ./changing_filter { Input }
-import ./draws { VeryFew, draw_samples }
-import ./fill_model { Model }
-import ./runs {
+import ./helpers/changing_filter { Input }
+import ./helpers/draws { VeryFew, draw_samples }
+import ./helpers/fill_model { Model }
+import ./helpers/runs {
   both_files, command, contents, expect_unbroken, finish, lines_of, number, outline, range, seams,
   set_input, splice, starts, usual, with_tool,
 }
-import ./seam_lines { Kind, Seam, missing_samples, parse_seams }
+import ./helpers/seam_lines { Kind, Seam, missing_samples, parse_seams }
 
 fn fill(input: Input, options: Str = usual) -> CommandResult {
   result = splice(input, "--fill {options}")

@@ -1,10 +1,10 @@
-// Tests of lines whose sample numbers are too high, which run the real main on a simulated machine.
+// Tests of lines whose sample numbers are too high.
 import sim
 import server/scenarios
-import ./changing_filter { Input }
-import ./fill_model { Model }
-import ./runs { finish, lines_of, number, outline, range, splice, usual, with_tool }
-import ./seam_lines { gaps }
+import ./helpers/changing_filter { Input }
+import ./helpers/fill_model { Model }
+import ./helpers/runs { finish, lines_of, number, outline, range, splice, usual, with_tool }
+import ./helpers/seam_lines { gaps }
 
 test "up to 100 misnumbered lines are bad input, and the series goes on after them" with scenarios {
   with_tool(() => {

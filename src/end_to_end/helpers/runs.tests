@@ -6,7 +6,7 @@ import json
 import server/scenarios { CommandResult, read_file, run_command, write_file }
 import ./changing_filter { Input }
 import ./fake_filter
-import ./main as program
+import ../../main as program
 
 pub fn with_tool(scene: fn()) {
   scenarios.run(

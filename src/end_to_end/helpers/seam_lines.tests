@@ -1,6 +1,6 @@
 // Reads seams.txt for the tests, without splice's own parser.
 import ./runs { lines_of, number, range }
-import ./series { Gap, Reason }
+import ../../series { Gap, Reason }
 
 pub type Kind = join | rejoin | gap(Reason)
 
