@@ -6,21 +6,16 @@ import server/scenarios {
   CommandResult, power_loss, read_file, run_command, set_disk_fault, start_command, wait,
 }
 import ./end_to_end/helpers/audit
-import ./end_to_end/helpers/draws { Few }
-import ./end_to_end/helpers/fake_filter
-import ./end_to_end/helpers/runs { brief, number, range, seams, series, starts, with_tool }
-import ./end_to_end/helpers/seam_lines { gaps, missing_samples, read_seams }
-import ./series as series_module { Gap, Reason }
-
-// What a filter that never crashed prints for these samples.
-fn truth(from: Int, to: Int, memory: Int = 3) -> Text {
-  var lines = ""
-  for sample in from..to {
-    lines.add("{sample} {fake_filter.value(sample, 0, memory)}\n")
-  }
-
-  lines
+import ./end_to_end/helpers/draws { Few, InInput, Samples, Settling, ShortLived, Trouble }
+import ./end_to_end/helpers/expectations {
+  expect_ages_outside_gaps, expect_refused_as_unjoinable, expect_settled_after_crash_gaps,
+  expect_true_series, is_rightly_refused, truth, values,
 }
+import ./end_to_end/helpers/fake_filter
+import ./end_to_end/helpers/runs { brief, range, seams, series, starts, with_tool }
+import ./end_to_end/helpers/seam_lines { gaps }
+import ./end_to_end/helpers/troubles { aging, bad_stretch, hole }
+import ./series as series_module { Gap, Reason }
 
 test "a processor that doesn't crash is run once" with scenarios {
   with_tool(() => {
@@ -120,56 +115,6 @@ test "the warm-up after a gap grows until two starts agree, or up to its limit" 
   })
 }
 
-// Checks the two files against SPEC.md: outside the declared gaps, the series is exactly what a
-// filter that never crashed would print, but for the values of up to `step` samples after a
-// disagreement. Returns the missing samples.
-fn expect_true_series(
-  end: Int,
-  memory: Int = 3,
-  omitted: [InInput] = [],
-  step: Int = 0,
-) -> List<Int> {
-  missing = missing_samples(read_seams())
-  for i, sample in missing {
-    expect 0 <= sample < end and missing[..i].all(earlier => earlier < sample)
-  }
-
-  disagreements = gaps().filter(gap => gap.reason is :disagreement)
-  var expected = ""
-  for sample in 0..end {
-    // Samples that the filter leaves out at the very end look just like a shorter input.
-    if every later in sample..end { omitted.any(left_out => left_out == later) } { break }
-    if missing.has(sample) { continue }
-    expected += if disagreements.any(gap => gap.last < sample <= gap.last + step) {
-      "{sample} {values().get(sample) else panic("it's in no gap")}\n"
-    } else {
-      truth(sample, sample + 1, memory)
-    }
-  }
-
-  expect series() == expected
-  missing
-}
-
-type Lifetimes = List<u8> where it.size <= 8
-type InInput = Int where 0 <= it < 40
-type Samples = List<InInput> where it.size <= 3
-
-data Trouble { agree: Few, warm_up: Few, memory: Few, lifetimes: Lifetimes, omitted: Samples }
-
-const usual_line_bytes = 7
-
-// Longer lines get longer lifetimes, so that as many of them are printed.
-fn Trouble.arguments(self, line_bytes: Int = usual_line_bytes) -> Text {
-  var words = "--out out --agree {@agree} --warm-up {@warm_up} filter \{start} --memory {@memory}"
-  for bytes in @lifetimes {
-    words.add(" --lifetime {Int(bytes) * line_bytes / usual_line_bytes}")
-  }
-
-  for sample in @omitted { words.add(" --omit {sample}") }
-  words
-}
-
 test "crashes that a restart gets past leave no trace in the series" (trouble: Trouble)
     with scenarios {
   with_tool(() => {
@@ -259,11 +204,6 @@ fn expect_sound_result(result: CommandResult, command: Str, setup: audit.Setup) 
   audit.check(setup, evidence)
   expect run_command(command) == CommandResult { stdout: result.stdout }
   expect series() == evidence.series and seams() == evidence.seams and starts() == evidence.starts
-}
-
-// The filter has to have been given --enough.
-fn is_rightly_refused(result: CommandResult) -> Bool {
-  result.stderr.contains("never printed enough") and read_file("enough") is none
 }
 
 const any_noise = 9999
@@ -392,11 +332,6 @@ test "a hole in the input after a gap doesn't count as warm-up" with scenarios {
   })
 }
 
-// A command for a filter that prints its age, and so is wrong, until it's `settles` samples old.
-fn aging(options: Str, end: Int, settles: Int) -> Text {
-  "--out out {options} filter \{start} --end {end} --settles {settles}"
-}
-
 test "a gap is a disagreement if two starts didn't agree on what follows it" with scenarios {
   (limit, settles, reason) = each(("--max-warm-up 10", 9999, "disagreement"), ("", 3, "crash"))
   command = aging("--agree 5 --warm-up 10 {limit}", 3000, settles)
@@ -405,21 +340,6 @@ test "a gap is a disagreement if two starts didn't agree on what follows it" wit
     expect result.exit_code == 0 and result.stdout == "2,983 samples, 0 joins, 1 gap, 17 missing\n"
     expect seams() == "gap 99 115 {reason}\n"
   })
-}
-
-// The series, by sample number.
-fn values() -> Map<Int, Int> {
-  Map.of(series().lines(), line => {
-    [sample, value] = line.words().list() else panic("a record")
-    (number(sample), number(value))
-  })
-}
-
-fn expect_settled_after_crash_gaps(settles: Int) {
-  kept = values()
-  for gap in gaps() {
-    if gap.reason is :crash and kept.get(gap.last + 1) is some(value) { expect value == settles }
-  }
 }
 
 test "only settled values follow a crash gap" (
@@ -514,34 +434,6 @@ test "a processor that dies younger than --warm-up is still joined" with scenari
     result = run_command(aging("--agree 5 {options}", 810, settles) + " --life 800")
     expect result.exit_code == 0 and result.stdout == "810 samples, 1 join, 0 gaps, 0 missing\n"
   })
-}
-
-type Settling = Int where 0 <= it <= 12
-type Power = Int where 0 <= it <= 50
-
-// A processor that prints at least four times what it needs to settle and agree. Its lives differ.
-data ShortLived { agree: Few, settles: Settling, spare: Samples, warm_up: Few, doublings: Power }
-
-fn ShortLived.life(self) -> Int { 4 * (@settles + @agree) }
-fn ShortLived.end(self) -> Int { 4 * @life() + 40 }
-
-fn ShortLived.command(self, end: Int) -> Text {
-  options = "--tries 1 --agree {@agree} --warm-up {@warm_up << @doublings}"
-  var words = aging(options, end, @settles)
-  for more in @spare { words.add(" --life {@life() + more}") }
-  "{words} --life {@life()}"
-}
-
-// Outside its gaps, the series has to be what one unbroken run of `aging` prints.
-fn expect_ages_outside_gaps(end: Int, settles: Int) {
-  declared = gaps()
-  var expected = ""
-  for sample in 0..end {
-    if declared.any(gap => gap.first <= sample <= gap.last) { continue }
-    expected.add("{sample} {min(sample, settles)}\n")
-  }
-
-  expect series() == expected
 }
 
 test "a short-lived processor leaves no gap, whatever the warm-up" (filter: ShortLived)
@@ -664,11 +556,6 @@ test "no hole in the input costs a short-lived processor its join" (filter: Shor
     with scenarios {
   first = filter.life() - Sim.below(filter.settles + filter.agree + 2)
   filter.expect_only_the_hole(first, first + Int(length))
-}
-
-// The filter's options for a hole in its input.
-fn hole(from: Int, to: Int) -> Text {
-  List.filled_by(to - from, i => " --omit {from + i}").join("")
 }
 
 test "a hole partway through the warm-up after a gap doesn't count as warm-up" with scenarios {
@@ -923,8 +810,6 @@ test "an outage doesn't pass for a processor that never settles" with scenarios 
   })
 }
 
-fn bad_stretch(first: Int, last: Int) -> Text { " --bad-from {first} --bad-to {last}" }
-
 test "a long good stretch between two bad ones is kept" with scenarios {
   (first, last, gap, totals) = each(
     (4200, 4200, "4199 4215", "3,866 samples, 0 joins, 2 gaps, 2,134 missing\n"),
@@ -1042,13 +927,6 @@ test "a lone bad sample is tried --tries more times, and nothing is swept" with 
       0, 84, 84, 84, 99, 99, 99, 100, 100, 100, 102, 101, 101, 106, 84, 84, 84, 100, 100, 100, 101,
     ]
   })
-}
-
-fn expect_refused_as_unjoinable(result: CommandResult) {
-  expect result.exit_code == 1 and result.stdout == ""
-  expect gaps().all(gap => gap.reason is not :crash)
-  expect result.stderr.contains("never printed enough to be joined")
-  expect result.stderr.contains("--agree")
 }
 
 test "a processor that can never be joined leaves the series unfinished" with scenarios {
