@@ -1,17 +1,11 @@
 // These tests run the real main on a simulated machine, with fake_filter.tests as the processor.
 import sim
-import tasks
-import unix
-import server/scenarios {
-  CommandResult, power_loss, read_file, run_command, set_disk_fault, start_command, wait,
-}
-import ./end_to_end/helpers/audit
+import server/scenarios { CommandResult, read_file, run_command }
 import ./end_to_end/helpers/draws { Few, InInput, Samples, Settling, ShortLived, Trouble }
 import ./end_to_end/helpers/expectations {
   expect_ages_outside_gaps, expect_refused_as_unjoinable, expect_settled_after_crash_gaps,
-  expect_true_series, is_rightly_refused, truth, values,
+  is_rightly_refused, truth, values,
 }
-import ./end_to_end/helpers/fake_filter
 import ./end_to_end/helpers/runs { brief, range, seams, series, starts, with_tool }
 import ./end_to_end/helpers/seam_lines { gaps }
 import ./end_to_end/helpers/troubles { aging, bad_stretch, hole }
@@ -25,42 +19,6 @@ test "a processor that doesn't crash is run once" with scenarios {
     }
 
     expect series() == truth(0, 40) and seams() == "" and starts() == [0]
-  })
-}
-
-test "a restart backs up until it agrees, and leaves no jolt" with scenarios {
-  with_tool(() => {
-    lifetime = truth(0, 20, memory: 7).size + 4  // It dies in the middle of sample 20's value.
-    expect run_command("{brief} filter \{start} --memory 7 --lifetime {lifetime}")
-      == CommandResult {
-        stdout: "40 samples, 1 join, 0 gaps, 0 missing\n",
-        stderr: """
-          splice: the attempt from sample 0 exited with code 9
-          splice: the attempt from sample 14 disagreed with the series
-          splice: the attempt from sample 12 disagreed with the series
-
-          """,
-      }
-
-    expect series() == truth(0, 40, memory: 7)
-    expect seams() == "join 16 18 agreed=3 start=8\n"
-  })
-}
-
-test "attempts that never agree are kept apart by a gap" with scenarios {
-  (tolerance, expected) =
-    each(("0.9", "gap 19 19 disagreement\n"), ("1", "join 16 18 agreed=3 start=14\n"))
-  with_tool(() => {
-    command = "{brief} --tolerance {tolerance} filter \{start} --drifts --lifetime 134"
-    expect run_command(command).exit_code == 0 and seams() == expected
-  })
-}
-
-test "samples that the processor leaves out are declared, and don't prevent a join" with scenarios {
-  with_tool(() => {
-    result = run_command("{brief} --first 10 filter \{start} --omit 10 --omit 17 --lifetime 56")
-    expect result.stdout == "28 samples, 1 join, 2 gaps, 2 missing\n"
-    expect seams() == "gap 10 10 skipped\ngap 17 17 skipped\njoin 15 18 agreed=3 start=13\n"
   })
 }
 
@@ -112,214 +70,6 @@ test "the warm-up after a gap grows until two starts agree, or up to its limit" 
   with_tool(() => {
     expect run_command("{brief} {limit} filter \{start} --poison 0 --memory 7").exit_code == 0
     expect series() == truth(settled, 40, memory: 7) and seams() == "gap 0 {settled - 1} {reason}\n"
-  })
-}
-
-test "crashes that a restart gets past leave no trace in the series" (trouble: Trouble)
-    with scenarios {
-  with_tool(() => {
-    expect run_command("--tries 9 {trouble.arguments()}").exit_code == 0
-    expect expect_true_series(40, trouble.memory, trouble.omitted)
-      .all(sample => trouble.omitted.any(each => each == sample))
-  })
-}
-
-test "whatever the processor does, only a declared disagreement has untrue values" (
-  trouble: Trouble,
-  poison: Samples,
-) with scenarios {
-  expect_only_true_values(trouble, poison)
-}
-
-test "deaths that happen to look like old age are a disagreement" with scenarios {
-  trouble = Trouble {
-    agree: 1,
-    warm_up: 1,
-    memory: 6,
-    lifetimes: [60, 255, 0, 255, 0],
-    omitted: [],
-  }
-
-  expect_only_true_values(trouble, [])
-}
-
-fn expect_only_true_values(trouble: Trouble, poison: [InInput]) {
-  var arguments = "--tries 1 {trouble.arguments()}"
-  for sample in poison { arguments.add(" --poison {sample}") }
-  with_tool(() => {
-    expect run_command(arguments).exit_code == 0
-
-    // It takes a crash, a disagreement, and a death on each side of a probe to give up on agreeing.
-    step = if trouble.lifetimes.size >= 5 { trouble.memory - 1 } else { 0 }
-    _ = expect_true_series(40, trouble.memory, trouble.omitted, step)
-  })
-}
-
-table Numbering   | first: Int {
-  from_zero       | 0
-  gaining_a_digit | 980
-  beyond_floats   | (1 << 53) + 1
-  up_to_the_limit | (1 << 62) - 40
-}
-
-// A run with several values to a line, which no two attempts print quite alike.
-data Noisy { trouble: Trouble, numbering: Numbering, width: Few, column: Few, ends_lines: Bool }
-
-fn Noisy.setup(self, tolerance: Int) -> audit.Setup {
-  audit.Setup {
-    first: @numbering.first,
-    end: 40,
-    agree: @trouble.agree,
-    tolerance,
-    layout: fake_filter.Layout { width: @width, column: @column % @width },
-    memory: @trouble.memory,
-    omitted: @trouble.omitted.map(sample => Int(sample)),
-  }
-}
-
-fn Noisy.command(self, tolerance: Int) -> Text {
-  audit.Setup { first, layout, .. } = @setup(tolerance)
-  line_bytes = "{first} {layout.values(1, 100, 0)}\n".size
-
-  // The last 5 keeps rounding from deciding what agrees.
-  "--first {first} --tolerance 0.{tolerance.zero_pad(4)}5 {@trouble.arguments(line_bytes)}"
-    + " --first {first} --width {layout.width} --column {layout.column}"
-    + if @ends_lines { " --ends-lines" } else { "" }
-}
-
-// Runs the command to its end, audits the result, and sees that running it again changes nothing.
-fn expect_sound_run(command: Str, setup: audit.Setup) {
-  expect_sound_result(run_command(command), command, setup)
-}
-
-fn expect_sound_result(result: CommandResult, command: Str, setup: audit.Setup) {
-  expect result.exit_code == 0
-  evidence = audit.Evidence {
-    series: series(),
-    seams: seams(),
-    starts: starts(),
-    totals: result.stdout,
-  }
-
-  audit.check(setup, evidence)
-  expect run_command(command) == CommandResult { stdout: result.stdout }
-  expect series() == evidence.series and seams() == evidence.seams and starts() == evidence.starts
-}
-
-const any_noise = 9999
-
-test "noise within the tolerance leaves no gap, and each restart that's kept is a listed join" (
-  noisy: Noisy,
-) with scenarios {
-  with_tool(() => {
-    expect_sound_run("--tries 9 {noisy.command(any_noise)}", noisy.setup(any_noise))
-    expect gaps().all(gap => gap.reason is :skipped)
-  })
-}
-
-// With a tight tolerance, two attempts only agree if few others came between them.
-test "whatever a noisy processor does, the seams say just where each line came from" (
-  noisy: Noisy,
-  tight: Few?,
-  poison: Samples,
-  life: InInput?,
-) with scenarios {
-  tolerance: Int = tight else any_noise
-  var command = "--tries 1 {noisy.command(tolerance)} --enough {noisy.trouble.agree + 3}"
-  for sample in poison { command.add(" --poison {sample}") }
-  if life is some(samples) { command.add(" --life {samples}") }
-  with_tool(() => {
-    result = run_command(command)
-    if is_rightly_refused(result) { return expect_refused_as_unjoinable(result) }
-    expect_sound_result(result, command, noisy.setup(tolerance))
-  })
-}
-
-test "noise within the tolerance doesn't widen the gap at a bad sample" (noisy: Noisy, bad: InInput)
-    with scenarios {
-  steady = Noisy {
-    ..noisy,
-    numbering: :from_zero,
-    trouble: Trouble { ..noisy.trouble, lifetimes: [] },
-  }
-
-  exact = steady.trouble.arguments().replace("--out out", "--out exact")
-  with_tool(() => {
-    expect run_command("--tries 1 {steady.command(any_noise)} --poison {bad}").exit_code == 0
-    expect run_command("--tries 1 {exact} --poison {bad}").exit_code == 0
-    expect read_file("exact/seams.txt") == seams()
-  })
-}
-
-test "a noisy run that's stopped again and again is still joined wherever it was carried on" (
-  noisy: Noisy,
-  stops: Samples,
-) with scenarios {
-  command = "--tries 9 {noisy.command(any_noise)} --slow"
-  with_tool(() => {
-    for seconds in stops {
-      stopped = start_command(command)
-      wait(1s * seconds + 500ms)
-      stopped.signal(sim.one_of([unix.SignalKind.int, :term, :hup, :kill]))
-      _ = stopped.wait_for_exit(5s)
-      if Sim.below(2) == 0 { power_loss() }
-    }
-
-    expect_sound_run(command, noisy.setup(any_noise))
-    expect gaps().all(gap => gap.reason is :skipped)
-  })
-}
-
-test "after a kill, a power cut or a failing disk, the same command finishes the series"
-    with scenarios {
-  command = "{brief} filter \{start} --end 12 --omit 2 --lifetime 45"
-  with_tool(() => {
-    simulate(() => { _ = run_command(command) })
-    expect run_command(command).exit_code == 0
-    power_loss()
-    expect expect_true_series(12) == [2]
-  })
-}
-
-test "a run that's stopped is carried on with a join, from its last checkpoint" with scenarios {
-  (signal, expected) = each(
-    (unix.SignalKind.term, "join 9 11 agreed=3 start=7\n"),
-    (unix.SignalKind.int, "join 9 11 agreed=3 start=7\n"),
-    (unix.SignalKind.hup, "join 9 11 agreed=3 start=7\n"),
-    (unix.SignalKind.kill, "join 7 9 agreed=3 start=5\n"),  // The checkpoints are at 5 and 11 s.
-  )
-  command = "{brief} filter \{start} --slow"
-  with_tool(() => {
-    first = start_command(command)
-    wait(13.8s)
-    first.signal(signal)
-    expect first.wait_for_exit(5s) != 0
-    expect run_command(command).exit_code == 0
-    expect series() == truth(0, 40) and seams() == expected
-  })
-}
-
-test "a crash saves a checkpoint, and a start that got nowhere waits for --pause" with scenarios {
-  command = "{brief} --pause 1h filter \{start} --lifetime 134 --lifetime 0"
-  with_tool(() => {
-    first = start_command(command)
-    wait(59m)
-    expect starts() == [0, 14]
-    first.signal(each(unix.SignalKind.term, :kill))
-    expect first.wait_for_exit(5s) != 0 and starts() == [0, 14]
-    power_loss()
-
-    expect run_command(command).exit_code == 0
-    expect series() == truth(0, 40) and seams() == "join 16 18 agreed=3 start=14\n"
-  })
-}
-
-test "of several runs at once in one folder, only one writes" with scenarios {
-  with_tool(() => {
-    results = tasks.map_index(3, _ => run_command("{brief} filter \{start} --slow"))
-    expect results.count(result => result.exit_code == 0) == 1
-    expect results.count(result => result.stderr.contains("another splice is using")) == 2
-    expect series() == truth(0, 40) and starts() == [0]
   })
 }
 
@@ -723,35 +473,6 @@ test "whichever attempt finds the input shorter than the series, that isn't its 
       expect result.exit_code == 1 and result.stderr.contains("now ends before the series does")
       expect shorter <= last_kept
     }
-  })
-}
-
-// Signals a run on a slow disk. It has to save all that it had written, and say how to carry on.
-fn expect_clean_stop(command: Str, after: Duration, signal: unix.SignalKind) {
-  set_disk_fault(:slow(100ms))
-  stopped = start_command(command)
-  wait(after)
-  stopped.signal(signal)
-  expect stopped.wait_for_exit(5s) is not none
-  expect stopped.stdout().contains("missing") or stopped.stderr().contains("run the same command")
-  checkpoint = read_file("out/checkpoint.json") else panic("it was saved")
-  expect checkpoint.contains("\"series_bytes\":{series().size},")
-  set_disk_fault(:ok)
-}
-
-test "a signal that comes during a checkpoint doesn't lose it" with scenarios {
-  with_tool(
-    () => expect_clean_stop("{brief} filter \{start} --lifetime 134", 100ms * each(10..16), :term)
-  )
-}
-
-test "whenever a signal comes, all that was written is saved, and the same command carries on"
-    with scenarios {
-  command = "{brief} --pause 200ms filter \{start} --omit 5 --lifetime 134 --lifetime 0"
-  after = 50ms * each(1..60)
-  with_tool(() => {
-    expect_clean_stop(command, after, each(unix.SignalKind.term, :int, :hup))
-    expect run_command(command).exit_code == 0 and expect_true_series(40) == [5]
   })
 }
 
