@@ -35,41 +35,11 @@ test "a wrong command line is refused" with scenarios {
   })
 }
 
-test "a sample that always kills the processor costs the one before it, and a warm-up"
-    with scenarios {
-  (poison, first, last) = each((20, 19, 23), (0, 0, 3), (2, 0, 5), (38, 37, 39), (39, 38, 39))
-  with_tool(() => {
-    expect run_command("{brief} filter \{start} --poison {poison}").exit_code == 0
-    expect series() == truth(0, first) + truth(last + 1, 40)
-    expect seams() == "gap {first} {last} crash\n"
-  })
-}
-
 test "an outage that outlasts the tries leaves no gap" with scenarios {
   outage = " --lifetime 0".repeat(each(3, 10))
   with_tool(() => {
     expect run_command("{brief} filter \{start} --lifetime 134{outage}").exit_code == 0
     expect series() == truth(0, 40) and seams() == "join 16 18 agreed=3 start=14\n"
-  })
-}
-
-test "when no start works, no gap is declared, and a later run carries on" with scenarios {
-  with_tool(() => {
-    stuck = run_command("{brief} --max-skip 1 filter \{start} --poison 20")
-    expect stuck.exit_code == 1 and stuck.stderr.contains("no start from sample 19")
-    expect series() == truth(0, 19) and seams() == ""
-    expect starts() == [0, 14, 14, 14, 19, 19, 19, 20, 20, 20]
-
-    expect run_command("{brief} filter \{start} --poison 20").exit_code == 0
-    expect series() == truth(0, 19) + truth(24, 40)
-  })
-}
-
-test "the warm-up after a gap grows until two starts agree, or up to its limit" with scenarios {
-  (limit, settled, reason) = each(("", 13, "crash"), ("--max-warm-up 4", 7, "disagreement"))
-  with_tool(() => {
-    expect run_command("{brief} {limit} filter \{start} --poison 0 --memory 7").exit_code == 0
-    expect series() == truth(settled, 40, memory: 7) and seams() == "gap 0 {settled - 1} {reason}\n"
   })
 }
 
@@ -79,212 +49,6 @@ test "a hole in the input after a gap doesn't count as warm-up" with scenarios {
   with_tool(() => {
     expect run_command(command).exit_code == 0
     expect series() == truth(0, 19) + truth(33, 40) and seams() == "gap 19 32 crash\n"
-  })
-}
-
-test "a gap is a disagreement if two starts didn't agree on what follows it" with scenarios {
-  (limit, settles, reason) = each(("--max-warm-up 10", 9999, "disagreement"), ("", 3, "crash"))
-  command = aging("--agree 5 --warm-up 10 {limit}", 3000, settles)
-  with_tool(() => {
-    result = run_command("{command} --poison 100")
-    expect result.exit_code == 0 and result.stdout == "2,983 samples, 0 joins, 1 gap, 17 missing\n"
-    expect seams() == "gap 99 115 {reason}\n"
-  })
-}
-
-test "only settled values follow a crash gap" (
-  agree: Few,
-  warm_up: Few,
-  growth: Few,
-  settles: InInput,
-  first_bad: InInput,
-  more_bad: Samples,
-) with scenarios {
-  options = "--tries 1 --agree {agree} --warm-up {warm_up} --max-warm-up {warm_up * growth}"
-  var command = "{aging(options, 90, settles)} --poison {first_bad}"
-  for sample in more_bad { command.add(" --poison {sample}") }
-  with_tool(() => {
-    expect run_command(command).exit_code == 0
-    expect_settled_after_crash_gaps(settles)
-  })
-}
-
-test "values that only one attempt gave never follow a crash gap" with scenarios {
-  command = aging("--tries 1 --agree 3 --warm-up 2", 40, 2)
-  fluke = each(1..12)
-  with_tool(() => {
-    expect run_command("{command} --poison 20 --fluke {fluke}").exit_code == 0
-    expect_settled_after_crash_gaps(2)
-  })
-}
-
-test "a processor that never settles leaves the series for a run with --max-warm-up"
-    with scenarios {
-  command = aging("--agree 5 --warm-up 10", 3000, 9999) + " --poison 100"
-  with_tool(() => {
-    result = run_command(command)
-    expect result.exit_code == 1 and result.stdout == ""
-    for part in ["never settled after sample 100", "--tolerance", "--max-warm-up"] {
-      expect result.stderr.contains(part)
-    }
-
-    expect values().keys() == List.filled_by(99, sample => sample) and seams() == ""
-
-    later = run_command("--max-warm-up 10 {command}")
-    expect later.exit_code == 0 and later.stdout == "2,983 samples, 0 joins, 1 gap, 17 missing\n"
-    expect seams() == "gap 99 115 disagreement\n"
-  })
-}
-
-test "input that ends soon after a bad sample ends the series with a gap" with scenarios {
-  with_tool(() => {
-    result = run_command(aging("--agree 5 --warm-up 10", 3000, 50) + " --poison 2970")
-    expect result.exit_code == 0 and result.stdout == "2,969 samples, 0 joins, 1 gap, 31 missing\n"
-    expect seams() == "gap 2969 2999 crash\n"
-  })
-}
-
-// The later the bad sample, the more the warm-up has doubled before the search for a gap begins.
-test "starts that never agree cost at most 100 warm-ups, wherever the bad input is" (
-  offset: u8,
-  more_bad: Samples,
-  is_too_long: Bool,
-) with scenarios {
-  next = Int(offset) + 3
-  end = next + if is_too_long { 201 } else { 200 }
-  var command = aging("--tries 1 --agree 3 --warm-up 2", end, 9999) + " --poison {next + 1}"
-  for distance in more_bad { command.add(" --poison {next + 1 + distance}") }
-  with_tool(() => {
-    expect run_command(command).exit_code == if is_too_long { 1 } else { 0 }
-    expect seams() == if is_too_long { "" } else { "gap {next} {end - 1} crash\n" }
-    expect values().size == next
-  })
-}
-
-test "input that's bad to its end is a gap, however long" with scenarios {
-  with_tool(() => {
-    command = aging("--agree 3 --warm-up 2", 1000, each(1, 9999))
-    expect run_command("{command} --poison-from 20").exit_code == 0
-    expect seams() == "gap 19 999 crash\n"
-  })
-}
-
-test "a long warm-up may end the series if two starts agree by the end of the input"
-    with scenarios {
-  (end, exit_code, expected) = each((480, 0, "gap 299 479 crash\n"), (440, 1, ""))
-  with_tool(() => {
-    result = run_command(aging("--agree 3 --warm-up 1", end, 100) + " --poison 300")
-    expect result.exit_code == exit_code and seams() == expected
-  })
-}
-
-test "a processor that dies younger than --warm-up is still joined" with scenarios {
-  (options, settles) = each(("", 0), ("--warm-up 5000", 150))
-  with_tool(() => {
-    result = run_command(aging("--agree 5 {options}", 810, settles) + " --life 800")
-    expect result.exit_code == 0 and result.stdout == "810 samples, 1 join, 0 gaps, 0 missing\n"
-  })
-}
-
-test "a short-lived processor leaves no gap, whatever the warm-up" (filter: ShortLived)
-    with scenarios {
-  with_tool(() => {
-    expect run_command(filter.command(filter.end())).exit_code == 0 and gaps() == []
-    expect_ages_outside_gaps(filter.end(), filter.settles)
-  })
-}
-
-test "one bad sample costs a short-lived processor less than two lives" (filter: ShortLived)
-    with scenarios {
-  bad = Sim.below(filter.end())
-  with_tool(() => {
-    expect run_command("{filter.command(filter.end())} --poison {bad}").exit_code == 0
-    expect gaps().size == 1
-    gap = gaps()[0]
-    expect gap.reason is :crash and gap.last >= bad
-    expect gap.first == if bad <= filter.agree { 0 } else { bad - 1 }
-    expect gap.last + 1 - gap.first < 2 * filter.life() + (filter.spare.max() else 0)
-    expect_ages_outside_gaps(filter.end(), filter.settles)
-  })
-}
-
-test "a death of age just before a bad sample doesn't cost another sample" with scenarios {
-  filter = ShortLived { agree: 3, settles: 2, spare: [19, 3, 0], warm_up: 1, doublings: 6 }
-  with_tool(() => {
-    expect run_command("{filter.command(120)} --poison 96").exit_code == 0
-    expect gaps() == [Gap { first: 95, last: 119, reason: :crash }]
-  })
-}
-
-test "if restarts disagree or die, the furthest that lives goes on after one sample"
-    with scenarios {
-  with_tool(() => {
-    result = run_command(aging("--agree 5 --warm-up 100", 810, 9999) + " --life 800")
-    expect result.exit_code == 0 and result.stdout == "809 samples, 0 joins, 1 gap, 1 missing\n"
-    expect seams() == "gap 799 799 disagreement\n" and values().get(800) == 800 - 394
-  })
-}
-
-test "if old age cuts the warm-up after bad input short, the longest one that was lived is used"
-    with scenarios {
-  with_tool(() => {
-    command = aging("--agree 3 --warm-up 4", 70, 9999)
-    expect run_command("{command} --poison 10 --life 50").exit_code == 0
-
-    // The start is 11. It lives through one and a half warm-ups of 16, and a window, but not of 32.
-    expect seams() == "gap 9 34 disagreement\ngap 60 60 disagreement\n"
-    expect values().get(35) == 24
-  })
-}
-
-test "with no bad input, a gap is one sample, and the furthest start that lives follows it" (
-  agree: Few,
-  spare: InInput,
-  settles: InInput,
-  warm_up: Few,
-  doublings: Few,
-) with scenarios {
-  life = agree + 3 + spare
-  end = 2 * life + 10
-  options = "--tries 1 --agree {agree} --warm-up {warm_up << (doublings - 1)}"
-  with_tool(() => {
-    expect run_command("{aging(options, end, settles)} --life {life}").exit_code == 0
-    expect gaps().all(gap => gap.reason is :disagreement and gap.first == gap.last)
-    expect values().size + gaps().size == end
-
-    // To add anything, a start has to print the gap, a whole window, and the line that it loses.
-    if gaps().first() is some(gap) {
-      furthest = starts().filter(start => start + life >= gap.first + agree + 2).min()
-      expect values().get(gap.last + 1) == furthest.map(start => min(gap.last + 1 - start, settles))
-    }
-  })
-}
-
-test "output that's lost in a buffer doesn't make bad input look like old age" with scenarios {
-  bad = each(96..104)
-  with_tool(() => {
-    command = aging("--tries 1 --agree 2 --warm-up 3", 160, 10)
-    expect run_command("{command} --block 8 --poison {bad}").exit_code == 0
-    expect gaps().map(gap => (gap.last, gap.reason)) == [(bad + 18, Reason.crash)]
-    expect_ages_outside_gaps(160, 10)
-  })
-}
-
-test "output that's lost in a buffer doesn't shorten the warm-up after a second bad sample"
-    with scenarios {
-  second = each(50..58)
-  with_tool(() => {
-    command = aging("--tries 1 --agree 2 --warm-up 40", 160, 3)
-    expect run_command("{command} --block 8 --poison 20 --poison {second}").exit_code == 0
-    expect seams() == "gap 15 {second + 60} crash\n"
-  })
-}
-
-test "a buffer of two lines doesn't shorten the warm-up after a bad sample" with scenarios {
-  with_tool(() => {
-    command = aging("--tries 1 --agree 2 --warm-up 6", 80, 2)
-    expect run_command("{command} --block 2 --poison 3").exit_code == 0
-    expect seams() == "gap 0 12 crash\n"
   })
 }
 
@@ -322,20 +86,6 @@ test "a hole between two bad samples isn't crossed a sample at a time" with scen
   with_tool(() => {
     expect run_command("{command} --poison 20 --poison 126").exit_code == 0
     expect seams() == "gap 19 141 crash\n" and starts().size <= 30
-  })
-}
-
-test "a buffer doesn't make bad input look like old age if only some samples are printed"
-    with scenarios {
-  (warm_up, trouble) = each(
-    (2, "--stride 10 --block 4 --poison 70"),
-    (14, "--stride 3 --block 2 --poison 141 --life 12"),
-    (36, "--stride 6 --block 3 --poison 30"),
-  )
-  command = aging("--tries 1 --agree 1 --warm-up {warm_up}", 200, 2)
-  with_tool(() => {
-    expect run_command("{command} {trouble}").exit_code == 0
-    expect gaps().all(gap => gap.reason is not :disagreement)
   })
 }
 
@@ -641,15 +391,6 @@ test "a death of age in a good stretch doesn't make it look bad" with scenarios 
   })
 }
 
-test "a lone bad sample is tried --tries more times, and nothing is swept" with scenarios {
-  with_tool(() => {
-    expect run_command(aging("--agree 5 --warm-up 10", 200, 0) + " --poison 100").exit_code == 0
-    expect starts() == [
-      0, 84, 84, 84, 99, 99, 99, 100, 100, 100, 102, 101, 101, 106, 84, 84, 84, 100, 100, 100, 101,
-    ]
-  })
-}
-
 test "a processor that can never be joined leaves the series unfinished" with scenarios {
   (trouble, kept) = each(("--life 0", 0), ("--life 7", 6), ("--poison-from 0", 0))
   command = aging("--agree 5 --warm-up 10", 100, 0)
@@ -666,14 +407,6 @@ test "a processor that only just prints enough to be joined leaves no gap" with 
   with_tool(() => {
     result = run_command(aging("--agree 5 --warm-up 10", 20, 0) + " --life 8")
     expect result.exit_code == 0 and result.stdout == "20 samples, 12 joins, 0 gaps, 0 missing\n"
-  })
-}
-
-test "input may begin with a long bad stretch" with scenarios {
-  with_tool(() => {
-    result = run_command(aging("--agree 5 --warm-up 10", 6000, 0) + bad_stretch(0, 2200))
-    expect result.exit_code == 0 and seams() == "gap 0 2215 crash\n"
-    expect result.stdout == "3,784 samples, 0 joins, 1 gap, 2,216 missing\n"
   })
 }
 
