@@ -67,6 +67,24 @@ test "an unfinished series is finished, and only this run's samples are counted"
   })
 }
 
+test "a series from another command, --first, --agree or --tolerance isn't extended"
+    with scenarios {
+  other = each(
+    command("--extend {usual}") + " --another-argument",
+    command("--extend {usual} --first 1"),
+    command("--extend --agree 4 --warm-up 10"),
+    command("--extend {usual} --tolerance 0.1"),
+  )
+  refusal = `splice: "out" has a series from another command, --first, --agree or --tolerance`
+  with_tool(() => {
+    finish(Input { end: 40 })
+    before = (both_files(), contents("out/checkpoint.json"))
+    set_input(Input { end: 80 })
+    expect run_command(other) == CommandResult { exit_code: 1, stderr: "{refusal}\n" }
+    expect (both_files(), contents("out/checkpoint.json")) == before and starts() == []
+  })
+}
+
 test "an extension that exits with 1 before adding anything leaves the series finished"
     with scenarios {
   (end, input, why) = each(
@@ -218,6 +236,23 @@ test "two gaps that touch stay together, and are filled together" with scenarios
     finish(Input { end: 200 }, "--fill {usual}")
     expect outline() == "join 84 88, rejoin 106 110"
     expect_unbroken(Input { end: 200 })
+  })
+}
+
+// Each search's last bad start works when it's tried again.
+test "starts that keep failing and then working get no gap, and the same command carries on"
+    with scenarios {
+  options = "{usual} --tries 1"
+  with_tool(() => {
+    finish(Input { end: 40 })
+    result = extend(Input { end: 80, outage: [0, 1, 5, 7, 8, 12] }, options)
+    expect result.exit_code == 1 and outline() == ""
+    expect result.stderr.ends_with(
+      "splice: starts keep failing and then working, so the series stops before 40;"
+        + " run the same command to carry on\n"
+    )
+
+    expect extend(Input { end: 80 }, options).exit_code == 0 and outline() == "join 35 39"
   })
 }
 

@@ -185,6 +185,17 @@ test "the start that followed a gap is forgotten once it's filled" with scenario
   })
 }
 
+test "a gap just after a crash gap that begins the series stays for as long as that does"
+    with scenarios {
+  with_tool(() => {
+    finish(Input { end: 100, dies: [0], left_out: [18] })
+    _ = fill(Input { end: 100, dies: [0] })
+    expect outline() == "gap 0 15 crash, gap 18 18 skipped"
+    _ = fill(Input { end: 100 })
+    expect_unbroken(Input { end: 100 })
+  })
+}
+
 test "a warm-up that one gap needed is used for the next" with scenarios {
   input = Input { end: 300, settles: 15 }
   with_tool(() => {
