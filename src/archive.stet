@@ -14,7 +14,7 @@ import system
 import tasks
 import ./attempts { Rule }
 import ./records { Record, Sample }
-import ./series { Ending, Gap, Join, Position, Seam, Stretch }
+import ./series { Ending, Gap, Join, Position, Seam, Batch }
 
 // This bounds the work that a kill can lose.
 const checkpoint_interval = 5s
@@ -270,14 +270,14 @@ pub fn Archive.unseal(edit self) {
   @save()
 }
 
-// Adds the next stretch of the series. `origin` is as in a Position.
-pub fn Archive.add(edit self, stretch: Stretch, origin: Int) {
-  require stretch.from == @state.next
+// Adds the next batch of the series. `origin` is as in a Position.
+pub fn Archive.add(edit self, batch: Batch, origin: Int) {
+  require batch.from == @state.next
 
   // The seams go first, so that a reader never sees a gap that hasn't been declared.
   claim before io.Appender.add(target, _) {
     target.file.name == old @seams.file.name or any io.Appender.add(earlier, lines) returned _ {
-      earlier.file.name == old @seams.file.name and lines == stretch.seam_lines().bytes
+      earlier.file.name == old @seams.file.name and lines == batch.seam_lines().bytes
     }
   }
 
@@ -285,35 +285,35 @@ pub fn Archive.add(edit self, stretch: Stretch, origin: Int) {
   // away and leave the samples that follow it.
   claim before io.Appender.add(target, _) {
     target.file.name == old @seams.file.name
-      or stretch.gaps.is_empty()
+      or batch.gaps.is_empty()
       or after io.Appender.add(_, _) returned _ { has_synced(old @seams.file.name) }
   }
 
   claim if succeeds {
-    @seams.added == old @seams.added + stretch.seam_lines().bytes
-      and @series.added == old @series.added + records.text_of(stretch.records)
-      and @state.next == stretch.next
+    @seams.added == old @seams.added + batch.seam_lines().bytes
+      and @series.added == old @series.added + records.text_of(batch.records)
+      and @state.next == batch.next
   }
 
-  seam_lines = stretch.seam_lines()
+  seam_lines = batch.seam_lines()
   @seams.add(seam_lines)
-  if not stretch.gaps.is_empty() { @seams.sync() }
-  @series.add(stretch.series_lines())
-  @state.next = stretch.next
+  if not batch.gaps.is_empty() { @seams.sync() }
+  @series.add(batch.series_lines())
+  @state.next = batch.next
   @state.origin = origin
   @state.series_bytes = @series.size
   @state.seams_bytes = @seams.size
   if not seam_lines.is_empty() { @state.seams_ending = seam_lines.last_bytes(ending_bytes) }
-  @state.totals.count(stretch)
+  @state.totals.count(batch)
   @state.is_finished = false
   @state.is_unsealed = false
 }
 
-fn Totals.count(edit self, stretch: Stretch) {
-  @samples += stretch.records.size
-  @gaps += stretch.gaps.size
-  @missing += stretch.next - stretch.from - stretch.records.size
-  if stretch.join is not none { @joins += 1 }
+fn Totals.count(edit self, batch: Batch) {
+  @samples += batch.records.size
+  @gaps += batch.gaps.size
+  @missing += batch.next - batch.from - batch.records.size
+  if batch.join is not none { @joins += 1 }
 }
 
 // Makes all that has been added survive a power cut.

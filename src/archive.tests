@@ -8,9 +8,9 @@ fn job(command: Str = "filter", agree: attempts.Count = 2) -> Job {
 }
 
 fn Archive.add_samples(edit self, samples: [Int], origin: Int = 0) {
-  var stretch = Stretch.new(@state.next)
-  for sample in samples { stretch.keep(record(sample), :skipped) }
-  @add(stretch, origin)
+  var batch = Batch.new(@state.next)
+  for sample in samples { batch.keep(record(sample), :skipped) }
+  @add(batch, origin)
 }
 
 fn save_samples(samples: [Int]) {
@@ -218,9 +218,9 @@ fn finish_samples(samples: [Int]) {
 // Begins a patch at a gap of one sample, and adds these samples to it, with the value 1.
 fn Draft.patch_with(edit self, missing: Int, samples: [Int]) -> Position {
   position = @begin(Gap { first: missing, last: missing, reason: :skipped })
-  var stretch = Stretch.new(position.next)
-  for sample in samples { stretch.keep(record(sample, 1), :skipped) }
-  @add(stretch)
+  var batch = Batch.new(position.next)
+  for sample in samples { batch.keep(record(sample, 1), :skipped) }
+  @add(batch)
   position
 }
 
@@ -319,12 +319,12 @@ test "a series that stops short of its checkpoint is refused, unless its last ga
 
 test "the crash gaps that touch at the end of the series are read back as one" {
   count = each(1..=9)
-  var archive = Archive.open("out", job()), stretch = Stretch.new(0)
-  stretch.skip_to(10, :crash)
+  var archive = Archive.open("out", job()), batch = Batch.new(0)
+  batch.skip_to(10, :crash)
   from = each(0, 11, 12)
-  if from == 11 { stretch.keep(record(10), :skipped) }
-  if from == 12 { stretch.skip_to(12, :disagreement) }
-  for night in 1..=count { stretch.skip_to(20 * night, :crash) }
-  archive.add(stretch, 0)
+  if from == 11 { batch.keep(record(10), :skipped) }
+  if from == 12 { batch.skip_to(12, :disagreement) }
+  for night in 1..=count { batch.skip_to(20 * night, :crash) }
+  archive.add(batch, 0)
   expect archive.position().first_lost() == from
 }

@@ -4,7 +4,7 @@
 // the window is full depends on the attempt's goal.
 import ./ages { Age }
 import ./records { Record }
-import ./series { Join, Reason, Stretch }
+import ./series { Join, Reason, Batch }
 
 pub type Count = Int where 1 <= it <= 1 << 56
 
@@ -91,28 +91,28 @@ pub type Attempt {
   early_holes: Int = 0,
   offered: Int = 0,
   has_ended: Bool = false,
-  pub readonly stretch: Stretch,          // What has been kept, and not yet taken.
+  pub readonly batch: Batch,              // What has been kept, and not yet taken.
   reached: Int,                           // The input is known to have the samples before this one.
-  pub readonly began_at: ProofOnly<Int>,  // Where its first stretch begins.
+  pub readonly began_at: ProofOnly<Int>,  // Where its first batch begins.
 }
   // Nothing from the warm-up is kept.
   claim every record in @window { record.sample >= @plan.settled }
-  claim every record in @stretch.records { record.sample >= @plan.settled }
+  claim every record in @batch.records { record.sample >= @plan.settled }
 
   // An attempt that has to join adds nothing unless its whole window agreed with the series.
-  claim @stage is :keeping or @stretch.is_empty()
+  claim @stage is :keeping or @batch.is_empty()
   claim if @plan.goal is :join(tail) and @stage is :keeping { all_agree(tail, @window, @rule) }
 
   // One that's only a trial keeps nothing.
   claim if @plan.goal is :probe | :measure(_) | :witness { @stage is not :keeping }
 
   // A join is listed just once, with the first samples that it adds.
-  claim (@stretch.join is not none)
-    == (@plan.goal is :join(_) and @stage is :keeping and @stretch.from == @began_at)
-  claim @stretch.from == @began_at or (@stage is :keeping and @stretch.from > @began_at)
+  claim (@batch.join is not none)
+    == (@plan.goal is :join(_) and @stage is :keeping and @batch.from == @began_at)
+  claim @batch.from == @began_at or (@stage is :keeping and @batch.from > @began_at)
 
   // What's listed is the window that agreed.
-  claim if @stretch.join is some(join) {
+  claim if @batch.join is some(join) {
     join.agreed == @rule.agree
       and join.first == @window.first()?.sample
       and join.last == @window.last()?.sample
@@ -120,7 +120,7 @@ pub type Attempt {
   }
 
   // Values only follow a crash gap if another start gave them too.
-  claim every gap in @stretch.gaps {
+  claim every gap in @batch.gaps {
     if gap.reason is :crash {
       @plan.goal is :resume(some(witness))
         and witness.size == @window.size
@@ -136,8 +136,8 @@ pub type Attempt {
 
   // A restart that wasn't joined is never passed off as samples that the processor left out.
   claim if @plan.goal is :resume(_) and @stage is :keeping and not @window.is_empty() {
-    @stretch.next > @began_at
-      and every gap in @stretch.gaps { gap.first != @began_at or gap.reason is not :skipped }
+    @batch.next > @began_at
+      and every gap in @batch.gaps { gap.first != @began_at or gap.reason is not :skipped }
   }
 
   claim @holes >= 0
@@ -145,7 +145,7 @@ pub type Attempt {
     @began_at == old @began_at and identical(@plan, old @plan) and identical(@rule, old @rule)
   }
 
-  claim every method except [take_stretch] { @stretch.from == old @stretch.from }
+  claim every method except [take_batch] { @batch.from == old @batch.from }
 
 // `next` is the first sample that the series doesn't account for.
 pub fn Attempt.new(take plan: Plan, rule: Rule, next: Int) -> Attempt {
@@ -154,7 +154,7 @@ pub fn Attempt.new(take plan: Plan, rule: Rule, next: Int) -> Attempt {
     age: Age.new(plan.start),
     plan,
     rule,
-    stretch: Stretch.new(next),
+    batch: Batch.new(next),
     began_at: proof_only(next),
   }
 }
@@ -184,7 +184,7 @@ pub fn Attempt.offer(edit self, take record: Record) {
 
   // After the window, each record is kept just as it came.
   claim if old @stage is :keeping and (old record).sample >= @plan.settled {
-    identical(@stretch.records, old @stretch.records + [old record])
+    identical(@batch.records, old @batch.records + [old record])
   }
 
   if @stage is :warming_up { @grow_older(record.sample) }
@@ -197,7 +197,7 @@ pub fn Attempt.offer(edit self, take record: Record) {
       @window.push(record)
       if @window.size == @rule.agree { @judge_window() }
     }
-    :keeping => @stretch.keep(record, :skipped)
+    :keeping => @batch.keep(record, :skipped)
     :disagreed | :survived => {}
   }
 }
@@ -219,9 +219,9 @@ fn Attempt.judge_window(edit self) {
 
   // A new segment begins with its window, and a join doesn't repeat it.
   claim if @plan.goal is :begin | :resume(_) or (@plan.goal is :follow(_) and @stage is :keeping) {
-    identical(@stretch.records, @window)
+    identical(@batch.records, @window)
   } else {
-    @stretch.records.is_empty()
+    @batch.records.is_empty()
   }
 
   match @plan.goal {
@@ -229,7 +229,7 @@ fn Attempt.judge_window(edit self) {
       first = tail[0].sample
       last = tail[tail.size - 1].sample
       join = Join { first, last, agreed: tail.size, start: @plan.start }
-      @stretch = Stretch.after_join(@stretch.next, join)
+      @batch = Batch.after_join(@batch.next, join)
       @stage = :keeping
     } else {
       @stage = :disagreed
@@ -239,7 +239,7 @@ fn Attempt.judge_window(edit self) {
       reason = @gap_reason()
       @stage = :keeping
       for i, record in @window {
-        @stretch.keep(record, if i == 0 { reason } else { :skipped })
+        @batch.keep(record, if i == 0 { reason } else { :skipped })
       }
     }
     :probe | :measure(_) | :witness => @stage = :survived
@@ -261,28 +261,26 @@ pub fn Attempt.reach_end(edit self) {
   if @stage is not :warming_up { return }
 
   // A witness may be started too near the end to print anything.
-  if max(@plan.start, @reached) < @stretch.next and @plan.goal is not :witness {
-    fail EndedEarly {}
-  }
+  if max(@plan.start, @reached) < @batch.next and @plan.goal is not :witness { fail EndedEarly {} }
 
   @judge_window()
 
   // If the input ended during the warm-up, the series ends with a gap.
-  if @plan.goal is :begin | :resume(_) and @reached > @stretch.next {
-    @stretch.skip_to(@reached, @gap_reason())
+  if @plan.goal is :begin | :resume(_) and @reached > @batch.next {
+    @batch.skip_to(@reached, @gap_reason())
   }
 }
 
 // Returns what has been added to the series since the last call, if anything has.
-pub fn Attempt.take_stretch(edit self) -> Stretch? {
-  claim (result is none) == (old @stretch).is_empty()
+pub fn Attempt.take_batch(edit self) -> Batch? {
+  claim (result is none) == (old @batch).is_empty()
   claim if result is some(taken) {
-    identical(taken, old @stretch) and @stretch.from == taken.next
+    identical(taken, old @batch) and @batch.from == taken.next
   } else {
     identical(self, old self)
   }
 
-  if @stretch.is_empty() { return none }
-  following = Stretch.new(@stretch.next)
-  replace(edit @stretch, following)
+  if @batch.is_empty() { return none }
+  following = Batch.new(@batch.next)
+  replace(edit @batch, following)
 }

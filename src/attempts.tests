@@ -17,8 +17,8 @@ fn Attempt.offer_all(edit self, samples: [Int]) {
 }
 
 fn Attempt.written(edit self) -> Text {
-  stretch = @take_stretch() else return ""
-  stretch.seam_lines() + stretch.series_lines().utf8_lossy()
+  batch = @take_batch() else return ""
+  batch.seam_lines() + batch.series_lines().utf8_lossy()
 }
 
 test "a join ignores the warm-up, keeps what follows the overlap, and is listed once" {

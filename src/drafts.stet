@@ -145,19 +145,19 @@ pub fn Draft.next_old(self) -> read Record? { @old_series.record }
 // Passes the old records before this sample.
 pub fn Draft.pass_old(edit self, sample: Int) { @old_series.skip_to(sample) }
 
-// Adds the next stretch of the patch.
-pub fn Draft.add(edit self, stretch: Stretch) {
-  require stretch.from == @patch_next
+// Adds the next batch of the patch.
+pub fn Draft.add(edit self, batch: Batch) {
+  require batch.from == @patch_next
 
-  @series.add(stretch.series_lines())
-  @seams.add(stretch.seam_lines())
+  @series.add(batch.series_lines())
+  @seams.add(batch.seam_lines())
   old_end = @archive.state.next
-  later_gaps = stretch.gaps
+  later_gaps = batch.gaps
     .filter(gap => gap.last >= old_end)
     .map(gap => Gap { ..gap, first: max(gap.first, old_end) }.line())
   @interim_seams.add(later_gaps.join(""))
-  @patch.count(stretch)
-  @patch_next = stretch.next
+  @patch.count(batch)
+  @patch_next = batch.next
 }
 
 // The patch replaces the old series up to its rejoin, or all the rest if it has none.

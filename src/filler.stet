@@ -213,9 +213,9 @@ fn Filler.attempt(edit self, plan: Plan, edit fill: Fill) -> Outcome {
 
 // Sets what the attempt has kept beside the old series.
 fn Filler.compare(edit self, edit attempt: Attempt, edit fill: Fill) {
-  stretch = attempt.take_stretch() else return
-  if stretch.join is some(join) and fill.stage is :open { fill.note_join(join) }
-  for record in stretch.records {
+  batch = attempt.take_batch() else return
+  if batch.join is some(join) and fill.stage is :open { fill.note_join(join) }
+  for record in batch.records {
     if not @wants_more(fill) { break }
     fill.offer(record, @draft.next_old(), attempt.plan.start)
     if @draft.next_old() is some(former) and former.sample < record.sample {
@@ -227,6 +227,6 @@ fn Filler.compare(edit self, edit attempt: Attempt, edit fill: Fill) {
     @draft.pass_old(record.sample + 1)
   }
 
-  @draft.add(fill.take_stretch())
-  @position.advance(stretch, @runner.rule.agree)
+  @draft.add(fill.take_batch())
+  @position.advance(batch, @runner.rule.agree)
 }

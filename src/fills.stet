@@ -1,7 +1,7 @@
 // Decides how much of the old series a gap's fill replaces, and whether it may.
 import ./attempts { Rule }
 import ./records { Record }
-import ./series { Gap, Join, Stretch }
+import ./series { Gap, Join, Batch }
 
 // Why a gap stays.
 pub type Obstacle = nothing_new | loss(Int) | early_end | crash | disagreement
@@ -32,7 +32,7 @@ pub type Fill {
   rule: Rule,
   pub readonly stage: Stage = :open,
   has_added: Bool = false,
-  stretch: Stretch,  // What has been kept, and not yet taken.
+  batch: Batch,      // What has been kept, and not yet taken.
   agreed: Size = 0,  // How many consecutive samples after the gap have just agreed.
   agreed_from: Int = 0,
   steps: ProofOnly<List<Step>> = proof_only([]),
@@ -69,7 +69,7 @@ pub type Fill {
 
 // `from` is the first sample to be replaced.
 pub fn Fill.new(gap: Gap, rule: Rule, from: Int) -> Fill {
-  Fill { gap, rule, stretch: Stretch.new(from) }
+  Fill { gap, rule, batch: Batch.new(from) }
 }
 
 // Whether what was kept is to replace the old lines.
@@ -85,9 +85,9 @@ pub fn Fill.rejoin(self) -> Join? {
 
 // Lists this join before the records that are offered next.
 pub fn Fill.note_join(edit self, join: Join) {
-  require @stretch.is_empty()
+  require @batch.is_empty()
 
-  @stretch = Stretch.after_join(@stretch.next, join)
+  @batch = Batch.after_join(@batch.next, join)
 }
 
 // Takes the next new record, from the attempt that began at `start`. `next_old` is the old series'
@@ -98,10 +98,10 @@ pub fn Fill.offer(edit self, record: Record, next_old: read Record?, start: Int)
 
   // Before it, each record is kept just as it came, unless a sample has been lost.
   claim if old @stage is :open and (next_old?.sample else record.sample) >= record.sample {
-    identical(@stretch.records, old @stretch.records + [record])
+    identical(@batch.records, old @batch.records + [record])
       and identical(@steps, old @steps + [Step { record, next_old }])
   } else {
-    identical(@stretch, old @stretch) and (old @stage is not :open or @stage is :given_up(_))
+    identical(@batch, old @batch) and (old @stage is not :open or @stage is :given_up(_))
   }
 
   if @stage is not :open { return }
@@ -109,7 +109,7 @@ pub fn Fill.offer(edit self, record: Record, next_old: read Record?, start: Int)
     return @give_up(:loss(former.sample))
   }
 
-  @stretch.keep(record, :skipped)
+  @batch.keep(record, :skipped)
   @steps = proof_only(@steps + [Step { record, next_old }])
   if next_old?.sample != record.sample { @has_added = true }
   agrees = next_old is some(former) and records.agree(former, record, @rule.tolerance)
@@ -138,7 +138,7 @@ pub fn Fill.give_up(edit self, obstacle: Obstacle) {
 }
 
 // Returns what has been kept since the last call.
-pub fn Fill.take_stretch(edit self) -> Stretch {
-  following = Stretch.new(@stretch.next)
-  replace(edit @stretch, following)
+pub fn Fill.take_batch(edit self) -> Batch {
+  following = Batch.new(@batch.next)
+  replace(edit @batch, following)
 }

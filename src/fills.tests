@@ -36,7 +36,7 @@ test "a fill stops at the first consecutive samples after its gap that agree" {
   var fill = filled(was, now)
   expect fill.has_succeeded()
   expect fill.stage == :rejoined(Join { first, last, agreed: 3, start: 77 })
-  expect fill.take_stretch().records == records_of(now[..last + 1])
+  expect fill.take_batch().records == records_of(now[..last + 1])
 }
 
 test "a fill only succeeds if it adds a sample and loses none" {
@@ -54,5 +54,5 @@ test "a fill only succeeds if it adds a sample and loses none" {
 
 test "samples that a fill leaves out are skipped" {
   var fill = filled("000..000", "0000.000")
-  expect fill.take_stretch().seam_lines() == "gap 4 4 skipped\n"
+  expect fill.take_batch().seam_lines() == "gap 4 4 skipped\n"
 }

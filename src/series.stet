@@ -1,4 +1,4 @@
-// The final series, a stretch at a time, since months of it don't fit in memory.
+// The final series, a batch at a time, since months of it don't fit in memory.
 import ./records { Record, Sample, text_of }
 
 // Why some samples are missing.
@@ -16,7 +16,7 @@ pub data Join { first: Int, last: Int, agreed: Int, start: Int }
 pub spec fn Gap.covers(self, sample: Int) -> Bool { @first <= sample <= @last }
 
 // The part of the series that accounts for the samples in `from..next`.
-pub type Stretch {
+pub type Batch {
   pub readonly from: Int,
   pub readonly next: Int,
   pub readonly join: Join? = none,
@@ -44,19 +44,19 @@ pub type Stretch {
     every record in @records { not gap.covers(record.sample) }
   }
 
-pub fn Stretch.new(from: Int) -> Stretch { Stretch { from, next: from } }
+pub fn Batch.new(from: Int) -> Batch { Batch { from, next: from } }
 
-// Begins a stretch that carries on from a join.
-pub fn Stretch.after_join(from: Int, join: Join) -> Stretch { Stretch { from, next: from, join } }
+// Begins a batch that carries on from a join.
+pub fn Batch.after_join(from: Int, join: Join) -> Batch { Batch { from, next: from, join } }
 
-pub fn Stretch.is_empty(self) -> Bool {
+pub fn Batch.is_empty(self) -> Bool {
   claim if result { @records.is_empty() and @gaps.is_empty() }
 
   @next == @from
 }
 
 // Adds a record. Any samples that it passes over become a gap with this reason.
-pub fn Stretch.keep(edit self, take record: Record, reason: Reason) {
+pub fn Batch.keep(edit self, take record: Record, reason: Reason) {
   require record.sample >= @next
   claim identical(@records, old @records + [old record])
   claim @from == old @from and @join == old @join and @next == (old record).sample + 1
@@ -67,7 +67,7 @@ pub fn Stretch.keep(edit self, take record: Record, reason: Reason) {
 }
 
 // Declares that the samples before `next` that aren't accounted for yet are missing.
-pub fn Stretch.skip_to(edit self, next: Int, reason: Reason) {
+pub fn Batch.skip_to(edit self, next: Int, reason: Reason) {
   require next >= @next
   claim identical(@records, old @records)
   claim @from == old @from and @join == old @join and @next == next
@@ -76,8 +76,8 @@ pub fn Stretch.skip_to(edit self, next: Int, reason: Reason) {
   @next = next
 }
 
-// The stretch's lines of series.txt.
-pub fn Stretch.series_lines(self) -> List<u8> {
+// The batch's lines of series.txt.
+pub fn Batch.series_lines(self) -> List<u8> {
   claim result == text_of(@records)
 
   var lines = List<u8>()
@@ -89,8 +89,8 @@ pub fn Stretch.series_lines(self) -> List<u8> {
   lines
 }
 
-// The stretch's lines of seams.txt. A seam is a join or a gap.
-pub fn Stretch.seam_lines(self) -> Text {
+// The batch's lines of seams.txt. A seam is a join or a gap.
+pub fn Batch.seam_lines(self) -> Text {
   claim result.bytes == join_text(@join) + @gaps.flat_map(gap => gap_text(gap))
 
   var lines = ""
@@ -153,9 +153,9 @@ pub fn Position.first_lost(self) -> Int {
   if @ending is :crash_gap(from, _) { from } else { @next }
 }
 
-// Moves to the end of the next stretch, and keeps a tail of `count` records.
-pub fn Position.advance(edit self, stretch: Stretch, count: Size) {
-  @next = stretch.next
-  @tail.extend(stretch.records.last_items(count))
+// Moves to the end of the next batch, and keeps a tail of `count` records.
+pub fn Position.advance(edit self, batch: Batch, count: Size) {
+  @next = batch.next
+  @tail.extend(batch.records.last_items(count))
   if @tail.size > count { @tail.remove_range(0, @tail.size - count) }
 }

@@ -95,22 +95,22 @@ fn Supervisor.attempt(
     output.is_empty() or plan.settled > output.next() or position.ending is not :sample
   }
 
-  // Each stretch begins where the last one ended, so what holds of one holds of them all together.
-  claim before Archive.add(so_far, stretch, _) { stretch.from == so_far.next() }
+  // Each batch begins where the last one ended, so what holds of one holds of them all together.
+  claim before Archive.add(so_far, batch, _) { batch.from == so_far.next() }
 
   // Two attempts' samples never touch, unless a join is listed between them.
-  claim before Archive.add(_, stretch, _) {
+  claim before Archive.add(_, batch, _) {
     (old output).is_empty()
-      or stretch.join is not none
+      or batch.join is not none
       or (position.tail.last() is some(last)
-        and every record in stretch.records { record.sample > last.sample + 1 })
+        and every record in batch.records { record.sample > last.sample + 1 })
   }
 
   // A join that's listed ends at the series' last sample, and says where the processor was started.
-  claim before Archive.add(_, stretch, _) {
-    if stretch.join is some(join) {
-      stretch.from == (old output).next()
-        and join.last + 1 == stretch.from
+  claim before Archive.add(_, batch, _) {
+    if batch.join is some(join) {
+      batch.from == (old output).next()
+        and join.last + 1 == batch.from
         and join.agreed == @rule.agree
         and join.start == plan.start
     }
@@ -132,7 +132,7 @@ fn Supervisor.attempt(
 
   var attempt = Attempt.new(plan, @rule, output.next())
   end = @processor.run(plan.start, (take whole) => {
-    invariant attempt.stretch.from == output.next() and has_only_grown(old output, output)
+    invariant attempt.batch.from == output.next() and has_only_grown(old output, output)
     invariant stays_finished(old output, output)
 
     for record in take whole { attempt.offer(record) }
@@ -176,13 +176,13 @@ spec fn stays_finished(was: Archive, now: Archive) -> Bool {
 }
 
 fn store(edit attempt: Attempt, origin: Int, edit output: Archive) {
-  stretch = attempt.take_stretch() else return
+  batch = attempt.take_batch() else return
 
-  // A signal mustn't come between a stretch's seams and its samples.
+  // A signal mustn't come between a batch's seams and its samples.
   tasks.uncanceled(forever, () => {
     was_finished = output.is_finished()
     if was_finished { output.unseal() }
-    output.add(stretch, origin)
+    output.add(batch, origin)
     if was_finished { output.save() }
   })
 }
