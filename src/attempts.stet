@@ -246,7 +246,7 @@ fn Attempt.judge_window(edit self) {
   }
 }
 
-// Why the samples before a new segment are missing.
+// Why the samples before a new segment are missing. series.Position says what a segment is.
 fn Attempt.gap_reason(self) -> Reason {
   match @plan.goal {
     :resume(some(witness)) if @rule.accepts(witness, @window) => :crash

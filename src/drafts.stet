@@ -163,7 +163,7 @@ pub fn Draft.add(edit self, batch: Batch) {
 // The patch replaces the old series up to its rejoin, or all the rest if it has none.
 pub fn Draft.keep(edit self, rejoin: Join?) {
   if rejoin is some(join) {
-    @seams.add("re{join.line()}")
+    @seams.add(join.rejoin_line())
     @patch.joins += 1
     @replaced_to = @patch_next
   } else {

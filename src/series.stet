@@ -99,7 +99,15 @@ pub fn Batch.seam_lines(self) -> Text {
   lines
 }
 
-pub fn Join.line(self) -> Text { "join {@first} {@last} agreed={@agreed} start={@start}\n" }
+pub fn Join.line(self) -> Text { @line_named("join") }
+
+// A rejoin leads from a fill's output back to the old series.
+pub fn Join.rejoin_line(self) -> Text { @line_named("rejoin") }
+
+fn Join.line_named(self, name: Str) -> Text {
+  "{name} {@first} {@last} agreed={@agreed} start={@start}\n"
+}
+
 pub fn Gap.line(self) -> Text { "gap {@first} {@last} {@reason.name}\n" }
 
 // These are the two kinds of line that README.md shows.
@@ -141,6 +149,9 @@ pub type Ending =
   | crash_gap(from: Int, input_from: Int)
 
 // What a restart needs to know about the end of the series.
+//
+// A segment is a part of the series whose attempts are all joined to one another. The first begins
+// the series, and another begins after each crash or disagreement gap.
 pub data Position {
   next: Int,           // The first sample that isn't accounted for.
   origin: Int,         // Where the attempt that began the last segment was started.

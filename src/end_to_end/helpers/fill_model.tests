@@ -1,6 +1,6 @@
-// Fills a series in memory, by the ticket's words, with a fresh run for every gap. It shares no
-// code with splice. The processor has to settle within --warm-up, and only die of bad input, so
-// that no restart does better than the first.
+// Fills a series in memory, by the rules in README.md and NOTES.md, with a fresh run for every gap.
+// It shares no code with splice. The processor has to settle within --warm-up, and only die of bad
+// input, so that no restart does better than the first.
 import ./changing_filter { Input }
 
 // Values agree if they're at most 0.15 apart.
