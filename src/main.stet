@@ -8,7 +8,7 @@ import tasks
 import ./archive { Archive, Draft, Job, Purpose, Totals }
 import ./attempts { Count, Rule }
 import ./filler
-import ./planner { Policy, Stuck }
+import ./planner { Erratic, NeverSettled, Policy, Stuck }
 import ./processor { Interrupted, Processor }
 import ./records { Sample }
 import ./supervisor { NotSeenToWork, Supervisor }
@@ -98,10 +98,23 @@ fn complete(runner: Supervisor, edit output: Archive) {
 
   runner.complete(edit output) catch e {
     if e is Interrupted(_) { output.save() }
-    if e is not Stuck(_) | NotSeenToWork(_) { fail e }
-    outcome: LogLine = if output.is_finished() { "wasn't extended" } else { "is unfinished" }
-    fail error.other("{e}, so the series {outcome}")
+    fate: LogLine = match e {
+      Stuck(_) | NotSeenToWork(_) => if output.is_finished() {
+        "wasn't extended"
+      } else {
+        "is unfinished"
+      }
+      NeverSettled(_) => "stops before {output.next()}; {settling_advice()}"
+      Erratic(_) => "stops before {output.next()}; run the same command to carry on"
+      else => fail e
+    }
+
+    fail error.other("{e}, so the series {fate}")
   }
+}
+
+fn settling_advice() -> LogLine {
+  "carry on with a short enough --max-warm-up, or use a new folder and a larger --tolerance"
 }
 
 fn fill(runner: Supervisor, folder: Path, job: Job) -> Totals {

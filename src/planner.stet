@@ -22,24 +22,17 @@ pub Stuck is Shown {
 }
 
 // The input ended, long after this bad sample, with the starts still disagreeing.
-pub data NeverSettled { bad: Int, next: Int }
+pub data NeverSettled { bad: Int }
 
 pub NeverSettled is Shown {
-  fn text(self) -> LogLine {
-    advice: LogLine =
-      "carry on with a short enough --max-warm-up, or use a new folder and a larger --tolerance"
-    "the processor never settled after sample {@bad}, so the series stops before {@next}; {advice}"
-  }
+  fn text(self) -> LogLine { "the processor never settled after sample {@bad}" }
 }
 
 // Search after search ended at a bad start that then worked.
-pub data Erratic { next: Int }
+pub data Erratic {}
 
 pub Erratic is Shown {
-  fn text(self) -> LogLine {
-    advice: LogLine = "run the same command to carry on"
-    "starts keep failing and then working, so the series stops before {@next}; {advice}"
-  }
+  fn text(self) -> LogLine { "starts keep failing and then working" }
 }
 
 // There's nothing to agree with after a gap, so the good start is compared with a later one.
@@ -521,7 +514,7 @@ fn Planner.review(edit self, take finding: Finding) {
 
   // A start within the old gap was only chosen to suit the warm-up.
   good = if finding.good < @position.next { @position.origin } else { finding.good }
-  plan = finding.plan else fail NeverSettled { bad: good - 1, next: @position.next }
+  plan = finding.plan else fail NeverSettled { bad: good - 1 }
   @search = :skipping(plan)
 }
 
@@ -535,7 +528,7 @@ fn Planner.go_back(edit self, good: Int, warm_up: Count) {
 
 // An outage misled the search, so nothing that it has learned can be trusted.
 fn Planner.search_afresh(edit self) {
-  if @fresh_searches == @policy.tries { fail Erratic { next: @position.next } }
+  if @fresh_searches == @policy.tries { fail Erratic {} }
   fresh_searches = @fresh_searches + 1
   self = Planner { ..@starting_over(copy @position, @trusted_warm_up), fresh_searches }
 }

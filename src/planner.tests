@@ -110,7 +110,7 @@ test "the search begins afresh up to --tries times, and then declares no gap" {
     expect planner.plan() == join
   }
 
-  expect planner.be_misled() fails Erratic { next: 1000 }
+  expect planner.be_misled() fails Erratic {}
 }
 
 test "a start that only works as a probe is gone back for just once" {

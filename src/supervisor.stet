@@ -11,16 +11,28 @@ pub data Supervisor { processor: Processor, rule: Rule, policy: Policy, pause: D
 pub type Outcome = finished | crashed(LogLine, Report) | disagreed(Report) | survived(Report)
 
 // Why the processor may be at fault, and not its input.
-pub type NotSeenToWork = silent | never_joinable(agree: Int) | both(agree: Int)
+type Doubt = silent | never_joinable(agree: Int)
+
+Doubt is Shown {
+  fn text(self) -> LogLine {
+    match self {
+      :silent => "printed nothing"
+      :never_joinable(agree) => "never printed enough to be joined with --agree {agree}"
+    }
+  }
+}
+
+pub type NotSeenToWork { doubts: List<Doubt> }
 
 pub NotSeenToWork is Shown {
   fn text(self) -> LogLine {
-    too_little: LogLine = "never printed enough to be joined with --agree"
-    match self {
-      :silent => "the processor printed nothing"
-      :never_joinable(agree) => "the processor {too_little} {agree}"
-      :both(agree) => "the processor printed nothing, and has {too_little} {agree}"
+    var line: LogLine = "the processor "
+    for i, doubt in @doubts {
+      if i > 0 { line.add(", and has ") }
+      line.add(doubt.text())
     }
+
+    line
   }
 }
 
@@ -52,12 +64,16 @@ pub fn Supervisor.complete(self, edit output: Archive) {
 // Refuses a plan that skips bad input, if the processor may be to blame. `most_printed` is the most
 // lines that any attempt of this run has printed.
 fn Supervisor.check_seen_to_work(self, plan: Plan, output: Archive, most_printed: Int) {
-  is_silent = output.is_finished() and most_printed == 0 and plan.start > output.next()
-  if not @rule.is_within_reach(output.totals().samples, most_printed) {
-    fail if is_silent { NotSeenToWork.both(@rule.agree) } else { :never_joinable(@rule.agree) }
+  var doubts = List<Doubt>()
+  if output.is_finished() and most_printed == 0 and plan.start > output.next() {
+    doubts.push(:silent)
   }
 
-  if is_silent { fail NotSeenToWork.silent }
+  if not @rule.is_within_reach(output.totals().samples, most_printed) {
+    doubts.push(:never_joinable(@rule.agree))
+  }
+
+  if not doubts.is_empty() { fail NotSeenToWork { doubts } }
 }
 
 pub fn Outcome.log(self, start: Int) {
