@@ -4,7 +4,7 @@
 // has been synced, and opening the folder cuts them back to that, so that a kill or a power cut
 // can't leave a torn line or put the two out of step. After that, only an extension adds to them,
 // and only a Draft replaces them.
-part drafts, readers
+part checkpoints, drafts, readers
 
 import error
 import io
@@ -21,30 +21,6 @@ const checkpoint_interval = 5s
 
 const ending_bytes = 100  // This holds the longest line of seams.txt.
 
-// What has to stay the same for the whole of one series.
-pub data Job { command: List<Text>, first: Sample, rule: Rule }
-
-pub data Totals { samples: Int = 0, joins: Int = 0, gaps: Int = 0, missing: Int = 0 }
-
-data Checkpoint {
-  job: Job,
-  next: Int,
-  origin: Int,
-  series_bytes: Size = 0,
-  seams_bytes: Size = 0,
-  seams_ending: Text = "",  // The last of those bytes, which show whether they have moved.
-  totals: Totals = Totals {},
-  is_finished: Bool = false,
-  is_unsealed: Bool = false,  // An extension may have begun to write past the finished series.
-}
-
-Checkpoint is Json { is_saved = true }
-
-// Whether splice has written nothing past this checkpoint.
-fn Checkpoint.is_sealed(self) -> Bool { @is_finished and not @is_unsealed }
-
-pub type Purpose = run | fill | extend
-
 pub type Archive {
   folder: Path,
   lock: io.Lock,
@@ -55,91 +31,42 @@ pub type Archive {
 }
   claim every method except [add] { @state.next == old @state.next }
 
-// Begins a series in this folder, or carries on the one that's there. One that's to be filled has
-// to be finished.
+// Begins a series in this folder, or carries on the one that's there.
 pub fn Archive.open(folder: Path, job: Job, purpose: Purpose = :run) -> Archive {
-  // This is asked before anything is made, and again under the lock.
-  if purpose is :fill { _ = load_finished_checkpoint(folder, job) }
+  // A fill that's refused makes nothing, so it asks here too, before it has the lock.
+  if purpose is :fill { _ = load_checkpoint(folder, job, purpose) }
   io.make_folders(folder)
   lock = io.lock("{folder}/lock", 0s) catch io.Error { reason: :busy, .. } {
     fail error.other("another splice is using {folder.display()}")
   }
 
   settle_draft(folder)
-  state = if purpose is :fill {
-    load_finished_checkpoint(folder, job)
-  } else {
-    load_checkpoint(folder, job, purpose)
-  }
-
+  state = load_checkpoint(folder, job, purpose)
+  stage = state.stage()
   io.save("{folder}/checkpoint.json", json.encode(state))
   var archive = Archive {
     folder,
     lock,
-    series: open_checked("{folder}/series.txt", state.series_bytes, "\n", state.is_sealed()),
-    seams: open_checked(
-      "{folder}/seams.txt",
-      state.seams_bytes,
-      state.seams_ending,
-      state.is_sealed(),
-    ),
+    series: open_checked("{folder}/series.txt", state.series_bytes, "\n", stage),
+    seams: open_checked("{folder}/seams.txt", state.seams_bytes, state.seams_ending, stage),
     state,
     saved_at: Clock.monotonic(),
   }
 
-  if not archive.state.is_sealed() { archive.cut_back() }
-  if archive.state.is_unsealed { archive.finish() }
+  match stage {
+    :unfinished => archive.cut_back()
+    :sealed => {}
+    :extending => {
+      archive.cut_back()
+      archive.finish()
+    }
+  }
+
   archive
 }
 
-fn load_checkpoint(folder: Path, job: Job, purpose: Purpose) -> Checkpoint {
-  empty = Checkpoint { job, next: job.first, origin: job.first }
-  saved = read_checkpoint(folder) else {
-    if io.exists("{folder}/series.txt") or io.exists("{folder}/seams.txt") {
-      fail error.other("there's a series in {folder.display()}, but no checkpoint.json")
-    }
-
-    return empty
-  }
-
-  // Even an empty series stays finished until it's extended.
-  if purpose is :extend and saved.job == job { return saved }
-
-  // A mistyped command leaves nothing that's worth protecting.
-  if saved.next == saved.job.first { return empty }
-  saved.check_job(folder, job)
-  saved
-}
-
-fn load_finished_checkpoint(folder: Path, job: Job) -> Checkpoint {
-  if read_checkpoint(folder) is some(saved) and saved.is_finished {
-    saved.check_job(folder, job)
-    return saved
-  }
-
-  fail error.other("--fill needs a finished series, and {folder.display()} has none")
-}
-
-fn read_checkpoint(folder: Path) -> Checkpoint? {
-  contents = io.read("{folder}/checkpoint.json") catch io.Error { reason: :missing, .. } {
-    return none
-  }
-
-  json.decode_saved<Checkpoint>(contents) catch e {
-    fail error.other("checkpoint.json is damaged: {e}")
-  }
-}
-
-fn Checkpoint.check_job(self, folder: Path, job: Job) {
-  if @job != job {
-    fail error.other(
-      "{folder.display()} has a series from another command, --first, --agree or --tolerance"
-    )
-  }
-}
-
 // Refuses a file that can't be as splice left it, since what follows `size` may then be wanted.
-fn open_checked(path: Path, size: Size, ending: Str, is_finished: Bool) -> io.Appender {
+fn open_checked(path: Path, size: Size, ending: Str, stage: Stage) -> io.Appender {
   var file = io.open_appender(path)
   if file.size < size {
     fail error.other("{path.display()} is shorter than its checkpoint says")
@@ -147,7 +74,7 @@ fn open_checked(path: Path, size: Size, ending: Str, is_finished: Bool) -> io.Ap
 
   length = min(size, ending.size)
   found = file.file.read_exact(size - length, length) else fail file.file.error(:changed)
-  if not ending.bytes.ends_with(found) or (is_finished and file.size > size) {
+  if not ending.bytes.ends_with(found) or (stage is :sealed and file.size > size) {
     fail error.other("{path.display()} doesn't match its checkpoint")
   }
 
@@ -171,11 +98,11 @@ fn Archive.cut_back(edit self) {
   @seams.sync()
 }
 
-pub fn Archive.is_finished(self) -> Bool { @state.is_finished }
+pub fn Archive.is_finished(self) -> Bool { @state.stage() is :sealed | :extending }
 pub fn Archive.next(self) -> Int { @state.next }
 pub fn Archive.totals(self) -> Totals { @state.totals }
 
-pub spec fn Archive.is_sealed(self) -> Bool { @state.is_sealed() }
+pub spec fn Archive.is_sealed(self) -> Bool { @state.stage() is :sealed }
 pub spec fn Archive.is_empty(self) -> Bool { @series.size == 0 }
 
 // Whether this is where the series ends.
@@ -265,8 +192,8 @@ fn last_lines(file: io.File, size: Size, count: Size) -> List<List<u8>> {
 
 // Lets a finished series be added to. On disk it stays finished until a checkpoint counts more, so
 // a first write that fails or is cut short leaves it as it was.
-pub fn Archive.unseal(edit self) {
-  @state.is_unsealed = true
+pub fn Archive.begin_extension(edit self) {
+  @state.set_stage(:extending)
   @save()
 }
 
@@ -305,8 +232,7 @@ pub fn Archive.add(edit self, batch: Batch, origin: Int) {
   @state.seams_bytes = @seams.size
   if not seam_lines.is_empty() { @state.seams_ending = seam_lines.last_bytes(ending_bytes) }
   @state.totals.count(batch)
-  @state.is_finished = false
-  @state.is_unsealed = false
+  @state.set_stage(:unfinished)
 }
 
 fn Totals.count(edit self, batch: Batch) {
@@ -342,7 +268,6 @@ pub fn Archive.save_if_due(edit self) {
 }
 
 pub fn Archive.finish(edit self) {
-  @state.is_finished = true
-  @state.is_unsealed = false
+  @state.set_stage(:sealed)
   @save()
 }

@@ -126,6 +126,47 @@ test "another job can only take over a folder whose series is empty" {
   expect refusal(other).contains("has a series from another command")
 }
 
+test "the folders of earlier versions still open, and their checkpoints keep their form" {
+  (flags, is_finished, uncounted) = each(
+    (`"is_finished":false,"is_unsealed":false`, false, "2 0\n"),
+    (`"is_finished":true,"is_unsealed":false`, true, ""),
+    (`"is_finished":true,"is_unsealed":true`, true, "2 0\n"),
+  )
+  rest = `{"job":{"command":["filter"],"first":0,"rule":{"agree":2,"tolerance":0.1}},`
+    + `"next":2,"origin":0,"series_bytes":8,"seams_bytes":0,"seams_ending":"",`
+    + `"totals":{"samples":2,"joins":0,"gaps":0,"missing":0},`
+  io.make_folders("out")
+  io.save("out/checkpoint.json", rest + flags + "}")
+  io.save("out/series.txt", "0 0\n1 0\n{uncounted}")
+  io.save("out/seams.txt", "")
+
+  expect Archive.open("out", job()).is_finished() == is_finished
+  expect io.read("out/series.txt") == "0 0\n1 0\n"
+  expect io.read_text("out/checkpoint.json")
+    == rest + "\"is_finished\":{is_finished},\"is_unsealed\":false}"
+}
+
+test "a finished series with no samples is begun afresh by a run, or another job's extension" {
+  (purpose, command, expected) = each(
+    (Purpose.run, "filter", "afresh"),
+    (Purpose.run, "other", "afresh"),
+    (Purpose.extend, "filter", "kept"),
+    (Purpose.extend, "other", "afresh"),
+    (Purpose.fill, "filter", "kept"),
+    (Purpose.fill, "other", "refused"),
+  )
+  finish_samples([])
+  found = (if Archive.open("out", job(command), purpose).is_finished() {
+    "kept"
+  } else {
+    "afresh"
+  }) catch _ {
+    "refused"
+  }
+
+  expect found == expected
+}
+
 test "a folder that's in use is refused" {
   _archive = Archive.open("out", job())
   expect refusal(job()) == "another splice is using out"
@@ -295,7 +336,7 @@ test "an extension's first write is dropped if it wasn't saved, and the series i
   finish_samples([0, 1])
   sealed = io.read("out/checkpoint.json")
   var archive = Archive.open("out", job(), :extend)
-  archive.unseal()
+  archive.begin_extension()
   archive.add_samples([3, 4])
   _ = take archive
 

@@ -197,7 +197,7 @@ fn store(edit attempt: Attempt, origin: Int, edit output: Archive) {
   // A signal mustn't come between a batch's seams and its samples.
   tasks.uncanceled(forever, () => {
     was_finished = output.is_finished()
-    if was_finished { output.unseal() }
+    if was_finished { output.begin_extension() }
     output.add(batch, origin)
     if was_finished { output.save() }
   })
