@@ -4,9 +4,8 @@ import exec
 import net
 import system
 import tasks
-import ./decoder { BadOutput, Decoder }
-import ./jumps { Backlog }
 import ./records { Record, text_of }
+import ./transcripts { Transcript, goes_past }
 
 pub const placeholder = `{start}`
 
@@ -75,69 +74,70 @@ fn Processor.follow<E>(
   // with 0.
   claim before pass_on(whole, earlier, printed, _) {
     whole.is_empty()
-      or decoder.goes_past(printed, earlier + whole)
+      or goes_past(printed, earlier + whole)
       or (has_succeeded() and text_of(earlier + whole) == printed)
   }
 
   claim if succeeds and result is :finished { has_succeeded() }
 
-  spec var printed: [u8] = []
-  spec var passed: [Record] = []
-  var lines = Decoder.new(), backlog = Backlog.new(start), chunk = List<u8>()
-  var crash: LogLine? = none
+  var transcript = Transcript.new(start)
+  reading = @read_records(output, edit transcript, on_records)
+  if reading is :not_wanted { return :not_wanted }
+  if reading is :broken(_) { @look_for_fall_back(output, edit transcript) }
+
+  earlier = transcript.released
+  rest = transcript.take_whole()
+  if not pass_on(rest, earlier, transcript.printed, on_records) { return :not_wanted }
+
+  crash = if reading is :broken(how) { some(how) } else { @wait_for_exit(child) }
+  if crash is some(how) { return :crashed(how, transcript.has_seen_record) }
+  finish(transcript, on_records)
+}
+
+// Why there are no more records to read.
+type Reading = closed | broken(how: LogLine) | not_wanted
+
+// Reads the output up to its end or its first bad line, and passes on what's beyond doubt.
+fn Processor.read_records<E>(
+  self,
+  output: net.ConnId,
+  edit transcript: Transcript,
+  on_records: fn(take List<Record>) -> Bool fails E,
+) -> Reading {
+  var chunk = List<u8>()
   loop {
-    invariant text_of(passed + backlog.records) + lines.pending() == printed
-    invariant decoder.shows_whole(printed, passed + backlog.records)
-
-    read = read_chunk(output, edit chunk, @stall)
-    if read is not :ok(_) {
-      crash = match read {
-        :ok(_) | :closed => none
-        :timed_out | :canceled => "printed nothing for {@stall}"
-        :malformed => "lost its output"
-      }
-
-      break
+    if transcript.problem is some(problem) { return :broken(problem.text()) }
+    match read_chunk(output, edit chunk, @stall) {
+      :ok(_) => {}
+      :closed => return :closed
+      :timed_out | :canceled => return :broken("printed nothing for {@stall}")
+      :malformed => return :broken("lost its output")
     }
 
-    spec pending = lines.pending()
-    var whole = List<Record>()
-    lines.feed(chunk, edit whole) catch problem { crash = problem.text() }
-    proof decoder.still_whole(printed, passed + backlog.records, pending, chunk, whole)
-    spec printed += chunk
-    spec decoded = passed + backlog.records + whole
-    backlog.add(whole)
-    sure = backlog.take_sure()
-    spec earlier = passed
-    spec passed += sure
-    prove identical(passed + backlog.records, decoded)
-    proof decoder.first_are_whole(printed, passed, backlog.records)
-    if not pass_on(sure, proof_only(earlier), proof_only(printed), on_records) {
-      return :not_wanted
-    }
-
-    if crash is not none {
-      spec held = backlog.records
-      look_for_fall_back(output, edit lines, edit backlog, min(@stall, grace))
-      proof decoder.first_are_whole(printed, passed + backlog.records, held[backlog.records.size..])
-      break
-    }
+    earlier = transcript.released
+    sure = transcript.read(chunk)
+    if not pass_on(sure, earlier, transcript.printed, on_records) { return :not_wanted }
   }
+}
 
-  rest = backlog.take_all()
-  spec all_but_rest = passed
-  spec passed += rest
-  if not pass_on(rest, proof_only(all_but_rest), proof_only(printed), on_records) {
-    return :not_wanted
+// Misnumbered lines needn't be in order themselves, so it may be a line after the first bad one
+// that falls back. Only a recent jump makes this wait for more output.
+fn Processor.look_for_fall_back(self, output: net.ConnId, edit transcript: Transcript) {
+  var chunk = List<u8>()
+  while transcript.may_fall_back()
+      and read_chunk(output, edit chunk, min(@stall, grace)) is :ok(_) {
+    transcript.read_strays(chunk)
   }
+}
 
-  has_printed = lines.has_seen_record()
-  if (crash else @wait_for_exit(child)) is some(how) { return :crashed(how, has_printed) }
-  last = lines.finish() catch problem { return :crashed(problem.text(), has_printed) }
-  if last is some(record) {
-    _ = pass_on([record], proof_only(passed), proof_only(printed), on_records)
-  }
-
+// The processor has exited with 0, so its last record is whole too, if its line was ended.
+fn finish<E>(
+  take transcript: Transcript,
+  on_records: fn(take List<Record>) -> Bool fails E,
+) -> End {
+  Transcript { released, printed, has_seen_record, .. } = transcript
+  last = transcript.finish() catch problem { return :crashed(problem.text(), has_seen_record) }
+  if not last.is_empty() { _ = pass_on(last, released, printed, on_records) }
   :finished
 }
 
@@ -147,24 +147,6 @@ fn read_chunk(output: net.ConnId, edit chunk: List<u8>, patience: Duration) -> N
   read = tasks.limit_waits(patience, () => Net.read(output, edit chunk, pipe_bytes))
   if tasks.is_canceled() { fail Interrupted {} }
   read
-}
-
-// Misnumbered lines needn't be in order themselves, so it may be a line after the first bad one
-// that falls back. Only a recent jump makes this wait for more output.
-fn look_for_fall_back(
-  output: net.ConnId,
-  edit lines: Decoder,
-  edit backlog: Backlog,
-  patience: Duration,
-) {
-  claim identical(backlog.records, (old backlog).records[..backlog.records.size])
-
-  var chunk = List<u8>()
-  loop {
-    strays = lines.skim(chunk) catch _ { return }
-    for stray in strays { backlog.note_stray(stray) }
-    if not backlog.has_doubt() or read_chunk(output, edit chunk, patience) is not :ok(_) { return }
-  }
 }
 
 // The output was read to its end, and the processor exited with 0.

@@ -1,23 +1,56 @@
-// Tells samples that the processor left out from lines whose numbers are too high.
+// Holds back the records that later output could still show to be wrong. There are two kinds.
 //
-// Both begin with a jump in the numbers, but misnumbered lines are followed by a sample that was
-// jumped over. So the records from a jump on are held back, for as long as that may still come.
+// The last record may not be whole. If a processor dies after "7 0.1" of "7 0.125", a crash handler
+// or an awk further down its pipeline may still end the line. So each record is held until another
+// follows it.
+//
+// A jump in the numbers may be samples that the processor left out, or lines whose numbers are too
+// high. Those are followed by a sample that was jumped over, so the records from a jump on are held
+// for as long as that may still come.
 import ./records { Record, Sample }
 
 // A longer run of misnumbered lines is taken for real samples.
 const max_misnumbered = 100
 
-// One attempt's whole records that haven't been passed on.
+// One attempt's records that haven't been passed on.
 pub type Backlog {
   pub readonly records: List<Record> = [],
   next: Int,  // The sample after the last that was passed on, or else the attempt's start.
-  // How many lines have followed `records`. It takes one to show that a record is whole.
-  later_lines: Int = 1,
+  later_lines: Int = 0,  // How many lines have followed `records`, and won't be kept.
 }
+  claim @later_lines >= 0
 
 pub fn Backlog.new(start: Int) -> Backlog { Backlog { next: start } }
 
-pub fn Backlog.add(edit self, take whole: List<Record>) { @records.append(whole) }
+// Whether `records` still ends with the attempt's latest line.
+pub fn Backlog.is_open(self) -> Bool { @later_lines == 0 }
+
+pub fn Backlog.is_in_order(self, record: Record) -> Bool {
+  @records.last() is none or @records[@records.size - 1].sample < record.sample
+}
+
+pub fn Backlog.add(edit self, take record: Record) {
+  // A record is only taken to be whole once a later sample has followed it.
+  proved require @is_open() and @is_in_order(record)
+
+  @records.push(record)
+}
+
+// A bad line has followed the last record, which will now never be seen to be whole.
+pub fn Backlog.drop_last(edit self) {
+  require @is_open()
+  claim identical(@records, (old self).whole()) and not @is_open()
+
+  _ = @records.pop()
+  @later_lines = 1
+}
+
+// The records that another has followed.
+pub spec fn Backlog.whole(self) -> [Record] { @records[..@whole_count()] }
+
+fn Backlog.whole_count(self) -> Size {
+  if @is_open() { max(@records.size - 1, 0) } else { @records.size }
+}
 
 // The first sample that this record may have jumped over.
 fn Backlog.expected(self, index: Size) -> Int {
@@ -64,18 +97,18 @@ fn Backlog.find_recent_jump(self) -> Size? {
 
 pub fn Backlog.has_doubt(self) -> Bool { @find_recent_jump() is not none }
 
-// Returns the records that no later line can show to be misnumbered.
+// Returns the whole records that no later line can show to be misnumbered.
 pub fn Backlog.take_sure(edit self) -> List<Record> {
   claim identical(result + @records, old @records)
   claim every i in 0..result.size {
     every stray: Sample { not (old self).falls_back(stray, i) }
   }
 
-  @take_first(@find_recent_jump() else @records.size)
+  @take_first(min(@find_recent_jump() else @records.size, @whole_count()))
 }
 
 // Only call this if no more lines will be read.
-pub fn Backlog.take_all(edit self) -> List<Record> { @take_first(@records.size) }
+pub fn Backlog.take_whole(edit self) -> List<Record> { @take_first(@whole_count()) }
 
 fn Backlog.take_first(edit self, count: Size) -> List<Record> {
   @next = @expected(count)
