@@ -5,7 +5,7 @@ import net
 import system
 import tasks
 import ./records { Record, text_of }
-import ./transcripts { Transcript, goes_past }
+import ./transcripts { Release, Transcript, goes_past }
 
 pub const placeholder = `{start}`
 
@@ -72,51 +72,49 @@ fn Processor.follow<E>(
   // A partial last record is never passed on. What is passed on is the start of the output, in
   // whole lines, and it stops a whole record short of the end unless the processor has exited
   // with 0.
-  claim before pass_on(whole, earlier, printed, _) {
-    whole.is_empty()
-      or goes_past(printed, earlier + whole)
-      or (has_succeeded() and text_of(earlier + whole) == printed)
+  claim before pass_on(release, _) {
+    release.records.is_empty()
+      or goes_past(release.printed, release.earlier + release.records)
+      or (has_succeeded() and text_of(release.earlier + release.records) == release.printed)
   }
 
   claim if succeeds and result is :finished { has_succeeded() }
 
-  var transcript = Transcript.new(start)
-  reading = @read_records(output, edit transcript, on_records)
-  if reading is :not_wanted { return :not_wanted }
+  var transcript = Transcript.new(start), chunk = List<u8>()
+  var reading = @read_more(output, edit chunk, transcript)
+  while reading is :more {
+    invariant if reading is :closed { last Net.read returned :closed }
+
+    if not pass_on(transcript.read(chunk), on_records) { return :not_wanted }
+    reading = @read_more(output, edit chunk, transcript)
+  }
+
   if reading is :broken(_) { @look_for_fall_back(output, edit transcript) }
+  if not pass_on(transcript.take_whole(), on_records) { return :not_wanted }
 
-  earlier = transcript.released
-  rest = transcript.take_whole()
-  if not pass_on(rest, earlier, transcript.printed, on_records) { return :not_wanted }
-
+  has_printed = transcript.has_seen_record
   crash = if reading is :broken(how) { some(how) } else { @wait_for_exit(child) }
-  if crash is some(how) { return :crashed(how, transcript.has_seen_record) }
-  finish(transcript, on_records)
+  if crash is some(how) { return :crashed(how, has_printed) }
+  last = transcript.finish() catch problem { return :crashed(problem.text(), has_printed) }
+  if not last.records.is_empty() { _ = pass_on(last, on_records) }
+  :finished
 }
 
-// Why there are no more records to read.
-type Reading = closed | broken(how: LogLine) | not_wanted
+type Reading = more | closed | broken(how: LogLine)
 
-// Reads the output up to its end or its first bad line, and passes on what's beyond doubt.
-fn Processor.read_records<E>(
+// Reads the next chunk, unless the output has ended or had a bad line.
+fn Processor.read_more(
   self,
   output: net.ConnId,
-  edit transcript: Transcript,
-  on_records: fn(take List<Record>) -> Bool fails E,
+  edit chunk: List<u8>,
+  transcript: Transcript,
 ) -> Reading {
-  var chunk = List<u8>()
-  loop {
-    if transcript.problem is some(problem) { return :broken(problem.text()) }
-    match read_chunk(output, edit chunk, @stall) {
-      :ok(_) => {}
-      :closed => return :closed
-      :timed_out | :canceled => return :broken("printed nothing for {@stall}")
-      :malformed => return :broken("lost its output")
-    }
-
-    earlier = transcript.released
-    sure = transcript.read(chunk)
-    if not pass_on(sure, earlier, transcript.printed, on_records) { return :not_wanted }
+  if transcript.problem is some(problem) { return :broken(problem.text()) }
+  match read_chunk(output, edit chunk, @stall) {
+    :ok(_) => :more
+    :closed => :closed
+    :timed_out | :canceled => :broken("printed nothing for {@stall}")
+    :malformed => :broken("lost its output")
   }
 }
 
@@ -128,17 +126,6 @@ fn Processor.look_for_fall_back(self, output: net.ConnId, edit transcript: Trans
       and read_chunk(output, edit chunk, min(@stall, grace)) is :ok(_) {
     transcript.read_strays(chunk)
   }
-}
-
-// The processor has exited with 0, so its last record is whole too, if its line was ended.
-fn finish<E>(
-  take transcript: Transcript,
-  on_records: fn(take List<Record>) -> Bool fails E,
-) -> End {
-  Transcript { released, printed, has_seen_record, .. } = transcript
-  last = transcript.finish() catch problem { return :crashed(problem.text(), has_seen_record) }
-  if not last.is_empty() { _ = pass_on(last, released, printed, on_records) }
-  :finished
 }
 
 fn read_chunk(output: net.ConnId, edit chunk: List<u8>, patience: Duration) -> Net.read {
@@ -154,15 +141,9 @@ spec fn has_succeeded() -> Bool {
   last Net.read returned :closed and exec.wait_for_end returned :exited(0)
 }
 
-// Every call of `on_records` goes through here, so that a claim can name it. `earlier` is the
-// records that have been passed on already, and `printed` is all the output that has been read.
-fn pass_on<E>(
-  take whole: List<Record>,
-  _earlier: ProofOnly<List<Record>>,
-  _printed: ProofOnly<List<u8>>,
-  on_records: fn(take List<Record>) -> Bool fails E,
-) -> Bool {
-  on_records(whole)
+// Every call of `on_records` goes through here, so that a claim can name it.
+fn pass_on<E>(take release: Release, on_records: fn(take List<Record>) -> Bool fails E) -> Bool {
+  on_records(release.records)
 }
 
 // Returns how it crashed, if it did.

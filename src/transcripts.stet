@@ -25,22 +25,30 @@ pub BadOutput is Shown {
 
 const quoted_bytes = 80  // How much of a bad line a message shows.
 
+// The next records to pass on. For the claims, `earlier` is those that came before them, and
+// `printed` is the output that has been read.
+pub type Release {
+  pub readonly records: List<Record>,
+  pub readonly earlier: ProofOnly<List<Record>>,
+  pub readonly printed: ProofOnly<List<u8>>,
+}
+
 pub type Transcript {
   max_line_bytes: Size,
   decoder: Decoder = Decoder.new(),
   backlog: Backlog,
   pub readonly problem: BadOutput? = none,  // What was wrong with the first bad line.
   pub readonly has_seen_record: Bool = false,
-  // All the output that `read` has been given, and all the records that have been returned.
-  pub readonly printed: ProofOnly<List<u8>> = proof_only([]),
-  pub readonly released: ProofOnly<List<Record>> = proof_only([]),
+  // All the output that `read` has been given, and all the records that have been released.
+  printed: ProofOnly<List<u8>> = proof_only([]),
+  released: ProofOnly<List<Record>> = proof_only([]),
 }
   // Up to a bad line, no byte is lost, repeated or changed.
   claim if @problem is none {
     text_of(@released + @backlog.records) + @decoder.unfinished_line == @printed
   }
 
-  // Only `finish` returns a record that no other has followed.
+  // Only `finish` releases a record that no other has followed.
   claim shows_whole(@printed, @released + @backlog.whole())
   claim @backlog.is_open() == (@problem is none)
   claim if @problem is none and @backlog.records.is_empty() { @released.is_empty() }
@@ -59,15 +67,22 @@ spec fn shows_whole(output: [u8], records: [Record]) -> Bool {
   records.is_empty() or goes_past(output, records)
 }
 
+// Whether this release is all that has been released since `earlier`.
+spec fn Transcript.has_released(self, release: Release, earlier: [Record]) -> Bool {
+  identical(release.earlier, earlier)
+    and identical(@released, earlier + release.records)
+    and release.printed == @printed
+}
+
 // The usual limit has room for millions of values to a sample.
 pub fn Transcript.new(start: Int, max_line_bytes: Size = 64 << 20) -> Transcript {
   Transcript { max_line_bytes, backlog: Backlog.new(start) }
 }
 
 // Takes the next chunk of output, and returns the records that it has put beyond doubt.
-pub fn Transcript.read(edit self, chunk: [u8]) -> List<Record> {
+pub fn Transcript.read(edit self, chunk: [u8]) -> Release {
   require @problem is none
-  claim @printed == old @printed + chunk and identical(@released, old @released + result)
+  claim @printed == old @printed + chunk and @has_released(result, old @released)
   claim shows_whole(@printed, @released)
 
   var at: Size = 0
@@ -153,11 +168,11 @@ fn Transcript.note_stray(edit self, line: Line) {
   proof first_are_whole(@printed, @released + @backlog.records, held[@backlog.records.size..])
 }
 
-fn Transcript.take_sure(edit self) -> List<Record> {
-  claim identical(@released, old @released + result) and shows_whole(@printed, @released)
+fn Transcript.take_sure(edit self) -> Release {
+  claim @has_released(result, old @released) and shows_whole(@printed, @released)
 
-  sure = @backlog.take_sure()
-  @released = proof_only(@released + sure)
+  sure = Release { records: @backlog.take_sure(), earlier: @released, printed: @printed }
+  @released = proof_only(@released + sure.records)
   prove identical(@released + @backlog.whole(), old @released + (old @backlog).whole())
   proof first_are_whole(@printed, @released, @backlog.whole())
   sure
@@ -165,22 +180,26 @@ fn Transcript.take_sure(edit self) -> List<Record> {
 
 // Returns the rest of the records that another has followed. Only call this if no more output will
 // be read.
-pub fn Transcript.take_whole(edit self) -> List<Record> {
-  claim @printed == old @printed and identical(@released, old @released + result)
+pub fn Transcript.take_whole(edit self) -> Release {
+  claim @printed == old @printed and @has_released(result, old @released)
   claim shows_whole(@printed, @released)
 
-  whole = @backlog.take_whole()
-  @released = proof_only(@released + whole)
+  whole = Release { records: @backlog.take_whole(), earlier: @released, printed: @printed }
+  @released = proof_only(@released + whole.records)
   whole
 }
 
 // Returns the records that are left. Only call this if the processor exited with success.
-pub fn Transcript.finish(take self) -> List<Record> {
+pub fn Transcript.finish(take self) -> Release {
   require @problem is none
-  claim if succeeds { text_of(old @released + result) == old @printed }
+  claim if succeeds {
+    identical(result.earlier, old @released) and result.printed == old @printed
+  }
+
+  claim if succeeds { text_of(result.earlier + result.records) == result.printed }
 
   if not @decoder.unfinished_line.is_empty() { fail BadOutput.unfinished_line }
-  @backlog.records
+  Release { records: @backlog.records, earlier: @released, printed: @printed }
 }
 
 // The first of some whole records are whole too.

@@ -7,14 +7,14 @@ fn Transcript.read_all(edit self, printed: Str, chunk_size: Size = 100) -> List<
   var whole = List<Record>()
   for chunk in printed.bytes.chunks(chunk_size) {
     if @problem is none {
-      whole += @read(chunk)
+      whole += @read(chunk).records
       expect @problem is not none or @decoder.unfinished_line.size <= @max_line_bytes
     } else if @may_fall_back() {
       @read_strays(chunk)
     }
   }
 
-  lines_of(whole + @take_whole())
+  lines_of(whole + @take_whole().records)
 }
 
 test "wherever the output is cut off, and however it arrives, only true lines come out" {
@@ -29,7 +29,7 @@ test "wherever the output is cut off, and however it arrives, only true lines co
 test "a clean exit releases the last record" {
   var transcript = Transcript.new(1)
   expect transcript.read_all(output) == ["1 0.125", "2 -30.5", "5 1e-10"]
-  expect lines_of(transcript.finish()) == ["6 4"]
+  expect lines_of(transcript.finish().records) == ["6 4"]
 }
 
 test "output that ends in the middle of a line isn't clean" {
