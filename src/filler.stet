@@ -7,7 +7,7 @@ import ./bad_input { BadInput }
 import ./fills { Fill, Obstacle }
 import ./planner { Erratic, NeverSettled, Planner, Stuck }
 import ./processor { Interrupted }
-import ./series { Gap, Position }
+import ./series { Batch, Gap, Position }
 import ./supervisor { Outcome, Supervisor }
 
 type Filler {
@@ -115,14 +115,7 @@ fn Filler.search_behind(edit self, from: Int) {
 // Runs this plan, but keeps nothing.
 fn Filler.probe(self, plan: Plan) -> Outcome {
   var attempt = Attempt.new(Plan { ..plan, goal: :probe }, @runner.rule, plan.start)
-  end = @runner.processor.run(plan.start, (take whole) => {
-    for record in take whole { attempt.offer(record) }
-    attempt.wants_more()
-  })
-
-  if end is :crashed(how, _) { return :crashed(how, attempt.report()) }
-  if end is :finished { attempt.reach_end() }
-  supervisor.outcome_of(attempt)
+  @runner.run(edit attempt, (edit _) => true)
 }
 
 fn Filler.note(edit self, outcome: Outcome, start: Int) {
@@ -191,33 +184,29 @@ fn replan(runner: Supervisor, edit plans: Planner, edit bad: BadInput, outcome: 
 
 fn Filler.attempt(edit self, plan: Plan, edit fill: Fill) -> Outcome {
   var attempt = Attempt.new(plan, @runner.rule, @position.next)
-  processor = @runner.processor
-  end = processor.run(plan.start, (take whole) => {
-    for record in take whole { attempt.offer(record) }
-    tasks.uncanceled(forever, () => @compare(edit attempt, edit fill))
-    attempt.wants_more() and @wants_more(fill)
+  runner = @runner
+  outcome = runner.run(edit attempt, (edit running) => {
+    if running.take_batch() is some(batch) {
+      tasks.uncanceled(forever, () => @compare(batch, plan.start, edit fill))
+    }
+
+    @wants_more(fill)
   })
 
-  if end is :crashed(how, _) { return :crashed(how, attempt.report()) }
-  if end is :finished {
-    attempt.reach_end()
-    tasks.uncanceled(forever, () => @compare(edit attempt, edit fill))
-    if attempt.stage is :keeping {
-      fill.reach_end(@draft.next_old())
-      tasks.uncanceled(forever, () => @agenda.note_dead_end(Int.max_value()))
-    }
+  if outcome is :finished {
+    fill.reach_end(@draft.next_old())
+    tasks.uncanceled(forever, () => @agenda.note_dead_end(Int.max_value()))
   }
 
-  supervisor.outcome_of(attempt)
+  outcome
 }
 
-// Sets what the attempt has kept beside the old series.
-fn Filler.compare(edit self, edit attempt: Attempt, edit fill: Fill) {
-  batch = attempt.take_batch() else return
+// Sets what the attempt from `start` has kept beside the old series.
+fn Filler.compare(edit self, batch: Batch, start: Int, edit fill: Fill) {
   if batch.join is some(join) and fill.stage is :open { fill.note_join(join) }
   for record in batch.records {
     if not @wants_more(fill) { break }
-    fill.offer(record, @draft.next_old(), attempt.plan.start)
+    fill.offer(record, @draft.next_old(), start)
     if @draft.next_old() is some(former) and former.sample < record.sample {
       @agenda.note_loss()
       @draft.pass_old(record.sample)

@@ -8,7 +8,12 @@ import ./series { Position }
 
 pub data Supervisor { processor: Processor, rule: Rule, policy: Policy, pause: Duration }
 
-pub type Outcome = finished | crashed(LogLine, Report) | disagreed(Report) | survived(Report)
+pub type Outcome =
+  | finished
+  | not_wanted  // The caller had seen enough of what the attempt was keeping.
+  | crashed(LogLine, Report)
+  | disagreed(Report)
+  | survived(Report)
 
 // Why the processor may be at fault, and not its input.
 type Doubt = silent | never_joinable(agree: Int)
@@ -80,7 +85,7 @@ pub fn Outcome.log(self, start: Int) {
   match self {
     :crashed(how, _) => Log.line("splice: the attempt from sample {start} {how}")
     :disagreed(_) => Log.line("splice: the attempt from sample {start} disagreed with the series")
-    :finished | :survived(_) => {}
+    :finished | :not_wanted | :survived(_) => {}
   }
 }
 
@@ -93,7 +98,7 @@ pub fn Supervisor.replan(self, edit plans: Planner, outcome: Outcome) {
     }
     :disagreed(report) => plans.note_disagreement(report)
     :survived(report) => plans.note_survival(report)
-    :finished => {}
+    :finished | :not_wanted => {}
   }
 }
 
@@ -147,17 +152,30 @@ fn Supervisor.attempt(
   }
 
   var attempt = Attempt.new(plan, @rule, output.next())
-  end = @processor.run(plan.start, (take whole) => {
+  @run(edit attempt, (edit running) => {
     invariant attempt.batch.from == output.next() and has_only_grown(old output, output)
     invariant stays_finished(old output, output)
 
-    for record in take whole { attempt.offer(record) }
-    store(edit attempt, origin, edit output)
+    store(edit running, origin, edit output)
     output.save_if_due()
-    attempt.wants_more()
+    true
+  })
+}
+
+// Runs the processor once, and offers its records to this attempt. Whenever output has come,
+// `collect` takes what the attempt has kept, and returns whether it wants more.
+pub fn Supervisor.run<E>(
+  self,
+  edit attempt: Attempt,
+  collect: fn(edit Attempt) -> Bool fails E,
+) -> Outcome {
+  end = @processor.run(attempt.plan.start, (take whole) => {
+    for record in take whole { attempt.offer(record) }
+    collect(edit attempt) and attempt.wants_more()
   })
 
   if end is :crashed(how, has_printed) {
+    // The crash may have lost the only line, which still shows that the processor isn't silent.
     var report = attempt.report()
     if has_printed { report.printed = max(report.printed, 1) }
     return :crashed(how, report)
@@ -165,16 +183,11 @@ fn Supervisor.attempt(
 
   if end is :finished {
     attempt.reach_end()
-    store(edit attempt, origin, edit output)
+    _ = collect(edit attempt)
   }
 
-  outcome_of(attempt)
-}
-
-// How an attempt that didn't crash has ended.
-pub fn outcome_of(attempt: Attempt) -> Outcome {
   match attempt.stage {
-    :keeping => :finished
+    :keeping => if end is :finished { :finished } else { :not_wanted }
     :disagreed => :disagreed(attempt.report())
     :survived => :survived(attempt.report())
     :warming_up => panic("an attempt that didn't crash has had its window judged")
