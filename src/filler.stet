@@ -5,7 +5,7 @@ import ./archive { Draft, Totals }
 import ./attempts { Attempt, EndedEarly, Plan }
 import ./bad_input { BadInput }
 import ./fills { Fill, Obstacle }
-import ./planner { Erratic, NeverSettled, Planner, Stuck }
+import ./planning/planner { Erratic, NeverSettled, Planner, Stuck }
 import ./processor { Interrupted }
 import ./series { Batch, Gap, Position }
 import ./supervisor { Outcome, Supervisor }
@@ -157,7 +157,7 @@ fn Filler.follow_plan(edit self, edit fill: Fill) {
     return @stop(edit fill, :crash, bad_to)
   }
 
-  if @position.next > @plans.position.next { return @plans.note_progress(@position) }
+  if @position.next > @plans.position().next { return @plans.note_progress(@position) }
   if replan(@runner, edit @plans, edit @bad, outcome) is some(bad_to) {
     @stop(edit fill, :crash, bad_to)
   }
@@ -166,7 +166,7 @@ fn Filler.follow_plan(edit self, edit fill: Fill) {
 // Learns from an attempt that kept nothing. If the search gives up, returns how far it found no
 // start that works.
 fn replan(runner: Supervisor, edit plans: Planner, edit bad: BadInput, outcome: Outcome) -> Int? {
-  next = plans.position.next
+  next = plans.position().next
   runner.replan(edit plans, outcome) catch e {
     match e {
       Stuck(_) => {

@@ -8,7 +8,8 @@ import tasks
 import ./archive { Archive, Draft, Job, Purpose, Totals }
 import ./attempts { Count, Rule }
 import ./filler
-import ./planner { Erratic, NeverSettled, Policy, Stuck }
+import ./planning/planner { Erratic, NeverSettled, Stuck }
+import ./planning/situations { Policy, no_limit }
 import ./processor { Interrupted, Processor }
 import ./records { Sample }
 import ./supervisor { NotSeenToWork, Supervisor }
@@ -37,7 +38,7 @@ data Options {
   program: cli.Setting,         // the processor
   arguments: cli.Rest,          // its arguments, where {start} stands for the sample to start at
 }
-  where warm_up <= (max_warm_up else planner.no_limit), "--warm-up is above --max-warm-up",
+  where warm_up <= (max_warm_up else no_limit), "--warm-up is above --max-warm-up",
     not (extend and fill), "--extend can't be used with --fill",
     arguments.texts().any(word => word.contains(processor.placeholder)),
     "one of the processor's arguments has to contain \{start}"
@@ -63,7 +64,7 @@ fn splice(options: Options) -> Totals {
     rule,
     policy: Policy {
       warm_up: options.warm_up,
-      max_warm_up: options.max_warm_up else planner.no_limit,
+      max_warm_up: options.max_warm_up else no_limit,
       tries: options.tries,
       max_skip: options.max_skip,
     },

@@ -2,7 +2,8 @@
 import tasks
 import ./archive { Archive }
 import ./attempts { Attempt, Plan, Report, Rule }
-import ./planner { Planner, Policy }
+import ./planning/planner { Planner }
+import ./planning/situations { Policy }
 import ./processor { Interrupted, Processor }
 import ./series { Position }
 
@@ -50,7 +51,7 @@ pub fn Supervisor.complete(self, edit output: Archive) {
     plan = plans.plan()
     if plans.is_skipping() { @check_seen_to_work(plan, output, most_printed) }
     next_before = output.next()
-    outcome = @attempt(plan, plans.origin(), proof_only(plans.position), edit output)
+    outcome = @attempt(plan, plans.origin(), proof_only(plans.position()), edit output)
     if outcome is :crashed(_, report) | :disagreed(report) | :survived(report) {
       most_printed = max(most_printed, report.printed)
     }

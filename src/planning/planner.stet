@@ -1,18 +1,13 @@
 // Chooses where each attempt starts, from how the earlier ones ended.
-import ./attempts { Count, Goal, Plan, Report, Rule }
-import ./records { Record }
-import ./series { Position }
+import ../attempts { Count, Goal, Plan, Report, Rule }
+import ../records { Record }
+import ../series { Position }
+import ./joins { Joiner }
+import ./situations { Policy, Situation, stagger, warm_up_after_gap }
 import ./sweeps
-
-pub const no_limit: Count = 1 << 56
 
 // The longest gap that may end a series whose starts still disagree, as a multiple of --warm-up.
 const max_unsettled_warm_ups = 100
-
-// A processor is always joined if it prints this many times what it needs to settle and agree.
-const life_margin = 4
-
-pub data Policy { warm_up: Count, max_warm_up: Count, tries: Count, max_skip: Size }
 
 // Nothing that the policy allows has got the processor past this sample.
 pub data Stuck { sample: Int }
@@ -98,26 +93,11 @@ type Diagnosis =
   | short_life
 
 pub type Planner {
-  policy: Policy,
-  rule: Rule,
-  pub readonly position: Position,
-  warm_up: Count,
-  // What `warm_up` was when the series last grew, before any change since.
-  trusted_warm_up: Count,
-  // How much further this join has to back up, because of holes. No other plan needs it.
-  detour: Int = 0,
-  // The starts that have disagreed with the series, nearest first.
-  disagreeing_starts: List<Int> = [],
-  // How old the last of those was by then.
-  age_at_disagreement: Size = 0,
-  // Where to go on from, once no restart is going to agree.
-  unjoinable_start: Int? = none,
+  situation: Situation,
+  joiner: Joiner = Joiner.new(),
   search: Search = :not_needed,
   // Repeats the crash that showed the input to be still bad, in a crash gap that ends the series.
   unmended: Probe? = none,
-  // Whether a start in such a gap lived to be compared, but not for the one more sample that a
-  // disagreement leaves out. Doubling the warm-up again would only lead back there.
-  is_warm_up_capped: Bool = false,
   // The way past a gap with the longest warm-up that two starts have disagreed on.
   unsettled: Finding? = none,
   // Repeats the crash that ruled out the search's last bad start.
@@ -132,23 +112,29 @@ pub type Planner {
   // How many times in a row the current plan has crashed with nothing kept.
   pub readonly crashes: Int = 0,
 }
-  claim if @search is :skipping(plan) { plan.goal is :resume(_) and plan.settled > @position.next }
-  claim if @unsettled is some(finding) { finding.leaves_gap_at(@position.next) }
+  claim if @search is :skipping(plan) {
+    plan.goal is :resume(_) and plan.settled > @situation.next()
+  }
+  claim if @unsettled is some(finding) { finding.leaves_gap_at(@situation.next()) }
   claim if @search is :rechecking(finding) | :reviewing(_, finding) {
-    finding.leaves_gap_at(@position.next)
+    finding.leaves_gap_at(@situation.next())
   }
 
   claim if @search is :measuring(comparison) and comparison.last_chance is some(sample) {
-    sample > @position.first_lost()
+    sample > @situation.position.first_lost()
   }
 
-  claim if @position.ending is :crash_gap(_, _) {
+  claim if @situation.position.ending is :crash_gap(_, _) {
     @search is not :not_needed | :rechecking(_)
   } else {
     @search is not :following(_, _)
   }
-  claim if @diagnosis is :pending(probe) { probe.goal is :probe and probe.settled > @position.next }
-  claim every method except [note_progress] { identical(@position, old @position) }
+  claim if @diagnosis is :pending(probe) {
+    probe.goal is :probe and probe.settled > @situation.next()
+  }
+  claim every method except [note_progress] {
+    identical(@situation.position, old @situation.position)
+  }
 
 pub fn Planner.new(policy: Policy, rule: Rule, take position: Position) -> Planner {
   planner_with(policy, rule, position, policy.warm_up)
@@ -161,30 +147,31 @@ fn planner_with(policy: Policy, rule: Rule, take position: Position, warm_up: Co
     :not_needed
   }
 
-  Planner { policy, rule, position, warm_up, trusted_warm_up: warm_up, search }
+  Planner { situation: Situation.new(policy, rule, position, warm_up), search }
 }
 
 // Then there's nothing to join, so the search goes on from where the input ended.
-fn Planner.ends_with_crash_gap(self) -> Bool { @position.ending is :crash_gap(_, _) }
+fn Planner.ends_with_crash_gap(self) -> Bool { @situation.position.ending is :crash_gap(_, _) }
 
 pub fn Planner.plan(self) -> Plan {
   // Only a join may put a sample right after another attempt's.
-  claim if not @position.tail.is_empty() and @position.ending is :sample {
-    result.goal is :join(_) or result.settled > @position.next
+  claim if not @situation.position.tail.is_empty() and @situation.position.ending is :sample {
+    result.goal is :join(_) or result.settled > @situation.next()
   }
 
   claim if result.goal is :join(tail) {
-    identical(tail, @position.tail) and @position.ending is :sample
+    identical(tail, @situation.position.tail) and @situation.position.ending is :sample
   }
 
   // What comes straight after a crash gap has to be compared with another start's.
-  claim if @position.ending is :crash_gap(_, _) {
-    result.goal is not :begin and (result.goal is not :resume(_) or result.settled > @position.next)
+  claim if @situation.position.ending is :crash_gap(_, _) {
+    result.goal is not :begin
+      and (result.goal is not :resume(_) or result.settled > @situation.next())
   }
 
   if @diagnosis is :pending(probe) { return probe }
   match @search {
-    :not_needed | :rechecking(_) => @direct_plan()
+    :not_needed | :rechecking(_) => @joiner.plan(@situation)
     :probing(bad, good) => {
       start = @probe_start(bad, good)
       Plan { start, settled: @settled_after_gap(start), goal: :probe }
@@ -195,25 +182,25 @@ pub fn Planner.plan(self) -> Plan {
       _,
     ) => @probe_plan(probe)
     :skipping(plan) => plan
-    :following(start, witness) => Plan { start, settled: @position.next, goal: :follow(witness) }
+    :following(start, witness) => Plan { start, settled: @situation.next(), goal: :follow(witness) }
   }
 }
 
 fn Planner.probe_plan(self, probe: Probe) -> Plan {
-  require probe.start >= @position.next or @position.ending is not :sample
+  require probe.start >= @situation.next() or @situation.position.ending is not :sample
 
   Plan { start: probe.start, settled: probe.start + 1 + probe.age, goal: :probe }
 }
 
 fn Planner.probe_start(self, bad: Int, good: Int?) -> Int {
   if good is some(works) { return bad + (works - bad) / 2 }
-  distance = max(2 * (bad - @position.next) + 1, 0)
-  @position.next + min(distance, @policy.max_skip)
+  distance = max(2 * (bad - @situation.next()) + 1, 0)
+  @situation.next() + min(distance, @situation.policy.max_skip)
 }
 
 fn Planner.comparison_plan(self, comparison: Comparison) -> Plan {
   Comparison { start, holes, early_holes, last_chance, window } = comparison
-  head_start = stagger(@warm_up)
+  head_start = stagger(@situation.warm_up)
   Plan {
     start: if window is none { start } else { start + head_start + early_holes },
     settled: last_chance else @settled_after_gap(start, holes),
@@ -222,64 +209,34 @@ fn Planner.comparison_plan(self, comparison: Comparison) -> Plan {
 }
 
 fn Planner.settled_after_gap(self, start: Int, holes: Int = 0) -> Int {
-  require (start >= @position.next or @ends_with_crash_gap()) and holes >= 0
+  require (start >= @situation.next() or @ends_with_crash_gap()) and holes >= 0
 
-  start + warm_up_after_gap(@warm_up) + holes
+  start + warm_up_after_gap(@situation.warm_up) + holes
 }
 
-fn warm_up_after_gap(warm_up: Count) -> Int { stagger(warm_up) + warm_up }
-
-// How far apart the two starts are that get compared after a gap. The later one has a whole
-// warm-up.
-fn stagger(warm_up: Count) -> Int { warm_up.ceil_div(2) }
-
-// The plan that carries on from the end of the series, without skipping any input.
-fn Planner.direct_plan(self) -> Plan {
-  next = @position.next
-  if @position.ending is not :sample {
-    // The disagreement has been declared already.
-    return Plan { start: @unjoinable_start else @position.origin, settled: next, goal: :begin }
-  }
-
-  first = @position.tail.first() else return Plan { start: next, settled: next, goal: :begin }
-  if @unjoinable_start is some(start) {
-    return Plan { start, settled: next + 1, goal: :resume(none) }
-  }
-
-  // The segment has no history before its origin, and what's there may crash the processor.
-  start = max(@position.origin, first.sample - @distance())
-  Plan { start, settled: first.sample, goal: :join(@position.tail) }
-}
-
-// How far before the overlap a join starts.
-fn Planner.distance(self) -> Int { min(@warm_up + @detour, @policy.max_warm_up) }
-
-fn Planner.back_up_by(edit self, distance: Count) {
-  @warm_up = min(@warm_up, distance)
-  @detour = distance - @warm_up
-}
+pub fn Planner.position(self) -> read Position { @situation.position }
 
 // Whether the current plan declares a gap past bad input that no gap covers yet.
 pub fn Planner.is_skipping(self) -> Bool {
-  @search is :skipping(plan) and (plan.start > @position.next or not @ends_with_crash_gap())
+  @search is :skipping(plan) and (plan.start > @situation.next() or not @ends_with_crash_gap())
 }
 
 // The origin of the segment that the current plan adds to.
 pub fn Planner.origin(self) -> Int {
   plan = @plan()
-  if plan.goal is :join(_) { @position.origin } else { plan.start }
+  if plan.goal is :join(_) { @situation.position.origin } else { plan.start }
 }
 
 // The attempt crashed, but the series grew first. A warm-up that turned out to be needed is kept.
 pub fn Planner.note_progress(edit self, take position: Position) {
-  claim identical(@position, old position)
+  claim identical(@situation.position, old position)
 
-  self = @starting_over(position, @warm_up)
+  self = @starting_over(position, @situation.warm_up)
 }
 
 // A planner for another gap's fill, with the warm-up that last got anywhere.
 pub fn Planner.moved_to(self, take position: Position) -> Planner {
-  @starting_over(position, @trusted_warm_up)
+  @starting_over(position, @situation.trusted_warm_up)
 }
 
 // A fill keeps nothing past bad input, so it needn't filter on until two starts agree there.
@@ -292,32 +249,18 @@ pub fn Planner.forgo_comparison(edit self) {
 }
 
 fn Planner.starting_over(self, take position: Position, warm_up: Count) -> Planner {
-  planner_with(@policy, @rule, position, warm_up)
+  planner_with(@situation.policy, @situation.rule, position, warm_up)
 }
 
 pub fn Planner.note_disagreement(edit self, attempt: Report) {
   start = @plan().start
   @forget_crashes()
   if @search is :following(_, _) {
-    @search = :skipping(Plan { start, settled: @position.next + 1, goal: :resume(none) })
+    @search = :skipping(Plan { start, settled: @situation.next() + 1, goal: :resume(none) })
     return
   }
 
-  @disagreeing_starts.push(start)
-  @age_at_disagreement = attempt.lived
-  distance = @distance()
-  if start == @position.origin or distance == @policy.max_warm_up { return @go_on_unjoined(start) }
-
-  // The distance doubles, but only the samples that it had are known to be too few.
-  further = min(2 * distance, @policy.max_warm_up)
-  @warm_up = max(@warm_up, min(2 * max(distance - attempt.holes, 0), further))
-  @back_up_by(further)
-}
-
-fn Planner.go_on_unjoined(edit self, start: Int) {
-  // A longer warm-up didn't help, so it mustn't slow later joins or widen later gaps.
-  @unjoinable_start = start
-  @warm_up = @trusted_warm_up
+  @joiner.note_disagreement(attempt, edit @situation)
 }
 
 // The attempt crashed with nothing kept.
@@ -331,8 +274,8 @@ pub fn Planner.note_crash(edit self, attempt: Report) {
   repeat = Probe { start: @plan().start, age: attempt.lived }
   match @diagnosis {
     :pending(probe) if attempt.reached > probe.start => @note_headway(probe, attempt)
-    _ if @crashes < @policy.tries => {}
-    _ if @search is :measuring(comparison) and comparison.start < @position.origin =>
+    _ if @crashes < @situation.policy.tries => {}
+    _ if @search is :measuring(comparison) and comparison.start < @situation.position.origin =>
       @keep_to_origin(repeat)
     :short_life => if not @ask_for_less(attempt.lived) { @look_ahead(repeat) }
     :pending(probe) => {
@@ -348,11 +291,11 @@ fn Planner.keep_to_origin(edit self, repeat: Probe) {
   @forget_crashes()
   @last_bad = repeat
   @unmended = repeat
-  @measure_from(@position.origin)
+  @measure_from(@situation.position.origin)
 }
 
 fn Planner.begin_diagnosis(edit self, attempt: Report, repeat: Probe) {
-  start = max(attempt.reached, @position.next)
+  start = max(attempt.reached, @situation.next())
   has_died_there = start == @plan().start or @diagnosis == :bad_input(start)
   is_retry =
     @search is :rechecking(_) | :reviewing(:last_bad(_) | :first_bad(_) | :good_start(_), _)
@@ -368,13 +311,13 @@ fn Planner.note_headway(edit self, probe: Plan, attempt: Report) {
 
   // A lone line would be printed again, even just before bad input. That's only worth passing for
   // old age if the series needs that very sample next, so that a nearer join may add it.
-  is_needed = @search is :not_needed and attempt.reached == @position.next + 1
+  is_needed = @search is :not_needed and attempt.reached == @situation.next() + 1
   half = if attempt.lived == 1 and not is_needed { 0 } else { attempt.lived.ceil_div(2) }
   @probe_input(attempt.reached - half, 0)
 }
 
 fn Planner.probe_input(edit self, start: Int, extra_samples: Size) {
-  require start >= @position.next
+  require start >= @situation.next()
 
   @crashes = 0
   @diagnosis = :pending(@probe_plan(Probe { start, age: extra_samples }))
@@ -393,10 +336,10 @@ fn Planner.forget_crashes(edit self) {
 // Moves on to a plan that needs a shorter life. Returns false if there's none.
 fn Planner.ask_for_less(edit self, life: Int) -> Bool {
   @forget_crashes()
-  if @search is :not_needed { return @back_up_less(life) }
+  if @search is :not_needed { return @joiner.ask_for_less(life, edit @situation) }
   if @search is :reviewing(:jumped_over(probe), finding) {
     // The input is good here, and going back to it will shorten the warm-up, if that can help.
-    can_help = finding.warm_up > 1 and life >= warm_up_after_gap(1) + @rule.agree
+    can_help = finding.warm_up > 1 and life >= warm_up_after_gap(1) + @situation.rule.agree
     if can_help { @go_back(probe.start, finding.warm_up) }
     return can_help
   }
@@ -406,34 +349,13 @@ fn Planner.ask_for_less(edit self, life: Int) -> Bool {
   true
 }
 
-fn Planner.back_up_less(edit self, life: Int) -> Bool {
-  Plan { start: too_far, settled, goal } = @plan()
-  if @disagreeing_starts.is_empty() and @position.ending is :sample {
-    return @shorten_warm_up(life)
-  }
-
-  // A hole in the input can leave room for a much longer warm-up between the two.
-  if goal is :join(_)
-      and @disagreeing_starts.last() is some(too_near)
-      and life_margin * @age_at_disagreement < life
-      and too_near - too_far > 1 {
-    @back_up_by(settled - (too_far + (too_near - too_far) / 2))
-    return true
-  }
-
-  if too_far >= @position.next { return false }
-  halfway = too_far + (@position.next - too_far).ceil_div(2)
-  @go_on_unjoined(@disagreeing_starts.last_where(start => start > too_far) else halfway)
-  true
-}
-
-// Halves the warm-up, or goes straight to half a life. Returns false if it's as short as can be.
 fn Planner.shorten_warm_up(edit self, life: Int) -> Bool {
   plan = @plan()
-  too_long = min(@warm_up, plan.settled - plan.start)
-  if too_long <= 1 { return false }
-  @warm_up = max(min(too_long, life) / 2, 1)
-  if @search is :skipping(_) and plan.start < @position.next { @is_warm_up_capped = true }
+  if not @situation.shorten_warm_up(plan, life) { return false }
+
+  // It lived to be compared, but not for the one more sample that a disagreement leaves out.
+  // Doubling the warm-up again would only lead back here.
+  if @search is :skipping(_) and plan.start < @situation.next() { @situation.cap_warm_up() }
   match @search {
     :measuring(comparison) => @measure_from(comparison.start)
     :skipping(_) | :following(_, _) => @measure_from(plan.start)
@@ -448,12 +370,13 @@ fn Planner.shorten_warm_up(edit self, life: Int) -> Bool {
 fn Planner.look_ahead(edit self, repeat: Probe) {
   @forget_crashes()
   @last_bad = repeat
-  next = @position.next
+  next = @situation.next()
   if @first_bad is none and repeat.start >= next { @first_bad = repeat }
   match @search {
     :not_needed => {
       // Starts that are close together agree too easily, so a join's shortened warm-up isn't used.
-      @warm_up = max(@warm_up, max(@trusted_warm_up, @policy.warm_up))
+      @situation.warm_up =
+        max(@situation.warm_up, max(@situation.trusted_warm_up, @situation.policy.warm_up))
       @narrow(if @diagnosis == :bad_input(next) { next } else { next - 1 }, none)
     }
     :probing(_, good) => @narrow(@plan().start, good)
@@ -466,7 +389,7 @@ fn Planner.look_ahead(edit self, repeat: Probe) {
 
 fn Planner.finding(self, good: Int, take plan: Plan?) -> Finding {
   var checks = List<Check>()
-  if (good > @position.next or @ends_with_crash_gap()) and @last_bad is some(probe) {
+  if (good > @situation.next() or @ends_with_crash_gap()) and @last_bad is some(probe) {
     checks.push(:last_bad(probe))
     for earlier in [@first_bad, @unmended] {
       if earlier is some(first) and not @is_tried_anyway(first.start, probe) {
@@ -475,36 +398,38 @@ fn Planner.finding(self, good: Int, take plan: Plan?) -> Finding {
     }
   }
 
-  (first_sweep, second_sweep) = sweeps.across(@position.next, good, @rule.agree, @warm_up)
+  (first_sweep, second_sweep) =
+    sweeps.across(@situation.next(), good, @situation.rule.agree, @situation.warm_up)
   checks += @checks_at(first_sweep)
   if not second_sweep.is_empty() { checks.push(:good_start(Probe { start: good, age: 0 })) }
   checks += @checks_at(second_sweep)
-  Finding { good, warm_up: @warm_up, plan, checks }
+  Finding { good, warm_up: @situation.warm_up, plan, checks }
 }
 
 // Whether the last bad start, or the direct plan, would meet the same crash as this start.
 fn Planner.is_tried_anyway(self, start: Int, last_bad: Probe) -> Bool {
-  begins_series = @position.tail.is_empty() and @position.ending is :sample
+  begins_series = @situation.position.tail.is_empty() and @situation.position.ending is :sample
   begins_series or start <= last_bad.start <= start + 1
 }
 
 // Going back twice for a start that came to nothing could go on forever.
 fn Planner.checks_at(self, sweep: [Int]) -> List<Check> {
-  sweep
-    .filter(start => not @revisited.has(start))
-    .map(start => Check.jumped_over(Probe { start, age: warm_up_after_gap(@warm_up) - 1 }))
+  sweep.filter(start => not @revisited.has(start)).map(start => Check.jumped_over(Probe {
+    start,
+    age: warm_up_after_gap(@situation.warm_up) - 1,
+  }))
 }
 
 // Tries the direct plan again before the checks, if there is one.
 fn Planner.recheck(edit self, take finding: Finding) {
-  proved require finding.leaves_gap_at(@position.next)
+  proved require finding.leaves_gap_at(@situation.next())
 
   if @ends_with_crash_gap() { @review(finding) } else { @search = :rechecking(finding) }
 }
 
 // Moves on to the next check, or acts on the finding if it has passed them all.
 fn Planner.review(edit self, take finding: Finding) {
-  proved require finding.leaves_gap_at(@position.next)
+  proved require finding.leaves_gap_at(@situation.next())
 
   if not finding.checks.is_empty() {
     check = finding.checks.remove(0)
@@ -513,7 +438,7 @@ fn Planner.review(edit self, take finding: Finding) {
   }
 
   // A start within the old gap was only chosen to suit the warm-up.
-  good = if finding.good < @position.next { @position.origin } else { finding.good }
+  good = if finding.good < @situation.next() { @situation.position.origin } else { finding.good }
   plan = finding.plan else fail NeverSettled { bad: good - 1 }
   @search = :skipping(plan)
 }
@@ -522,15 +447,18 @@ fn Planner.review(edit self, take finding: Finding) {
 fn Planner.go_back(edit self, good: Int, warm_up: Count) {
   @revisited.push(good)
   @unsettled = none
-  @warm_up = warm_up
-  @narrow(@position.next - 1, good)
+  @situation.warm_up = warm_up
+  @narrow(@situation.next() - 1, good)
 }
 
 // An outage misled the search, so nothing that it has learned can be trusted.
 fn Planner.search_afresh(edit self) {
-  if @fresh_searches == @policy.tries { fail Erratic {} }
+  if @fresh_searches == @situation.policy.tries { fail Erratic {} }
   fresh_searches = @fresh_searches + 1
-  self = Planner { ..@starting_over(copy @position, @trusted_warm_up), fresh_searches }
+  self = Planner {
+    ..@starting_over(copy @situation.position, @situation.trusted_warm_up),
+    fresh_searches,
+  }
 }
 
 // The probe filled its window, or reached the end of the input.
@@ -540,7 +468,7 @@ pub fn Planner.note_survival(edit self, probe: Report) {
   match @search {
     :probing(bad, _) => @narrow(bad, @plan().start)
     :measuring(comparison) => if comparison.window is some(warmer) {
-      @note_later_start(comparison, probe.window, @rule.accepts(warmer, probe.window))
+      @note_later_start(comparison, probe.window, @situation.rule.accepts(warmer, probe.window))
     } else {
       @note_good_start(comparison, probe)
     }
@@ -552,7 +480,9 @@ pub fn Planner.note_survival(edit self, probe: Report) {
 }
 
 fn Planner.note_good_start(edit self, comparison: Comparison, probe: Report) {
-  proved require if comparison.last_chance is some(sample) { sample > @position.first_lost() }
+  proved require if comparison.last_chance is some(sample) {
+    sample > @situation.position.first_lost()
+  }
 
   if comparison.last_chance is not none {
     @search = :measuring(Comparison { ..comparison, window: probe.window })
@@ -564,7 +494,7 @@ fn Planner.note_good_start(edit self, comparison: Comparison, probe: Report) {
     @search = :measuring(Comparison { ..measured, window: probe.window })
   } else if @unsettled is none {
     // The joins or a hole have made the warm-up this long, and the starts have yet to be compared.
-    last_chance = max(probe.reached - @rule.agree, @position.first_lost() + 1)
+    last_chance = max(probe.reached - @situation.rule.agree, @situation.position.first_lost() + 1)
     @search = :measuring(Comparison { ..measured, last_chance })
   } else {
     @recheck(@finding(comparison.start, none))
@@ -575,25 +505,26 @@ fn Planner.note_good_start(edit self, comparison: Comparison, probe: Report) {
 // would have kept. A start that's later than the one that followed the old gap has had only some of
 // the input since then, so its age excuses nothing.
 fn Planner.loses_too_much(self, start: Int, probe: Report) -> Bool {
-  is_late_start = @position.origin < start < @position.next
+  is_late_start = @situation.position.origin < start < @situation.next()
   @is_over_limit(probe.reached)
-    and (is_late_start or probe.lived > warm_up_after_gap(@policy.warm_up))
+    and (is_late_start or probe.lived > warm_up_after_gap(@situation.policy.warm_up))
 }
 
 // Whether a new gap that stops before `end` is too long for starts that still disagree.
 fn Planner.is_over_limit(self, end: Int) -> Bool {
-  end > @position.next and end - @position.first_lost() > max_unsettled_warm_ups * @policy.warm_up
+  end > @situation.next()
+    and end - @situation.position.first_lost() > max_unsettled_warm_ups * @situation.policy.warm_up
 }
 
 fn Planner.note_later_start(edit self, comparison: Comparison, window: [Record], agrees: Bool) {
   Comparison { start, holes, .. } = comparison
   warm = @settled_after_gap(start, holes)
-  if agrees and warm == @position.next {
+  if agrees and warm == @situation.next() {
     @search = :following(start, window)
     return
   }
 
-  settled = max(warm, @position.next + 1)
+  settled = max(warm, @situation.next() + 1)
   witness = window.filter(record => record.sample >= settled)
 
   // If the input ends with the sample that's left out, an empty witness would make it a crash gap.
@@ -601,7 +532,7 @@ fn Planner.note_later_start(edit self, comparison: Comparison, window: [Record],
   plan = Plan { start, settled, goal: :resume(if must_own_up { none } else { witness }) }
   if not agrees and comparison.last_chance is not none {
     @recheck(@finding(start, none))
-  } else if agrees or not @double_warm_up() {
+  } else if agrees or not @situation.double_warm_up() {
     @recheck(@finding(start, plan))
   } else {
     @unsettled = @finding(start, plan)
@@ -611,9 +542,10 @@ fn Planner.note_later_start(edit self, comparison: Comparison, window: [Record],
 
 // Begins a comparison. A start before the end of the series is moved to suit the warm-up.
 fn Planner.measure_from(edit self, good: Int) {
-  @search = if good < @position.next and @position.ending is :crash_gap(_, input_from) {
-    earliest = if @unmended is none { input_from } else { @position.origin }
-    measuring_to(@position.next, @warm_up, earliest)
+  @search = if good < @situation.next()
+      and @situation.position.ending is :crash_gap(_, input_from) {
+    earliest = if @unmended is none { input_from } else { @situation.position.origin }
+    measuring_to(@situation.next(), @situation.warm_up, earliest)
   } else {
     :measuring(Comparison { start: good })
   }
@@ -624,20 +556,13 @@ fn measuring_to(next: Int, warm_up: Count, earliest: Int) -> Search {
   :measuring(Comparison { start: max(earliest, next - warm_up_after_gap(warm_up)) })
 }
 
-// Returns false if the warm-up is already as long as it may be.
-fn Planner.double_warm_up(edit self) -> Bool {
-  if @warm_up >= @policy.max_warm_up or @is_warm_up_capped { return false }
-  @warm_up = min(@warm_up * 2, @policy.max_warm_up)
-  true
-}
-
 fn Planner.narrow(edit self, failed: Int, works: Int?) {
-  bad = max(failed, @position.next - 1)  // The search doesn't look before the end of the series.
+  bad = max(failed, @situation.next() - 1)  // The search doesn't look before the end of the series.
 
   // If a nearer start comes to nothing, the one that the search went back for isn't jumped again.
   good = works else @revisited.filter(start => start > bad).min()
-  if good is none and bad - @position.next >= @policy.max_skip {
-    fail Stuck { sample: @position.next }
+  if good is none and bad - @situation.next() >= @situation.policy.max_skip {
+    fail Stuck { sample: @situation.next() }
   }
 
   if good == bad + 1 { @measure_from(bad + 1) } else { @search = :probing(bad, good) }

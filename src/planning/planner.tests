@@ -1,4 +1,4 @@
-import ./helpers { record }
+import ../helpers { record }
 
 const rule = Rule { agree: 2, tolerance: 0.0 }
 const policy = Policy { warm_up: 10, max_warm_up: 50, tries: 2, max_skip: 100 }
@@ -9,7 +9,10 @@ fn at_1000(origin: Int = 0) -> Position {
 }
 
 fn Planner.disagree(edit self) {
-  @note_disagreement(Report { reached: @position.next, lived: @position.next - @plan().start })
+  @note_disagreement(Report {
+    reached: @situation.next(),
+    lived: @situation.next() - @plan().start,
+  })
 }
 
 fn Planner.disagree_until_unjoinable(edit self) -> List<Int> {

@@ -1,5 +1,5 @@
 // Chooses the starts at which to look again for good input that a search has jumped over.
-import ./attempts { Count }
+import ../attempts { Count }
 
 // The longest good stretch between two bad ones that a gap of this size may cover.
 fn longest_lost(gap: Int, agree: Count, warm_up: Count) -> Int {
