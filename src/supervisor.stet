@@ -95,7 +95,7 @@ pub fn Supervisor.replan(self, edit plans: Planner, outcome: Outcome) {
   match outcome {
     :crashed(_, report) => {
       plans.note_crash(report)
-      if plans.crashes > 0 and tasks.sleep(@pause) is not :woke { fail Interrupted {} }
+      if plans.is_retrying() and tasks.sleep(@pause) is not :woke { fail Interrupted {} }
     }
     :disagreed(report) => plans.note_disagreement(report)
     :survived(report) => plans.note_survival(report)

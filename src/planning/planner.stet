@@ -2,8 +2,9 @@
 import ../attempts { Count, Goal, Plan, Report, Rule }
 import ../records { Record }
 import ../series { Position }
+import ./diagnoses { Diagnosis }
 import ./joins { Joiner }
-import ./situations { Policy, Situation, stagger, warm_up_after_gap }
+import ./situations { Policy, Probe, Situation, stagger, warm_up_after_gap }
 import ./sweeps
 
 // The longest gap that may end a series whose starts still disagree, as a multiple of --warm-up.
@@ -41,9 +42,6 @@ data Comparison {
   // The good start's, once it has been probed.
   window: List<Record>? = none,
 }
-
-// A run that keeps nothing, and works if it outlives `age` by a whole window.
-data Probe { start: Int, age: Size }
 
 // One step in the review of a search, before its gap is declared.
 type Check =
@@ -83,15 +81,6 @@ type Search =
   // This start has settled within the crash gap that ends the series, so it needs no more of one.
   | following(start: Int, witness: List<Record>)
 
-// A plan that keeps crashing has either met bad input, or asks for a longer life than the processor
-// has. A probe that starts where it died tells which. Meanwhile, the search waits.
-type Diagnosis =
-  | not_made
-  | pending(probe: Plan)
-  | bad_input(at: Int)
-  // The plan gets its tries again, in case the trouble was only passing.
-  | short_life
-
 pub type Planner {
   situation: Situation,
   joiner: Joiner = Joiner.new(),
@@ -108,9 +97,7 @@ pub type Planner {
   revisited: List<Int> = [],
   // How many times the search has begun afresh since the series last grew.
   fresh_searches: Int = 0,
-  diagnosis: Diagnosis = :not_made,
-  // How many times in a row the current plan has crashed with nothing kept.
-  pub readonly crashes: Int = 0,
+  diagnosis: Diagnosis = Diagnosis.new(),
 }
   claim if @search is :skipping(plan) {
     plan.goal is :resume(_) and plan.settled > @situation.next()
@@ -129,9 +116,7 @@ pub type Planner {
   } else {
     @search is not :following(_, _)
   }
-  claim if @diagnosis is :pending(probe) {
-    probe.goal is :probe and probe.settled > @situation.next()
-  }
+  claim if @diagnosis.probe() is some(probe) { probe.start >= @situation.next() }
   claim every method except [note_progress] {
     identical(@situation.position, old @situation.position)
   }
@@ -169,7 +154,7 @@ pub fn Planner.plan(self) -> Plan {
       and (result.goal is not :resume(_) or result.settled > @situation.next())
   }
 
-  if @diagnosis is :pending(probe) { return probe }
+  if @diagnosis.probe() is some(probe) { return probe.plan(@situation) }
   match @search {
     :not_needed | :rechecking(_) => @joiner.plan(@situation)
     :probing(bad, good) => {
@@ -180,16 +165,10 @@ pub fn Planner.plan(self) -> Plan {
     :reviewing(
       :last_bad(probe) | :first_bad(probe) | :jumped_over(probe) | :good_start(probe),
       _,
-    ) => @probe_plan(probe)
+    ) => probe.plan(@situation)
     :skipping(plan) => plan
     :following(start, witness) => Plan { start, settled: @situation.next(), goal: :follow(witness) }
   }
-}
-
-fn Planner.probe_plan(self, probe: Probe) -> Plan {
-  require probe.start >= @situation.next() or @situation.position.ending is not :sample
-
-  Plan { start: probe.start, settled: probe.start + 1 + probe.age, goal: :probe }
 }
 
 fn Planner.probe_start(self, bad: Int, good: Int?) -> Int {
@@ -215,6 +194,9 @@ fn Planner.settled_after_gap(self, start: Int, holes: Int = 0) -> Int {
 }
 
 pub fn Planner.position(self) -> read Position { @situation.position }
+
+// Whether the current plan is one that has just crashed.
+pub fn Planner.is_retrying(self) -> Bool { @diagnosis.is_retrying() }
 
 // Whether the current plan declares a gap past bad input that no gap covers yet.
 pub fn Planner.is_skipping(self) -> Bool {
@@ -254,7 +236,7 @@ fn Planner.starting_over(self, take position: Position, warm_up: Count) -> Plann
 
 pub fn Planner.note_disagreement(edit self, attempt: Report) {
   start = @plan().start
-  @forget_crashes()
+  @diagnosis.forget_crashes()
   if @search is :following(_, _) {
     @search = :skipping(Plan { start, settled: @situation.next() + 1, goal: :resume(none) })
     return
@@ -270,72 +252,33 @@ pub fn Planner.note_crash(edit self, attempt: Report) {
     return @search_afresh()
   }
 
-  @crashes += 1
   repeat = Probe { start: @plan().start, age: attempt.lived }
-  match @diagnosis {
-    :pending(probe) if attempt.reached > probe.start => @note_headway(probe, attempt)
-    _ if @crashes < @situation.policy.tries => {}
-    _ if @search is :measuring(comparison) and comparison.start < @situation.position.origin =>
-      @keep_to_origin(repeat)
-    :short_life => if not @ask_for_less(attempt.lived) { @look_ahead(repeat) }
-    :pending(probe) => {
-      @diagnosis = :bad_input(probe.start)
-      @look_ahead(repeat)
-    }
-    :not_made | :bad_input(_) => @begin_diagnosis(attempt, repeat)
+  is_before_origin =
+    @search is :measuring(comparison) and comparison.start < @situation.position.origin
+  is_retry =
+    @search is :rechecking(_) | :reviewing(:last_bad(_) | :first_bad(_) | :good_start(_), _)
+  verdict = if is_before_origin or is_retry {
+    @diagnosis.count_crash(@situation)
+  } else {
+    @diagnosis.note_crash(repeat.start, attempt, @search is :not_needed, @situation)
+  }
+
+  match verdict {
+    :undecided => {}
+    :ask_for_less => if not @ask_for_less(attempt.lived) { @look_ahead(repeat) }
+    :give_up => if is_before_origin { @keep_to_origin(repeat) } else { @look_ahead(repeat) }
   }
 }
 
 // The input that a crash gap was declared for still crashes the processor.
 fn Planner.keep_to_origin(edit self, repeat: Probe) {
-  @forget_crashes()
   @last_bad = repeat
   @unmended = repeat
   @measure_from(@situation.position.origin)
 }
 
-fn Planner.begin_diagnosis(edit self, attempt: Report, repeat: Probe) {
-  start = max(attempt.reached, @situation.next())
-  has_died_there = start == @plan().start or @diagnosis == :bad_input(start)
-  is_retry =
-    @search is :rechecking(_) | :reviewing(:last_bad(_) | :first_bad(_) | :good_start(_), _)
-  if has_died_there or is_retry { return @look_ahead(repeat) }
-  @probe_input(start, 2 * attempt.lived)
-}
-
-// A probe can print a buffer's worth that the last attempt lost, and still die on the same input.
-// So the first probe is a long one, and if it dies, a second starts halfway through its samples.
-// That one would then print nothing.
-fn Planner.note_headway(edit self, probe: Plan, attempt: Report) {
-  if probe.settled == probe.start + 1 { return @diagnose_short_life() }
-
-  // A lone line would be printed again, even just before bad input. That's only worth passing for
-  // old age if the series needs that very sample next, so that a nearer join may add it.
-  is_needed = @search is :not_needed and attempt.reached == @situation.next() + 1
-  half = if attempt.lived == 1 and not is_needed { 0 } else { attempt.lived.ceil_div(2) }
-  @probe_input(attempt.reached - half, 0)
-}
-
-fn Planner.probe_input(edit self, start: Int, extra_samples: Size) {
-  require start >= @situation.next()
-
-  @crashes = 0
-  @diagnosis = :pending(@probe_plan(Probe { start, age: extra_samples }))
-}
-
-fn Planner.diagnose_short_life(edit self) {
-  @diagnosis = :short_life
-  @crashes = 0
-}
-
-fn Planner.forget_crashes(edit self) {
-  @crashes = 0
-  if @diagnosis is :short_life { @diagnosis = :not_made }
-}
-
 // Moves on to a plan that needs a shorter life. Returns false if there's none.
 fn Planner.ask_for_less(edit self, life: Int) -> Bool {
-  @forget_crashes()
   if @search is :not_needed { return @joiner.ask_for_less(life, edit @situation) }
   if @search is :reviewing(:jumped_over(probe), finding) {
     // The input is good here, and going back to it will shorten the warm-up, if that can help.
@@ -368,7 +311,6 @@ fn Planner.shorten_warm_up(edit self, life: Int) -> Bool {
 // Gives up on the current plan, and takes the search's next step. `repeat` would meet its last
 // crash again.
 fn Planner.look_ahead(edit self, repeat: Probe) {
-  @forget_crashes()
   @last_bad = repeat
   next = @situation.next()
   if @first_bad is none and repeat.start >= next { @first_bad = repeat }
@@ -377,7 +319,7 @@ fn Planner.look_ahead(edit self, repeat: Probe) {
       // Starts that are close together agree too easily, so a join's shortened warm-up isn't used.
       @situation.warm_up =
         max(@situation.warm_up, max(@situation.trusted_warm_up, @situation.policy.warm_up))
-      @narrow(if @diagnosis == :bad_input(next) { next } else { next - 1 }, none)
+      @narrow(if @diagnosis.found_bad(next) { next } else { next - 1 }, none)
     }
     :probing(_, good) => @narrow(@plan().start, good)
     :measuring(comparison) => @narrow(comparison.start, none)
@@ -463,8 +405,8 @@ fn Planner.search_afresh(edit self) {
 
 // The probe filled its window, or reached the end of the input.
 pub fn Planner.note_survival(edit self, probe: Report) {
-  if @diagnosis is :pending(_) { return @diagnose_short_life() }
-  @forget_crashes()
+  if @diagnosis.probe() is not none { return @diagnosis.note_survival() }
+  @diagnosis.forget_crashes()
   match @search {
     :probing(bad, _) => @narrow(bad, @plan().start)
     :measuring(comparison) => if comparison.window is some(warmer) {

@@ -53,3 +53,12 @@ pub fn warm_up_after_gap(warm_up: Count) -> Int { stagger(warm_up) + warm_up }
 // How far apart the two starts are that get compared after a gap. The later one has a whole
 // warm-up.
 pub fn stagger(warm_up: Count) -> Int { warm_up.ceil_div(2) }
+
+// A run that keeps nothing, and works if it outlives `age` by a whole window.
+pub data Probe { start: Int, age: Size }
+
+pub fn Probe.plan(self, situation: Situation) -> Plan {
+  require @start >= situation.next() or situation.position.ending is not :sample
+
+  Plan { start: @start, settled: @start + 1 + @age, goal: :probe }
+}
