@@ -2,13 +2,11 @@
 import ../attempts { Count, Goal, Plan, Report, Rule }
 import ../records { Record }
 import ../series { Position }
+import ./comparisons { Comparison }
 import ./diagnoses { Diagnosis }
 import ./joins { Joiner }
-import ./situations { Policy, Probe, Situation, stagger, warm_up_after_gap }
+import ./situations { Policy, Probe, Situation, warm_up_after_gap }
 import ./sweeps
-
-// The longest gap that may end a series whose starts still disagree, as a multiple of --warm-up.
-const max_unsettled_warm_ups = 100
 
 // Nothing that the policy allows has got the processor past this sample.
 pub data Stuck { sample: Int }
@@ -29,18 +27,6 @@ pub data Erratic {}
 
 pub Erratic is Shown {
   fn text(self) -> LogLine { "starts keep failing and then working" }
-}
-
-// There's nothing to agree with after a gap, so the good start is compared with a later one.
-data Comparison {
-  start: Int,
-  // As in the good start's Report. They put off the comparison, and the later start.
-  holes: Int = 0,
-  early_holes: Int = 0,
-  // Where to compare them instead, if the input ends during the warm-up.
-  last_chance: Int? = none,
-  // The good start's, once it has been probed.
-  window: List<Record>? = none,
 }
 
 // One step in the review of a search, before its gap is declared.
@@ -107,8 +93,8 @@ pub type Planner {
     finding.leaves_gap_at(@situation.next())
   }
 
-  claim if @search is :measuring(comparison) and comparison.last_chance is some(sample) {
-    sample > @situation.position.first_lost()
+  claim if @search is :measuring(comparison) {
+    comparison.looks_past(@situation.position.first_lost())
   }
 
   claim if @situation.position.ending is :crash_gap(_, _) {
@@ -127,7 +113,7 @@ pub fn Planner.new(policy: Policy, rule: Rule, take position: Position) -> Plann
 
 fn planner_with(policy: Policy, rule: Rule, take position: Position, warm_up: Count) -> Planner {
   search: Search = if position.ending is :crash_gap(_, input_from) {
-    measuring_to(position.next, warm_up, earliest: input_from)
+    measuring_to(position, warm_up, earliest: input_from)
   } else {
     :not_needed
   }
@@ -161,7 +147,7 @@ pub fn Planner.plan(self) -> Plan {
       start = @probe_start(bad, good)
       Plan { start, settled: @settled_after_gap(start), goal: :probe }
     }
-    :measuring(comparison) => @comparison_plan(comparison)
+    :measuring(comparison) => comparison.plan(@situation)
     :reviewing(
       :last_bad(probe) | :first_bad(probe) | :jumped_over(probe) | :good_start(probe),
       _,
@@ -177,20 +163,10 @@ fn Planner.probe_start(self, bad: Int, good: Int?) -> Int {
   @situation.next() + min(distance, @situation.policy.max_skip)
 }
 
-fn Planner.comparison_plan(self, comparison: Comparison) -> Plan {
-  Comparison { start, holes, early_holes, last_chance, window } = comparison
-  head_start = stagger(@situation.warm_up)
-  Plan {
-    start: if window is none { start } else { start + head_start + early_holes },
-    settled: last_chance else @settled_after_gap(start, holes),
-    goal: if window is none and last_chance is none { :measure(head_start) } else { :witness },
-  }
-}
+fn Planner.settled_after_gap(self, start: Int) -> Int {
+  require start >= @situation.next()
 
-fn Planner.settled_after_gap(self, start: Int, holes: Int = 0) -> Int {
-  require (start >= @situation.next() or @ends_with_crash_gap()) and holes >= 0
-
-  start + warm_up_after_gap(@situation.warm_up) + holes
+  start + warm_up_after_gap(@situation.warm_up)
 }
 
 pub fn Planner.position(self) -> read Position { @situation.position }
@@ -409,11 +385,7 @@ pub fn Planner.note_survival(edit self, probe: Report) {
   @diagnosis.forget_crashes()
   match @search {
     :probing(bad, _) => @narrow(bad, @plan().start)
-    :measuring(comparison) => if comparison.window is some(warmer) {
-      @note_later_start(comparison, probe.window, @situation.rule.accepts(warmer, probe.window))
-    } else {
-      @note_good_start(comparison, probe)
-    }
+    :measuring(comparison) => @note_compared(comparison, probe)
     :reviewing(:last_bad(_) | :first_bad(_), _) => @search_afresh()
     :reviewing(:jumped_over(check), finding) => @go_back(check.start, finding.warm_up)
     :reviewing(:good_start(_), finding) => @review(finding)
@@ -421,64 +393,20 @@ pub fn Planner.note_survival(edit self, probe: Report) {
   }
 }
 
-fn Planner.note_good_start(edit self, comparison: Comparison, probe: Report) {
-  proved require if comparison.last_chance is some(sample) {
-    sample > @situation.position.first_lost()
-  }
-
-  if comparison.last_chance is not none {
-    @search = :measuring(Comparison { ..comparison, window: probe.window })
-    return
-  }
-
-  measured = Comparison { ..comparison, holes: probe.holes, early_holes: probe.early_holes }
-  if not probe.window.is_empty() or not @loses_too_much(comparison.start, probe) {
-    @search = :measuring(Comparison { ..measured, window: probe.window })
-  } else if @unsettled is none {
-    // The joins or a hole have made the warm-up this long, and the starts have yet to be compared.
-    last_chance = max(probe.reached - @situation.rule.agree, @situation.position.first_lost() + 1)
-    @search = :measuring(Comparison { ..measured, last_chance })
-  } else {
-    @recheck(@finding(comparison.start, none))
-  }
-}
-
-// Whether a gap up to where this probe ended is too long, and has readings that --warm-up alone
-// would have kept. A start that's later than the one that followed the old gap has had only some of
-// the input since then, so its age excuses nothing.
-fn Planner.loses_too_much(self, start: Int, probe: Report) -> Bool {
-  is_late_start = @situation.position.origin < start < @situation.next()
-  @is_over_limit(probe.reached)
-    and (is_late_start or probe.lived > warm_up_after_gap(@situation.policy.warm_up))
-}
-
-// Whether a new gap that stops before `end` is too long for starts that still disagree.
-fn Planner.is_over_limit(self, end: Int) -> Bool {
-  end > @situation.next()
-    and end - @situation.position.first_lost() > max_unsettled_warm_ups * @situation.policy.warm_up
-}
-
-fn Planner.note_later_start(edit self, comparison: Comparison, window: [Record], agrees: Bool) {
-  Comparison { start, holes, .. } = comparison
-  warm = @settled_after_gap(start, holes)
-  if agrees and warm == @situation.next() {
-    @search = :following(start, window)
-    return
-  }
-
-  settled = max(warm, @situation.next() + 1)
-  witness = window.filter(record => record.sample >= settled)
-
-  // If the input ends with the sample that's left out, an empty witness would make it a crash gap.
-  must_own_up = not agrees and witness.is_empty() and @is_over_limit(settled)
-  plan = Plan { start, settled, goal: :resume(if must_own_up { none } else { witness }) }
-  if not agrees and comparison.last_chance is not none {
-    @recheck(@finding(start, none))
-  } else if agrees or not @situation.double_warm_up() {
-    @recheck(@finding(start, plan))
-  } else {
-    @unsettled = @finding(start, plan)
-    @measure_from(start)
+fn Planner.note_compared(edit self, comparison: Comparison, probe: Report) {
+  start = comparison.start
+  match comparison.judge(probe, @unsettled is not none, @situation) {
+    :undecided(further) => @search = :measuring(further)
+    :agreed(_) if comparison.warm_at(@situation) == @situation.next() =>
+      @search = :following(start, probe.window)
+    :agreed(plan) => @recheck(@finding(start, plan))
+    :disagreed(plan) => if @situation.double_warm_up() {
+      @unsettled = @finding(start, plan)
+      @measure_from(start)
+    } else {
+      @recheck(@finding(start, plan))
+    }
+    :never_settled => @recheck(@finding(start, none))
   }
 }
 
@@ -487,15 +415,16 @@ fn Planner.measure_from(edit self, good: Int) {
   @search = if good < @situation.next()
       and @situation.position.ending is :crash_gap(_, input_from) {
     earliest = if @unmended is none { input_from } else { @situation.position.origin }
-    measuring_to(@situation.next(), @situation.warm_up, earliest)
+    measuring_to(@situation.position, @situation.warm_up, earliest)
   } else {
-    :measuring(Comparison { start: good })
+    :measuring(Comparison.new(good))
   }
 }
 
-// A comparison whose warm-up ends at `next`, or as soon after as it can.
-fn measuring_to(next: Int, warm_up: Count, earliest: Int) -> Search {
-  :measuring(Comparison { start: max(earliest, next - warm_up_after_gap(warm_up)) })
+// A comparison whose warm-up ends where the series does, or as soon after as it can.
+fn measuring_to(position: Position, warm_up: Count, earliest: Int) -> Search {
+  start = max(earliest, position.next - warm_up_after_gap(warm_up))
+  :measuring(Comparison.new(start, is_late: position.origin < start < position.next))
 }
 
 fn Planner.narrow(edit self, failed: Int, works: Int?) {
