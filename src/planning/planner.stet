@@ -5,8 +5,8 @@ import ../series { Position }
 import ./comparisons { Comparison }
 import ./diagnoses { Diagnosis }
 import ./joins { Joiner }
+import ./reviews { Check, Evidence, Meaning, sweep_checks }
 import ./situations { Policy, Probe, Situation, warm_up_after_gap }
-import ./sweeps
 
 // Nothing that the policy allows has got the processor past this sample.
 pub data Stuck { sample: Int }
@@ -29,17 +29,6 @@ pub Erratic is Shown {
   fn text(self) -> LogLine { "starts keep failing and then working" }
 }
 
-// One step in the review of a search, before its gap is declared.
-type Check =
-  // This has to fail again. A start has worked since it failed, so no single outage explains both.
-  | last_bad(Probe)
-  // So does this, or else an outage may have begun the gap, though bad input ends it.
-  | first_bad(Probe)
-  // This has to fail too, or else there's good input in the gap.
-  | jumped_over(Probe)
-  // This has to work, so that no single outage spoils the sweeps on both sides of it.
-  | good_start(Probe)
-
 // Where a search has come out.
 data Finding {
   good: Int,
@@ -60,8 +49,6 @@ type Search =
   // The distance doubles until a start is good, and then the range between the two is halved.
   | probing(bad: Int, good: Int?)
   | measuring(Comparison)
-  // The processor works again, so before a gap is declared, see if the trouble was only passing.
-  | rechecking(Finding)
   | reviewing(Check, Finding)
   | skipping(Plan)
   // This start has settled within the crash gap that ends the series, so it needs no more of one.
@@ -71,14 +58,9 @@ pub type Planner {
   situation: Situation,
   joiner: Joiner = Joiner.new(),
   search: Search = :not_needed,
-  // Repeats the crash that showed the input to be still bad, in a crash gap that ends the series.
-  unmended: Probe? = none,
+  evidence: Evidence,
   // The way past a gap with the longest warm-up that two starts have disagreed on.
   unsettled: Finding? = none,
-  // Repeats the crash that ruled out the search's last bad start.
-  last_bad: Probe? = none,
-  // Repeats the crash that began the search.
-  first_bad: Probe? = none,
   // The starts that a review found good, and the search went back for.
   revisited: List<Int> = [],
   // How many times the search has begun afresh since the series last grew.
@@ -89,16 +71,14 @@ pub type Planner {
     plan.goal is :resume(_) and plan.settled > @situation.next()
   }
   claim if @unsettled is some(finding) { finding.leaves_gap_at(@situation.next()) }
-  claim if @search is :rechecking(finding) | :reviewing(_, finding) {
-    finding.leaves_gap_at(@situation.next())
-  }
+  claim if @search is :reviewing(_, finding) { finding.leaves_gap_at(@situation.next()) }
 
   claim if @search is :measuring(comparison) {
     comparison.looks_past(@situation.position.first_lost())
   }
 
   claim if @situation.position.ending is :crash_gap(_, _) {
-    @search is not :not_needed | :rechecking(_)
+    @search is not :not_needed | :reviewing(:direct_plan, _)
   } else {
     @search is not :following(_, _)
   }
@@ -118,7 +98,8 @@ fn planner_with(policy: Policy, rule: Rule, take position: Position, warm_up: Co
     :not_needed
   }
 
-  Planner { situation: Situation.new(policy, rule, position, warm_up), search }
+  evidence = Evidence.new(has_direct_plan: search is :not_needed)
+  Planner { situation: Situation.new(policy, rule, position, warm_up), search, evidence }
 }
 
 // Then there's nothing to join, so the search goes on from where the input ended.
@@ -142,16 +123,17 @@ pub fn Planner.plan(self) -> Plan {
 
   if @diagnosis.probe() is some(probe) { return probe.plan(@situation) }
   match @search {
-    :not_needed | :rechecking(_) => @joiner.plan(@situation)
+    :not_needed => @joiner.plan(@situation)
     :probing(bad, good) => {
       start = @probe_start(bad, good)
       Plan { start, settled: @settled_after_gap(start), goal: :probe }
     }
     :measuring(comparison) => comparison.plan(@situation)
-    :reviewing(
-      :last_bad(probe) | :first_bad(probe) | :jumped_over(probe) | :good_start(probe),
-      _,
-    ) => probe.plan(@situation)
+    :reviewing(check, _) => if check.probe() is some(probe) {
+      probe.plan(@situation)
+    } else {
+      @joiner.plan(@situation)
+    }
     :skipping(plan) => plan
     :following(start, witness) => Plan { start, settled: @situation.next(), goal: :follow(witness) }
   }
@@ -203,7 +185,8 @@ pub fn Planner.forgo_comparison(edit self) {
 
   :measuring(Comparison { start, .. }) = @search else return
   plan = Plan { start, settled: @settled_after_gap(start), goal: :resume(none) }
-  @search = :rechecking(@finding(start, plan))
+  var finding = @finding(start, plan)
+  @search = :reviewing(finding.checks.remove(0), finding)
 }
 
 fn Planner.starting_over(self, take position: Position, warm_up: Count) -> Planner {
@@ -223,20 +206,18 @@ pub fn Planner.note_disagreement(edit self, attempt: Report) {
 
 // The attempt crashed with nothing kept.
 pub fn Planner.note_crash(edit self, attempt: Report) {
-  // Bad input may be too near for a whole window, but it isn't what kept this start silent before.
-  if @search is :reviewing(:first_bad(Probe { age: 0, .. }), _) and attempt.lived > 0 {
-    return @search_afresh()
-  }
-
   repeat = Probe { start: @plan().start, age: attempt.lived }
   is_before_origin =
     @search is :measuring(comparison) and comparison.start < @situation.position.origin
-  is_retry =
-    @search is :rechecking(_) | :reviewing(:last_bad(_) | :first_bad(_) | :good_start(_), _)
-  verdict = if is_before_origin or is_retry {
-    @diagnosis.count_crash(@situation)
-  } else {
-    @diagnosis.note_crash(repeat.start, attempt, @search is :not_needed, @situation)
+  meaning: Meaning = match @search {
+    :reviewing(check, _) => check.meaning_of(attempt)
+    else => if is_before_origin { :failure } else { :unexplained }
+  }
+
+  verdict = match meaning {
+    :success => return @note_survival(attempt)
+    :failure => @diagnosis.count_crash(@situation)
+    :unexplained => @diagnosis.note_crash(repeat.start, attempt, @search is :not_needed, @situation)
   }
 
   match verdict {
@@ -248,8 +229,7 @@ pub fn Planner.note_crash(edit self, attempt: Report) {
 
 // The input that a crash gap was declared for still crashes the processor.
 fn Planner.keep_to_origin(edit self, repeat: Probe) {
-  @last_bad = repeat
-  @unmended = repeat
+  @evidence.note_unmended(repeat)
   @measure_from(@situation.position.origin)
 }
 
@@ -264,7 +244,7 @@ fn Planner.ask_for_less(edit self, life: Int) -> Bool {
   }
 
   unsettled = @unsettled.take() else return @shorten_warm_up(life)
-  @recheck(unsettled)
+  @review(unsettled)
   true
 }
 
@@ -278,7 +258,7 @@ fn Planner.shorten_warm_up(edit self, life: Int) -> Bool {
   match @search {
     :measuring(comparison) => @measure_from(comparison.start)
     :skipping(_) | :following(_, _) => @measure_from(plan.start)
-    :not_needed | :probing(_, _) | :rechecking(_) | :reviewing(_, _) => {}
+    :not_needed | :probing(_, _) | :reviewing(_, _) => {}
   }
 
   true
@@ -287,9 +267,8 @@ fn Planner.shorten_warm_up(edit self, life: Int) -> Bool {
 // Gives up on the current plan, and takes the search's next step. `repeat` would meet its last
 // crash again.
 fn Planner.look_ahead(edit self, repeat: Probe) {
-  @last_bad = repeat
+  @evidence.note_bad(repeat, @situation)
   next = @situation.next()
-  if @first_bad is none and repeat.start >= next { @first_bad = repeat }
   match @search {
     :not_needed => {
       // Starts that are close together agree too easily, so a join's shortened warm-up isn't used.
@@ -300,49 +279,14 @@ fn Planner.look_ahead(edit self, repeat: Probe) {
     :probing(_, good) => @narrow(@plan().start, good)
     :measuring(comparison) => @narrow(comparison.start, none)
     :reviewing(:good_start(probe), _) => @narrow(probe.start, none)
-    :rechecking(finding) | :reviewing(_, finding) => @review(finding)
+    :reviewing(_, finding) => @review(finding)
     :skipping(_) | :following(_, _) => @narrow(@plan().start, none)
   }
 }
 
 fn Planner.finding(self, good: Int, take plan: Plan?) -> Finding {
-  var checks = List<Check>()
-  if (good > @situation.next() or @ends_with_crash_gap()) and @last_bad is some(probe) {
-    checks.push(:last_bad(probe))
-    for earlier in [@first_bad, @unmended] {
-      if earlier is some(first) and not @is_tried_anyway(first.start, probe) {
-        checks.push(:first_bad(first))
-      }
-    }
-  }
-
-  (first_sweep, second_sweep) =
-    sweeps.across(@situation.next(), good, @situation.rule.agree, @situation.warm_up)
-  checks += @checks_at(first_sweep)
-  if not second_sweep.is_empty() { checks.push(:good_start(Probe { start: good, age: 0 })) }
-  checks += @checks_at(second_sweep)
+  checks = @evidence.checks(good, @situation.position) + sweep_checks(good, @revisited, @situation)
   Finding { good, warm_up: @situation.warm_up, plan, checks }
-}
-
-// Whether the last bad start, or the direct plan, would meet the same crash as this start.
-fn Planner.is_tried_anyway(self, start: Int, last_bad: Probe) -> Bool {
-  begins_series = @situation.position.tail.is_empty() and @situation.position.ending is :sample
-  begins_series or start <= last_bad.start <= start + 1
-}
-
-// Going back twice for a start that came to nothing could go on forever.
-fn Planner.checks_at(self, sweep: [Int]) -> List<Check> {
-  sweep.filter(start => not @revisited.has(start)).map(start => Check.jumped_over(Probe {
-    start,
-    age: warm_up_after_gap(@situation.warm_up) - 1,
-  }))
-}
-
-// Tries the direct plan again before the checks, if there is one.
-fn Planner.recheck(edit self, take finding: Finding) {
-  proved require finding.leaves_gap_at(@situation.next())
-
-  if @ends_with_crash_gap() { @review(finding) } else { @search = :rechecking(finding) }
 }
 
 // Moves on to the next check, or acts on the finding if it has passed them all.
@@ -386,10 +330,11 @@ pub fn Planner.note_survival(edit self, probe: Report) {
   match @search {
     :probing(bad, _) => @narrow(bad, @plan().start)
     :measuring(comparison) => @note_compared(comparison, probe)
-    :reviewing(:last_bad(_) | :first_bad(_), _) => @search_afresh()
+    :reviewing(:last_bad(_) | :first_bad(_) | :unmended(_), _) => @search_afresh()
     :reviewing(:jumped_over(check), finding) => @go_back(check.start, finding.warm_up)
     :reviewing(:good_start(_), finding) => @review(finding)
-    :not_needed | :rechecking(_) | :skipping(_) | :following(_, _) => panic("only a probe survives")
+    :not_needed | :reviewing(:direct_plan, _) | :skipping(_) | :following(_, _) =>
+      panic("only a probe survives")
   }
 }
 
@@ -399,14 +344,14 @@ fn Planner.note_compared(edit self, comparison: Comparison, probe: Report) {
     :undecided(further) => @search = :measuring(further)
     :agreed(_) if comparison.warm_at(@situation) == @situation.next() =>
       @search = :following(start, probe.window)
-    :agreed(plan) => @recheck(@finding(start, plan))
+    :agreed(plan) => @review(@finding(start, plan))
     :disagreed(plan) => if @situation.double_warm_up() {
       @unsettled = @finding(start, plan)
       @measure_from(start)
     } else {
-      @recheck(@finding(start, plan))
+      @review(@finding(start, plan))
     }
-    :never_settled => @recheck(@finding(start, none))
+    :never_settled => @review(@finding(start, none))
   }
 }
 
@@ -414,7 +359,7 @@ fn Planner.note_compared(edit self, comparison: Comparison, probe: Report) {
 fn Planner.measure_from(edit self, good: Int) {
   @search = if good < @situation.next()
       and @situation.position.ending is :crash_gap(_, input_from) {
-    earliest = if @unmended is none { input_from } else { @situation.position.origin }
+    earliest = if @evidence.unmended is none { input_from } else { @situation.position.origin }
     measuring_to(@situation.position, @situation.warm_up, earliest)
   } else {
     :measuring(Comparison.new(good))

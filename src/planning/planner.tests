@@ -96,7 +96,7 @@ test "the search goes on if the start that it found stops working" {
 
 // Plays a processor that can't be joined, and whose starts before 1020 fail until one has worked.
 fn Planner.be_misled(edit self) {
-  while @search is not :reviewing(_, _) {
+  while @search is not :reviewing(:last_bad(_), _) {
     report = Report { reached: @plan().start }
     if @plan().start < 1020 { @note_crash(report) } else { @note_survival(report) }
   }
