@@ -5,7 +5,8 @@ import ./archive { Draft, Totals }
 import ./attempts { Attempt, EndedEarly, Plan }
 import ./bad_input { BadInput }
 import ./fills { Fill, Obstacle }
-import ./planning/planner { Erratic, NeverSettled, Planner, Stuck }
+import ./planning/planner { Erratic, Planner }
+import ./planning/searches { NeverSettled, Stuck }
 import ./processor { Interrupted }
 import ./series { Batch, Gap, Position }
 import ./supervisor { Outcome, Supervisor }

@@ -8,7 +8,8 @@ import tasks
 import ./archive { Archive, Draft, Job, Purpose, Totals }
 import ./attempts { Count, Rule }
 import ./filler
-import ./planning/planner { Erratic, NeverSettled, Stuck }
+import ./planning/planner { Erratic }
+import ./planning/searches { NeverSettled, Stuck }
 import ./planning/situations { Policy, no_limit }
 import ./processor { Interrupted, Processor }
 import ./records { Sample }

@@ -1,4 +1,6 @@
 import ../helpers { record }
+import ../records { Record }
+import ./searches { Stuck }
 
 const rule = Rule { agree: 2, tolerance: 0.0 }
 const policy = Policy { warm_up: 10, max_warm_up: 50, tries: 2, max_skip: 100 }
@@ -96,7 +98,7 @@ test "the search goes on if the start that it found stops working" {
 
 // Plays a processor that can't be joined, and whose starts before 1020 fail until one has worked.
 fn Planner.be_misled(edit self) {
-  while @search is not :reviewing(:last_bad(_), _) {
+  while @step is not :searching(:reviewing(:last_bad(_), _)) {
     report = Report { reached: @plan().start }
     if @plan().start < 1020 { @note_crash(report) } else { @note_survival(report) }
   }
@@ -125,7 +127,7 @@ test "a start that only works as a probe is gone back for just once" {
     if works { planner.note_survival(Report { reached: start }) } else { planner.crash_at_once() }
   }
 
-  expect planner.revisited == [1048]
+  expect planner.search.revisited == [1048]
   expect planner.plan() == Plan { start: 1500, settled: 1515, goal: :resume(some([])) }
 }
 

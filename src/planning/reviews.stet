@@ -46,7 +46,7 @@ pub fn Check.meaning_of(self, crash: Report) -> Meaning {
 
 // The crashes that a gap would rest on, each as a probe that would meet it again.
 pub type Evidence {
-  pub readonly has_direct_plan: Bool,  // Whether they began with one of the direct plan.
+  has_direct_plan: Bool,  // Whether they began with one of the direct plan.
   first_bad: Probe? = none,
   last_bad: Probe? = none,
   pub readonly unmended: Probe? = none,
@@ -62,6 +62,11 @@ pub fn Evidence.note_bad(edit self, repeat: Probe, situation: Situation) {
 pub fn Evidence.note_unmended(edit self, repeat: Probe) {
   @last_bad = repeat
   @unmended = repeat
+}
+
+// Whether going on from this good start blames input that no gap covers yet.
+pub fn Evidence.is_new(self, good: Int, position: Position) -> Bool {
+  @has_direct_plan or good > position.next
 }
 
 // The checks that repeat these crashes, now that `good` has been found to work.
