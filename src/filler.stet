@@ -2,7 +2,7 @@
 import tasks
 import ./agenda { Agenda }
 import ./archive { Draft, Totals }
-import ./attempts { Attempt, EndedEarly, Plan }
+import ./attempts { Attempt, Count, EndedEarly, Plan }
 import ./bad_input { BadInput }
 import ./fills { Fill, Obstacle }
 import ./planning/planner { Erratic, Planner }
@@ -15,14 +15,12 @@ type Filler {
   runner: Supervisor,
   draft: Draft,
   agenda: Agenda,
-  plans: Planner,
-  position: Position,  // The end of the output that's being followed.
+  warm_up: Count,  // As the earlier gaps have left it.
   bad: BadInput = BadInput.new(),
 }
 
 // Returns the series' new totals.
 pub fn fill_gaps(runner: Supervisor, take draft: Draft) -> Totals {
-  position = Position { next: 0, origin: 0, tail: [] }
   var filler = Filler {
     runner,
     agenda: tasks.uncanceled(
@@ -30,8 +28,7 @@ pub fn fill_gaps(runner: Supervisor, take draft: Draft) -> Totals {
       () => Agenda.new(draft.read_old_seams(), runner.rule, runner.policy.warm_up),
     ),
     draft,
-    plans: Planner.new(runner.policy, runner.rule, position),
-    position,
+    warm_up: runner.policy.warm_up,
   }
 
   filler.run() catch e {
@@ -71,57 +68,39 @@ fn Filler.try_each_gap(edit self) {
 fn Filler.try_gap(edit self, gap: Gap) -> Obstacle? {
   claim before Draft.keep(_, _) { last Fill.has_succeeded returned true }
 
-  @position = tasks.uncanceled(forever, () => @draft.begin(gap))
-  from = @position.next
-  if @bad.good_start(from) is some(start) { @position.origin = max(@position.origin, start) }
+  var position = tasks.uncanceled(forever, () => @draft.begin(gap))
+  from = position.next
+  if @bad.good_start(from) is some(start) { position.origin = max(position.origin, start) }
   @bad.forget_crashes()
-  @plans = @plans.moved_to(@position)
-  @agenda.watch_from(@position)
+  @agenda.watch_from(position)
   var fill = Fill.new(gap, @runner.rule, from)
 
   // A fill has to get through the samples that it joins on, and those that it rejoins on.
-  first_needed = @position.tail.first()?.sample else from
+  first_needed = position.tail.first()?.sample else from
   if @bad.end_among(first_needed, gap.last + @runner.rule.agree) is some(bad_to) {
     @stop(edit fill, if from < bad_to { :crash } else { :disagreement }, bad_to)
   }
 
+  var plans = Planner.for_fill(@runner.policy, @runner.rule, position, @warm_up)
   while @wants_more(fill) {
-    @follow_plan(edit fill) catch EndedEarly(_) { @stop(edit fill, :early_end, Int.max_value()) }
+    {
+      if @make_move(edit plans, edit fill) is some(bad_to) { @stop(edit fill, :crash, bad_to) }
+    } catch EndedEarly(_) {
+      @stop(edit fill, :early_end, Int.max_value())
+    }
   }
 
+  @warm_up = plans.trusted_warm_up()
   if fill.has_succeeded() { tasks.uncanceled(forever, () => @draft.keep(fill.rejoin())) }
 
+  // A join crashed short of this gap. If that's bad input, the next gaps' joins would run into it
+  // too, so a survey finds where it ends.
   if fill.stage is :given_up(:crash | :disagreement) and @bad.last_crash_before(from) is some(at) {
-    @search_behind(at)
+    var survey = Planner.for_survey(@runner.policy, @runner.rule, at, @warm_up)
+    while @make_move(edit survey, edit fill) is none {}
   }
 
   if fill.stage is :given_up(obstacle) { obstacle } else { none }
-}
-
-// A join crashed at this sample, short of its gap. If that's bad input, the next gaps' joins would
-// run into it too, so this finds where it ends.
-fn Filler.search_behind(edit self, from: Int) {
-  var plans = @plans.moved_to(Position { next: from, origin: from, tail: [] })
-  loop {
-    plans.forgo_comparison()
-    plan = plans.plan()
-    if plans.is_skipping() { return @bad.note_search(from, plan.start) }
-    outcome = @probe(plan)
-    @note(outcome, plan.start)
-    if plan.goal is :begin and outcome is :survived(_) { return }
-    if replan(@runner, edit plans, edit @bad, outcome) is not none { return }
-  }
-}
-
-// Runs this plan, but keeps nothing.
-fn Filler.probe(self, plan: Plan) -> Outcome {
-  var attempt = Attempt.new(Plan { ..plan, goal: :probe }, @runner.rule, plan.start)
-  @runner.run(edit attempt, (edit _) => true)
-}
-
-fn Filler.note(edit self, outcome: Outcome, start: Int) {
-  outcome.log(start)
-  if outcome is :crashed(_, report) { @bad.note_crash(start, report.reached) }
 }
 
 fn Filler.wants_more(self, fill: Fill) -> Bool {
@@ -134,45 +113,52 @@ fn Filler.stop(edit self, edit fill: Fill, obstacle: Obstacle, bad_to: Int) {
   tasks.uncanceled(forever, () => @agenda.note_dead_end(bad_to))
 }
 
-// Makes the next attempt, and learns from it.
-fn Filler.follow_plan(edit self, edit fill: Fill) {
-  @plans.forgo_comparison()
-  var plan = @plans.plan()
-  if @plans.is_skipping() {
-    @bad.note_search(@position.next, plan.start)
-    return @stop(edit fill, :crash, plan.start)
+// Makes the planner's next move, and learns from it. Once it has no more, returns how far the input
+// is of no use.
+fn Filler.make_move(edit self, edit plans: Planner, edit fill: Fill) -> Int? {
+  from = plans.position().next
+  plan = match take plans.next_move() {
+    :attempt(plan) => plan
+    :unjoinable(start) => {
+      fill.give_up(:disagreement)
+      @agenda.note_break(is_furthest: start == @bad.good_start(from))
+      if not @wants_more(fill) { return none }
+
+      // This output is only for the agenda to watch, so it needs no gap before it.
+      Plan { start, settled: from, goal: :begin }
+    }
+    :good_from(start) => {
+      @bad.note_search(from, start)
+      return start
+    }
   }
 
-  if plan.goal is :resume(_) {
-    fill.give_up(:disagreement)
-    @agenda.note_break(is_furthest: plan.start == @bad.good_start(@position.next))
-    if not @wants_more(fill) { return }
+  var position = copy plans.position()
+  outcome = @attempt(plan, edit position, edit fill)
+  outcome.log(plan.start)
+  if outcome is :crashed(_, report) {
+    @bad.note_crash(plan.start, report.reached)
 
-    // This output is only for the agenda, so it needs no gap before it.
-    plan = Plan { start: plan.start, settled: @position.next, goal: :begin }
+    // The output may have got as far as input that an earlier search found bad.
+    if plan.goal is not :probe and @bad.end_among(position.next, position.next) is some(bad_to) {
+      return bad_to
+    }
   }
 
-  outcome = @attempt(plan, edit fill)
-  @note(outcome, plan.start)
-  if outcome is :crashed(_, _) and @bad.end_among(@position.next, @position.next) is some(bad_to) {
-    return @stop(edit fill, :crash, bad_to)
-  }
-
-  if @position.next > @plans.position().next { return @plans.note_progress(@position) }
-  if replan(@runner, edit @plans, edit @bad, outcome) is some(bad_to) {
-    @stop(edit fill, :crash, bad_to)
-  }
+  if position.next == from { return @replan(edit plans, outcome) }
+  plans.note_progress(position)
+  none
 }
 
 // Learns from an attempt that kept nothing. If the search gives up, returns how far it found no
 // start that works.
-fn replan(runner: Supervisor, edit plans: Planner, edit bad: BadInput, outcome: Outcome) -> Int? {
+fn Filler.replan(edit self, edit plans: Planner, outcome: Outcome) -> Int? {
   next = plans.position().next
-  runner.replan(edit plans, outcome) catch e {
+  @runner.replan(edit plans, outcome) catch e {
     match e {
       Stuck(_) => {
-        bad_to = next + runner.policy.max_skip
-        bad.note_stuck(next, bad_to)
+        bad_to = next + @runner.policy.max_skip
+        @bad.note_stuck(next, bad_to)
         return bad_to
       }
       Erratic(_) | NeverSettled(_) => return next
@@ -183,14 +169,14 @@ fn replan(runner: Supervisor, edit plans: Planner, edit bad: BadInput, outcome: 
   none
 }
 
-fn Filler.attempt(edit self, plan: Plan, edit fill: Fill) -> Outcome {
-  var attempt = Attempt.new(plan, @runner.rule, @position.next)
+// Moves `position` to the end of what the attempt keeps.
+fn Filler.attempt(edit self, plan: Plan, edit position: Position, edit fill: Fill) -> Outcome {
+  var attempt = Attempt.new(plan, @runner.rule, position.next)
   runner = @runner
   outcome = runner.run(edit attempt, (edit running) => {
-    if running.take_batch() is some(batch) {
-      tasks.uncanceled(forever, () => @compare(batch, plan.start, edit fill))
-    }
-
+    batch = running.take_batch() else return true
+    tasks.uncanceled(forever, () => @compare(batch, plan.start, edit fill))
+    position.advance(batch, runner.rule.agree)
     @wants_more(fill)
   })
 
@@ -218,5 +204,4 @@ fn Filler.compare(edit self, batch: Batch, start: Int, edit fill: Fill) {
   }
 
   @draft.add(fill.take_batch())
-  @position.advance(batch, @runner.rule.agree)
 }

@@ -30,7 +30,12 @@ pub fn Joiner.plan(self, situation: Situation) -> Plan {
     return Plan { start: @unjoinable_start else position.origin, settled: next, goal: :begin }
   }
 
-  first = position.tail.first() else return Plan { start: next, settled: next, goal: :begin }
+  first = position.tail.first() else return Plan {
+    start: next,
+    settled: next,
+    goal: if situation.aim is :survey { :probe } else { :begin },
+  }
+
   if @unjoinable_start is some(start) {
     return Plan { start, settled: next + 1, goal: :resume(none) }
   }

@@ -13,7 +13,7 @@ import ./joins { Joiner }
 import ./old_gaps { OldGapStep }
 import ./reviews { Meaning }
 import ./searches { Search, SearchStep }
-import ./situations { Policy, Probe, Situation }
+import ./situations { Aim, Policy, Probe, Situation }
 
 // Search after search ended at a bad start that then worked.
 pub data Erratic {}
@@ -40,7 +40,22 @@ pub type Planner {
   }
 
 pub fn Planner.new(policy: Policy, rule: Rule, take position: Position) -> Planner {
-  planner_for(Situation.new(policy, rule, position, policy.warm_up))
+  planner_for(Situation.new(:series, policy, rule, position, policy.warm_up))
+}
+
+pub fn Planner.for_fill(
+  policy: Policy,
+  rule: Rule,
+  take position: Position,
+  warm_up: Count,
+) -> Planner {
+  planner_for(Situation.new(:fill, policy, rule, position, warm_up))
+}
+
+// A survey plans as if the input began at this sample.
+pub fn Planner.for_survey(policy: Policy, rule: Rule, from: Int, warm_up: Count) -> Planner {
+  position = Position { next: from, origin: from, tail: [] }
+  planner_for(Situation.new(:survey, policy, rule, position, warm_up))
 }
 
 fn planner_for(take situation: Situation) -> Planner {
@@ -51,6 +66,9 @@ fn planner_for(take situation: Situation) -> Planner {
 }
 
 pub fn Planner.position(self) -> read Position { @situation.position }
+
+// The warm-up that last got anywhere.
+pub fn Planner.trusted_warm_up(self) -> Count { @situation.trusted_warm_up }
 
 pub fn Planner.plan(self) -> Plan {
   spec position = @situation.position
@@ -85,6 +103,18 @@ pub fn Planner.is_skipping(self) -> Bool {
   @step is :searching(:skipping(plan)) and @search.evidence.is_new(plan.start, @situation.position)
 }
 
+// What a fill or a survey does next. Neither may leave a gap, so they don't run a plan that would.
+pub type Move =
+  | attempt(Plan)
+  | unjoinable(start: Int)  // No restart agrees. This is the one that would go on after a gap.
+  | good_from(start: Int)   // The input is bad, from the end of the series up to this start.
+
+pub fn Planner.next_move(self) -> Move {
+  plan = @plan()
+  if @is_skipping() { return :good_from(plan.start) }
+  if plan.goal is :resume(_) { :unjoinable(plan.start) } else { :attempt(plan) }
+}
+
 // The origin of the segment that the current plan adds to.
 pub fn Planner.origin(self) -> Int {
   plan = @plan()
@@ -98,25 +128,8 @@ pub fn Planner.note_progress(edit self, take position: Position) {
   self = @starting_over(position, @situation.warm_up)
 }
 
-// A planner for another gap's fill, with the warm-up that last got anywhere.
-pub fn Planner.moved_to(self, take position: Position) -> Planner {
-  @starting_over(position, @situation.trusted_warm_up)
-}
-
-// A fill keeps nothing past bad input, so it needn't filter on until two starts agree there.
-pub fn Planner.forgo_comparison(edit self) {
-  :searching(:comparing(comparison)) = @step else return
-  plan = Plan {
-    start: comparison.start,
-    settled: comparison.warm_at(@situation),
-    goal: :resume(none),
-  }
-
-  @step = @search.conclude(plan.start, :skip(plan), @situation) catch _ { panic("it has a plan") }
-}
-
 fn Planner.starting_over(self, take position: Position, warm_up: Count) -> Planner {
-  planner_for(Situation.new(@situation.policy, @situation.rule, position, warm_up))
+  planner_for(Situation.new(@situation.aim, @situation.policy, @situation.rule, position, warm_up))
 }
 
 pub fn Planner.note_disagreement(edit self, attempt: Report) {
@@ -132,7 +145,7 @@ pub fn Planner.note_survival(edit self, probe: Report) {
   if @diagnosis.probe() is not none { return @diagnosis.note_survival() }
   @diagnosis.forget_crashes()
   @step = match @step {
-    :direct => panic("only a probe survives")
+    :direct | :searching(:reviewing(:direct_plan, _)) => searches.skip_nothing(@situation)
     :searching(step) =>
       @search.note_survival(step, probe, edit @situation) else return @search_afresh()
     :in_old_gap(step) => step.note_survival(probe, edit @search, edit @situation)

@@ -144,3 +144,32 @@ test "a start that stops agreeing with its witness goes on after a disagreement"
   planner.disagree()
   expect planner.plan() == Plan { start: 1005, settled: 1021, goal: :resume(none) }
 }
+
+test "a fill compares no starts past bad input, and is told where that ends" {
+  var planner = Planner.for_fill(policy, rule, at_1000(), 10)
+  while planner.next_move() is :attempt(plan) {
+    expect plan.goal is :join(_) | :probe
+    report = Report { reached: plan.start }
+    if plan.start < 1020 { planner.note_crash(report) } else { planner.note_survival(report) }
+  }
+
+  expect planner.next_move() == :good_from(1020)
+}
+
+test "a fill that no restart agrees with is told the furthest" {
+  var planner = Planner.for_fill(policy, rule, at_1000(), 20)
+  expect planner.disagree_until_unjoinable() == [978, 958, 948]
+  expect planner.next_move() == :unjoinable(948)
+}
+
+test "a survey only probes, and ends at the first start that works" {
+  first_good = each(1000, 1001, 1020)
+  var planner = Planner.for_survey(policy, rule, 1000, 10)
+  while planner.next_move() is :attempt(plan) {
+    expect plan.goal is :probe
+    report = Report { reached: plan.start }
+    if plan.start < first_good { planner.note_crash(report) } else { planner.note_survival(report) }
+  }
+
+  expect planner.next_move() == :good_from(first_good)
+}

@@ -87,7 +87,7 @@ pub fn Search.begin(self, is_next_bad: Bool, edit situation: Situation) -> Step 
   @narrow(if is_next_bad { situation.next() } else { situation.next() - 1 }, none, situation)
 }
 
-// Probes on from a bad start, or compares the good one if it's the very next.
+// Probes on from a bad start, or moves on to the good one if it's the very next.
 pub fn Search.narrow(self, bad: Int, works: Int?, situation: Situation) -> Step {
   // If a nearer start comes to nothing, the one that the search went back for isn't jumped again.
   good = works else @revisited.filter(start => start > bad).min()
@@ -95,7 +95,20 @@ pub fn Search.narrow(self, bad: Int, works: Int?, situation: Situation) -> Step 
     fail Stuck { sample: situation.next() }
   }
 
-  if good == bad + 1 { compare_from(bad + 1) } else { :searching(:probing(bad, good)) }
+  if good != bad + 1 { return :searching(:probing(bad, good)) }
+  match situation.aim {
+    :series => compare_from(bad + 1)
+    :fill | :survey => @conclude(bad + 1, :skip(uncompared(bad + 1, situation)), situation)
+  }
+}
+
+fn uncompared(good: Int, situation: Situation) -> Plan {
+  Plan { start: good, settled: settled_after_gap(good, situation), goal: :resume(none) }
+}
+
+// A survey's direct plan has worked, so its first good start is where it began.
+pub fn skip_nothing(situation: Situation) -> Step {
+  :searching(:skipping(uncompared(situation.next(), situation)))
 }
 
 pub fn compare_from(good: Int) -> Step { :searching(:comparing(Comparison.new(good))) }
@@ -113,7 +126,7 @@ pub fn Search.note_survival(
     :reviewing(:last_bad(_) | :first_bad(_) | :unmended(_), _) => none
     :reviewing(:jumped_over(check), finding) => @go_back(check.start, finding, edit situation)
     :reviewing(:good_start(_), finding) => review(finding)
-    :reviewing(:direct_plan, _) | :skipping(_) => panic("only a probe survives")
+    :reviewing(:direct_plan, _) | :skipping(_) => panic("only a probe of the search gets here")
   }
 }
 

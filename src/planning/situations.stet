@@ -6,7 +6,14 @@ pub const no_limit: Count = 1 << 56
 
 pub data Policy { warm_up: Count, max_warm_up: Count, tries: Count, max_skip: Size }
 
+// What the attempts are for.
+pub type Aim =
+  | series  // Carrying the series on, with whatever gaps that takes.
+  | fill    // Filling a gap. Nothing is kept past bad input, so no starts are compared there.
+  | survey  // Only finding the first start that works. Every plan is a probe.
+
 pub type Situation {
+  pub readonly aim: Aim,
   pub readonly policy: Policy,
   pub readonly rule: Rule,
   pub readonly position: Position,
@@ -17,12 +24,13 @@ pub type Situation {
 }
 
 pub fn Situation.new(
+  aim: Aim,
   policy: Policy,
   rule: Rule,
   take position: Position,
   warm_up: Count,
 ) -> Situation {
-  Situation { policy, rule, position, warm_up, trusted_warm_up: warm_up }
+  Situation { aim, policy, rule, position, warm_up, trusted_warm_up: warm_up }
 }
 
 // The first sample that the series doesn't account for.
