@@ -154,8 +154,23 @@ fn Supervisor.attempt(
 
   var attempt = Attempt.new(plan, @rule, output.next())
   @run(edit attempt, (edit running) => {
+    invariant identical(attempt.plan, plan) and attempt.rule.agree == @rule.agree
+    invariant attempt.began_at == (old output).next()
     invariant attempt.batch.from == output.next() and has_only_grown(old output, output)
     invariant stays_finished(old output, output)
+
+    prove identical(running.plan, plan) and running.began_at == (old output).next()
+    prove if not (old output).is_empty() and running.batch.join is none {
+      position.tail.last() is some(last)
+        and every record in running.batch.records { record.sample > last.sample + 1 }
+    }
+
+    prove if running.batch.join is some(join) {
+      running.batch.from == (old output).next()
+        and join.last + 1 == running.batch.from
+        and join.agreed == @rule.agree
+        and join.start == plan.start
+    }
 
     store(edit running, origin, edit output)
     output.save_if_due()
@@ -206,6 +221,8 @@ spec fn stays_finished(was: Archive, now: Archive) -> Bool {
 }
 
 fn store(edit attempt: Attempt, origin: Int, edit output: Archive) {
+  claim stays_finished(old output, output)
+
   batch = attempt.take_batch() else return
 
   // A signal mustn't come between a batch's seams and its samples.

@@ -49,7 +49,7 @@ pub fn Diagnosis.note_crash(
   situation: Situation,
 ) -> Verdict {
   if @stage is :pending(probe) and attempt.reached > probe.start {
-    @note_headway(probe, attempt, is_direct and attempt.reached == situation.next() + 1)
+    @note_headway(probe, attempt, is_direct, situation)
     return :undecided
   }
 
@@ -64,7 +64,7 @@ pub fn Diagnosis.note_crash(
     :not_made | :bad_input(_) => {
       died_at = max(attempt.reached, situation.next())
       if died_at == start or @found_bad(died_at) { return :give_up }
-      @move_to(:pending(Probe { start: died_at, age: 2 * attempt.lived }))
+      @probe_input(Probe { start: died_at, age: 2 * attempt.lived }, situation)
       :undecided
     }
   }
@@ -73,13 +73,26 @@ pub fn Diagnosis.note_crash(
 // A probe can print a buffer's worth that the last attempt lost, and still die on the same input.
 // So the first probe is a long one, and if it dies, a second starts halfway through its samples.
 // That one would then print nothing.
-//
-// A lone line would be printed again, even just before bad input. That's only worth passing for old
-// age if the series needs that very sample next, so that a nearer join may add it.
-fn Diagnosis.note_headway(edit self, probe: Probe, attempt: Report, is_needed: Bool) {
+fn Diagnosis.note_headway(
+  edit self,
+  probe: Probe,
+  attempt: Report,
+  is_direct: Bool,
+  situation: Situation,
+) {
   if probe.age == 0 { return @move_to(:short_life) }
+
+  // A lone line would be printed again, even just before bad input. That's only worth passing for
+  // old age if the series needs that very sample next, so that a nearer join may add it.
+  is_needed = is_direct and attempt.reached == situation.next() + 1
   half = if attempt.lived == 1 and not is_needed { 0 } else { attempt.lived.ceil_div(2) }
-  @move_to(:pending(Probe { start: attempt.reached - half, age: 0 }))
+  @probe_input(Probe { start: attempt.reached - half, age: 0 }, situation)
+}
+
+fn Diagnosis.probe_input(edit self, probe: Probe, situation: Situation) {
+  require probe.start >= situation.next()
+
+  @move_to(:pending(probe))
 }
 
 // The probe has survived, so the input isn't bad.

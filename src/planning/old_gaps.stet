@@ -5,9 +5,10 @@
 // search takes over from the end of the series.
 import ../attempts { Plan, Report }
 import ../records { Record }
+import ../series { Position }
 import ./comparisons { Comparison }
 import ./planner { Step }
-import ./searches { Conclusion, Search, compare_from }
+import ./searches { Conclusion, Search, compare_from, leaves_gap }
 import ./situations { Probe, Situation, warm_up_after_gap }
 
 // Each of these starts the processor before the end of the series.
@@ -17,6 +18,14 @@ pub type OldGapStep =
   | following(start: Int, witness: List<Record>)
   // This one needs a second gap, for the rest of its warm-up or for a disagreement.
   | lengthening(Plan)
+
+pub spec fn OldGapStep.suits(self, position: Position) -> Bool {
+  position.ending is :crash_gap(_, _) and match self {
+    :comparing(comparison) => comparison.looks_past(position.first_lost())
+    :following(_, _) => true
+    :lengthening(plan) => leaves_gap(plan, position)
+  }
+}
 
 pub fn OldGapStep.plan(self, situation: Situation) -> Plan {
   match self {
@@ -36,7 +45,7 @@ pub fn compare(search: Search, situation: Situation) -> Step {
   }
 
   start = max(earliest, position.next - warm_up_after_gap(situation.warm_up))
-  if start >= position.next { return compare_from(start) }
+  if start >= position.next { return compare_from(start, situation) }
   :in_old_gap(:comparing(Comparison.new(start, is_late: start > position.origin)))
 }
 

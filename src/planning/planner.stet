@@ -25,6 +25,15 @@ pub Erratic is Shown {
 // Whose turn it is, and how far that job has got.
 pub type Step = direct | searching(SearchStep) | in_old_gap(OldGapStep)
 
+// Whether this step can only lead to plans that may follow this end of the series.
+pub spec fn Step.suits(self, position: Position) -> Bool {
+  match self {
+    :direct => position.ending is not :crash_gap(_, _)
+    :searching(step) => step.suits(position)
+    :in_old_gap(step) => step.suits(position)
+  }
+}
+
 pub type Planner {
   situation: Situation,
   step: Step,
@@ -34,6 +43,7 @@ pub type Planner {
   // How many times the search has begun afresh since the series last grew.
   fresh_searches: Int = 0,
 }
+  claim @step.suits(@situation.position) and @search.suits(@situation.position)
   claim if @diagnosis.probe() is some(probe) { probe.start >= @situation.next() }
   claim every method except [note_progress] {
     identical(@situation.position, old @situation.position)

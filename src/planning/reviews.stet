@@ -19,6 +19,11 @@ pub type Check =
   // This has to work, so that no single outage spoils the sweeps on both sides of it.
   | good_start(Probe)
 
+// A series that ends with a crash gap has no direct plan.
+pub spec fn Check.suits(self, position: Position) -> Bool {
+  self is not :direct_plan or position.ending is not :crash_gap(_, _)
+}
+
 // None for the direct plan.
 pub fn Check.probe(self) -> Probe? {
   match self {
@@ -50,6 +55,10 @@ pub type Evidence {
   first_bad: Probe? = none,
   last_bad: Probe? = none,
   pub readonly unmended: Probe? = none,
+}
+
+pub spec fn Evidence.suits(self, position: Position) -> Bool {
+  @has_direct_plan == (position.ending is not :crash_gap(_, _))
 }
 
 pub fn Evidence.new(has_direct_plan: Bool) -> Evidence { Evidence { has_direct_plan } }
@@ -96,6 +105,8 @@ fn is_tried_anyway(start: Int, last_bad: Probe, position: Position) -> Bool {
 // The checks that look for good input before `good`. They leave out the starts that have been
 // `revisited`, since going back twice for one that came to nothing could go on forever.
 pub fn sweep_checks(good: Int, revisited: [Int], situation: Situation) -> List<Check> {
+  claim every check in result { check is not :direct_plan }
+
   warm_up = situation.warm_up
   (first, second) = sweeps.across(situation.next(), good, situation.rule.agree, warm_up)
   var checks = checks_at(first, revisited, warm_up)

@@ -4,6 +4,7 @@
 // what it has found, and only then skips the bad input. Any of those may fail, and send it back to
 // probing.
 import ../attempts { Count, Plan, Report }
+import ../series { Position }
 import ./comparisons { Comparison }
 import ./planner { Step }
 import ./reviews { Check, Evidence, sweep_checks }
@@ -47,6 +48,37 @@ pub type Search {
   unsettled: Finding? = none,
   // The starts that a review found good, and the search went back for.
   pub readonly revisited: List<Int> = [],
+}
+
+pub spec fn SearchStep.suits(self, position: Position) -> Bool {
+  match self {
+    :probing(_, _) => true
+    :comparing(comparison) =>
+      comparison.start >= position.next and comparison.looks_past(position.first_lost())
+    :reviewing(check, finding) => check.suits(position) and finding.suits(position)
+    :skipping(plan) => leaves_gap(plan, position)
+  }
+}
+
+pub spec fn Search.suits(self, position: Position) -> Bool {
+  @evidence.suits(position)
+    and if @unsettled is some(finding) { finding.suits(position) } else { true }
+}
+
+spec fn Finding.suits(self, position: Position) -> Bool {
+  @conclusion.suits(position) and every check in @checks { check.suits(position) }
+}
+
+spec fn Conclusion.suits(self, position: Position) -> Bool {
+  match self {
+    :skip(plan) => leaves_gap(plan, position)
+    :lengthen_old_gap(plan) => leaves_gap(plan, position) and position.ending is :crash_gap(_, _)
+    :never_settled(_) => true
+  }
+}
+
+pub spec fn leaves_gap(plan: Plan, position: Position) -> Bool {
+  plan.goal is :resume(_) and plan.settled > position.next
 }
 
 pub fn Search.new(has_direct_plan: Bool) -> Search {
@@ -97,7 +129,7 @@ pub fn Search.narrow(self, bad: Int, works: Int?, situation: Situation) -> Step 
 
   if good != bad + 1 { return :searching(:probing(bad, good)) }
   match situation.aim {
-    :series => compare_from(bad + 1)
+    :series => compare_from(bad + 1, situation)
     :fill | :survey => @conclude(bad + 1, :skip(uncompared(bad + 1, situation)), situation)
   }
 }
@@ -111,7 +143,11 @@ pub fn skip_nothing(situation: Situation) -> Step {
   :searching(:skipping(uncompared(situation.next(), situation)))
 }
 
-pub fn compare_from(good: Int) -> Step { :searching(:comparing(Comparison.new(good))) }
+pub fn compare_from(good: Int, situation: Situation) -> Step {
+  require good >= situation.next()
+
+  :searching(:comparing(Comparison.new(good)))
+}
 
 // This step's plan has worked. Returns none if that shows that an outage has misled the search.
 pub fn Search.note_survival(
@@ -143,7 +179,7 @@ fn Search.note_compared(
     :disagreed(plan) => {
       if not situation.double_warm_up() { return @conclude(start, :skip(plan), situation) }
       @set_aside(start, :skip(plan), situation)
-      compare_from(start)
+      compare_from(start, situation)
     }
     :never_settled => @conclude(start, :never_settled(start - 1), situation)
   }
@@ -177,8 +213,8 @@ pub fn Search.ask_for_less(
   if @settle_for_less() is some(next) { return next }
   if not situation.shorten_warm_up(plan, life) { return none }
   match step {
-    :comparing(comparison) => compare_from(comparison.start)
-    :skipping(_) => compare_from(plan.start)
+    :comparing(comparison) => compare_from(comparison.start, situation)
+    :skipping(_) => compare_from(plan.start, situation)
     :probing(_, _) | :reviewing(_, _) => Step.searching(step)
   }
 }
