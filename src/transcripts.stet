@@ -173,7 +173,6 @@ fn Transcript.take_sure(edit self) -> Release {
 
   sure = Release { records: @backlog.take_sure(), earlier: @released, printed: @printed }
   @released = proof_only(@released + sure.records)
-  prove identical(@released + @backlog.whole(), old @released + (old @backlog).whole())
   proof first_are_whole(@printed, @released, @backlog.whole())
   sure
 }
@@ -214,6 +213,4 @@ proof fn all_but_last_are_whole(output: [u8], earlier: [Record], held: [Record])
   require text_of(earlier + held).is_prefix_of(output)
   require earlier.is_empty() or not held.is_empty()
   claim shows_whole(output, earlier + held[..max(held.size - 1, 0)])
-
-  if held.last() is some(last) { prove identical(held, held[..held.size - 1] + [last]) }
 }
