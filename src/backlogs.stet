@@ -20,17 +20,19 @@ pub type Backlog {
 }
   claim @later_lines >= 0
 
+  // A record is only taken to be whole once a later sample has followed it.
+  claim every i in 1..@records.size { @records[i - 1].sample < @records[i].sample }
+
 pub fn Backlog.new(start: Int) -> Backlog { Backlog { next: start } }
 
 // Whether `records` still ends with the attempt's latest line.
 pub fn Backlog.is_open(self) -> Bool { @later_lines == 0 }
 
 pub fn Backlog.is_in_order(self, record: Record) -> Bool {
-  @records.last() is none or @records[@records.size - 1].sample < record.sample
+  if @records.last() is some(last) { last.sample < record.sample } else { true }
 }
 
 pub fn Backlog.add(edit self, take record: Record) {
-  // A record is only taken to be whole once a later sample has followed it.
   proved require @is_open() and @is_in_order(record)
 
   @records.push(record)

@@ -156,6 +156,9 @@ pub fn Transcript.read_strays(edit self, chunk: [u8]) {
   require @problem is not none
   claim @printed == old @printed and identical(@released, old @released)
 
+  // Those lines can only take records away.
+  claim identical(@backlog.records, (old @backlog.records)[..@backlog.records.size])
+
   var at: Size = 0
   while @decoder.next_line(chunk, edit at) is some(line) { @note_stray(line) }
 }
