@@ -94,7 +94,7 @@ fn Filler.try_gap(edit self, gap: Gap) -> Obstacle? {
   if fill.has_succeeded() { tasks.uncanceled(forever, () => @draft.keep(fill.rejoin())) }
 
   // A join crashed short of this gap. If that's bad input, the next gaps' joins would run into it
-  // too, so a survey finds where it ends.
+  // too, so a survey finds where it ends. Its attempts keep nothing, and leave the fill alone.
   if fill.stage is :given_up(:crash | :disagreement) and @bad.last_crash_before(from) is some(at) {
     var survey = Planner.for_survey(@runner.policy, @runner.rule, at, @warm_up)
     while @make_move(edit survey, edit fill) is none {}

@@ -101,11 +101,8 @@ fn complete(runner: Supervisor, edit output: Archive) {
   runner.complete(edit output) catch e {
     if e is Interrupted(_) { output.save() }
     fate: LogLine = match e {
-      Stuck(_) | NotSeenToWork(_) => if output.is_finished() {
-        "wasn't extended"
-      } else {
-        "is unfinished"
-      }
+      Stuck(_) | NotSeenToWork(_) if output.is_finished() => "wasn't extended"
+      Stuck(_) | NotSeenToWork(_) => "is unfinished"
       NeverSettled(_) => "stops before {output.next()}; {settling_advice()}"
       Erratic(_) => "stops before {output.next()}; run the same command to carry on"
       else => fail e

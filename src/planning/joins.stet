@@ -2,7 +2,7 @@
 //
 // A restart backs up further each time that it disagrees, and less far if the processor doesn't
 // live long enough. Once no restart is going to agree, the series goes on after a disagreement gap.
-import ../attempts { Count, Plan, Report }
+import ../attempts { Count, Goal, Plan, Report }
 import ./situations { Situation }
 
 // A processor is always joined if it prints this many times what it needs to settle and agree.
@@ -30,12 +30,8 @@ pub fn Joiner.plan(self, situation: Situation) -> Plan {
     return Plan { start: @unjoinable_start else position.origin, settled: next, goal: :begin }
   }
 
-  first = position.tail.first() else return Plan {
-    start: next,
-    settled: next,
-    goal: if situation.aim is :survey { :probe } else { :begin },
-  }
-
+  opening: Goal = if situation.aim is :survey { :probe } else { :begin }
+  first = position.tail.first() else return Plan { start: next, settled: next, goal: opening }
   if @unjoinable_start is some(start) {
     return Plan { start, settled: next + 1, goal: :resume(none) }
   }
